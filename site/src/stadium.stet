@@ -1,0 +1,84 @@
+// The crowd, the floor and the athlete, joined together. Landings are all that strike the floor,
+// and the floor is all that launches her.
+import ./crowd { Column }
+import ./flight { Flight }
+import ./floor { Floor }
+import ./rounds { Cue, Round }
+
+// She rides out any swell that's smaller than this.
+pub const least_swell = 12_000
+
+pub type Stadium {
+  pub readonly round: Round,
+  pub readonly columns: List<Column>,
+  pub readonly floor: Floor,
+  pub readonly flight: Flight? = none,
+} where columns.size == crowd.column_count
+
+pub fn Stadium.new(round: Round) -> Stadium {
+  Stadium { round, columns: List.filled(crowd.column_count, Column.seated), floor: Floor() }
+}
+
+pub fn Stadium.cue(edit self, cue: Cue) {
+  // No cue disturbs fans in flight, or does anything to the floor or the athlete.
+  claim every id, before in old @columns { before == :seated or @columns[id] == before }
+  claim @floor == old @floor and @flight == old @flight
+
+  // Nobody who hears it stays seated, and nobody else moves.
+  claim every id, before in old @columns {
+    if @round.hears(@round.place_of(id), cue) {
+      @columns[id] != :seated
+    } else {
+      @columns[id] == before
+    }
+  }
+
+  for id in 0..crowd.column_count {
+    place = @round.place_of(id)
+    if @round.hears(place, cue) { @columns[id].cue(@round.team_at(place)) }
+  }
+}
+
+pub fn Stadium.arch(edit self) {
+  claim @flight?.caught == old @flight?.caught and @flight?.age == old @flight?.age
+  claim @floor == old @floor and @columns == old @columns
+
+  if edit @flight is some(jump) { jump.arch() }
+}
+
+pub fn Stadium.step(edit self) {
+  claim every id, before in old @columns { @columns[id] == before.next() }
+  claim @floor.made == old @floor.made + (old @columns).sum(column => column.landings())
+
+  // She takes off with just what she takes out of the floor, and gains nothing after that.
+  claim if old @flight is some(jump) {
+    @floor.caught == old @floor.caught and @flight == jump.next()
+  } else {
+    @floor.caught == old @floor.caught + (@flight?.caught else 0)
+  }
+
+  // What she takes is what had reached the middle, with what was one cell away from it.
+  spec earlier = old @floor
+  spec arrived = earlier.middle.cells[1..].sum() + earlier.ripple_at(-1) + earlier.ripple_at(1)
+  claim @floor.caught == earlier.caught or @floor.caught == earlier.caught + arrived
+
+  @floor.step()
+  @move_crowd()
+  @move_athlete()
+}
+
+fn Stadium.move_crowd(edit self) {
+  for id in 0..crowd.column_count {
+    @floor.strike(@round.place_of(id), @columns[id].landings())
+    @columns[id] = @columns[id].next()
+  }
+}
+
+// She can feel what's coming through the floor, and waits for the top of the swell.
+fn Stadium.move_athlete(edit self) {
+  if @flight is some(jump) {
+    @flight = jump.next()
+  } else if @floor.swell() >= least_swell and not @floor.is_building() {
+    @flight = Flight(@floor.release())
+  }
+}
