@@ -82,3 +82,5 @@ fn Stadium.move_athlete(edit self) {
     @flight = Flight(@floor.release())
   }
 }
+
+pub fn Stadium.is_seated(self) -> Bool { @columns.all(column => column == :seated) }

@@ -1,0 +1,47 @@
+// The conductor's hand. It turns strokes into cues, and keeps the count for the pace light.
+import ./floor { Place }
+import ./pace
+import ./rounds { Cue, Round }
+import ./stadium { Stadium }
+
+// A stroke is an aside to the visitors until it has been farther than this from their section, so
+// that a hand which overshoots a little doesn't send their neighbors up early.
+const aside_margin = 12
+
+// `held` is the latest cue of the stroke that's under way. `count` is 0 between waves.
+pub type Baton { pub readonly held: Cue? = none, pub readonly count: Size = 0 }
+
+pub fn Baton.new() -> Baton { Baton {} }
+
+// Begins a stroke or carries it on, and cues every place on the way.
+pub fn Baton.sweep_to(edit self, goal: Place, edit stadium: Stadium) {
+  start = @held?.place else goal
+  for step in 0..=(goal - start).abs() {
+    @give_cue(if goal < start { start - step } else { start + step }, edit stadium)
+  }
+}
+
+fn Baton.give_cue(edit self, place: Place, edit stadium: Stadium) {
+  cue = Cue {
+    place,
+    is_aside: (@held?.is_aside else true) and is_by_visitors(stadium.round, place),
+  }
+
+  @held = cue
+  was_seated = stadium.is_seated()
+  stadium.cue(cue)
+
+  // The first fans of a wave set the pace for the rest.
+  if was_seated and stadium.columns.find_where(column => column != :seated) is some(id) {
+    @count = pace.lead(stadium.round, stadium.round.place_of(id))
+  }
+}
+
+fn is_by_visitors(round: Round, place: Place) -> Bool {
+  round.team_at(place - aside_margin) == :visitors
+    or round.team_at(place + aside_margin) == :visitors
+}
+
+pub fn Baton.lift(edit self) { @held = none }
+
+pub fn Baton.step(edit self) { @count = max(@count - 1, 0) }

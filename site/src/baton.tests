@@ -1,0 +1,67 @@
+import ./flight { Flight }
+
+// Conducts a wave with one hand, which drifts up to `drift` ticks ahead of the light and behind it.
+fn follow_light(round: Round, drift: F64, from: Int) -> Flight {
+  var stadium = Stadium(round), baton = Baton()
+  for tick in 0..1200 {
+    error = (drift * (F64(tick) / 20.0).sin()).to_int_clamped()
+    cue = pace.due_cue(round, max(from - tick + error, 0))
+    if baton.held?.is_aside != cue.is_aside { baton.lift() }
+    baton.sweep_to(cue.place, edit stadium)
+    stadium.step()
+    if stadium.flight is some(jump) and jump.age == jump.top_age() {
+      stadium.arch()
+      break
+    }
+  }
+
+  stadium.flight else panic("she never took off")
+}
+
+test "every bar can be cleared: following the light brings her every fan's ripple" {
+  for round in Round.all {
+    jump = follow_light(round, 0.0, pace.first_count(round))
+    expect jump.caught == 100_000
+    expect jump.verdict(round.bar) == :cleared
+  }
+}
+
+test "every bar can be cleared by a hand that drifts a sixth of a second either way" {
+  for round in Round.all {
+    expect follow_light(round, 10.0, pace.first_count(round)).verdict(round.bar) == :cleared
+  }
+}
+
+test "she falls short if the visitors get no head start" {
+  expect follow_light(:kepler, 0.0, 233).verdict(Round.kepler.bar) == :too_low
+  expect follow_light(:shackleton, 0.0, 283).verdict(Round.shackleton.bar) == :too_low
+}
+
+test "a quick stroke misses nobody on its way, but a lifted hand passes over them" {
+  var stadium = Stadium(:tranquility), baton = Baton()
+  baton.sweep_to(200, edit stadium)
+  baton.sweep_to(190, edit stadium)
+  baton.lift()
+  baton.sweep_to(100, edit stadium)
+  expect stadium.columns.count(column => column != :seated) == 2 * (17 + 7)
+}
+
+test "the count begins with the first fans to move, and later cues don't reset it" {
+  var stadium = Stadium(:tranquility), baton = Baton()
+  baton.sweep_to(260, edit stadium)
+  expect baton.count == 0
+  baton.sweep_to(220, edit stadium)
+  baton.step()
+  baton.sweep_to(100, edit stadium)
+  expect baton.count == 228
+}
+
+test "an aside may overshoot a little, and becomes a cue for everyone if it goes on" {
+  var stadium = Stadium(:kepler), baton = Baton()
+  baton.sweep_to(225, edit stadium)
+  baton.sweep_to(130, edit stadium)
+  expect stadium.columns.count(column => column is :dawdling(_)) == 80
+  expect not stadium.columns.any(column => column is :leaping(_))
+  baton.sweep_to(120, edit stadium)
+  expect stadium.columns.any(column => column is :leaping(_))
+}
