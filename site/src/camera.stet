@@ -1,0 +1,32 @@
+// The part of the world that the window shows.
+import shading { Camera2d, Vec2, Vec4, saturate, vec2, vec4 }
+import ./crater { Crater }
+
+// `pixel` is the size of one pixel, in meters.
+pub data Camera { center: Vec2, size: Vec2, pixel: F32 }
+
+// The whole stadium, with room above it for the fans to leap. `window` is in pixels.
+pub fn Camera.wide(crater: Crater, window: Vec2) -> Camera {
+  pixel = max((crater.right_rim.x - crater.left_rim.x + 14) / window.x, 60 / window.y)
+  size = window * pixel
+  middle = (crater.left_rim.x + crater.right_rim.x) / 2
+  Camera { center: vec2(middle, size.y * 0.31), size, pixel }
+}
+
+// The place in the world for a point of the window, which runs from (0, 0) to (1, 1), with y down.
+pub fn Camera.from_window(self, point: Vec2) -> Vec2 {
+  @center + (point - 0.5) * @size * vec2(1, -1)
+}
+
+// A pass's camera has y running down, so a negative height turns it over.
+pub fn Camera.for_pass(self) -> Camera2d {
+  Camera2d { top_left: @from_window(Vec2.zero()), size: @size * vec2(1, -1) }
+}
+
+pub fn Camera.to_clip(self, at: Vec2) -> Vec4 {
+  clip = (at - @center) / @size * 2
+  vec4(clip.x, clip.y, 0.5, 1)
+}
+
+// How much of a pixel is covered by a shape whose edge it's this far inside.
+pub fn Camera.coverage(self, inside: F32) -> F32 { saturate(inside / @pixel + 0.5) }

@@ -1,0 +1,50 @@
+// The page's state. It steps the world 60 times a second, and has it drawn.
+import browser
+import gpu
+import graphics
+import ./gravity
+import ./scene
+import ./world { World }
+
+const tick_ms = 1000.0 / F64(gravity.ticks_per_second)
+
+// A hidden tab gets no frames, so only this much of a gap between two is made up.
+const longest_gap_ms = 6.25 * tick_ms
+
+var world = World()
+var screen: HTMLCanvasElement? = none
+pub var has_gpu: Bool? = none
+
+pub fn show_on(canvas: HTMLCanvasElement) { @screen = canvas }
+
+// A browser may take its GPU away, as after a long sleep, and then have none for a while.
+task find_gpu {
+  loop {
+    @has_gpu = await gpu.start()
+    if @has_gpu == true {
+      await gpu.lost()
+      @has_gpu = none
+    }
+
+    await sleep(2s)
+  }
+}
+
+task play {
+  run while @has_gpu == true and @screen is some(canvas)
+
+  var last_frame = await Window.next_frame(), unspent = tick_ms / 4.0
+  loop {
+    now = await Window.next_frame()
+    unspent = min(unspent + now - last_frame, longest_gap_ms)
+    last_frame = now
+    graphics.resize_to_display(canvas)
+    @world.resize(canvas.width, canvas.height)
+    while unspent >= tick_ms {
+      @world.step()
+      unspent -= tick_ms
+    }
+
+    scene.draw(@world, canvas)
+  }
+}
