@@ -8,6 +8,10 @@ view Page() {
       role="img"
       aria-label="A stadium in a lunar crater. Drag from the rim toward the middle to make the fans leap."
       on.mount={game.show_on(element)}
+      on.pointerdown={game.press(event)}
+      on.pointermove={game.drag(event)}
+      on.pointerup={game.lift()}
+      on.pointercancel={game.lift()}
     ></canvas>
     if game.has_gpu == false { <p class="alert no-gpu">"This page needs WebGPU."</p> }
   </main>

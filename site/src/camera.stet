@@ -7,7 +7,7 @@ pub data Camera { center: Vec2, size: Vec2, pixel: F32 }
 
 // The whole stadium, with room above it for the fans to leap. `window` is in pixels.
 pub fn Camera.wide(crater: Crater, window: Vec2) -> Camera {
-  pixel = max((crater.right_rim.x - crater.left_rim.x + 14) / window.x, 60 / window.y)
+  pixel = max((crater.right_rim.x - crater.left_rim.x + 14) / window.x, 62 / window.y)
   size = window * pixel
   middle = (crater.left_rim.x + crater.right_rim.x) / 2
   Camera { center: vec2(middle, size.y * 0.31), size, pixel }

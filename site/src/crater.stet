@@ -13,11 +13,11 @@ pub data Crater { left_rim: Vec2, right_rim: Vec2, unevenness: F32 }
 // The heights of the left and right rims, and the unevenness.
 table profile(round: Round) -> (F32, F32, F32) {
   :tranquility => (13, 13, 0)
-  :copernicus  => (19, 19, 0)
-  :tycho       => (22, 6, 0)
+  :copernicus  => (18, 18, 0)
+  :tycho       => (19, 5, 0)
   :kepler      => (15, 15, 0)
   :aristarchus => (18, 11, 0.55)
-  :shackleton  => (21, 9, 0.35)
+  :shackleton  => (18, 8, 0.35)
 }
 
 pub fn Crater.new(round: Round) -> Crater {
@@ -63,7 +63,7 @@ pub fn Crater.floor_at(self, x: F32) -> F32 {
 }
 
 // How far the back of the terraces is above their front.
-pub fn Crater.terraces_at(self, x: F32) -> F32 { 13 - 10 * exp(-2.6 * @outwardness(x)) }
+pub fn Crater.terraces_at(self, x: F32) -> F32 { 11 - 8 * exp(-2.6 * @outwardness(x)) }
 
 test "each place is found again from where it's drawn" (round: Round, place: Place) {
   crater = Crater(round)

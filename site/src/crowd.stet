@@ -11,7 +11,7 @@ pub const visitors_delay = 150
 
 // Each bench leaps a little harder than the one in front, and so lands one tick after it.
 pub const seats_per_bench = 5
-pub const first_landing = 200
+pub const first_landing = 240
 pub const last_landing = first_landing + seats_per_column / seats_per_bench - 1
 
 pub type Seat = Int where 0 <= it < seats_per_column

@@ -3,8 +3,8 @@ import ./crowd
 import ./gravity { Age, Speed }
 
 // Her legs give her this speed, and each `fans_per_speed` fans' ripples add one to it.
-pub const leg_speed = 260
-const fans_per_speed = 200
+pub const leg_speed = 300
+const fans_per_speed = 250
 
 // She can hold an arch for this many ticks.
 pub const arch_ticks = 54

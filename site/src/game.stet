@@ -2,6 +2,7 @@
 import browser
 import gpu
 import graphics
+import ./fans
 import ./gravity
 import ./scene
 import ./world { World }
@@ -16,6 +17,16 @@ var screen: HTMLCanvasElement? = none
 pub var has_gpu: Bool? = none
 
 pub fn show_on(canvas: HTMLCanvasElement) { @screen = canvas }
+
+fn across(event: PointerEvent) -> F32 { F32(event.x / max(event.width, 1.0)) }
+
+pub fn press(event: PointerEvent) { @world.sweep(across(event)) }
+
+pub fn drag(event: PointerEvent) {
+  if @world.baton.held is not none { @world.sweep(across(event)) }
+}
+
+pub fn lift() { @world.lift() }
 
 // A browser may take its GPU away, as after a long sleep, and then have none for a while.
 task find_gpu {
@@ -33,6 +44,7 @@ task find_gpu {
 task play {
   run while @has_gpu == true and @screen is some(canvas)
 
+  everyone = fans.seat_everyone()
   var last_frame = await Window.next_frame(), unspent = tick_ms / 4.0
   loop {
     now = await Window.next_frame()
@@ -45,6 +57,6 @@ task play {
       unspent -= tick_ms
     }
 
-    scene.draw(@world, canvas)
+    scene.draw(@world, everyone, canvas)
   }
 }

@@ -11,7 +11,7 @@ pub const spring_length: F32 = 3
 // Everything that's behind the stadium, apart from the Earth.
 pub fn backdrop(at: Vec2, crater: Crater, camera: Camera) -> Rgb {
   in_rock = rock_height(at.x, crater) - at.y
-  if in_rock > camera.pixel { return rock_color(at, in_rock) }
+  if in_rock > camera.pixel { return rock_color(at, in_rock, crater) }
 
   in_wall = wall_height(at.x, crater) - at.y
   var color = sky.color_at(at, camera)
@@ -32,12 +32,13 @@ fn rock_height(x: F32, crater: Crater) -> F32 {
   crater.floor_at(x) - spring_length + lip
 }
 
-fn rock_color(at: Vec2, depth: F32) -> Rgb {
+fn rock_color(at: Vec2, depth: F32, crater: Crater) -> Rgb {
   grain = rough_noise(at * 0.5)
-  strata = smoothstep(0.35, 0.6, noise(vec2(at.x * 0.03, depth * 0.55 + at.y * 0.2 + grain * 0.7)))
-  stone = rgb(0.02, 0.02, 0.04).mix(rgb(0.04, 0.036, 0.062), strata)
+  layer = (at.y - crater.floor_at(at.x) * 0.6) * 0.6 + grain * 0.7
+  strata = smoothstep(0.42, 0.52, noise(vec2(at.x * 0.03, layer)))
+  stone = rgb(0.009, 0.01, 0.024).mix(rgb(0.019, 0.019, 0.04), strata)
     * (0.6 + grain * 0.8 + pebbles(at * 0.55))
-  (stone * mix(0.25, 1.2, exp(-depth * 0.12))).mix(sunlit_dust, exp(-depth * (1.5 + grain * 4)))
+  (stone * mix(0.25, 1.2, exp(-depth * 0.12))).mix(sunlit_dust, exp(-depth * (2 + grain * 7)))
 }
 
 // Stones in the rock, which are lit from the upper left.

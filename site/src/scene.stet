@@ -1,7 +1,9 @@
 // Draws the world from far to near, and then lets its bright parts glow.
 import browser
+import gpu
 import graphics { Extent, Frame, RenderPass, Texture }
 import shading { Vec2, black, exp, tanh, transparent, vec2 }
+import ./fans { Fan }
 import ./gravity
 import ./moon
 import ./sky
@@ -10,13 +12,13 @@ import ./world { World }
 // The glow is worked out in a small picture, so that it spreads as far in a window of any size.
 const glow_height = 200
 
-pub fn draw(world: World, canvas: HTMLCanvasElement) {
+pub fn draw(world: World, everyone: gpu.Buffer<Fan>, canvas: HTMLCanvasElement) {
   var frame = Frame.new(canvas)
   sharp = frame.render_to_texture(
     frame.width,
     frame.height,
     transparent,
-    (edit pass) => draw_layers(edit pass, world),
+    (edit pass) => draw_layers(edit pass, world, everyone),
   )
   smeared = blur(edit frame, sharp, vec2(1, 0))
   glow = blur(edit frame, smeared, vec2(0, 1))
@@ -25,12 +27,13 @@ pub fn draw(world: World, canvas: HTMLCanvasElement) {
   }))
 }
 
-fn draw_layers(edit pass: RenderPass, world: World) {
+fn draw_layers(edit pass: RenderPass, world: World, everyone: gpu.Buffer<Fan>) {
   (camera, crater) = (world.camera(), world.crater())
   seconds = F32(world.ticks) / gravity.ticks_per_second
   pass.camera = camera.for_pass()
   pass.fill(pixel => moon.backdrop(pixel.position_2d(), crater, camera))
   sky.draw_earth(edit pass, camera, seconds)
+  fans.draw(edit pass, everyone, world.stadium, world.deck, camera, seconds)
 }
 
 fn blur(edit frame: Frame, picture: Texture, along: Vec2) -> Texture {

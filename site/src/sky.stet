@@ -29,9 +29,9 @@ pub fn color_at(at: Vec2, camera: Camera) -> Rgb {
   galaxy = exp(-across_galaxy * across_galaxy * 16) * rough_noise(in_sky * 6).powi(3)
   pixel = camera.pixel / camera.size.y
   rgb(0.0008, 0.001, 0.003)
-    + rgb(0.026, 0.022, 0.06) * galaxy
+    + rgb(0.035, 0.028, 0.085) * galaxy
     + stars(in_sky, 13, pixel)
-    + stars(in_sky + 7, 55, pixel) * (0.1 + galaxy * 2)
+    + stars(in_sky + 7, 55, pixel) * (0.025 + galaxy * 2)
 }
 
 // One star in each cell of a grid, most of them faint.
