@@ -1,82 +1,63 @@
-import test_tabs { BrowserTab, TestColor, css, open_blank_tab, open_tab, wait }
+import test_tabs { open_tab, wait }
+import ./viewer { color, is_dark, look, open_stadium, patch, point, sweep }
 
 with test_tabs
 
-// In a window of this size, a meter of the first crater is 6 pixels, and the mat is at (317, 324).
-fn open_stadium() -> BrowserTab {
-  tab = open_blank_tab()
-  tab.add_gpu()
-  tab.resize(634, 400)
-  tab.set_frame_rate(10)
-  tab.visit("/")
-  tab.set_gpu_drawing(false)
-  wait(200ms)
-  tab
-}
-
-// Drawing in software is slow, so it's only turned on for a look.
-fn look(tab: BrowserTab) {
-  tab.set_gpu_drawing(true)
-  wait(100ms)
-  tab.set_gpu_drawing(false)
-}
-
-fn color(tab: BrowserTab, x: Int, y: Int) -> TestColor {
-  tab.color_at(css("canvas"), F64(x), F64(y))
-}
-
-fn brightness(seen: TestColor) -> Int { max(seen.r, max(seen.g, seen.b)) }
-
-test "the Earth hangs in a black sky, over gray rock" {
+test "the Earth hangs in a black sky, over terraces of bright fans and gray rock" {
   set_time_limit(5m)
   tab = open_stadium()
   look(tab)
-  (earth, rock) = (color(tab, 380, 85), color(tab, 335, 343))
+  (earth, rock) = (patch(tab, 9.0, 36.0), color(tab, -52.0, 15.2))
   expect earth.b > 150 and earth.b > earth.r
-  expect brightness(color(tab, 200, 120)) < 50
-  expect 60 < rock.r <= rock.b < 190
-}
-
-// The mean color of a few pixels, since a single one may fall between two fans.
-fn patch(tab: BrowserTab, x: Int, y: Int) -> TestColor {
-  seen = List.filled_by(6, k => color(tab, x + k - 3, y + k - 3))
-  TestColor {
-    r: seen.sum(it => it.r) / 6,
-    g: seen.sum(it => it.g) / 6,
-    b: seen.sum(it => it.b) / 6,
-    a: 255,
+  expect is_dark(patch(tab, -20.0, 30.0))
+  expect 40 < rock.r <= rock.b < 190
+  for x in [-32.0, 32.0] {
+    (front, back) = (patch(tab, x, 7.0), patch(tab, x, 14.7))
+    expect front.r > 120 and front.r > front.b + 40
+    expect back.b > 110 and back.b > back.r + 30
   }
-}
-
-fn point(tab: BrowserTab, x: Int) { tab.point_at(css("canvas"), F64(x), 230.0) }
-
-// Drags from one x to another, in so many tenths of a second.
-fn sweep(tab: BrowserTab, from: Int, to: Int, tenths: Int) {
-  point(tab, from)
-  tab.pointer_down()
-  for step in 1..=tenths {
-    wait(100ms)
-    point(tab, from + (to - from) * step / tenths)
-  }
-
-  tab.pointer_up()
 }
 
 test "swept fans rise into the sky on both sides, and come down again" {
   set_time_limit(5m)
   tab = open_stadium()
-  point(tab, 150)
-  look(tab)
-  expect patch(tab, 155, 255).r > 80
-  sweep(tab, 40, 100, 1)
+  sweep(tab, -46.0, -36.0, 1)
   wait(2s)
   look(tab)
-  expect patch(tab, 85, 125).b > 110 and patch(tab, 549, 125).b > 110
-  expect brightness(patch(tab, 70, 235)) < 70
-  expect patch(tab, 155, 255).r > 80
+  expect patch(tab, -38.0, 35.0).b > 110 and patch(tab, 38.0, 35.0).b > 110
+  expect is_dark(patch(tab, -41.0, 15.0))
+  expect patch(tab, -32.0, 7.0).r > 120
   wait(3.5s)
   look(tab)
-  expect brightness(patch(tab, 85, 125)) < 50
+  expect is_dark(patch(tab, -38.0, 35.0)) and not is_dark(patch(tab, -41.0, 15.0))
+}
+
+test "the baton throws a beam, and the pace light sets off from the rim at a ripple's speed" {
+  set_time_limit(5m)
+  tab = open_stadium()
+  look(tab)
+  expect color(tab, -45.5, 7.0).r > 200
+  point(tab, -46.4)
+  tab.pointer_down()
+  tab.pointer_up()
+  wait(1.9s)
+  point(tab, 4.0)
+  tab.pointer_down()
+  look(tab)
+  expect is_dark(color(tab, -45.5, 7.0)) and color(tab, -21.5, -3.5).r > 200
+  expect color(tab, 4.0, 2.0).r > 200
+}
+
+test "a landing sends a shining ripple down the floor to the middle" {
+  set_time_limit(5m)
+  tab = open_stadium()
+  sweep(tab, -46.0, -44.0, 1)
+  wait(5.4s)
+  look(tab)
+  expect patch(tab, -32.0, 5.7).b > 170 and patch(tab, -12.0, 0.2).b < 140
+  wait(1.6s)
+  look(tab)
+  expect patch(tab, -32.0, 5.7).b < 140 and patch(tab, -12.0, 0.2).b > 170
 }
 
 test "a browser with no GPU is told so" {

@@ -45,3 +45,16 @@ fn is_by_visitors(round: Round, place: Place) -> Bool {
 pub fn Baton.lift(edit self) { @held = none }
 
 pub fn Baton.step(edit self) { @count = max(@count - 1, 0) }
+
+// Where the pace light is: running with a wave, or waiting at the place to begin the next one.
+pub fn Baton.pace_light(self, stadium: Stadium) -> Cue? {
+  if stadium.is_at_rest() {
+    return pace.due_cue(stadium.round, pace.first_count(stadium.round))
+  }
+
+  if @count >= rounds.infield and stadium.flight is none {
+    pace.due_cue(stadium.round, @count)
+  } else {
+    none
+  }
+}

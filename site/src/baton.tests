@@ -58,10 +58,10 @@ test "the count begins with the first fans to move, and later cues don't reset i
 
 test "an aside may overshoot a little, and becomes a cue for everyone if it goes on" {
   var stadium = Stadium(:kepler), baton = Baton()
-  baton.sweep_to(225, edit stadium)
-  baton.sweep_to(130, edit stadium)
+  baton.sweep_to(-225, edit stadium)
+  baton.sweep_to(-130, edit stadium)
   expect stadium.columns.count(column => column is :dawdling(_)) == 80
   expect not stadium.columns.any(column => column is :leaping(_))
-  baton.sweep_to(120, edit stadium)
+  baton.sweep_to(-120, edit stadium)
   expect stadium.columns.any(column => column is :leaping(_))
 }

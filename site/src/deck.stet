@@ -1,5 +1,5 @@
 // How the floor looks as it bends. This only follows the ripples, and has no say in her jump.
-import shading { Vec2, exp, vec2 }
+import shading { Vec2, smoothstep, vec2 }
 import ./crater { Crater }
 import ./floor { Floor, Place }
 
@@ -23,10 +23,9 @@ pub fn Deck.point(self, place: Place, crater: Crater) -> Vec2 {
 
 // Each plank is on a spring, so it overshoots a little, and quivers after a ripple has gone by.
 pub fn Deck.follow(edit self, ripples: Floor) {
-  loads = spread_loads(ripples)
+  (loads, swell) = (spread_loads(ripples), F32(ripples.swell()))
   for index, edit plank in @planks {
-    from_middle = F32(index - floor.reach) / 15
-    mound = F32(ripples.swell()) / 50 * exp(-from_middle * from_middle)
+    mound = swell / 40 * smoothstep(30, 0, F32(index - floor.reach).abs()).powi(2)
     load = loads[index] + mound
     goal = 3.6 * load / (load + 450)
     plank.speed = (plank.speed + (goal - plank.lift) * 0.09) * 0.8

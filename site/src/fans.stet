@@ -3,14 +3,15 @@ import gpu
 import graphics { RenderPass }
 import math { pi }
 import shading {
-  Rgb, Rgba, Vec2, abs, floor, fract, mix, random, rgb, saturate, sign, sin, smoothstep, vec2,
-  white,
+  Quad, Rgb, Rgba, Vec2, abs, direction, floor, fract, mix, random, rgb, saturate, sign, sin,
+  smoothstep, vec2, white,
 }
 import ./camera { Camera }
 import ./crater { Crater }
 import ./crowd { Seat }
 import ./deck { Deck }
 import ./rounds { ColumnId }
+import ./sketch { from_line }
 import ./stadium { Stadium }
 
 const terrace_count = 12
@@ -107,9 +108,9 @@ pub fn draw(
 }
 
 // Neighbors overlap, so that no crack shows between them as the floor bends.
-fn Slice.quad(self) -> shading.Quad {
+fn Slice.quad(self) -> Quad {
   half = vec2(0, @height / 2 + 0.1)
-  shading.Quad { center: @foot + half, across: @span * 0.75, down: half }
+  Quad { center: @foot + half, across: @span * 0.75, down: half }
 }
 
 fn terrace_color(depth: F32) -> Rgba {
@@ -143,7 +144,7 @@ fn Fan.corner(self, corner: Int, slice: Slice, seconds: F32) -> (Vec2, Look)? {
     aloft,
   }
 
-  (boots + at.rotate(shading.direction(tilt)) * @height(), look)
+  (boots + at.rotate(direction(tilt)) * @height(), look)
 }
 
 // Their suits' jets only push sideways. Each terrace weaves a little after the one in front, which
@@ -165,22 +166,17 @@ fn Fan.lit_suit(self, slice: Slice, aloft: F32, seconds: F32) -> Rgb {
 fn Look.color(self) -> Rgba? {
   at = vec2(abs(@at.x), @at.y)
   helmet = (at - vec2(0, 0.79)).length() - 0.21
-  body = from_line(at, vec2(0, 0.36), vec2(0, 0.5)) - 0.17
-  leg = from_line(at, vec2(0.09, 0.3), vec2(0.12, 0.07)) - 0.075
-  arm = from_line(at, vec2(0.15, 0.54), vec2(0.35, mix(0.36, 0.85, @cheer))) - 0.06
+  body = from_line(at, vec2(0, 0.36), vec2(0, 0.5)).length() - 0.17
+  leg = from_line(at, vec2(0.09, 0.3), vec2(0.12, 0.07)).length() - 0.075
+  arm = from_line(at, vec2(0.15, 0.54), vec2(0.35, mix(0.36, 0.85, @cheer))).length() - 0.06
   cover = saturate(0.5 - min(min(helmet, body), min(leg, arm)) / @blur)
   if cover == 0 { return none }
 
-  visor = saturate(0.5 - (from_line(at, vec2(0, 0.78), vec2(0.05, 0.78)) - 0.1) / @blur)
+  visor = saturate(0.5 - (from_line(at, vec2(0, 0.78), vec2(0.05, 0.78)).length() - 0.1) / @blur)
   shade = (0.45 + at.y) * (1 - visor * 0.92 * smoothstep(0.3, 0.05, @blur))
 
   // Sunlit suits partly add up, so a sheet is brightest where it folds over itself.
   (@suit * (shade * cover)).with_alpha(cover * (1 - @aloft * 0.6))
-}
-
-fn from_line(at: Vec2, start: Vec2, end: Vec2) -> F32 {
-  along = saturate((at - start).dot(end - start) / (end - start).length_squared())
-  (at - start.mix(end, along)).length()
 }
 
 test "every seat of every column has one fan in it" {

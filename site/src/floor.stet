@@ -106,3 +106,5 @@ pub fn Floor.is_building(self) -> Bool {
 
   false
 }
+
+pub fn Floor.is_still(self) -> Bool { @made == @caught + @faded }

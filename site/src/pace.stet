@@ -17,7 +17,7 @@ pub fn first_count(round: Round) -> Int {
 // The cue to give at this count, which is where the pace light shines. It passes over the visitors,
 // waits just beyond the rim of the longer stand, and then runs down that stand.
 pub fn due_cue(round: Round, count: Size) -> Cue {
-  side = if -round.left_rim() > round.right_rim() { -1 } else { 1 }
+  side = if -round.left_rim() >= round.right_rim() { -1 } else { 1 }
   early = count - crowd.visitors_delay
   if early > 0 and round.team_at(side * early) == :visitors {
     return Cue { place: side * early, is_aside: true }

@@ -5,8 +5,11 @@ import graphics { Extent, Frame, RenderPass, Texture }
 import shading { Vec2, black, exp, tanh, transparent, vec2 }
 import ./fans { Fan }
 import ./gravity
+import ./lights
 import ./moon
+import ./sketch { Sketch }
 import ./sky
+import ./springs
 import ./world { World }
 
 // The glow is worked out in a small picture, so that it spreads as far in a window of any size.
@@ -34,6 +37,18 @@ fn draw_layers(edit pass: RenderPass, world: World, everyone: gpu.Buffer<Fan>) {
   pass.fill(pixel => moon.backdrop(pixel.position_2d(), crater, camera))
   sky.draw_earth(edit pass, camera, seconds)
   fans.draw(edit pass, everyone, world.stadium, world.deck, camera, seconds)
+  foreground(world, seconds).draw(edit pass, camera)
+}
+
+fn foreground(world: World, seconds: F32) -> Sketch {
+  var sketch = Sketch()
+  springs.draw(edit sketch, world.deck, world.stadium.round)
+  if world.baton.pace_light(world.stadium) is some(cue) {
+    lights.draw_pace(edit sketch, cue, world.crater(), seconds)
+  }
+
+  if world.baton.held is some(cue) { lights.draw_baton(edit sketch, cue, world.stadium.round) }
+  sketch
 }
 
 fn blur(edit frame: Frame, picture: Texture, along: Vec2) -> Texture {

@@ -84,3 +84,5 @@ fn Stadium.move_athlete(edit self) {
 }
 
 pub fn Stadium.is_seated(self) -> Bool { @columns.all(column => column == :seated) }
+
+pub fn Stadium.is_at_rest(self) -> Bool { @is_seated() and @floor.is_still() and @flight is none }

@@ -1,0 +1,52 @@
+// Helpers for the tests that open the page and look at it. They take places in meters from the
+// athlete's mat. In their window a meter is 6 pixels, and an even crater's mat is at (330, 301).
+import test_tabs { BrowserTab, TestColor, css, open_blank_tab, wait }
+
+pub fn open_stadium() -> BrowserTab {
+  tab = open_blank_tab()
+  tab.add_gpu()
+  tab.resize(660, 372)
+  tab.set_frame_rate(10)
+  tab.visit("/")
+  tab.set_gpu_drawing(false)
+  wait(200ms)
+  tab
+}
+
+// Drawing in software is slow, so it's only turned on for one frame at a time.
+pub fn look(tab: BrowserTab) {
+  tab.set_gpu_drawing(true)
+  wait(100ms)
+  tab.set_gpu_drawing(false)
+}
+
+pub fn color(tab: BrowserTab, x: F64, y: F64) -> TestColor {
+  tab.color_at(css("canvas"), 330.0 + x * 6.0, 301.3 - y * 6.0)
+}
+
+// The mean color of a few pixels, since a single one may fall on a star or between two fans.
+pub fn patch(tab: BrowserTab, x: F64, y: F64) -> TestColor {
+  seen = List.filled_by(5, k => color(tab, x + F64(k - 2) / 5.0, y + F64(k - 2) / 5.0))
+  TestColor {
+    r: seen.sum(it => it.r) / 5,
+    g: seen.sum(it => it.g) / 5,
+    b: seen.sum(it => it.b) / 5,
+    a: 255,
+  }
+}
+
+pub fn is_dark(seen: TestColor) -> Bool { max(seen.r, max(seen.g, seen.b)) < 70 }
+
+pub fn point(tab: BrowserTab, x: F64) { tab.point_at(css("canvas"), 330.0 + x * 6.0, 230.0) }
+
+// Drags from one place to another, in so many tenths of a second.
+pub fn sweep(tab: BrowserTab, from: F64, to: F64, tenths: Int) {
+  point(tab, from)
+  tab.pointer_down()
+  for step in 1..=tenths {
+    wait(100ms)
+    point(tab, from + (to - from) * F64(step) / F64(tenths))
+  }
+
+  tab.pointer_up()
+}
