@@ -1,5 +1,5 @@
-import test_tabs { open_tab, wait }
-import ./viewer { color, is_dark, look, open_stadium, patch, point, sweep }
+import test_tabs { css, open_tab, wait }
+import ./viewer { color, conduct, is_dark, is_white, look, open_stadium, patch, point, sweep }
 
 with test_tabs
 
@@ -58,6 +58,40 @@ test "a landing sends a shining ripple down the floor to the middle" {
   wait(1.6s)
   look(tab)
   expect patch(tab, -32.0, 5.7).b < 140 and patch(tab, -12.0, 0.2).b > 170
+}
+
+test "she leaves her mat, and at the top a green ring calls for the press that arches her" {
+  set_time_limit(5m)
+  tab = open_stadium()
+  look(tab)
+  expect is_white(color(tab, 0.0, 2.5))
+  conduct(tab)
+  wait(10.3s)
+  look(tab)
+
+  // The camera has closed in, so these are only places in the window, where she's in the middle.
+  ring = color(tab, -9.9, 20.6)
+  expect ring.g > 220 and ring.r < 170
+  expect color(tab, 0.0, 20.6).r > 150 and color(tab, -4.5, 18.3).r < 70
+  tab.pointer_down()
+  tab.pointer_up()
+  wait(200ms)
+  look(tab)
+  expect is_dark(color(tab, -9.9, 20.6)) and color(tab, -4.5, 18.3).r > 150
+}
+
+test "a tall window shows the bar at its height, with the rival beside it" {
+  set_time_limit(5m)
+  tab = open_stadium()
+
+  // Now a meter is 5 pixels, and the mat is at (264, 486).
+  tab.resize(528, 600)
+  look(tab)
+  (bar, rival) =
+    (tab.color_at(css("canvas"), 264.0, 111.0), tab.color_at(css("canvas"), 230.0, 98.0))
+  expect bar.r > 180 and bar.g < 150
+  expect rival.r > 130 and rival.b < 110
+  expect is_dark(tab.color_at(css("canvas"), 264.0, 135.0))
 }
 
 test "a browser with no GPU is told so" {

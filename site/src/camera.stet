@@ -1,6 +1,13 @@
 // The part of the world that the window shows.
-import shading { Camera2d, Vec2, Vec4, saturate, vec2, vec4 }
-import ./crater { Crater }
+import shading { Camera2d, Vec2, Vec4, saturate, smoothstep, vec2, vec4 }
+import ./crater { Crater, meters }
+import ./flight { Flight }
+
+// A jump that's lower than this, in millimeters, fits in the wide view.
+pub const followed_height = 45_000
+
+// A close-up shows this many meters along the window's shorter side.
+const close_up: F32 = 20
 
 // `pixel` is the size of one pixel, in meters.
 pub data Camera { center: Vec2, size: Vec2, pixel: F32 }
@@ -11,6 +18,25 @@ pub fn Camera.wide(crater: Crater, window: Vec2) -> Camera {
   size = window * pixel
   middle = (crater.left_rim.x + crater.right_rim.x) / 2
   Camera { center: vec2(middle, size.y * 0.31), size, pixel }
+}
+
+// Climbs with her, and closes in at the top of her flight and again as she lands.
+pub fn Camera.following(self, jump: Flight, bar: Int) -> Camera {
+  if jump.top_height() < followed_height { return self }
+
+  (age, top, landing) = (F32(jump.age), F32(jump.top_age()), F32(jump.speed()))
+  attention = smoothstep(0, 90, age) * smoothstep(0, -70, age - landing - flight.rest_ticks)
+  (near_top, near_mat) =
+    (smoothstep(top, 60, (age - top).abs()), smoothstep(-30, 50, age - landing))
+
+  // The view stays wide enough to keep the bar in sight, unless that's a long way off.
+  gap = meters(bar - jump.top_height())
+  to_bar = gap * smoothstep(30, 24, gap.abs()) * near_top
+  closest = (close_up + to_bar.abs()) / min(@size.x, @size.y)
+  zoom = closest.pow(max(near_top, near_mat) * attention)
+  focus = vec2(0, max(meters(jump.height()) + to_bar * 0.4 * near_top, @center.y * zoom))
+  center = focus + (@center - focus) * ((1 - attention) * zoom)
+  Camera { center, size: @size * zoom, pixel: @pixel * zoom }
 }
 
 // The place in the world for a point of the window, which runs from (0, 0) to (1, 1), with y down.

@@ -10,7 +10,7 @@ const fans_per_speed = 250
 pub const arch_ticks = 54
 
 // She takes this long to get up again after she lands.
-pub const rest_ticks = 170
+pub const rest_ticks = 200
 
 // The number of fans whose ripples were under her as she took off.
 pub type Caught = Int where 0 <= it <= crowd.fan_count
@@ -42,6 +42,14 @@ pub fn Flight.top_height(self) -> Int { best_height(@caught) }
 pub fn Flight.height(self) -> Int { max(gravity.height(@speed(), @age), 0) }
 pub fn Flight.has_landed(self) -> Bool { @age >= @speed() }
 pub fn Flight.can_arch(self) -> Bool { @arched_at is none and not @has_landed() }
+
+// How long until an arch would last to the top. It's 0 or less from then on.
+pub fn Flight.ticks_until_arch(self) -> Int { @top_age() - arch_ticks - @age }
+
+// Whether she's still rising toward a bar that she can reach, and has her press left.
+pub fn Flight.awaits_arch(self, bar: Int) -> Bool {
+  @can_arch() and @age <= @top_age() and @top_height() >= bar
+}
 
 // The flight one tick later, or none once she's ready for another.
 pub fn Flight.next(self) -> Flight? {

@@ -40,3 +40,14 @@ test "she rests on the mat, and then the flight is over" {
   expect flight.height() == 0
   expect flight.next() is none
 }
+
+test "the ring is green just when a press would take her over" (caught: Caught) {
+  var flight = Flight(caught)
+  while flight.next() is some(later) {
+    var pressed = copy flight
+    pressed.arch()
+    is_green = flight.awaits_arch(30_000) and flight.ticks_until_arch() <= 0
+    expect is_green == (pressed.verdict(30_000) == :cleared)
+    flight = later
+  }
+}

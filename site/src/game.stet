@@ -20,7 +20,7 @@ pub fn show_on(canvas: HTMLCanvasElement) { @screen = canvas }
 
 fn across(event: PointerEvent) -> F32 { F32(event.x / max(event.width, 1.0)) }
 
-pub fn press(event: PointerEvent) { @world.sweep(across(event)) }
+pub fn press(event: PointerEvent) { @world.press(across(event)) }
 
 pub fn drag(event: PointerEvent) {
   if @world.baton.held is not none { @world.sweep(across(event)) }

@@ -1,6 +1,8 @@
 // The Moon itself: the far wall of the crater, and the near rock, which is cut away to show the
 // springs.
-import shading { Rgb, Vec2, abs, exp, floor, mix, noise, rgb, saturate, smoothstep, vec2 }
+import shading {
+  Rgb, Rgba, Vec2, abs, exp, floor, mix, noise, rgb, saturate, smoothstep, transparent, vec2,
+}
 import ./camera { Camera }
 import ./crater { Crater }
 import ./sky { cell_random, rough_noise }
@@ -8,18 +10,15 @@ import ./sky { cell_random, rough_noise }
 // The gap between the floor and the rock under it.
 pub const spring_length: F32 = 3
 
-// Everything that's behind the stadium, apart from the Earth.
-pub fn backdrop(at: Vec2, crater: Crater, camera: Camera) -> Rgb {
+// The color is premultiplied, and clear where the sky shows.
+pub fn color_at(at: Vec2, crater: Crater, camera: Camera) -> Rgba {
   in_rock = rock_height(at.x, crater) - at.y
-  if in_rock > camera.pixel { return rock_color(at, in_rock, crater) }
+  if in_rock > camera.pixel { return rock_color(at, in_rock, crater).opaque() }
 
   in_wall = wall_height(at.x, crater) - at.y
-  var color = sky.color_at(at, camera)
-  if in_wall > -camera.pixel {
-    color = color.mix(wall_color(at, in_wall, crater), camera.coverage(in_wall))
-  }
-
-  color.mix(sunlit_dust, camera.coverage(in_rock))
+  if in_wall < -camera.pixel { return transparent }
+  wall = wall_color(at, in_wall, crater).mix(sunlit_dust, camera.coverage(in_rock))
+  wall.opaque() * camera.coverage(in_wall)
 }
 
 const sunlit_dust = rgb(0.3, 0.29, 0.33)

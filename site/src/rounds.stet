@@ -13,10 +13,10 @@ pub type ColumnId = Int where 0 <= it < crowd.column_count
 
 // `bar` is in millimeters. The visitors sit from the first place in `visitors` up to the second.
 pub table Round | title: Str    | rival: Str                | bar: Int | left_columns: Int | visitors: (Int, Int) {
-  tranquility   | "Tranquility" | "Pip Okafor of Ceres"     | 60_000   | 200               | (0, 0)
-  copernicus    | "Copernicus"  | "Ines Valk of Europa"     | 80_000   | 200               | (0, 0)
-  tycho         | "Tycho"       | "Juno Adeyemi of Titan"   | 92_000   | 270               | (0, 0)
-  kepler        | "Kepler"      | "Mara Sato of Mars"       | 99_000   | 200               | (-219, -139)
+  tranquility   | "Tranquility" | "Pip Okafor of Ceres"     | 75_000   | 200               | (0, 0)
+  copernicus    | "Copernicus"  | "Ines Valk of Europa"     | 88_000   | 200               | (0, 0)
+  tycho         | "Tycho"       | "Juno Adeyemi of Titan"   | 95_000   | 270               | (0, 0)
+  kepler        | "Kepler"      | "Mara Sato of Mars"       | 100_000  | 200               | (-219, -139)
   aristarchus   | "Aristarchus" | "Wren Castillo of Io"     | 104_000  | 140               | (0, 0)
   shackleton    | "Shackleton"  | "Vega Lindqvist of Pluto" | 108_000  | 250               | (-255, -190)
 }

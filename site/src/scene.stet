@@ -4,12 +4,10 @@ import gpu
 import graphics { Extent, Frame, RenderPass, Texture }
 import shading { Vec2, black, exp, tanh, transparent, vec2 }
 import ./fans { Fan }
+import ./foreground
 import ./gravity
-import ./lights
 import ./moon
-import ./sketch { Sketch }
 import ./sky
-import ./springs
 import ./world { World }
 
 // The glow is worked out in a small picture, so that it spreads as far in a window of any size.
@@ -34,21 +32,11 @@ fn draw_layers(edit pass: RenderPass, world: World, everyone: gpu.Buffer<Fan>) {
   (camera, crater) = (world.camera(), world.crater())
   seconds = F32(world.ticks) / gravity.ticks_per_second
   pass.camera = camera.for_pass()
-  pass.fill(pixel => moon.backdrop(pixel.position_2d(), crater, camera))
+  pass.fill(pixel => sky.color_at(pixel.position_2d(), camera))
   sky.draw_earth(edit pass, camera, seconds)
+  pass.fill_with_alpha(:premultiplied, pixel => moon.color_at(pixel.position_2d(), crater, camera))
   fans.draw(edit pass, everyone, world.stadium, world.deck, camera, seconds)
-  foreground(world, seconds).draw(edit pass, camera)
-}
-
-fn foreground(world: World, seconds: F32) -> Sketch {
-  var sketch = Sketch()
-  springs.draw(edit sketch, world.deck, world.stadium.round)
-  if world.baton.pace_light(world.stadium) is some(cue) {
-    lights.draw_pace(edit sketch, cue, world.crater(), seconds)
-  }
-
-  if world.baton.held is some(cue) { lights.draw_baton(edit sketch, cue, world.stadium.round) }
-  sketch
+  foreground.sketch_of(world, seconds).draw(edit pass, camera)
 }
 
 fn blur(edit frame: Frame, picture: Texture, along: Vec2) -> Texture {

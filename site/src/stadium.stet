@@ -1,8 +1,9 @@
 // The crowd, the floor and the athlete, joined together. Landings are all that strike the floor,
 // and the floor is all that launches her.
 import ./crowd { Column }
-import ./flight { Flight }
+import ./flight { Flight, Verdict }
 import ./floor { Floor }
+import ./gravity { Age }
 import ./rounds { Cue, Round }
 
 // She rides out any swell that's smaller than this.
@@ -86,3 +87,9 @@ fn Stadium.move_athlete(edit self) {
 pub fn Stadium.is_seated(self) -> Bool { @columns.all(column => column == :seated) }
 
 pub fn Stadium.is_at_rest(self) -> Bool { @is_seated() and @floor.is_still() and @flight is none }
+
+// Her jump's verdict, once everyone has seen it, and the ticks since they did.
+pub fn Stadium.outcome(self) -> (Verdict, Age)? {
+  jump = try @flight
+  (jump.verdict(@round.bar), try Age.of(jump.age - jump.judged_at(@round.bar)))
+}

@@ -50,3 +50,8 @@ pub fn sweep(tab: BrowserTab, from: F64, to: F64, tenths: Int) {
 
   tab.pointer_up()
 }
+
+// Sweeps the first crater from its rim to its middle, at the speed of a ripple.
+pub fn conduct(tab: BrowserTab) { sweep(tab, -46.4, -5.6, 34) }
+
+pub fn is_white(seen: TestColor) -> Bool { min(seen.r, min(seen.g, seen.b)) > 170 }

@@ -1,0 +1,52 @@
+// Gathers all that's drawn in strokes, from far to near.
+import shading { smoothstep }
+import ./athlete
+import ./lights
+import ./sketch { Sketch }
+import ./springs
+import ./stadium { Stadium }
+import ./uprights
+import ./world { World }
+
+pub fn sketch_of(world: World, seconds: F32) -> Sketch {
+  round = world.stadium.round
+  var sketch = Sketch()
+  uprights.draw_masts(edit sketch)
+  uprights.draw_rival(edit sketch, round, rivals_glee(world.stadium), seconds)
+  springs.draw(edit sketch, world.deck, round)
+  draw_jump(edit sketch, world.stadium, world.deck.lift_at(0), seconds)
+  uprights.draw_mat(edit sketch, world.deck.lift_at(0))
+  if world.baton.pace_light(world.stadium) is some(cue) {
+    lights.draw_pace(edit sketch, cue, world.crater(), seconds)
+  }
+
+  if world.baton.held is some(cue) { lights.draw_baton(edit sketch, cue, round) }
+  sketch
+}
+
+fn rivals_glee(stadium: Stadium) -> F32 {
+  (verdict, since) = stadium.outcome() else return 0
+  smoothstep(0, 20, F32(since)) * (if verdict == :cleared { -1 } else { 1 })
+}
+
+// She goes up in front of the bar, and comes down behind it if she's cleared it.
+fn draw_jump(edit sketch: Sketch, stadium: Stadium, ground: F32, seconds: F32) {
+  round = stadium.round
+  her = if stadium.flight is some(jump) {
+    athlete.jumping(jump, round.bar, ground)
+  } else {
+    athlete.waiting(ground, seconds)
+  }
+
+  is_behind = stadium.flight is some(jump)
+    and jump.age > jump.top_age()
+    and jump.verdict(round.bar) == :cleared
+  knocked = if stadium.outcome() is some((:arched_early | :not_arched, since)) { since } else { 0 }
+
+  if is_behind { her.draw(edit sketch) }
+  uprights.draw_bar(edit sketch, round, knocked)
+  if not is_behind { her.draw(edit sketch) }
+  if stadium.flight is some(jump) and jump.awaits_arch(round.bar) {
+    athlete.draw_arch_cue(edit sketch, jump, her.hips)
+  }
+}
