@@ -10,8 +10,8 @@ view Page() {
       on.mount={game.show_on(element)}
       on.pointerdown={game.press(event)}
       on.pointermove={game.drag(event)}
-      on.pointerup={game.lift()}
-      on.pointercancel={game.lift()}
+      on.pointerup={game.lift(event)}
+      on.pointercancel={game.lift(event)}
     ></canvas>
     if game.has_gpu == false { <p class="alert no-gpu">"This page needs WebGPU."</p> }
   </main>

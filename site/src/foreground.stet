@@ -9,18 +9,19 @@ import ./uprights
 import ./world { World }
 
 pub fn sketch_of(world: World, seconds: F32) -> Sketch {
-  round = world.stadium.round
+  (stadium, baton) = (world.contest.stadium, world.contest.baton)
+  round = stadium.round
   var sketch = Sketch()
   uprights.draw_masts(edit sketch)
-  uprights.draw_rival(edit sketch, round, rivals_glee(world.stadium), seconds)
+  uprights.draw_rival(edit sketch, round, rivals_glee(stadium), seconds)
   springs.draw(edit sketch, world.deck, round)
-  draw_jump(edit sketch, world.stadium, world.deck.lift_at(0), seconds)
+  draw_jump(edit sketch, stadium, world.deck.lift_at(0), seconds)
   uprights.draw_mat(edit sketch, world.deck.lift_at(0))
-  if world.baton.pace_light(world.stadium) is some(cue) {
+  if baton.pace_light(stadium) is some(cue) {
     lights.draw_pace(edit sketch, cue, world.crater(), seconds)
   }
 
-  if world.baton.held is some(cue) { lights.draw_baton(edit sketch, cue, round) }
+  if baton.held is some(cue) { lights.draw_baton(edit sketch, cue, round) }
   sketch
 }
 

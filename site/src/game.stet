@@ -16,17 +16,26 @@ var world = World()
 var screen: HTMLCanvasElement? = none
 pub var has_gpu: Bool? = none
 
+// Of several fingers, only the latest conducts. Otherwise the baton would sweep between them.
+var conducting_pointer = 0
+
 pub fn show_on(canvas: HTMLCanvasElement) { @screen = canvas }
 
 fn across(event: PointerEvent) -> F32 { F32(event.x / max(event.width, 1.0)) }
 
-pub fn press(event: PointerEvent) { @world.press(across(event)) }
-
-pub fn drag(event: PointerEvent) {
-  if @world.baton.held is not none { @world.sweep(across(event)) }
+pub fn press(event: PointerEvent) {
+  if event.button != 0 { return }
+  @conducting_pointer = event.id
+  @world.press(across(event))
 }
 
-pub fn lift() { @world.lift() }
+pub fn drag(event: PointerEvent) {
+  if event.id == @conducting_pointer { @world.drag(across(event)) }
+}
+
+pub fn lift(event: PointerEvent) {
+  if event.id == @conducting_pointer { @world.contest.lift() }
+}
 
 // A browser may take its GPU away, as after a long sleep, and then have none for a while.
 task find_gpu {

@@ -23,8 +23,10 @@ pub fn draw(world: World, everyone: gpu.Buffer<Fan>, canvas: HTMLCanvasElement) 
   )
   smeared = blur(edit frame, sharp, vec2(1, 0))
   glow = blur(edit frame, smeared, vec2(0, 1))
+  brightness = world.brightness()
   frame.render_to_screen(black, (edit pass) => pass.fill(pixel => {
-    (pixel.sample(sharp, pixel.uv) + pixel.sample(glow, pixel.uv) * 0.22).rgb().map(tanh)
+    light = pixel.sample(sharp, pixel.uv) + pixel.sample(glow, pixel.uv) * 0.22
+    light.rgb().map(tanh) * brightness
   }))
 }
 
@@ -35,7 +37,7 @@ fn draw_layers(edit pass: RenderPass, world: World, everyone: gpu.Buffer<Fan>) {
   pass.fill(pixel => sky.color_at(pixel.position_2d(), camera))
   sky.draw_earth(edit pass, camera, seconds)
   pass.fill_with_alpha(:premultiplied, pixel => moon.color_at(pixel.position_2d(), crater, camera))
-  fans.draw(edit pass, everyone, world.stadium, world.deck, camera, seconds)
+  fans.draw(edit pass, everyone, world.contest.stadium, world.deck, camera, seconds)
   foreground.sketch_of(world, seconds).draw(edit pass, camera)
 }
 

@@ -9,7 +9,7 @@ pub fn open_stadium() -> BrowserTab {
   tab.set_frame_rate(10)
   tab.visit("/")
   tab.set_gpu_drawing(false)
-  wait(200ms)
+  wait(500ms)
   tab
 }
 

@@ -1,26 +1,36 @@
-// All that changes as the page runs. None of it is on the GPU, so it outlasts the loss of one.
-import shading { Vec2, vec2 }
-import ./baton { Baton }
+// The contest, and how it looks just now. None of this is on the GPU, so it outlasts the loss of
+// one.
+import shading { Vec2, smoothstep, vec2 }
 import ./camera { Camera }
+import ./contest { Contest }
 import ./crater { Crater }
 import ./deck { Deck }
-import ./stadium { Stadium }
+import ./flight
+import ./floor { Place }
+
+// The picture takes this many ticks to fade between craters.
+const fade_ticks = 20
 
 pub type World {
-  pub readonly stadium: Stadium,
-  pub readonly baton: Baton = Baton(),
+  pub contest: Contest = Contest(),
   pub readonly deck: Deck = Deck(),
   pub readonly ticks: Int = 0,
   window: Vec2 = vec2(1280, 800),
 }
 
-pub fn World.new() -> World { World { stadium: Stadium(:tranquility) } }
+pub fn World.new() -> World { World {} }
 
-pub fn World.crater(self) -> Crater { Crater(@stadium.round) }
+pub fn World.crater(self) -> Crater { Crater(@contest.stadium.round) }
 
 pub fn World.camera(self) -> Camera {
   wide = Camera.wide(@crater(), @window)
-  if @stadium.flight is some(jump) { wide.following(jump, @stadium.round.bar) } else { wide }
+  jump = @contest.stadium.flight else return wide
+  wide.following(jump, @contest.stadium.round.bar)
+}
+
+pub fn World.brightness(self) -> F32 {
+  jump = @contest.winning_jump() else return smoothstep(-4, fade_ticks, F32(@contest.round_age))
+  smoothstep(-4, fade_ticks, F32(jump.speed() + flight.rest_ticks - jump.age))
 }
 
 pub fn World.resize(edit self, width: Int, height: Int) {
@@ -28,27 +38,24 @@ pub fn World.resize(edit self, width: Int, height: Int) {
 }
 
 // `across` runs from 0 at the left of the window to 1 at the right.
-pub fn World.sweep(edit self, across: F32) {
-  place = @crater().place_at(@camera().from_window(vec2(across, 0)).x)
-  @baton.sweep_to(place, edit @stadium)
+fn World.place_under(self, across: F32) -> Place {
+  @crater().place_at(@camera().from_window(vec2(across, 0)).x)
 }
 
 // A press arches her back if she's on her way to the bar, and otherwise begins a stroke.
 pub fn World.press(edit self, across: F32) {
-  is_soaring = @stadium.flight is some(jump)
+  is_soaring = @contest.stadium.flight is some(jump)
     and jump.can_arch()
     and jump.top_height() >= camera.followed_height
-  @arch()
-  if not is_soaring { @sweep(across) }
+  @contest.arch()
+  if not is_soaring { @contest.begin_stroke(@place_under(across)) }
 }
 
-pub fn World.arch(edit self) { @stadium.arch() }
-
-pub fn World.lift(edit self) { @baton.lift() }
+pub fn World.drag(edit self, across: F32) { @contest.drag(@place_under(across)) }
 
 pub fn World.step(edit self) {
+  if @contest.round_age == 0 { @deck = Deck() }
   @ticks += 1
-  @stadium.step()
-  @baton.step()
-  @deck.follow(@stadium.floor)
+  @contest.step()
+  @deck.follow(@contest.stadium.floor)
 }

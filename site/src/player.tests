@@ -1,0 +1,28 @@
+// Helpers for the tests that play a contest without a page.
+import ./contest { Contest }
+
+pub fn run(edit contest: Contest, ticks: Int) {
+  for _ in 0..ticks { contest.step() }
+}
+
+// Sweeps from the left rim to the middle at so many cells a tick, and waits until she takes off.
+pub fn launch(edit contest: Contest, speed: F64) {
+  var place = F64(contest.stadium.round.left_rim() - 3)
+  contest.begin_stroke(place.to_int_clamped())
+  while contest.stadium.flight is none {
+    contest.step()
+    place = min(place + speed, 0.0)
+    contest.drag(place.to_int_clamped())
+  }
+
+  contest.lift()
+}
+
+pub fn arch_at_top(edit contest: Contest) {
+  while contest.stadium.flight is some(jump) and jump.age < jump.top_age() { contest.step() }
+  contest.arch()
+}
+
+pub fn land(edit contest: Contest) {
+  while contest.stadium.flight is not none { contest.step() }
+}

@@ -1,0 +1,29 @@
+// What the player has achieved so far.
+import ./flight { Flight }
+import ./rounds { Round }
+
+// `best` is her greatest height, in millimeters, on a jump that cleared its bar.
+pub type Scorecard {
+  pub readonly cleared: Set<Round> = Set(),
+  pub readonly misses: Int = 0,
+  pub readonly best: Int = 0,
+}
+
+pub fn Scorecard.new() -> Scorecard { Scorecard {} }
+
+pub fn Scorecard.record(edit self, round: Round, jump: Flight) {
+  // A round is won only by clearing its bar, and stays won.
+  spec is_cleared = jump.verdict(round.bar) == :cleared
+  claim every other: Round {
+    @cleared.has(other) == ((old @cleared).has(other) or (other == round and is_cleared))
+  }
+
+  if jump.verdict(round.bar) == :cleared {
+    _ = @cleared.add(round)
+    @best = max(@best, jump.top_height())
+  } else {
+    @misses += 1
+  }
+}
+
+pub fn Scorecard.is_champion(self) -> Bool { Round.all.all(round => @cleared.has(round)) }
