@@ -1,6 +1,38 @@
 @import "stet/look";
 @palette { color: #ffc94d; gray: cool }
 
-html, body { margin: 0; height: 100%; overflow: hidden; background: black; }
-canvas { position: fixed; inset: 0; width: 100%; height: 100%; touch-action: none; cursor: pointer; }
+:root { --gold: #ffc94d; --haze: #c4c8e4; }
+
+html, body { margin: 0; height: 100%; overflow: hidden; background: black; user-select: none; -webkit-user-select: none; }
+canvas { position: fixed; inset: 0; width: 100%; height: 100%; touch-action: none; cursor: pointer; outline: none; }
 .no-gpu { position: fixed; inset: 40% 1rem auto; width: fit-content; margin: auto; }
+
+/* Everything but the buttons lets the pointer through to the stadium. */
+header, .remark, .altimeter { position: fixed; pointer-events: none; text-shadow: 0 1px 3px black, 0 0 14px black; }
+header button { pointer-events: auto; }
+
+header { inset: 1rem 1.25rem auto; display: flex; flex-wrap: wrap; gap: 0.6rem 2rem; justify-content: space-between; align-items: start; }
+h1, h2 { margin: 0; color: white; font-weight: 900; font-style: italic; line-height: 1.15; }
+h1 { font-size: 1.5rem; text-transform: uppercase; letter-spacing: 0.03em; }
+hgroup p { margin: 0; color: var(--haze); }
+hgroup .score { display: flex; gap: 0.3em; align-items: center; color: var(--gold); }
+
+nav { display: flex; flex-wrap: wrap; gap: 0.3rem; }
+nav button { min-width: 2.1rem; height: 2.1rem; min-height: 0; padding: 0; border: 1px solid #ffffff30; border-radius: 2rem; background: #10122a99; color: var(--haze); text-shadow: none; }
+nav button:hover { border-color: white; }
+.round[aria-pressed="true"] { border: 2px solid white; color: white; }
+.round.won { background: var(--gold); color: #241800; }
+
+.remark { inset: auto 1rem 2vh; text-align: center; }
+.remark h2 { font-size: clamp(1.05rem, 3.4vmin, 2rem); }
+.remark p { margin: 0.2em 0 0; font-size: clamp(0.85rem, 2vmin, 1.15rem); color: var(--haze); }
+.remark:not(.calm) h2 { font-size: clamp(1.6rem, 6.5vmin, 4rem); }
+.remark.good h2 { color: #8dffa8; }
+.remark.bad h2 { color: #ff9c8a; }
+
+.altimeter { inset: 24% auto 22% 2rem; border-left: 2px solid #ffffff40; opacity: 0; transition: opacity 0.4s; }
+.altimeter.shown { opacity: 1; }
+.altimeter span { position: absolute; translate: 0 50%; }
+.bar-mark { left: -16px; width: 30px; height: 4px; border-radius: 2px; background: repeating-linear-gradient(90deg, #ff4a5a 0 6px, white 6px 12px); }
+.her-mark { left: -6px; display: flex; gap: 1rem; align-items: center; white-space: nowrap; color: white; font-size: 1.15rem; font-weight: 700; font-variant-numeric: tabular-nums; }
+.her-mark::before { content: ""; width: 10px; height: 10px; border-radius: 50%; background: var(--gold); }

@@ -1,4 +1,4 @@
-import test_tabs { css, open_tab, wait }
+import test_tabs { becomes_true, css, open_tab, wait }
 import ./viewer { color, conduct, is_dark, is_white, look, open_stadium, patch, point, sweep }
 
 with test_tabs
@@ -92,6 +92,24 @@ test "a tall window shows the bar at its height, with the rival beside it" {
   expect bar.r > 180 and bar.g < 150
   expect rival.r > 130 and rival.b < 110
   expect is_dark(tab.color_at(css("canvas"), 264.0, 135.0))
+}
+
+test "the page calls a winning jump, scores it, and moves on to the next round" {
+  set_time_limit(5m)
+  tab = open_stadium()
+  expect tab.texts(css("hgroup p")) == ["Tranquility · bar at 75.0 m"]
+  expect tab.is_visible("Drag from the rim to the middle")
+  conduct(tab)
+  wait(5.5s)
+  expect tab.is_visible("She caught 100,000 ripples")
+  expect becomes_true(6s, () => tab.is_visible("Arch now!"))
+  tab.press("space")
+  expect becomes_true(1s, () => tab.texts(css(".her-mark")) == ["122.4 m"])
+  wait(5s)
+  expect tab.is_visible("She's over!")
+  wait(5s)
+  expect tab.texts(css("hgroup p")) == ["Copernicus · bar at 88.0 m", "Best 122.5 m · 0 misses"]
+  expect tab.texts(css(".won")) == ["1"]
 }
 
 test "a browser with no GPU is told so" {

@@ -1,6 +1,7 @@
 // The conductor's hand. It turns strokes into cues, and keeps the count for the pace light.
 import ./floor { Place }
 import ./pace
+import ./review { Review }
 import ./rounds { Cue, Round }
 import ./stadium { Stadium }
 
@@ -9,7 +10,11 @@ import ./stadium { Stadium }
 const aside_margin = 12
 
 // `held` is the latest cue of the stroke that's under way. `count` is 0 between waves.
-pub type Baton { pub readonly held: Cue? = none, pub readonly count: Size = 0 }
+pub type Baton {
+  pub readonly held: Cue? = none,
+  pub readonly count: Size = 0,
+  pub readonly review: Review = Review(),
+}
 
 pub fn Baton.new() -> Baton { Baton {} }
 
@@ -28,13 +33,18 @@ fn Baton.give_cue(edit self, place: Place, edit stadium: Stadium) {
   }
 
   @held = cue
-  was_seated = stadium.is_seated()
-  stadium.cue(cue)
+  stirred = stadium.stirred_by(cue)
 
   // The first fans of a wave set the pace for the rest.
-  if was_seated and stadium.columns.find_where(column => column != :seated) is some(id) {
-    @count = pace.lead(stadium.round, stadium.round.place_of(id))
+  if stirred.first() is some(first) and stadium.is_seated() {
+    (@count, @review) = (pace.lead(stadium.round, first), Review())
   }
+
+  for seats in stirred {
+    @review.note(stadium.round.team_at(seats), pace.lead(stadium.round, seats) - @count)
+  }
+
+  stadium.cue(cue)
 }
 
 fn is_by_visitors(round: Round, place: Place) -> Bool {

@@ -2,6 +2,7 @@
 import ./baton { Baton }
 import ./flight { Flight }
 import ./floor { Place }
+import ./review { Fault }
 import ./rounds { Cue, Round }
 import ./scorecard { Scorecard }
 import ./stadium { Stadium }
@@ -11,11 +12,13 @@ const celebration_lead = 110
 
 // `aim` is where the pointer is being held, and `round_age` is the ticks since this crater
 // appeared.
+// `fault` is the worst one of the wave that last launched her.
 pub type Contest {
   pub readonly stadium: Stadium = Stadium(:tranquility),
   pub readonly baton: Baton = Baton(),
   pub readonly scorecard: Scorecard = Scorecard(),
   pub readonly round_age: Int = 0,
+  pub readonly fault: Fault = :left_seated,
   aim: Place? = none,
 }
 
@@ -63,6 +66,7 @@ pub fn Contest.step(edit self) {
   @round_age += 1
   @baton.step()
   @stadium.step()
+  if @stadium.flight?.age == 0 { @fault = @baton.review.worst_fault() }
   if @stadium.flight is some(jump) and @stadium.outcome() is some((_, 0)) {
     @scorecard.record(@stadium.round, jump)
   }

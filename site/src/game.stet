@@ -2,8 +2,10 @@
 import browser
 import gpu
 import graphics
+import ./commentary
 import ./fans
 import ./gravity
+import ./rounds { Round }
 import ./scene
 import ./world { World }
 
@@ -18,6 +20,11 @@ pub var has_gpu: Bool? = none
 
 // Of several fingers, only the latest conducts. Otherwise the baton would sweep between them.
 var conducting_pointer = 0
+
+pub live round = @world.contest.stadium.round
+pub live scorecard = @world.contest.scorecard
+pub live height = @world.contest.stadium.flight?.height() else 0
+pub live remark = commentary.remark_on(@world.contest)
 
 pub fn show_on(canvas: HTMLCanvasElement) { @screen = canvas }
 
@@ -35,6 +42,14 @@ pub fn drag(event: PointerEvent) {
 
 pub fn lift(event: PointerEvent) {
   if event.id == @conducting_pointer { @world.contest.lift() }
+}
+
+pub fn arch() { @world.contest.arch() }
+
+// The focus goes back to the stadium, or Space would press the round's button again.
+pub fn choose(chosen: Round) {
+  @world.contest.choose(chosen)
+  Window.focus("stadium")
 }
 
 // A browser may take its GPU away, as after a long sleep, and then have none for a while.

@@ -2,7 +2,7 @@
 // and the floor is all that launches her.
 import ./crowd { Column }
 import ./flight { Flight, Verdict }
-import ./floor { Floor }
+import ./floor { Floor, Place }
 import ./gravity { Age }
 import ./rounds { Cue, Round }
 
@@ -38,6 +38,17 @@ pub fn Stadium.cue(edit self, cue: Cue) {
     place = @round.place_of(id)
     if @round.hears(place, cue) { @columns[id].cue(@round.team_at(place)) }
   }
+}
+
+// The places of the seated columns that would take this cue.
+pub fn Stadium.stirred_by(self, cue: Cue) -> List<Place> {
+  var places = List<Place>()
+  for id, column in @columns {
+    place = @round.place_of(id)
+    if column == :seated and @round.hears(place, cue) { places.push(place) }
+  }
+
+  places
 }
 
 pub fn Stadium.arch(edit self) {

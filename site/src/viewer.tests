@@ -9,6 +9,7 @@ pub fn open_stadium() -> BrowserTab {
   tab.set_frame_rate(10)
   tab.visit("/")
   tab.set_gpu_drawing(false)
+  tab.click("Tranquility")
   wait(500ms)
   tab
 }

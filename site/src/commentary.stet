@@ -1,0 +1,78 @@
+// What the page says about the contest.
+import ./contest { Contest }
+import ./flight { Flight, Verdict }
+import ./review { Fault }
+import ./rounds { Round }
+
+pub type Mood = calm | good | bad
+pub data Remark { headline: Text, detail: Text, mood: Mood = :calm }
+
+// This rounds down, so that a jump which falls short never reads the same as its bar.
+pub fn in_meters(millimeters: Int) -> Text { "{millimeters / 1000}.{millimeters / 100 % 10} m" }
+
+pub fn remark_on(contest: Contest) -> Remark {
+  jump = contest.stadium.flight else return before_take_off(contest)
+  (verdict, _) = contest.stadium.outcome() else return on_the_way(jump, contest.stadium.round.bar)
+  if verdict == :cleared { on_clearance(contest, jump) } else { on_miss(contest, jump, verdict) }
+}
+
+table briefing(round: Round) -> (Str, Str) {
+  :tranquility => ("Drag from the rim to the middle", "Keep pace with the gold light. The other side joins in.")
+  :copernicus  => ("A deeper crater, a higher bar", "Far seats first, near seats later, and leave nobody out.")
+  :tycho       => ("A lopsided crater", "Start on the long side. The short side will join in.")
+  :kepler      => ("The visitors always jump late", "Sweep the green seats first. Let go, then sweep from the rim.")
+  :aristarchus => ("An uneven floor", "Ripples race and crawl here, and so does the light.")
+  :shackleton  => ("For the gold medal", "Green seats first. Let go, then follow the light from the rim.")
+}
+
+fn before_take_off(contest: Contest) -> Remark {
+  stadium = contest.stadium
+  if stadium.is_at_rest() or contest.baton.count >= rounds.infield {
+    (headline, detail) = briefing(stadium.round)
+    return Remark { headline, detail }
+  }
+
+  Remark { headline: "Here it comes", detail: "Every landing sends a ripple to the middle." }
+}
+
+fn on_the_way(jump: Flight, bar: Int) -> Remark {
+  headline = "She caught {jump.caught.with_commas()} ripples"
+  if not jump.awaits_arch(bar) {
+    return Remark { headline, detail: "The bar is at {in_meters(bar)}." }
+  }
+
+  if jump.ticks_until_arch() > 0 {
+    return Remark { headline, detail: "You get one press. Wait for the ring to turn green." }
+  }
+
+  Remark { headline: "Arch now!", detail: "Click, tap or press Space.", mood: :good }
+}
+
+fn on_clearance(contest: Contest, jump: Flight) -> Remark {
+  Remark {
+    headline: if contest.scorecard.is_champion() { "Champion of the Moon!" } else { "She's over!" },
+    detail: "{in_meters(jump.top_height())} beats {contest.stadium.round.rival}.",
+    mood: :good,
+  }
+}
+
+table advice(fault: Fault) -> Str {
+  :left_seated   => "Too many fans never left their seats."
+  :visitors_late => "The visitors landed late. Sweep them before anyone else."
+  :too_fast      => "The near ripples came too soon. Sweep more slowly."
+  :too_slow      => "The ripples straggled in. Start at the rim, and keep up with the light."
+}
+
+fn on_miss(contest: Contest, jump: Flight, verdict: Verdict) -> Remark {
+  if verdict == :too_low {
+    headline = "{in_meters(jump.top_height())} isn't enough"
+    return Remark { headline, detail: advice(contest.fault), mood: :bad }
+  }
+
+  slip = if verdict == :arched_early { "She arched too soon." } else { "She didn't arch in time." }
+  Remark {
+    headline: "A glorious miss!",
+    detail: "{slip} Press while the ring is green.",
+    mood: :bad,
+  }
+}
