@@ -21,6 +21,7 @@ nav { display: flex; flex-wrap: wrap; gap: 0.3rem; }
 nav button { min-width: 2.1rem; height: 2.1rem; min-height: 0; padding: 0; border: 1px solid #ffffff30; border-radius: 2rem; background: #10122a99; color: var(--haze); text-shadow: none; }
 nav button:hover { border-color: white; }
 .round[aria-pressed="true"] { border: 2px solid white; color: white; }
+nav .wordy { padding: 0 0.8rem; }
 .round.won { background: var(--gold); color: #241800; }
 
 .remark { inset: auto 1rem 2vh; text-align: center; }

@@ -78,6 +78,7 @@ view Controls() {
         "{Int(round) + 1}"
       </button>
     }
+    <button class="wordy" on.click={game.ask_coach()}>"Show me"</button>
   </nav>
 }
 

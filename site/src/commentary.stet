@@ -11,6 +11,12 @@ pub data Remark { headline: Text, detail: Text, mood: Mood = :calm }
 pub fn in_meters(millimeters: Int) -> Text { "{millimeters / 1000}.{millimeters / 100 % 10} m" }
 
 pub fn remark_on(contest: Contest) -> Remark {
+  remark = play_by_play(contest)
+  if not contest.is_coached() { return remark }
+  Remark { ..remark, detail: "The coach is conducting. Press anywhere to take the baton." }
+}
+
+fn play_by_play(contest: Contest) -> Remark {
   jump = contest.stadium.flight else return before_take_off(contest)
   (verdict, _) = contest.stadium.outcome() else return on_the_way(jump, contest.stadium.round.bar)
   if verdict == :cleared { on_clearance(contest, jump) } else { on_miss(contest, jump, verdict) }
@@ -50,7 +56,11 @@ fn on_the_way(jump: Flight, bar: Int) -> Remark {
 
 fn on_clearance(contest: Contest, jump: Flight) -> Remark {
   Remark {
-    headline: if contest.scorecard.is_champion() { "Champion of the Moon!" } else { "She's over!" },
+    headline: if contest.scorecard.is_champion() and not contest.is_coached() {
+      "Champion of the Moon!"
+    } else {
+      "She's over!"
+    },
     detail: "{in_meters(jump.top_height())} beats {contest.stadium.round.rival}.",
     mood: :good,
   }

@@ -1,4 +1,4 @@
-import ./player { arch_at_top, launch, run }
+import ./player { arch_at_top, launch, playing, run }
 
 expect (in_meters(74_999), in_meters(108_000)) == ("74.9 m", "108.0 m")
 
@@ -8,8 +8,7 @@ fn remark_at_verdict(edit contest: Contest) -> Remark {
 }
 
 fn advice_after(round: Round, speed: F64) -> Text {
-  var contest = Contest()
-  contest.choose(round)
+  var contest = playing(round)
   launch(edit contest, speed)
   remark_at_verdict(edit contest).detail
 }
@@ -22,14 +21,14 @@ test advice_after {
 }
 
 test "a short stroke is blamed on the fans that it left out" {
-  var contest = Contest()
+  var contest = playing(:tranquility)
   contest.begin_stroke(-230)
   contest.drag(-190)
   expect remark_at_verdict(edit contest).detail == "Too many fans never left their seats."
 }
 
 test "a good jump is talked through, from take-off to the rival it beats" {
-  var contest = Contest()
+  var contest = playing(:tranquility)
   launch(edit contest, 1.0)
   expect remark_on(contest).headline == "She caught 100,000 ripples"
   run(edit contest, 300)
@@ -40,7 +39,7 @@ test "a good jump is talked through, from take-off to the rival it beats" {
 }
 
 test "an early press is called early" {
-  var contest = Contest()
+  var contest = playing(:tranquility)
   launch(edit contest, 1.0)
   contest.arch()
   expect remark_at_verdict(edit contest).detail.starts_with("She arched too soon.")

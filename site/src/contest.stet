@@ -1,7 +1,9 @@
 // The final, from one round to the next.
 import ./baton { Baton }
+import ./coach
 import ./flight { Flight }
 import ./floor { Place }
+import ./gravity
 import ./review { Fault }
 import ./rounds { Cue, Round }
 import ./scorecard { Scorecard }
@@ -9,6 +11,12 @@ import ./stadium { Stadium }
 
 // The crowd begins a wave of its own this many ticks before a winner lands.
 const celebration_lead = 110
+
+// The coach takes over once the stadium has been at rest for this many ticks.
+const patience = 30 * gravity.ticks_per_second
+
+// The coach either shows one round and hands it back, or tours them all while the player's waits.
+pub type Conductor = player | coach_showing | coach_touring(players_round: Round)
 
 // `aim` is where the pointer is being held, and `round_age` is the ticks since this crater
 // appeared.
@@ -19,12 +27,33 @@ pub type Contest {
   pub readonly scorecard: Scorecard = Scorecard(),
   pub readonly round_age: Int = 0,
   pub readonly fault: Fault = :left_seated,
+  conductor: Conductor = :coach_touring(:tranquility),
+  idle_ticks: Int = 0,
   aim: Place? = none,
 }
 
 pub fn Contest.new() -> Contest { Contest {} }
 
-pub fn Contest.choose(edit self, round: Round) { @move_to(round) }
+pub fn Contest.is_coached(self) -> Bool { @conductor != :player }
+
+pub fn Contest.choose(edit self, round: Round) {
+  (@conductor, @idle_ticks) = (:player, 0)
+  @move_to(round)
+}
+
+pub fn Contest.ask_coach(edit self) {
+  @conductor = :coach_showing
+  @move_to(@stadium.round)
+}
+
+// The player gets a quiet stadium, and so can't win with a wave that the coach raised.
+pub fn Contest.take_over(edit self) {
+  match @conductor {
+    :player => {}
+    :coach_showing => @choose(@stadium.round)
+    :coach_touring(players_round) => @choose(players_round)
+  }
+}
 
 fn Contest.move_to(edit self, round: Round) {
   (@stadium, @baton, @aim, @round_age) = (Stadium(round), Baton(), none, 0)
@@ -48,7 +77,9 @@ pub fn Contest.lift(edit self) {
   @baton.lift()
 }
 
-pub fn Contest.arch(edit self) { @stadium.arch() }
+pub fn Contest.arch(edit self) {
+  if not @is_coached() { @stadium.arch() }
+}
 
 // The baton glides after the pointer, so that a jerky hand still raises a smooth sheet.
 fn Contest.follow_aim(edit self) {
@@ -61,18 +92,34 @@ fn Contest.follow_aim(edit self) {
 // ## Time
 
 pub fn Contest.step(edit self) {
-  @follow_aim()
+  if @is_coached() { coach.conduct(edit @baton, edit @stadium, @round_age) } else { @follow_aim() }
   was_won = @winning_jump() is not none
   @round_age += 1
   @baton.step()
   @stadium.step()
-  if @stadium.flight?.age == 0 { @fault = @baton.review.worst_fault() }
-  if @stadium.flight is some(jump) and @stadium.outcome() is some((_, 0)) {
+  @keep_score()
+  @celebrate()
+  @watch_for_idling()
+  if was_won and @stadium.flight is none {
+    if @conductor == :coach_showing { @take_over() } else { @move_to(@stadium.round.next()) }
+  }
+}
+
+fn Contest.keep_score(edit self) {
+  jump = @stadium.flight else return
+  if jump.age == 0 { @fault = @baton.review.worst_fault() }
+  if @stadium.outcome() is some((_, 0)) and not @is_coached() {
     @scorecard.record(@stadium.round, jump)
   }
+}
 
-  @celebrate()
-  if was_won and @stadium.flight is none { @move_to(@stadium.round.next()) }
+fn Contest.watch_for_idling(edit self) {
+  is_idle = not @is_coached() and @aim is none and @stadium.is_at_rest()
+  @idle_ticks = if is_idle { @idle_ticks + 1 } else { 0 }
+  if @idle_ticks >= patience {
+    @conductor = :coach_touring(@stadium.round)
+    @move_to(@stadium.round)
+  }
 }
 
 // Her jump, from when she's seen to clear the bar until the next round begins.

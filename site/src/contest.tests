@@ -1,7 +1,7 @@
-import ./player { arch_at_top, land, launch, run }
+import ./player { arch_at_top, land, launch, playing, run }
 
 test "a clearance is scored, and leads to the next crater" {
-  var contest = Contest()
+  var contest = playing(:tranquility)
   launch(edit contest, 1.0)
   arch_at_top(edit contest)
   land(edit contest)
@@ -12,7 +12,7 @@ test "a clearance is scored, and leads to the next crater" {
 }
 
 test "a miss is counted once, and she tries the same bar again" {
-  var contest = Contest()
+  var contest = playing(:tranquility)
   launch(edit contest, 1.0)
   land(edit contest)
   expect contest.stadium.round == :tranquility
@@ -20,8 +20,7 @@ test "a miss is counted once, and she tries the same bar again" {
 }
 
 test "a pointer that isn't pressed stirs nobody, and a flick that's let go reaches everybody" {
-  var contest = Contest()
-  contest.choose(:tranquility)
+  var contest = playing(:tranquility)
   contest.drag(-100)
   run(edit contest, 5)
   expect contest.stadium.is_seated()
@@ -29,4 +28,33 @@ test "a pointer that isn't pressed stirs nobody, and a flick that's let go reach
   contest.drag(0)
   contest.lift()
   expect not contest.stadium.columns.has(:seated)
+}
+
+test "left alone, the coach clears every bar in turn, and none of it is scored" {
+  var contest = Contest()
+  for round in Round.all {
+    while contest.stadium.outcome() is none { contest.step() }
+    expect contest.stadium.round == round and contest.winning_jump()?.caught == 100_000
+    land(edit contest)
+  }
+
+  expect contest.scorecard == Scorecard()
+}
+
+test "the coach steps in after half a minute, and the player gets their own round back" {
+  var contest = playing(:tycho)
+  run(edit contest, 1799)
+  expect not contest.is_coached()
+  run(edit contest, 2000)
+  expect contest.is_coached() and contest.stadium.round == :kepler
+  contest.take_over()
+  expect not contest.is_coached() and contest.stadium == Stadium(:tycho)
+}
+
+test "a coach who's asked to show a round hands it back afterward" {
+  var contest = playing(:kepler)
+  contest.ask_coach()
+  while contest.winning_jump() is none { contest.step() }
+  land(edit contest)
+  expect not contest.is_coached() and contest.stadium == Stadium(:kepler)
 }

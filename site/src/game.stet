@@ -52,6 +52,11 @@ pub fn choose(chosen: Round) {
   Window.focus("stadium")
 }
 
+pub fn ask_coach() {
+  @world.contest.ask_coach()
+  Window.focus("stadium")
+}
+
 // A browser may take its GPU away, as after a long sleep, and then have none for a while.
 task find_gpu {
   loop {

@@ -1,5 +1,12 @@
 // Helpers for the tests that play a contest without a page.
 import ./contest { Contest }
+import ./rounds { Round }
+
+pub fn playing(round: Round) -> Contest {
+  var contest = Contest()
+  contest.choose(round)
+  contest
+}
 
 pub fn run(edit contest: Contest, ticks: Int) {
   for _ in 0..ticks { contest.step() }

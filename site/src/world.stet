@@ -12,13 +12,18 @@ import ./floor { Place }
 const fade_ticks = 20
 
 pub type World {
-  pub contest: Contest = Contest(),
+  pub contest: Contest,
   pub readonly deck: Deck = Deck(),
   pub readonly ticks: Int = 0,
   window: Vec2 = vec2(1280, 800),
 }
 
-pub fn World.new() -> World { World {} }
+// The page opens in the middle of the coach's first wave.
+pub fn World.new() -> World {
+  var contest = Contest()
+  for _ in 0..240 { contest.step() }
+  World { contest }
+}
 
 pub fn World.crater(self) -> Crater { Crater(@contest.stadium.round) }
 
@@ -44,6 +49,7 @@ fn World.place_under(self, across: F32) -> Place {
 
 // A press arches her back if she's on her way to the bar, and otherwise begins a stroke.
 pub fn World.press(edit self, across: F32) {
+  @contest.take_over()
   is_soaring = @contest.stadium.flight is some(jump)
     and jump.can_arch()
     and jump.top_height() >= camera.followed_height
