@@ -1,5 +1,7 @@
 import test_tabs { becomes_true, css, open_tab, wait }
-import ./viewer { color, conduct, is_dark, is_white, look, open_stadium, patch, point, sweep }
+import ./viewer {
+  color, conduct, is_dark, is_white, look, open_stadium, patch, point, specks, sweep,
+}
 
 with test_tabs
 
@@ -124,6 +126,19 @@ test "the coach sweeps the green visitors first, and they're still seated when a
   expect tab.is_visible("The coach is conducting. Press anywhere to take the baton.")
   sweep(tab, 0.0, 0.0, 1)
   expect tab.is_visible("Sweep the green seats first. Let go, then sweep from the rim.")
+}
+
+test "without an arch she misses, and lands in a cloud of dust" {
+  set_time_limit(5m)
+  tab = open_stadium()
+  conduct(tab)
+  wait(17.9s)
+  expect tab.is_visible("A glorious miss!")
+  look(tab)
+
+  // These are places in the window of the close-up, inside the cloud and above it.
+  expect specks(tab, 2.0, 15.0) >= 5
+  expect specks(tab, 2.0, 45.0) <= 1
 }
 
 test "a browser with no GPU is told so" {

@@ -38,6 +38,7 @@ fn draw_layers(edit pass: RenderPass, world: World, everyone: gpu.Buffer<Fan>) {
   sky.draw_earth(edit pass, camera, seconds)
   pass.fill_with_alpha(:premultiplied, pixel => moon.color_at(pixel.position_2d(), crater, camera))
   fans.draw(edit pass, everyone, world.contest.stadium, world.deck, camera, seconds)
+  world.dust.draw(edit pass, crater, camera)
   foreground.sketch_of(world, seconds).draw(edit pass, camera)
 }
 

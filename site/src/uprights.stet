@@ -8,7 +8,7 @@ import ./moon
 import ./rounds { Round }
 import ./sketch { Sketch }
 
-const mast_x: F32 = 5
+pub const mast_x: F32 = 5
 const mast_height = 120
 const steel = rgb(0.13, 0.15, 0.24)
 const red = rgb(1.8, 0.06, 0.08)

@@ -56,3 +56,8 @@ pub fn sweep(tab: BrowserTab, from: F64, to: F64, tenths: Int) {
 pub fn conduct(tab: BrowserTab) { sweep(tab, -46.4, -5.6, 34) }
 
 pub fn is_white(seen: TestColor) -> Bool { min(seen.r, min(seen.g, seen.b)) > 170 }
+
+// How many of 40 points along a level line are bright, starting from x.
+pub fn specks(tab: BrowserTab, x: F64, y: F64) -> Int {
+  List.filled_by(40, k => color(tab, x + F64(k) / 4.0, y)).count(seen => seen.r > 130)
+}

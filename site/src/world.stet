@@ -5,6 +5,8 @@ import ./camera { Camera }
 import ./contest { Contest }
 import ./crater { Crater }
 import ./deck { Deck }
+import ./dust { Dust }
+import ./effects
 import ./flight
 import ./floor { Place }
 
@@ -14,6 +16,7 @@ const fade_ticks = 20
 pub type World {
   pub contest: Contest,
   pub readonly deck: Deck = Deck(),
+  pub readonly dust: Dust = Dust(),
   pub readonly ticks: Int = 0,
   window: Vec2 = vec2(1280, 800),
 }
@@ -60,8 +63,10 @@ pub fn World.press(edit self, across: F32) {
 pub fn World.drag(edit self, across: F32) { @contest.drag(@place_under(across)) }
 
 pub fn World.step(edit self) {
-  if @contest.round_age == 0 { @deck = Deck() }
+  if @contest.round_age == 0 { (@deck, @dust) = (Deck(), Dust()) }
   @ticks += 1
   @contest.step()
   @deck.follow(@contest.stadium.floor)
+  @dust.step()
+  effects.follow(edit @dust, @contest.stadium)
 }

@@ -1,0 +1,86 @@
+// Moon dust, sparks and confetti. There's no air, so every grain flies in a clean arc.
+import gpu
+import graphics { RenderPass }
+import math { tau }
+import shading { Rgb, Vec2, cos, direction, random, rgb, saturate, sin, smoothstep, sqrt, vec2 }
+import ./camera { Camera }
+import ./crater { Crater, meters }
+import ./gravity { Age }
+
+const grains_per_puff = 32
+
+pub type Kind = moon_dust | sparks | confetti
+
+// A handful of grains. They're thrown upward at `speed`, give or take `scatter` in any direction,
+// which are in millimeters a tick. `life` is how many ticks they last.
+pub data Puff { kind: Kind, at: Vec2, speed: F32, scatter: F32, life: u16 }
+
+data Thrown { puff: Puff, seed: u32, age: u16 = 0 }
+
+pub type Dust { thrown: List<Thrown> = [], seed: u32 = 0 }
+
+pub fn Dust.new() -> Dust { Dust {} }
+
+pub fn Dust.throw(edit self, puff: Puff, handfuls: Int = 1) {
+  for _ in 0..handfuls {
+    @seed = @seed +% (2 * grains_per_puff)
+    @thrown.push(Thrown { puff, seed: @seed })
+  }
+}
+
+pub fn Dust.step(edit self) {
+  for edit thrown in @thrown { thrown.age += 1 }
+  @thrown.retain(thrown => thrown.age < thrown.puff.life)
+}
+
+// `lot` is two random numbers from 0 to 1, which tell one grain from another.
+fn Puff.grain_at(self, lot: Vec2, age: Age) -> Vec2 {
+  velocity = vec2(0, @speed) + direction(lot.x * tau) * (sqrt(lot.y) * @scatter)
+  rise = gravity.height(velocity.y.to_int_clamped(0, 1000), age)
+  @at + vec2(velocity.x * F32(age) / 1000, meters(rise))
+}
+
+fn Thrown.color(self, lot: Vec2) -> Rgb {
+  fade = smoothstep(1, 0.6, F32(@age) / F32(@puff.life))
+  twinkle = 1 + 0.8 * sin(F32(@age) * 0.25 + lot.y * 300)
+  hue = lot.x * 90
+  tint = match @puff.kind {
+    :moon_dust => rgb(0.5, 0.52, 0.62)
+    :sparks => rgb(1.5, 0.7, 0.15) * twinkle
+    :confetti =>
+      (rgb(cos(hue), cos(hue + 2.1), cos(hue + 4.2)) + 0.4).map(saturate) * (twinkle * 1.6)
+  }
+
+  tint * fade
+}
+
+// `offset` is from the grain's center, in radii.
+data Speck { offset: Vec2, color: Rgb }
+
+// Each grain is cut out of a single triangle, and is gone once it reaches the floor.
+pub fn Dust.draw(self, edit pass: RenderPass, crater: Crater, camera: Camera) {
+  puffs = gpu.Buffer.of(@thrown)
+  pass.draw(
+    :triangles,
+    3 * grains_per_puff * @thrown.size,
+    1,
+    :add,
+    (corner, _) => {
+      thrown = try puffs.items().get(corner / 3 / grains_per_puff)
+      seed = thrown.seed +% u32(corner / 3 % grains_per_puff * 2)
+      lot = vec2(random(seed), random(seed +% 1))
+      at = thrown.puff.grain_at(lot, try Age.of(thrown.age))
+      if at.y < crater.floor_at(at.x) { return none }
+      offset = direction(F32(corner % 3) * tau / 3) * 2
+      radius = (0.04 + camera.pixel) * (if thrown.puff.kind == :confetti { 1.7 } else { 1 })
+      (camera.to_clip(at + offset * radius), Speck { offset, color: thrown.color(lot) })
+    },
+    (_, speck, _) => speck.color.with_alpha(smoothstep(1, 0.3, speck.offset.length())),
+  )
+}
+
+test "a grain that's thrown as hard as a fan leaps goes as high, and lands at the same time" {
+  puff = Puff { kind: :moon_dust, at: vec2(3, 0), speed: 240, scatter: 0, life: 300 }
+  expect puff.grain_at(vec2(0.3, 0.8), 120) == vec2(3, 14.4)
+  expect puff.grain_at(vec2(0.3, 0.8), 240) == vec2(3, 0)
+}
