@@ -24,7 +24,7 @@ nav button:hover { border-color: white; }
 nav .wordy { padding: 0 0.8rem; }
 .round.won { background: var(--gold); color: #241800; }
 
-.remark { inset: auto 1rem 2vh; text-align: center; }
+.remark { inset: auto 0.5rem 1.2vh; width: fit-content; margin: auto; padding: 0.45em 1.3em; border-radius: 1.1rem; background: #090a1cc0; text-align: center; }
 .remark h2 { font-size: clamp(1.05rem, 3.4vmin, 2rem); }
 .remark p { margin: 0.2em 0 0; font-size: clamp(0.85rem, 2vmin, 1.15rem); color: var(--haze); }
 .remark:not(.calm) h2 { font-size: clamp(1.6rem, 6.5vmin, 4rem); }

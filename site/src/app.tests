@@ -38,7 +38,7 @@ test "the baton throws a beam, and the pace light sets off from the rim at a rip
   set_time_limit(5m)
   tab = open_stadium()
   look(tab)
-  expect color(tab, -45.5, 7.0).r > 200
+  expect color(tab, -45.5, 8.6).r > 200
   point(tab, -46.4)
   tab.pointer_down()
   tab.pointer_up()
@@ -46,7 +46,7 @@ test "the baton throws a beam, and the pace light sets off from the rim at a rip
   point(tab, 4.0)
   tab.pointer_down()
   look(tab)
-  expect is_dark(color(tab, -45.5, 7.0)) and color(tab, -21.5, -3.5).r > 200
+  expect is_dark(color(tab, -45.5, 8.6)) and color(tab, -21.5, -1.9).r > 200
   expect color(tab, 4.0, 2.0).r > 200
 }
 

@@ -31,7 +31,7 @@ pub fn Camera.following(self, jump: Flight, bar: Int) -> Camera {
 
   // The view stays wide enough to keep the bar in sight, unless that's a long way off.
   gap = meters(bar - jump.top_height())
-  to_bar = gap * smoothstep(30, 24, gap.abs()) * near_top
+  to_bar = gap * smoothstep(33, 28, gap.abs()) * near_top
   closest = (close_up + to_bar.abs()) / min(@size.x, @size.y)
   zoom = closest.pow(max(near_top, near_mat) * attention)
   focus = vec2(0, max(meters(jump.height()) + to_bar * 0.4 * near_top, @center.y * zoom))

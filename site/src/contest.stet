@@ -10,7 +10,7 @@ import ./scorecard { Scorecard }
 import ./stadium { Stadium }
 
 // The crowd begins a wave of its own this many ticks before a winner lands.
-const celebration_lead = 110
+const celebration_lead = 10
 
 // The coach takes over once the stadium has been at rest for this many ticks.
 const patience = 30 * gravity.ticks_per_second

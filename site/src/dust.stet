@@ -2,14 +2,18 @@
 import gpu
 import graphics { RenderPass }
 import math { tau }
-import shading { Rgb, Vec2, cos, direction, random, rgb, saturate, sin, smoothstep, sqrt, vec2 }
+import shading { Rgb, Vec2, cos, direction, fract, random, rgb, saturate, sin, smoothstep, vec2 }
 import ./camera { Camera }
 import ./crater { Crater, meters }
 import ./gravity { Age }
 
 const grains_per_puff = 32
 
-pub type Kind = moon_dust | sparks | confetti
+pub table Kind | size: F32 {
+  moon_dust    | 1
+  sparks       | 1.1
+  confetti     | 1.8
+}
 
 // A handful of grains. They're thrown upward at `speed`, give or take `scatter` in any direction,
 // which are in millimeters a tick. `life` is how many ticks they last.
@@ -24,7 +28,10 @@ pub fn Dust.new() -> Dust { Dust {} }
 pub fn Dust.throw(edit self, puff: Puff, handfuls: Int = 1) {
   for _ in 0..handfuls {
     @seed = @seed +% (2 * grains_per_puff)
-    @thrown.push(Thrown { puff, seed: @seed })
+
+    // Speeds are whole numbers, so without this nudge a large cloud would settle into rows.
+    at = puff.at + vec2(0, random(@seed) * 0.3)
+    @thrown.push(Thrown { puff: Puff { ..puff, at }, seed: @seed })
   }
 }
 
@@ -35,20 +42,21 @@ pub fn Dust.step(edit self) {
 
 // `lot` is two random numbers from 0 to 1, which tell one grain from another.
 fn Puff.grain_at(self, lot: Vec2, age: Age) -> Vec2 {
-  velocity = vec2(0, @speed) + direction(lot.x * tau) * (sqrt(lot.y) * @scatter)
+  velocity = vec2(0, @speed) + direction(lot.x * tau) * (lot.y * @scatter)
   rise = gravity.height(velocity.y.to_int_clamped(0, 1000), age)
   @at + vec2(velocity.x * F32(age) / 1000, meters(rise))
 }
 
 fn Thrown.color(self, lot: Vec2) -> Rgb {
-  fade = smoothstep(1, 0.6, F32(@age) / F32(@puff.life))
+  fade = smoothstep(-4, 20, F32(@age)) * smoothstep(1, 0.6, F32(@age) / F32(@puff.life))
   twinkle = 1 + 0.8 * sin(F32(@age) * 0.25 + lot.y * 300)
   hue = lot.x * 90
   tint = match @puff.kind {
-    :moon_dust => rgb(0.5, 0.52, 0.62)
+    :moon_dust => rgb(0.36, 0.38, 0.46)
     :sparks => rgb(1.5, 0.7, 0.15) * twinkle
-    :confetti =>
-      (rgb(cos(hue), cos(hue + 2.1), cos(hue + 4.2)) + 0.4).map(saturate) * (twinkle * 1.6)
+    :confetti => (rgb(cos(hue), cos(hue + 2.1), cos(hue + 4.2)) + rgb(1.5, 1.05, 1.2)).map(
+      level => level * level
+    ) * (twinkle * 0.3)
   }
 
   tint * fade
@@ -72,7 +80,7 @@ pub fn Dust.draw(self, edit pass: RenderPass, crater: Crater, camera: Camera) {
       at = thrown.puff.grain_at(lot, try Age.of(thrown.age))
       if at.y < crater.floor_at(at.x) { return none }
       offset = direction(F32(corner % 3) * tau / 3) * 2
-      radius = (0.04 + camera.pixel) * (if thrown.puff.kind == :confetti { 1.7 } else { 1 })
+      radius = (0.025 + camera.pixel) * thrown.puff.kind.size * (0.6 + fract(lot.x * 71) * 0.7)
       (camera.to_clip(at + offset * radius), Speck { offset, color: thrown.color(lot) })
     },
     (_, speck, _) => speck.color.with_alpha(smoothstep(1, 0.3, speck.offset.length())),

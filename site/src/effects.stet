@@ -23,9 +23,9 @@ fn under_fans(edit dust: Dust, stadium: Stadium) {
     dust.throw(Puff {
       kind: :moon_dust,
       at: vec2(x, crater.floor_at(x)),
-      speed: 85,
-      scatter: 45,
-      life: 130,
+      speed: 110,
+      scatter: 75,
+      life: 150,
     })
   }
 }
@@ -40,18 +40,18 @@ fn around_athlete(edit dust: Dust, jump: Flight, verdict: Verdict) {
       handfuls: 25,
     )
   } else if jump.age == jump.speed() {
-    dust.throw(splash, handfuls: if verdict == :cleared { 8 } else { 70 })
+    dust.throw(splash, handfuls: if verdict == :cleared { 8 } else { 200 })
     if verdict == :cleared {
       dust.throw(Puff { ..splash, kind: :confetti, speed: 170 }, handfuls: 20)
     }
-  } else if jump.age < jump.top_age() - 40 {
+  } else if jump.age < jump.top_age() - 40 and jump.age % 3 == 0 {
     // Sparks slip off her boots a little more slowly than she rises, and so trail behind her.
     climb = F32(jump.speed() - gravity.pull * jump.age)
     dust.throw(Puff {
       kind: :sparks,
       at: at - vec2(0, 1),
       speed: climb * 0.55,
-      scatter: 22,
+      scatter: 55,
       life: 80,
     })
   }

@@ -3,10 +3,10 @@ import browser
 import gpu
 import graphics
 import ./commentary
-import ./fans
 import ./gravity
 import ./rounds { Round }
 import ./scene
+import ./seating
 import ./world { World }
 
 const tick_ms = 1000.0 / F64(gravity.ticks_per_second)
@@ -73,7 +73,7 @@ task find_gpu {
 task play {
   run while @has_gpu == true and @screen is some(canvas)
 
-  everyone = fans.seat_everyone()
+  everyone = seating.everyone()
   var last_frame = await Window.next_frame(), unspent = tick_ms / 4.0
   loop {
     now = await Window.next_frame()

@@ -1,12 +1,14 @@
-// Draws the beams that the baton throws on the terraces, and the pace light that it should follow.
+// Draws the baton's beams, the pace light that it should follow, and the stadium's lamps.
 import shading { Rgb, rgb, sign, sin, vec2 }
 import ./crater { Crater }
-import ./fans
+import ./crowd
+import ./deck { Deck }
 import ./rounds { Cue, Round }
+import ./seating
 import ./sketch { Sketch }
 
 fn tint(cue: Cue) -> Rgb {
-  if cue.is_aside { fans.visitors_green } else { rgb(1, 0.85, 0.5) }
+  if cue.is_aside { seating.visitors_green } else { rgb(1, 0.55, 0.1) }
 }
 
 // There's a second beam across the crater whenever the fans there are joining in.
@@ -28,14 +30,42 @@ fn draw_beam(edit sketch: Sketch, place: Int, crater: Crater, color: Rgb) {
 // The light runs under the springs, where no leaping fan can hide it, and points the way to go.
 pub fn draw_pace(edit sketch: Sketch, cue: Cue, crater: Crater, seconds: F32) {
   x = crater.x_of(F32(cue.place))
-  at = vec2(x, crater.floor_at(x) - 6)
+  at = vec2(x, crater.floor_at(x) - 4.4)
   (color, inward) = (tint(cue) * 1.6, -sign(x))
   sketch.glow(at, at, 5 + sin(seconds * 5), color * 0.3)
   sketch.ring(at, 1.5, 0.22, color)
   sketch.line(at + vec2(-0.3 * inward, 0.65), at + vec2(0.45 * inward, 0), 0.14, color)
   sketch.line(at + vec2(-0.3 * inward, -0.65), at + vec2(0.45 * inward, 0), 0.14, color)
   for k in 0..20 {
-    dot = at + vec2(0, 2 + (4.5 + crater.terraces_at(x)) * F32(k) / 19)
+    dot = at + vec2(0, 2 + (3 + crater.terraces_at(x)) * F32(k) / 19)
     sketch.line(dot, dot, 0.12, color)
+  }
+}
+
+// A lamp and a stiff lunar pennant stand at the top of each aisle, in the colors of those below.
+pub fn draw_lamps(edit sketch: Sketch, round: Round, deck: Deck) {
+  crater = Crater(round)
+  for column in 0..=crowd.column_count by seating.columns_per_block {
+    place = round.place_of(min(column, crowd.column_count - 1))
+    if place.abs() <= rounds.infield { continue }
+    foot = deck.point(place, crater)
+    lamp = foot + vec2(0, crater.terraces_at(foot.x) + 2.4)
+    color = if round.team_at(place) == :visitors {
+      seating.visitors_green
+    } else {
+      seating.kit_for(round).low
+    }
+
+    sketch.line(lamp - vec2(0, 2.4), lamp, 0.04, rgb(0.2, 0.22, 0.32))
+    for thread in 0..5 {
+      sketch.line(
+        lamp - vec2(0, 0.4 + F32(thread) * 0.15),
+        lamp + vec2(1.3 * sign(foot.x), -0.7),
+        0.08,
+        color * 0.7,
+      )
+    }
+
+    sketch.glow(lamp, lamp, 0.6, rgb(4, 4, 5))
   }
 }

@@ -1,7 +1,7 @@
 // The Moon itself: the far wall of the crater, and the near rock, which is cut away to show the
 // springs.
 import shading {
-  Rgb, Rgba, Vec2, abs, exp, floor, mix, noise, rgb, saturate, smoothstep, transparent, vec2,
+  Rgb, Rgba, Vec2, abs, exp, floor, fract, mix, noise, rgb, smoothstep, transparent, vec2,
 }
 import ./camera { Camera }
 import ./crater { Crater }
@@ -15,13 +15,12 @@ pub fn color_at(at: Vec2, crater: Crater, camera: Camera) -> Rgba {
   in_rock = rock_height(at.x, crater) - at.y
   if in_rock > camera.pixel { return rock_color(at, in_rock, crater).opaque() }
 
-  in_wall = wall_height(at.x, crater) - at.y
-  if in_wall < -camera.pixel { return transparent }
-  wall = wall_color(at, in_wall, crater).mix(sunlit_dust, camera.coverage(in_rock))
-  wall.opaque() * camera.coverage(in_wall)
+  near = hills(at, crater, 1, camera)
+  behind = if near.a < 1 { near + hills(at, crater, 0, camera) * (1 - near.a) } else { near }
+  behind.mix(sunlit_dust.opaque(), camera.coverage(in_rock))
 }
 
-const sunlit_dust = rgb(0.3, 0.29, 0.33)
+const sunlit_dust = rgb(0.29, 0.3, 0.38)
 
 // The rock follows the floor, rises in a lip at each rim, and then falls away to the plain.
 fn rock_height(x: F32, crater: Crater) -> F32 {
@@ -48,14 +47,25 @@ fn pebbles(at: Vec2) -> F32 {
   smoothstep(1, 0.85, offset.length()) * (0.5 + offset.dot(vec2(-0.4, 0.7)))
 }
 
-fn wall_height(x: F32, crater: Crater) -> F32 {
-  crater.floor_at(x) * 0.8 + 6 + rough_noise(vec2(x * 0.09, crater.left_rim.y)) * 9
+// Sharp peaks, from 0 to 1.
+fn ridges(x: F32, seed: F32) -> F32 {
+  peaks = abs(fract(x + noise(vec2(x * 1.3, seed)) * 0.7) * 2 - 1)
+  peaks * (0.3 + noise(vec2(x * 0.8, seed + 9)) * 0.5) + rough_noise(vec2(x * 4, seed)) * 0.2
 }
 
-// Ridges catch the low sun near the top of the wall, and its foot is in the stadium's shadow.
-fn wall_color(at: Vec2, depth: F32, crater: Crater) -> Rgb {
-  on_wall = at * vec2(0.3, 0.2)
-  facing_sun = saturate(0.4 + (rough_noise(on_wall) - rough_noise(on_wall + vec2(-0.1, 0.06))) * 6)
-  lit = rgb(0.008, 0.009, 0.02) + sunlit_dust * (facing_sun * 0.42 * exp(-depth * 0.3))
-  lit * mix(0.35, 1, smoothstep(-1, 3, at.y - crater.floor_at(at.x)))
+// One range of the crater's far wall. `nearness` is 0 for the sunlit peaks at the back, and 1 for
+// the shaded foothills in front of them.
+fn hills(at: Vec2, crater: Crater, nearness: F32, camera: Camera) -> Rgba {
+  base = crater.floor_at(at.x) * 0.8 + mix(7, 2.5, nearness)
+  if at.y > base + 7 { return transparent }
+
+  (x, seed) = (at.x * 0.085 + nearness * 0.4, crater.left_rim.y + crater.right_rim.y + nearness * 5)
+  depth = base + ridges(x, seed) * mix(7, 4, nearness) - at.y
+
+  // A slope's light and shade are carried down from its crest along a wandering line.
+  crest = x + (rough_noise(at * vec2(0.35, 0.6)) - 0.62) * depth * 0.11
+  sunward = smoothstep(-0.002, 0.004, ridges(crest + 0.02, seed) - ridges(crest - 0.02, seed))
+  sunlight = (0.07 + sunward * 0.5) * exp(-max(depth, 0) * 0.33) * mix(1, 0.16, nearness)
+  color = rgb(0.009, 0.01, 0.028) * mix(1, 0.5, nearness) + sunlit_dust * sunlight
+  color.opaque() * camera.coverage(depth)
 }

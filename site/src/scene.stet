@@ -3,10 +3,11 @@ import browser
 import gpu
 import graphics { Extent, Frame, RenderPass, Texture }
 import shading { Vec2, black, exp, tanh, transparent, vec2 }
-import ./fans { Fan }
-import ./foreground
+import ./fans
 import ./gravity
 import ./moon
+import ./props
+import ./seating { Fan }
 import ./sky
 import ./world { World }
 
@@ -37,9 +38,10 @@ fn draw_layers(edit pass: RenderPass, world: World, everyone: gpu.Buffer<Fan>) {
   pass.fill(pixel => sky.color_at(pixel.position_2d(), camera))
   sky.draw_earth(edit pass, camera, seconds)
   pass.fill_with_alpha(:premultiplied, pixel => moon.color_at(pixel.position_2d(), crater, camera))
+  props.behind_fans(world).draw(edit pass, camera)
   fans.draw(edit pass, everyone, world.contest.stadium, world.deck, camera, seconds)
   world.dust.draw(edit pass, crater, camera)
-  foreground.sketch_of(world, seconds).draw(edit pass, camera)
+  props.in_front_of_fans(world, seconds).draw(edit pass, camera)
 }
 
 fn blur(edit frame: Frame, picture: Texture, along: Vec2) -> Texture {

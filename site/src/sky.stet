@@ -50,8 +50,10 @@ pub fn draw_earth(edit pass: RenderPass, camera: Camera, seconds: F32) {
   unit = min(camera.size.y, camera.size.x * 0.9)
   climb = 1 - exp(-max(camera.center.y - camera.size.y * 0.31, 0) / 45)
   earth = Earth {
-    center: camera.center
-      + vec2((0.22 + climb * 0.13) * unit, (0.25 - climb * 0.56) * camera.size.y),
+    center: vec2(
+      (0.22 + climb * 0.13) * unit,
+      camera.center.y + (0.25 - climb * 0.5) * camera.size.y,
+    ),
     radius: (0.1 + climb * 0.22) * unit,
   }
 
@@ -80,13 +82,14 @@ fn earth_color(at: Vec2, pixel: F32, seconds: F32) -> Rgba {
 }
 
 fn earth_surface(on_map: Vec2, daylight: F32) -> Rgb {
-  altitude = rough_noise(on_map * 1.1)
-  land = smoothstep(0.53, 0.545, altitude)
+  detail = rough_noise(on_map * 11) - 0.5
+  altitude = rough_noise(on_map * 1.1) + detail * 0.07
+  land = smoothstep(0.53, 0.535, altitude)
   sea = rgb(0.005, 0.05, 0.3).mix(rgb(0.01, 0.2, 0.45), smoothstep(0.42, 0.54, altitude))
   soil = rgb(0.04, 0.22, 0.05).mix(rgb(0.5, 0.36, 0.14), smoothstep(0.57, 0.7, altitude))
-  swirl = vec2(noise(on_map * 1.6), noise(on_map * 1.6 + 5)) * 1.3
-  cloud = smoothstep(0.5, 0.74, rough_noise(on_map * vec2(1.5, 3.2) + swirl + 20))
-  cities = land * smoothstep(0.8, 1, noise(on_map * 40)) * smoothstep(0.15, 0, daylight)
+  swirl = vec2(noise(on_map * 1.6), noise(on_map * 1.6 + 5)) * 0.9
+  cloud = smoothstep(0.54, 0.8, rough_noise(on_map * vec2(1.8, 3.4) + swirl + 20) + detail * 0.3)
+  cities = land * smoothstep(0.85, 1.2, noise(on_map * 70) + detail) * smoothstep(0.15, 0, daylight)
   sea.mix(soil, land).mix(rgb(0.9, 0.92, 0.95), cloud) * (daylight + 0.012)
     + rgb(0.6, 0.3, 0.06) * cities
 }

@@ -45,9 +45,15 @@ pub fn draw_bar(edit sketch: Sketch, round: Round, knocked: Age) {
 
 // The mat is deep enough to swallow her to the waist.
 pub fn draw_mat(edit sketch: Sketch, ground: F32) {
-  (left, right) = (vec2(-2.3, ground - 0.75), vec2(2.3, ground - 0.75))
-  sketch.tube(left, right, 0.8, rgb(0.9, 0.04, 0.08))
-  sketch.line(left, right, 0.1, white)
+  for layer in reverse 0..3 {
+    (middle, half) = (vec2(0, ground - 0.25 - F32(layer) * 0.5), vec2(2.9 - F32(layer) * 0.25, 0))
+    sketch.tube(
+      middle - half,
+      middle + half,
+      0.32,
+      if layer == 1 { white * 0.8 } else { red * 0.5 },
+    )
+  }
 }
 
 table rival_suit(round: Round) -> Rgb {

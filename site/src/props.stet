@@ -8,11 +8,17 @@ import ./stadium { Stadium }
 import ./uprights
 import ./world { World }
 
-pub fn sketch_of(world: World, seconds: F32) -> Sketch {
+pub fn behind_fans(world: World) -> Sketch {
+  var sketch = Sketch()
+  uprights.draw_masts(edit sketch)
+  lights.draw_lamps(edit sketch, world.contest.stadium.round, world.deck)
+  sketch
+}
+
+pub fn in_front_of_fans(world: World, seconds: F32) -> Sketch {
   (stadium, baton) = (world.contest.stadium, world.contest.baton)
   round = stadium.round
   var sketch = Sketch()
-  uprights.draw_masts(edit sketch)
   uprights.draw_rival(edit sketch, round, rivals_glee(stadium), seconds)
   springs.draw(edit sketch, world.deck, round)
   draw_jump(edit sketch, stadium, world.deck.lift_at(0), seconds)
