@@ -5,9 +5,9 @@ import ./review { Review }
 import ./rounds { Cue, Round }
 import ./stadium { Stadium }
 
-// A stroke is an aside to the visitors until it has been farther than this from their section, so
-// that a hand which overshoots a little doesn't send their neighbors up early.
-const aside_margin = 12
+// A stroke that begins this near the visitors is an aside to them, until it has been twice as far
+// away. So a hand that overshoots a little doesn't send their neighbors up early.
+const aside_margin = 6
 
 // `held` is the latest cue of the stroke that's under way. `count` is 0 between waves.
 pub type Baton {
@@ -27,16 +27,13 @@ pub fn Baton.sweep_to(edit self, goal: Place, edit stadium: Stadium) {
 }
 
 fn Baton.give_cue(edit self, place: Place, edit stadium: Stadium) {
-  cue = Cue {
-    place,
-    is_aside: (@held?.is_aside else true) and is_by_visitors(stadium.round, place),
-  }
+  cue = Cue { place, is_aside: @is_aside_at(place, stadium.round) }
 
   @held = cue
   stirred = stadium.stirred_by(cue)
 
   // The first fans of a wave set the pace for the rest.
-  if stirred.first() is some(first) and stadium.is_seated() {
+  if stirred.first() is some(first) and @begins_wave(first, stadium) {
     (@count, @review) = (pace.lead(stadium.round, first), Review())
   }
 
@@ -47,9 +44,17 @@ fn Baton.give_cue(edit self, place: Place, edit stadium: Stadium) {
   stadium.cue(cue)
 }
 
-fn is_by_visitors(round: Round, place: Place) -> Bool {
-  round.team_at(place - aside_margin) == :visitors
-    or round.team_at(place + aside_margin) == :visitors
+// A stray tap doesn't tie the pace down, if the hand then goes farther out to begin in earnest.
+fn Baton.begins_wave(self, place: Place, stadium: Stadium) -> Bool {
+  lead = if @held?.is_aside == true { pace.lead(stadium.round, place) } else { place.abs() }
+  is_far_behind = lead > @count + floor.swell_ticks
+  stadium.is_seated() or (is_far_behind and @review.is_only_a_tap())
+}
+
+fn Baton.is_aside_at(self, place: Place, round: Round) -> Bool {
+  if @held?.is_aside == false { return false }
+  margin = if @held is none { aside_margin } else { 2 * aside_margin }
+  round.team_at(place - margin) == :visitors or round.team_at(place + margin) == :visitors
 }
 
 pub fn Baton.lift(edit self) { @held = none }

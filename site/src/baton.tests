@@ -56,12 +56,28 @@ test "the count begins with the first fans to move, and later cues don't reset i
   expect baton.count == 228
 }
 
+test "after a stray tap, a sweep from the rim gets a count of its own" {
+  var stadium = Stadium(:tranquility), baton = Baton()
+  baton.sweep_to(60, edit stadium)
+  baton.lift()
+  baton.sweep_to(-232, edit stadium)
+  expect baton.count == 229
+}
+
 test "an aside may overshoot a little, and becomes a cue for everyone if it goes on" {
   var stadium = Stadium(:kepler), baton = Baton()
-  baton.sweep_to(-225, edit stadium)
-  baton.sweep_to(-130, edit stadium)
-  expect stadium.columns.count(column => column is :dawdling(_)) == 80
+  baton.sweep_to(-215, edit stadium)
+  baton.sweep_to(-127, edit stadium)
+  expect stadium.columns.count(column => column is :dawdling(_)) == 75
   expect not stadium.columns.any(column => column is :leaping(_))
   baton.sweep_to(-120, edit stadium)
   expect stadium.columns.any(column => column is :leaping(_))
+}
+
+test "a stroke from the rim is for everyone, and keeps its count as it crosses the visitors" {
+  var stadium = Stadium(:kepler), baton = Baton()
+  baton.sweep_to(-226, edit stadium)
+  baton.sweep_to(0, edit stadium)
+  expect not stadium.columns.has(:seated)
+  expect baton.count == 229
 }

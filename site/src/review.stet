@@ -23,6 +23,8 @@ pub fn Review.note(edit self, team: Team, ticks_late: Int) {
   }
 }
 
+pub fn Review.is_only_a_tap(self) -> Bool { @cued < crowd.column_count / 10 }
+
 pub fn Review.worst_fault(self) -> Fault {
   lost_seated = (crowd.column_count - @cued) * benches
   worst = max(max(lost_seated, @lost_visiting), max(@lost_early, @lost_late))

@@ -16,7 +16,7 @@ pub table Round | title: Str    | rival: Str                | bar: Int | left_co
   tranquility   | "Tranquility" | "Pip Okafor of Ceres"     | 75_000   | 200               | (0, 0)
   copernicus    | "Copernicus"  | "Ines Valk of Europa"     | 88_000   | 200               | (0, 0)
   tycho         | "Tycho"       | "Juno Adeyemi of Titan"   | 95_000   | 270               | (0, 0)
-  kepler        | "Kepler"      | "Mara Sato of Mars"       | 100_000  | 200               | (-219, -139)
+  kepler        | "Kepler"      | "Mara Sato of Mars"       | 100_000  | 200               | (-211, -136)
   aristarchus   | "Aristarchus" | "Wren Castillo of Io"     | 104_000  | 140               | (0, 0)
   shackleton    | "Shackleton"  | "Vega Lindqvist of Pluto" | 108_000  | 250               | (-255, -190)
 }

@@ -52,7 +52,7 @@ fn stirred_places(round: Round, cue: Cue) -> List<Int> {
 
 test "the fans across the crater join in, but an aside stirs only visitors" {
   expect stirred_places(:tranquility, Cue { place: 28 }) == [-31, -30, 30, 31]
-  expect stirred_places(:kepler, Cue { place: -140, is_aside: true }) == [-143, -142, -141, -140]
+  expect stirred_places(:kepler, Cue { place: -137, is_aside: true }) == [-140, -139, -138, -137]
   expect stirred_places(:tycho, Cue { place: -301 }) == [-299, -298]
   expect stirred_places(:tycho, Cue { place: 0 }) == []
 }
