@@ -6,6 +6,7 @@ import widgets/tooltips
 import ./commentary { in_meters }
 import ./game
 import ./rounds { Round }
+import ./sound
 
 type Action = arch | start_over
 
@@ -64,8 +65,9 @@ view Scoreboard() {
   </hgroup>
 }
 
+// The focus goes back to the stadium after a click, or Space would press the same button again.
 view Controls() {
-  <nav aria-label="Rounds">
+  <nav aria-label="Controls" on.click={Window.focus("stadium")}>
     for round in Round.all {
       <button
         class="round"
@@ -79,6 +81,9 @@ view Controls() {
       </button>
     }
     <button class="wordy" on.click={game.ask_coach()}>"Show me"</button>
+    <button aria-label="Sound" aria-pressed={sound.is_on} on.click={sound.toggle()}>
+      <Icon name={if sound.is_on { icons.volume_2 } else { icons.volume_x }}/>
+    </button>
   </nav>
 }
 

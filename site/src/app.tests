@@ -101,6 +101,7 @@ test "the page calls a winning jump, scores it, and moves on to the next round" 
   tab = open_stadium()
   expect tab.texts(css("hgroup p")) == ["Tranquility · bar at 75.0 m"]
   expect tab.is_visible("Drag from the rim to the middle")
+  tab.click("Sound")
   conduct(tab)
   wait(5.5s)
   expect tab.is_visible("She caught 100,000 ripples")
@@ -112,6 +113,9 @@ test "the page calls a winning jump, scores it, and moves on to the next round" 
   wait(5s)
   expect tab.texts(css("hgroup p")) == ["Copernicus · bar at 88.0 m", "Best 122.5 m · 0 misses"]
   expect tab.texts(css(".won")) == ["1"]
+
+  // Space went to her arch, and not to the button that had been clicked.
+  expect tab.attribute("Sound", "aria-pressed") == "true"
 }
 
 test "the coach sweeps the green visitors first, and they're still seated when a press takes over" {

@@ -4,9 +4,11 @@ import gpu
 import graphics
 import ./commentary
 import ./gravity
+import ./music
 import ./rounds { Round }
 import ./scene
 import ./seating
+import ./sound
 import ./world { World }
 
 const tick_ms = 1000.0 / F64(gravity.ticks_per_second)
@@ -45,17 +47,8 @@ pub fn lift(event: PointerEvent) {
 }
 
 pub fn arch() { @world.contest.arch() }
-
-// The focus goes back to the stadium, or Space would press the round's button again.
-pub fn choose(chosen: Round) {
-  @world.contest.choose(chosen)
-  Window.focus("stadium")
-}
-
-pub fn ask_coach() {
-  @world.contest.ask_coach()
-  Window.focus("stadium")
-}
+pub fn choose(chosen: Round) { @world.contest.choose(chosen) }
+pub fn ask_coach() { @world.contest.ask_coach() }
 
 // A browser may take its GPU away, as after a long sleep, and then have none for a while.
 task find_gpu {
@@ -67,6 +60,13 @@ task find_gpu {
     }
 
     await sleep(2s)
+  }
+}
+
+fn tick() {
+  @world.step()
+  if sound.is_on {
+    for note in music.notes_for(@world.contest.stadium) { sound.play(note) }
   }
 }
 
@@ -82,7 +82,7 @@ task play {
     graphics.resize_to_display(canvas)
     @world.resize(canvas.width, canvas.height)
     while unspent >= tick_ms {
-      @world.step()
+      tick()
       unspent -= tick_ms
     }
 
