@@ -39,9 +39,15 @@ pub proof fn ripples_only_help(fewer: Caught, more: Caught) {
 pub fn Flight.speed(self) -> Speed { launch_speed(@caught) }
 pub fn Flight.top_age(self) -> Age { gravity.top_age(@speed()) }
 pub fn Flight.top_height(self) -> Int { best_height(@caught) }
-pub fn Flight.height(self) -> Int { max(gravity.height(@speed(), @age), 0) }
 pub fn Flight.has_landed(self) -> Bool { @age >= @speed() }
 pub fn Flight.can_arch(self) -> Bool { @arched_at is none and not @has_landed() }
+
+pub fn Flight.height(self) -> Int {
+  claim 0 <= result <= best_height(@caught)
+  claim if @age == @top_age() { result == best_height(@caught) }
+
+  max(gravity.height(@speed(), @age), 0)
+}
 
 // How long until an arch would last to the top. It's 0 or less from then on.
 pub fn Flight.ticks_until_arch(self) -> Int { @top_age() - arch_ticks - @age }

@@ -62,6 +62,13 @@ pub fn Stadium.step(edit self) {
   claim every id, before in old @columns { @columns[id] == before.next() }
   claim @floor.made == old @floor.made + (old @columns).sum(column => column.landings())
 
+  // Each landing joins the ripple that's passing under its own column.
+  claim every id, before in old @columns {
+    place = @round.place_of(id)
+    behind = if place < 0 { place - 1 } else { place + 1 }
+    @floor.ripple_at(place) == (old @floor).ripple_at(behind) + before.landings()
+  }
+
   // She takes off with just what she takes out of the floor, and gains nothing after that.
   claim if old @flight is some(jump) {
     @floor.caught == old @floor.caught and @flight == jump.next()
@@ -81,6 +88,12 @@ pub fn Stadium.step(edit self) {
 
 fn Stadium.move_crowd(edit self) {
   for id in 0..crowd.column_count {
+    invariant every other, before in old @columns {
+      place = @round.place_of(other)
+      landed = if other < id { before.landings() } else { 0 }
+      @floor.ripple_at(place) == (old @floor).ripple_at(place) + landed
+    }
+
     @floor.strike(@round.place_of(id), @columns[id].landings())
     @columns[id] = @columns[id].next()
   }
