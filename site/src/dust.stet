@@ -2,7 +2,7 @@
 import gpu
 import graphics { RenderPass }
 import math { tau }
-import shading { Rgb, Vec2, cos, direction, fract, random, rgb, saturate, sin, smoothstep, vec2 }
+import shading { Rgb, Vec2, cos, direction, fract, random, rgb, sin, smoothstep, vec2 }
 import ./camera { Camera }
 import ./crater { Crater, meters }
 import ./gravity { Age }

@@ -3,8 +3,8 @@ import gpu
 import graphics { RenderPass }
 import math { pi }
 import shading {
-  Quad, Rgb, Rgba, Vec2, abs, direction, floor, fract, mix, random, rgb, saturate, sign, sin,
-  smoothstep, vec2, white,
+  Quad, Rgb, Rgba, Vec2, abs, direction, fract, mix, rgb, saturate, sign, sin, smoothstep, vec2,
+  white,
 }
 import ./camera { Camera }
 import ./crater { Crater, meters }

@@ -40,7 +40,10 @@ fn stars(at: Vec2, cells: F32, pixel: F32) -> Rgb {
   spot = vec2(cell_random(cell), cell_random(cell + 91))
   pixels_away = (at - (cell + spot * 0.7 + 0.15) / cells).length() / max(pixel, 0.001)
   brightness = cell_random(cell + 37).powi(5) * exp(-pixels_away * pixels_away * 1.2)
-  rgb(0.7, 0.85, 1.3).mix(rgb(1.3, 1, 0.7), spot.x) * brightness
+
+  // A star can't be smaller than a pixel, so in a small window it's fainter instead.
+  rgb(0.7, 0.85, 1.3).mix(rgb(1.3, 1, 0.7), spot.x)
+    * (brightness * saturate(0.0012 / pixel).powi(2))
 }
 
 data Earth { center: Vec2, radius: F32 }

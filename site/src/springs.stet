@@ -1,5 +1,5 @@
 // Draws the floor, the springs that it rests on, and the ripples that run through it.
-import shading { Rgb, Vec2, rgb, saturate, vec2 }
+import shading { Rgb, rgb, saturate, vec2 }
 import ./crater { Crater }
 import ./deck { Deck }
 import ./floor { Place }
