@@ -1,6 +1,7 @@
 import test_tabs { becomes_true, css, open_tab, wait }
 import ./viewer {
-  color, conduct, is_dark, is_white, look, open_stadium, patch, point, specks, sweep,
+  color, conduct, is_bare, is_dark, is_white, look, open_page, open_stadium, patch, point, specks,
+  sweep,
 }
 
 with test_tabs
@@ -27,11 +28,11 @@ test "swept fans rise into the sky on both sides, and come down again" {
   wait(2s)
   look(tab)
   expect patch(tab, -38.0, 35.0).b > 110 and patch(tab, 38.0, 35.0).b > 110
-  expect is_dark(patch(tab, -41.0, 15.0))
+  expect is_bare(patch(tab, -41.0, 15.0))
   expect patch(tab, -32.0, 7.0).r > 120
   wait(3.5s)
   look(tab)
-  expect is_dark(patch(tab, -38.0, 35.0)) and not is_dark(patch(tab, -41.0, 15.0))
+  expect is_dark(patch(tab, -38.0, 35.0)) and patch(tab, -41.0, 15.0).r > 110
 }
 
 test "the baton throws a beam, and the pace light sets off from the rim at a ripple's speed" {
@@ -132,17 +133,50 @@ test "the coach sweeps the green visitors first, and they're still seated when a
   expect tab.is_visible("Sweep the green seats first. Let go, then sweep from the rim.")
 }
 
-test "without an arch she misses, and lands in a cloud of dust" {
+test "without an arch she knocks the bar off, and lands in a cloud of dust" {
   set_time_limit(5m)
   tab = open_stadium()
   conduct(tab)
-  wait(17.9s)
+  wait(15.2s)
+  look(tab)
   expect tab.is_visible("A glorious miss!")
+
+  // Above her, the bar is spinning end over end in a ball of sparks.
+  (bar, sparks) = (color(tab, -0.95, 35.3), patch(tab, 1.5, 43.4))
+  expect bar.r > 150 and bar.g < 120
+  expect sparks.r > 170 and sparks.r > sparks.b
+  wait(2.6s)
   look(tab)
 
   // These are places in the window of the close-up, inside the cloud and above it.
   expect specks(tab, 2.0, 15.0) >= 5
   expect specks(tab, 2.0, 45.0) <= 1
+}
+
+test "the page opens on a wave in mid-air, which outlasts the loss of the GPU" {
+  set_time_limit(5m)
+  tab = open_page()
+  wait(200ms)
+  look(tab)
+  expect patch(tab, -35.0, 29.0).r > 150
+  tab.lose_gpu(missing_for: 1s)
+  wait(2.2s)
+  look(tab)
+  expect patch(tab, -35.0, 29.0).r > 150
+}
+
+test "a lopsided crater is drawn lopsided, and a press finds the fans who are under it" {
+  set_time_limit(5m)
+  tab = open_stadium()
+  tab.click("Tycho")
+  sweep(tab, 30.0, 36.0, 1)
+  wait(1.5s)
+  look(tab)
+
+  // The mat is now 14 meters right of the window's middle, so the echo is from -8 to -2.
+  expect is_white(color(tab, 14.0, 2.5))
+  expect is_bare(patch(tab, 33.0, 5.0)) and is_bare(patch(tab, -5.0, 4.0))
+  expect patch(tab, 42.0, 8.0).b > 120 and patch(tab, -43.0, 24.0).b > 120
 }
 
 test "a browser with no GPU is told so" {

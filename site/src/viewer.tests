@@ -2,13 +2,19 @@
 // athlete's mat. In their window a meter is 6 pixels, and an even crater's mat is at (330, 301).
 import test_tabs { BrowserTab, TestColor, css, open_blank_tab, wait }
 
-pub fn open_stadium() -> BrowserTab {
+pub fn open_page() -> BrowserTab {
   tab = open_blank_tab()
   tab.add_gpu()
   tab.resize(660, 372)
   tab.set_frame_rate(10)
   tab.visit("/")
   tab.set_gpu_drawing(false)
+  tab
+}
+
+// Takes over from the coach in the first round, and waits for the picture to fade in.
+pub fn open_stadium() -> BrowserTab {
+  tab = open_page()
   tab.click("Tranquility")
   wait(500ms)
   tab
@@ -61,3 +67,6 @@ pub fn is_white(seen: TestColor) -> Bool { min(seen.r, min(seen.g, seen.b)) > 17
 pub fn specks(tab: BrowserTab, x: F64, y: F64) -> Int {
   List.filled_by(40, k => color(tab, x + F64(k) / 4.0, y)).count(seen => seen.r > 130)
 }
+
+// Bare terraces are a dull indigo, which no suit is.
+pub fn is_bare(seen: TestColor) -> Bool { seen.r < 70 and seen.g < 70 and 30 < seen.b < 105 }

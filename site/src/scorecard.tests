@@ -1,0 +1,17 @@
+fn perfect_jump() -> Flight {
+  var jump = Flight(100_000)
+  while jump.age < jump.top_age() { jump = jump.next() else panic("the flight is over") }
+  jump.arch()
+  jump
+}
+
+test "the gold medal takes all six bars, and not one bar six times" {
+  var card = Scorecard()
+  for round in Round.all {
+    card.record(:tranquility, perfect_jump())
+    expect not card.is_champion()
+    card.record(round, perfect_jump())
+  }
+
+  expect card.is_champion()
+}

@@ -1,0 +1,29 @@
+import ./rounds { Round }
+
+type Across = Int where -10 <= it <= 110
+type Move = press(Across) | drag(Across) | lift | wait(u8) | choose(Round) | ask_coach
+type Moves = List<Move> where it.size <= 12
+
+test "whatever the player has done, the stadium comes to rest or the coach has it" (moves: Moves) {
+  set_time_limit(2m)
+  var world = World()
+  for move in moves {
+    match move {
+      :press(percent) => world.press(F32(percent) / 100)
+      :drag(percent) => world.drag(F32(percent) / 100)
+      :lift => world.contest.lift()
+      :wait(ticks) => for _ in 0..ticks { world.step() }
+      :choose(round) => world.contest.choose(round)
+      :ask_coach => world.contest.ask_coach()
+    }
+  }
+
+  world.contest.lift()
+  var waited = 0
+  while not (world.contest.stadium.is_at_rest() or world.contest.is_coached()) and waited < 2000 {
+    world.contest.step()
+    waited += 1
+  }
+
+  expect waited < 2000
+}
