@@ -20,7 +20,7 @@ They're kept in whole numbers, on the CPU. The fans take their cues in 400 colum
 - *Her extra height comes from ripples that reach her.* A ripple starts under the column that landed, and moves one cell inward at each tick. Every ripple is in the floor, has died away in the middle, or was caught by her, once. She takes off with just what's in the middle, and that fixes her height: neither a later ripple nor her arch adds to it. With no ripples she has only her legs, which clear no bar.
 - *Fans in flight can't jump again.* No cue disturbs a column that has had one, and a column isn't free until all of its fans are down.
 - *One gravity.* Under the law in gravity.stet, every throw slows by the same amount at each tick.
-- *One press.* Only her first arch counts. A round is scored as won just when she's as high as the bar, and arched at the top.
+- *One press.* Only her first arch counts. A jump is judged a clearance just when she's as high as the bar, and arched at the top.
 - *No bar is out of reach.* The ripples of nine fans in ten are enough for any of them. Following the pace light cues every column within three ticks of when it's due.
 
 **Only tested**
