@@ -28,7 +28,21 @@ pub type Column = seated | dawdling(Wait) | leaping(LeapAge)
 pub fn leap_speed(seat: Seat) -> Speed { first_landing + seat / seats_per_bench }
 
 // How far a fan is above their seat, this long after their column left the ground.
-pub fn fan_height(seat: Seat, age: Age) -> Int { max(gravity.height(leap_speed(seat), age), 0) }
+pub fn fan_height(seat: Seat, age: Age) -> Int {
+  claim result == if age < leap_speed(seat) { gravity.height(leap_speed(seat), age) } else { 0 }
+
+  max(gravity.height(leap_speed(seat), age), 0)
+}
+
+// No fan hangs in the air, or is snatched out of it.
+pub proof fn fans_fall_freely(seat: Seat, age: Age) {
+  require fan_height(seat, age) > 0
+  claim gravity.is_free_fall(
+    fan_height(seat, age - 1),
+    fan_height(seat, age),
+    fan_height(seat, age + 1),
+  )
+}
 
 pub fn Column.cue(edit self, team: Team) {
   // Fans in flight can't jump again, and those who are about to jump can't be hurried.

@@ -43,6 +43,7 @@ pub fn Flight.has_landed(self) -> Bool { @age >= @speed() }
 pub fn Flight.can_arch(self) -> Bool { @arched_at is none and not @has_landed() }
 
 pub fn Flight.height(self) -> Int {
+  claim result == if @has_landed() { 0 } else { gravity.height(launch_speed(@caught), @age) }
   claim 0 <= result <= best_height(@caught)
   claim if @age == @top_age() { result == best_height(@caught) }
 
@@ -67,6 +68,12 @@ pub fn Flight.next(self) -> Flight? {
 
   if @age >= @speed() + rest_ticks { return none }
   Flight { ..self, age: @age + 1 }
+}
+
+// She falls as the fans do, whether or not she's arched.
+pub proof fn she_falls_freely(before: Flight, now: Flight, after: Flight) {
+  require before.next() == now and now.next() == after and now.height() > 0
+  claim gravity.is_free_fall(before.height(), now.height(), after.height())
 }
 
 pub fn Flight.arch(edit self) {

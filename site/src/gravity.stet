@@ -30,11 +30,15 @@ pub fn top_height(speed: Speed) -> Int {
   height(speed, top_age(speed))
 }
 
+// Whether these are the heights of something in free fall, at three ticks in a row.
+pub spec fn is_free_fall(before: Int, now: Int, after: Int) -> Bool {
+  after - now == now - before - pull
+}
+
 // However a thing was thrown, each tick's rise is less than the last one's by the same amount.
 pub proof fn everything_falls_alike(speed: Speed, before: Age, now: Age, after: Age) {
   require before + 1 == now and now + 1 == after
-  claim height(speed, after) - height(speed, now)
-    == height(speed, now) - height(speed, before) - pull
+  claim is_free_fall(height(speed, before), height(speed, now), height(speed, after))
 }
 
 test height {

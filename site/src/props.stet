@@ -1,6 +1,7 @@
 // Gathers all that's drawn in strokes, from far to near.
 import shading { smoothstep }
 import ./athlete
+import ./crossbar
 import ./lights
 import ./sketch { Sketch }
 import ./springs
@@ -48,10 +49,9 @@ fn draw_jump(edit sketch: Sketch, stadium: Stadium, ground: F32, seconds: F32) {
   is_behind = stadium.flight is some(jump)
     and jump.age > jump.top_age()
     and jump.verdict(round.bar) == :cleared
-  knocked = if stadium.outcome() is some((:arched_early | :not_arched, since)) { since } else { 0 }
 
   if is_behind { her.draw(edit sketch) }
-  uprights.draw_bar(edit sketch, round, knocked)
+  uprights.draw_bar(edit sketch, round, crossbar.knocked_for(stadium))
   if not is_behind { her.draw(edit sketch) }
   if stadium.flight is some(jump) and jump.awaits_arch(round.bar) {
     athlete.draw_arch_cue(edit sketch, jump, her.hips)

@@ -5,12 +5,12 @@ import math { tau }
 import shading { Quad, Rgb, Rgba, Vec2, direction, saturate, vec2 }
 import ./camera { Camera }
 
-type Finish = flat | rounded | glowing
+pub type Finish = flat | rounded | glowing
 
-data Stroke { from: Vec2, to: Vec2, radius: F32, color: Rgb, finish: Finish }
+pub data Stroke { from: Vec2, to: Vec2, radius: F32, color: Rgb, finish: Finish }
 
 // Later strokes cover earlier ones.
-pub type Sketch { strokes: List<Stroke> = [] }
+pub type Sketch { pub readonly strokes: List<Stroke> = [] }
 
 pub fn Sketch.new() -> Sketch { Sketch {} }
 

@@ -2,6 +2,7 @@
 import math { pi }
 import shading { Rgb, direction, rgb, sin, smoothstep, vec2, white }
 import ./crater { meters }
+import ./crossbar
 import ./figure { Figure, Pose }
 import ./gravity { Age }
 import ./moon
@@ -12,9 +13,6 @@ pub const mast_x: F32 = 5
 const mast_height = 120
 const steel = rgb(0.13, 0.15, 0.24)
 const red = rgb(1.8, 0.06, 0.08)
-
-// The speed at which a bar that's been hit springs off its pegs.
-const knock_speed = 90
 
 pub fn draw_masts(edit sketch: Sketch) {
   for x in [-mast_x, mast_x] {
@@ -33,7 +31,7 @@ pub fn draw_masts(edit sketch: Sketch) {
 
 // `knocked` is the number of ticks since she hit it, which is 0 if she hasn't.
 pub fn draw_bar(edit sketch: Sketch, round: Round, knocked: Age) {
-  height = max(meters(round.bar + gravity.height(knock_speed, knocked)), 0.2)
+  height = meters(crossbar.height(round, knocked))
   along = direction(smoothstep(0, 280, F32(knocked)).sqrt() * -3 * pi) * mast_x
   (left, right) = (vec2(0, height) - along, vec2(0, height) + along)
   sketch.glow(left, right, 1.6, red * 0.1)
