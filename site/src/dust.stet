@@ -2,7 +2,7 @@
 import gpu
 import graphics { RenderPass }
 import math { tau }
-import shading { Rgb, Vec2, cos, direction, fract, random, rgb, sin, smoothstep, vec2 }
+import shading { Rgb, Vec2, Vec4, cos, direction, fract, random, rgb, sin, smoothstep, vec2 }
 import ./camera { Camera }
 import ./crater { Crater, meters }
 import ./gravity { Age }
@@ -36,13 +36,29 @@ pub fn Dust.throw(edit self, puff: Puff, handfuls: Int = 1) {
 }
 
 pub fn Dust.step(edit self) {
+  // Every kind of puff ages by one tick, and nothing else about it changes until it's gone.
+  claim identical(
+    @thrown,
+    (old @thrown)
+      .map(thrown => Thrown { ..thrown, age: thrown.age +% 1 })
+      .filter(thrown => thrown.age < thrown.puff.life),
+  )
+
   for edit thrown in @thrown { thrown.age += 1 }
   @thrown.retain(thrown => thrown.age < thrown.puff.life)
 }
 
 // `lot` is two random numbers from 0 to 1, which tell one grain from another.
+fn Puff.velocity_of(self, lot: Vec2) -> Vec2 {
+  vec2(0, @speed) + direction(lot.x * tau) * (lot.y * @scatter)
+}
+
 fn Puff.grain_at(self, lot: Vec2, age: Age) -> Vec2 {
-  velocity = vec2(0, @speed) + direction(lot.x * tau) * (lot.y * @scatter)
+  // Whatever its kind, a grain is as high as anything else that was thrown so hard, so long ago.
+  spec speed = @velocity_of(lot).y.to_int_clamped(0, 1000)
+  claim identical(result.y, @at.y + meters(gravity.height(speed, age)))
+
+  velocity = @velocity_of(lot)
   rise = gravity.height(velocity.y.to_int_clamped(0, 1000), age)
   @at + vec2(velocity.x * F32(age) / 1000, meters(rise))
 }
@@ -65,7 +81,6 @@ fn Thrown.color(self, lot: Vec2) -> Rgb {
 // `offset` is from the grain's center, in radii.
 data Speck { offset: Vec2, color: Rgb }
 
-// Each grain is cut out of a single triangle, and is gone once it reaches the floor.
 pub fn Dust.draw(self, edit pass: RenderPass, crater: Crater, camera: Camera) {
   puffs = gpu.Buffer.of(@thrown)
   pass.draw(
@@ -75,20 +90,19 @@ pub fn Dust.draw(self, edit pass: RenderPass, crater: Crater, camera: Camera) {
     :add,
     (corner, _) => {
       thrown = try puffs.items().get(corner / 3 / grains_per_puff)
-      seed = thrown.seed +% u32(corner / 3 % grains_per_puff * 2)
-      lot = vec2(random(seed), random(seed +% 1))
-      at = thrown.puff.grain_at(lot, try Age.of(thrown.age))
-      if at.y < crater.floor_at(at.x) { return none }
-      offset = direction(F32(corner % 3) * tau / 3) * 2
-      radius = (0.025 + camera.pixel) * thrown.puff.kind.size * (0.6 + fract(lot.x * 71) * 0.7)
-      (camera.to_clip(at + offset * radius), Speck { offset, color: thrown.color(lot) })
+      thrown.corner_of(corner, crater, camera)
     },
     (_, speck, _) => speck.color.with_alpha(smoothstep(1, 0.3, speck.offset.length())),
   )
 }
 
-test "a grain that's thrown as hard as a fan leaps goes as high, and lands at the same time" {
-  puff = Puff { kind: :moon_dust, at: vec2(3, 0), speed: 240, scatter: 0, life: 300 }
-  expect puff.grain_at(vec2(0.3, 0.8), 120) == vec2(3, 14.4)
-  expect puff.grain_at(vec2(0.3, 0.8), 240) == vec2(3, 0)
+// Each grain is cut out of a single triangle, and is gone once it reaches the floor.
+fn Thrown.corner_of(self, corner: Size, crater: Crater, camera: Camera) -> (Vec4, Speck)? {
+  seed = @seed +% u32(corner / 3 % grains_per_puff * 2)
+  lot = vec2(random(seed), random(seed +% 1))
+  at = @puff.grain_at(lot, try Age.of(@age))
+  if at.y < crater.floor_at(at.x) { return none }
+  offset = direction(F32(corner % 3) * tau / 3) * 2
+  radius = (0.025 + camera.pixel) * @puff.kind.size * (0.6 + fract(lot.x * 71) * 0.7)
+  (camera.to_clip(at + offset * radius), Speck { offset, color: @color(lot) })
 }
