@@ -9,6 +9,8 @@ import ./sketch { Sketch }
 const suit = rgb(1.25, 1.25, 1.35)
 const trim = rgb(1.4, 0.08, 0.12)
 
+pub const ring_green = rgb(0.2, 3, 0.5)
+
 const standing = Pose { shoulder: 0.1, elbow: 0.4, stride: 0.14 }
 const crouching = Pose { arch: -0.8, hip: 1.2, knee: 2, shoulder: -0.7, elbow: 0.3, stride: 0.08 }
 const soaring = Pose { arch: 0.15, hip: 0.15, knee: 0.35, shoulder: 2.4, elbow: 0.3, stride: 0.14 }
@@ -65,12 +67,12 @@ fn flailing(age: F32) -> Pose {
 }
 
 // A ring closes in on her, and turns green for just as long as a press would take her over.
-pub fn draw_arch_cue(edit sketch: Sketch, jump: Flight, around: Vec2) {
+pub fn draw_arch_cue(edit sketch: Sketch, jump: Flight, bar: Int, around: Vec2) {
   wait = F32(jump.ticks_until_arch())
-  if wait <= 0 {
-    sketch.ring(around, 3.2, 0.22, rgb(0.2, 3, 0.5))
+  if jump.is_time_to_arch(bar) {
+    sketch.ring(around, 3.2, 0.22, ring_green)
     sketch.glow(around, around, 7, rgb(0.02, 0.4, 0.08))
-  } else if wait < 130 {
+  } else if jump.awaits_arch(bar) and wait < 130 {
     sketch.ring(around, 3.2, 0.05, rgb(0.5, 0.5, 0.6))
     sketch.ring(around, 3.2 + wait * 0.08, 0.14 * smoothstep(130, 90, wait), rgb(2, 1.4, 0.4))
   }

@@ -42,12 +42,14 @@ fn before_take_off(contest: Contest) -> Remark {
 }
 
 fn on_the_way(jump: Flight, bar: Int) -> Remark {
+  claim (result.headline == "Arch now!") == jump.is_time_to_arch(bar)
+
   headline = "She caught {jump.caught.with_commas()} ripples"
   if not jump.awaits_arch(bar) {
     return Remark { headline, detail: "The bar is at {in_meters(bar)}." }
   }
 
-  if jump.ticks_until_arch() > 0 {
+  if not jump.is_time_to_arch(bar) {
     return Remark { headline, detail: "You get one press. Wait for the ring to turn green." }
   }
 

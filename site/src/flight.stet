@@ -58,6 +58,21 @@ pub fn Flight.awaits_arch(self, bar: Int) -> Bool {
   @can_arch() and @age <= @top_age() and @top_height() >= bar
 }
 
+// Whether to call for her press. The ring, the commentary and the chime all go by this.
+pub fn Flight.is_time_to_arch(self, bar: Int) -> Bool {
+  // That's just while a press would turn a miss into a clearance.
+  claim result == (@verdict(bar) != :cleared and @pressed().verdict(bar) == :cleared)
+
+  @awaits_arch(bar) and @ticks_until_arch() <= 0
+}
+
+// The flight as a press would leave it. It's for claims, which can't call `arch` themselves.
+pub fn Flight.pressed(self) -> Flight {
+  var jump = copy self
+  jump.arch()
+  jump
+}
+
 // The flight one tick later, or none once she's ready for another.
 pub fn Flight.next(self) -> Flight? {
   claim if result is some(later) {

@@ -46,7 +46,7 @@ test "the ring is green just when a press would take her over" (caught: Caught) 
   while flight.next() is some(later) {
     var pressed = copy flight
     pressed.arch()
-    is_green = flight.awaits_arch(30_000) and flight.ticks_until_arch() <= 0
+    is_green = flight.is_time_to_arch(30_000)
     expect is_green == (pressed.verdict(30_000) == :cleared)
     flight = later
   }

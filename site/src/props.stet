@@ -17,6 +17,14 @@ pub fn behind_fans(world: World) -> Sketch {
 }
 
 pub fn in_front_of_fans(world: World, seconds: F32) -> Sketch {
+  // The green ring is drawn just while a press would take her over.
+  spec seen = world.contest.stadium
+  claim if seen.flight?.is_time_to_arch(seen.round.bar) == true {
+    Sketch.ring(color: athlete.ring_green) called
+  } else {
+    Sketch.ring(color: athlete.ring_green) never called
+  }
+
   (stadium, baton) = (world.contest.stadium, world.contest.baton)
   round = stadium.round
   var sketch = Sketch()
@@ -53,7 +61,7 @@ fn draw_jump(edit sketch: Sketch, stadium: Stadium, ground: F32, seconds: F32) {
   if is_behind { her.draw(edit sketch) }
   uprights.draw_bar(edit sketch, round, crossbar.knocked_for(stadium))
   if not is_behind { her.draw(edit sketch) }
-  if stadium.flight is some(jump) and jump.awaits_arch(round.bar) {
-    athlete.draw_arch_cue(edit sketch, jump, her.hips)
+  if stadium.flight is some(jump) {
+    athlete.draw_arch_cue(edit sketch, jump, round.bar, her.hips)
   }
 }

@@ -1,5 +1,8 @@
+import shading { vec2 }
+import ./commentary
 import ./contest { Contest }
 import ./falling { expect_free_fall }
+import ./music
 import ./player { arch_at_top, launch, playing }
 
 // Where the middle of the bar is drawn at each tick, from the verdict until the flight is over.
@@ -32,4 +35,45 @@ test "the bar stays on its pegs if she goes over it, or never reaches it" {
   launch(edit contest, each(1.0, 3.0))
   arch_at_top(edit contest)
   expect bar_heights(edit contest).all(height => height == 75)
+}
+
+// Whether anything green is drawn close to her. In the first round, nothing else up there is green.
+fn shows_green(world: World) -> Bool {
+  jump = world.contest.stadium.flight else return false
+  her = vec2(0, F32(jump.height()) / 1000)
+  in_front_of_fans(world, 0).strokes.any(stroke => {
+    is_green = stroke.color.g > 3 * max(stroke.color.r, stroke.color.b)
+    is_green and (stroke.from - her).length() < 4
+  })
+}
+
+fn would_clear_if_pressed(world: World) -> Bool {
+  var pressed = copy world
+  pressed.press(0.5)
+  pressed.contest.stadium.flight?.verdict(75_000) == :cleared
+}
+
+// Watches a whole flight, after a sweep at this speed, and counts the ticks when the ring is green.
+fn green_ticks(speed: F64, presses_early: Bool) -> Int {
+  var world = World(), ticks = 0
+  world.contest = playing(:tranquility)
+  launch(edit world.contest, speed)
+  if presses_early { world.press(0.5) }
+  while world.contest.stadium.flight is not none {
+    is_green = shows_green(world)
+    expect is_green == would_clear_if_pressed(world)
+    expect is_green == (commentary.remark_on(world.contest).headline == "Arch now!")
+    chimes = music.notes_for(world.contest.stadium).has(music.Note { pitch: 24 })
+    expect chimes == (is_green and ticks == 0)
+    if is_green { ticks += 1 }
+    world.step()
+  }
+
+  ticks
+}
+
+test green_ticks {
+  1.0, false => 55
+  1.0, true  => 0
+  3.0, false => 0
 }
