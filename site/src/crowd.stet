@@ -61,6 +61,11 @@ pub fn Column.cue(edit self, team: Team) {
 pub fn Column.next(self) -> Column {
   claim if self == :seated { result == :seated }
 
+  // Visitors wait out the whole of their delay, and then they do jump.
+  claim if self is :dawdling(wait) {
+    (result is :dawdling(left) and left == wait - 1) or (result == :leaping(0) and wait == 1)
+  }
+
   // A leap runs its course, and the column isn't free again while any of its fans is in the air.
   claim if self is :leaping(age) {
     (result is :leaping(later) and later == age + 1)
@@ -74,7 +79,29 @@ pub fn Column.next(self) -> Column {
   }
 }
 
+spec fn touches_down(seat: Int, age: LeapAge) -> Bool {
+  0 <= seat < seats_per_column and fan_height(seat, age) > 0 and fan_height(seat, age + 1) == 0
+}
+
+// Of the front `seats` fans, those who touch down together are the ones on a single bench.
+proof fn one_bench_lands(age: LeapAge, seats: Size) {
+  require seats <= seats_per_column
+
+  spec in_front = (age + 1 - first_landing) * seats_per_bench
+  claim range_list(0, seats).count(seat => touches_down(seat, age))
+    == if in_front < 0 { 0 } else { min(max(seats - in_front, 0), seats_per_bench) }
+
+  if seats > 0 { one_bench_lands(age, seats - 1) }
+}
+
 // How many of the column's fans touch down in the coming tick.
 pub fn Column.landings(self) -> Size {
+  claim if self is :leaping(age) {
+    result == range_list(0, seats_per_column).count(seat => touches_down(seat, age))
+  } else {
+    result == 0
+  }
+
+  proof if self is :leaping(age) { one_bench_lands(age, seats_per_column) }
   if self is :leaping(age) and age + 1 >= first_landing { seats_per_bench } else { 0 }
 }

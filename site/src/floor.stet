@@ -107,4 +107,8 @@ pub fn Floor.is_building(self) -> Bool {
   false
 }
 
-pub fn Floor.is_still(self) -> Bool { @made == @caught + @faded }
+pub fn Floor.is_still(self) -> Bool {
+  claim result == (@left.cells.sum() == 0 and @right.cells.sum() == 0 and @middle.cells.sum() == 0)
+
+  @made == @caught + @faded
+}

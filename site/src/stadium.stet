@@ -15,8 +15,18 @@ pub type Stadium {
   pub readonly floor: Floor,
   pub readonly flight: Flight? = none,
 } where columns.size == crowd.column_count
+  claim every pub method { @round == old @round }
+  // Only time moves the floor, the athlete or the fans who've had their cue.
+  claim every pub method except [step] {
+    @floor == old @floor
+      and @flight?.caught == old @flight?.caught
+      and @flight?.age == old @flight?.age
+      and every id, before in old @columns { before == :seated or @columns[id] == before }
+  }
 
 pub fn Stadium.new(round: Round) -> Stadium {
+  claim result.round == round and result.is_at_rest()
+
   Stadium { round, columns: List.filled(crowd.column_count, Column.seated), floor: Floor() }
 }
 
@@ -32,6 +42,14 @@ pub fn Stadium.cue(edit self, cue: Cue) {
     } else {
       @columns[id] == before
     }
+  }
+
+  // Visitors always start late, and the home fans never do.
+  claim every id, before in old @columns {
+    is_visiting = @round.visitors.0 <= @round.place_of(id) < @round.visitors.1
+    @columns[id] == before
+      or @columns[id]
+        == if is_visiting { Column.dawdling(crowd.visitors_delay) } else { Column.leaping(0) }
   }
 
   for id in 0..crowd.column_count {
@@ -54,6 +72,7 @@ pub fn Stadium.stirred_by(self, cue: Cue) -> List<Place> {
 pub fn Stadium.arch(edit self) {
   claim @flight?.caught == old @flight?.caught and @flight?.age == old @flight?.age
   claim @floor == old @floor and @columns == old @columns
+  claim @flight == (old @flight)?.pressed()
 
   if edit @flight is some(jump) { jump.arch() }
 }
@@ -74,6 +93,11 @@ pub fn Stadium.step(edit self) {
     @floor.caught == old @floor.caught and @flight == jump.next()
   } else {
     @floor.caught == old @floor.caught + (@flight?.caught else 0)
+  }
+
+  // Each jump starts from the mat, with her one press still to come.
+  claim if old @flight is none and @flight is some(jump) {
+    jump.age == 0 and jump.arched_at is none
   }
 
   // What she takes is what had reached the middle, with what was one cell away from it.
@@ -110,7 +134,12 @@ fn Stadium.move_athlete(edit self) {
 
 pub fn Stadium.is_seated(self) -> Bool { @columns.all(column => column == :seated) }
 
-pub fn Stadium.is_at_rest(self) -> Bool { @is_seated() and @floor.is_still() and @flight is none }
+pub fn Stadium.is_at_rest(self) -> Bool {
+  claim result
+    == (@flight is none and @floor.is_still() and every column in @columns { column == :seated })
+
+  @is_seated() and @floor.is_still() and @flight is none
+}
 
 // Her jump's verdict, once everyone has seen it, and the ticks since they did.
 pub fn Stadium.outcome(self) -> (Verdict, Age)? {
