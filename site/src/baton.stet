@@ -20,6 +20,10 @@ pub fn Baton.new() -> Baton { Baton {} }
 
 // Begins a stroke or carries it on, and cues every place on the way.
 pub fn Baton.sweep_to(edit self, goal: Place, edit stadium: Stadium) {
+  // A baton only moves the fans.
+  claim stadium.round == old stadium.round and stadium.floor == old stadium.floor
+  claim stadium.flight == old stadium.flight
+
   start = @held?.place else goal
   for step in 0..=(goal - start).abs() {
     @give_cue(if goal < start { start - step } else { start + step }, edit stadium)

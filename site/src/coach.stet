@@ -9,6 +9,9 @@ import ./stadium { Stadium }
 const pause = 70
 
 pub fn conduct(edit baton: Baton, edit stadium: Stadium, round_age: Int) {
+  claim stadium.round == old stadium.round and stadium.floor == old stadium.floor
+  claim stadium.flight == old stadium.flight or stadium.flight == (old stadium.flight)?.pressed()
+
   count = pace.first_count(stadium.round) + pause - round_age
   if round_age >= pause and count >= rounds.infield {
     cue = pace.due_cue(stadium.round, count)

@@ -7,7 +7,7 @@ import ./gravity
 import ./review { Fault }
 import ./rounds { Cue, Round }
 import ./scorecard { Scorecard }
-import ./stadium { Stadium }
+import ./stadium { Stadium, verdict_stands }
 
 // The crowd begins a wave of its own this many ticks before a winner lands.
 const celebration_lead = 10
@@ -31,6 +31,21 @@ pub type Contest {
   idle_ticks: Int = 0,
   aim: Place? = none,
 }
+  // Nothing that happens while the coach conducts is scored.
+  claim every pub method {
+    if old @is_coached() { identical(@scorecard, old @scorecard) }
+  }
+  // A player's jump is scored as its verdict is first seen, and the card changes at no other time.
+  claim every pub method {
+    is_new_verdict = (old @stadium).outcome() is none and @stadium.outcome() is not none
+    if is_new_verdict and not old @is_coached() and @stadium.flight is some(jump) {
+      identical(@scorecard, (old @scorecard).after(@stadium.round, jump))
+    } else {
+      identical(@scorecard, old @scorecard)
+    }
+  }
+  // A verdict stands until that flight is over, so it's never seen for the first time twice.
+  claim every pub method { verdict_stands(old @stadium, @stadium) }
 
 pub fn Contest.new() -> Contest { Contest {} }
 
@@ -48,6 +63,9 @@ pub fn Contest.ask_coach(edit self) {
 
 // The player gets a quiet stadium, and so can't win with a wave that the coach raised.
 pub fn Contest.take_over(edit self) {
+  claim not @is_coached()
+  claim if old @is_coached() { @stadium.is_at_rest() } else { identical(self, old self) }
+
   match @conductor {
     :player => {}
     :coach_showing => @choose(@stadium.round)
@@ -92,14 +110,23 @@ fn Contest.follow_aim(edit self) {
 // ## Time
 
 pub fn Contest.step(edit self) {
+  // No jump is cut short before its verdict.
+  claim if old @stadium.flight is some(jump) and (old @stadium).outcome() is none {
+    @stadium.flight is some(later) and later.caught == jump.caught and later.age == jump.age + 1
+  }
+
   if @is_coached() { coach.conduct(edit @baton, edit @stadium, @round_age) } else { @follow_aim() }
+  prove verdict_stands(old @stadium, @stadium)
   was_won = @winning_jump() is not none
   @round_age += 1
   @baton.step()
   @stadium.step()
+  prove verdict_stands(old @stadium, @stadium)
   @keep_score()
   @celebrate()
+  prove verdict_stands(old @stadium, @stadium)
   @watch_for_idling()
+  prove verdict_stands(old @stadium, @stadium)
   if was_won and @stadium.flight is none {
     if @conductor == :coach_showing { @take_over() } else { @move_to(@stadium.round.next()) }
   }
@@ -128,6 +155,8 @@ pub fn Contest.winning_jump(self) -> Flight? {
 }
 
 fn Contest.celebrate(edit self) {
+  claim @stadium.flight == old @stadium.flight and @stadium.outcome() == (old @stadium).outcome()
+
   jump = @winning_jump() else return
   spread = 2 * (jump.age - (jump.speed() - celebration_lead))
   if 0 <= spread <= floor.reach { @stadium.cue(Cue { place: spread }) }

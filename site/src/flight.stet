@@ -114,6 +114,10 @@ pub fn Flight.verdict(self, bar: Int) -> Verdict {
 
 // When everyone sees how it went: as she comes back down to the bar, or turns back below it.
 pub fn Flight.judged_at(self, bar: Int) -> Age {
+  claim @top_age() < result <= @speed()
+  claim result == @speed() or gravity.height(@speed(), result) <= bar
+  claim every age in @top_age() + 1..result { gravity.height(@speed(), age) > bar }
+
   for age in @top_age() + 1..@speed() {
     if gravity.height(@speed(), age) <= bar { return age }
   }

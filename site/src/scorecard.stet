@@ -18,6 +18,9 @@ pub fn Scorecard.record(edit self, round: Round, jump: Flight) {
     @cleared.has(other) == ((old @cleared).has(other) or (other == round and is_cleared))
   }
 
+  claim @misses == old @misses + (if is_cleared { 0 } else { 1 })
+  claim @best == if is_cleared { max(old @best, jump.top_height()) } else { old @best }
+
   if jump.verdict(round.bar) == :cleared {
     _ = @cleared.add(round)
     @best = max(@best, jump.top_height())
@@ -26,4 +29,15 @@ pub fn Scorecard.record(edit self, round: Round, jump: Flight) {
   }
 }
 
-pub fn Scorecard.is_champion(self) -> Bool { Round.all.all(round => @cleared.has(round)) }
+// The card as `record` would leave it. It's for claims, which can't call that themselves.
+pub fn Scorecard.after(self, round: Round, jump: Flight) -> Scorecard {
+  var card = copy self
+  card.record(round, jump)
+  card
+}
+
+pub fn Scorecard.is_champion(self) -> Bool {
+  claim result == every round: Round { @cleared.has(round) }
+
+  Round.all.all(round => @cleared.has(round))
+}

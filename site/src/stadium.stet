@@ -16,6 +16,8 @@ pub type Stadium {
   pub readonly flight: Flight? = none,
 } where columns.size == crowd.column_count
   claim every pub method { @round == old @round }
+  // A verdict that's been seen stands until that flight is over.
+  claim every pub method { verdict_stands(old self, self) }
   // Only time moves the floor, the athlete or the fans who've had their cue.
   claim every pub method except [step] {
     @floor == old @floor
@@ -23,6 +25,11 @@ pub type Stadium {
       and @flight?.age == old @flight?.age
       and every id, before in old @columns { before == :seated or @columns[id] == before }
   }
+
+pub spec fn verdict_stands(before: Stadium, after: Stadium) -> Bool {
+  (verdict, _) = before.outcome() else return true
+  after.flight is none or (after.outcome() is some((standing, _)) and standing == verdict)
+}
 
 pub fn Stadium.new(round: Round) -> Stadium {
   claim result.round == round and result.is_at_rest()
