@@ -46,6 +46,13 @@ pub type Contest {
   }
   // A verdict stands until that flight is over, so it's never seen for the first time twice.
   claim every pub method { verdict_stands(old @stadium, @stadium) }
+  // The coach hands over a stadium at rest, and so does a win, whose celebration makes ripples too.
+  claim every pub method {
+    if old @is_coached() { @is_coached() or @stadium.is_at_rest() }
+  }
+  claim every pub method {
+    if old @winning_jump() is not none { @winning_jump() is not none or @stadium.is_at_rest() }
+  }
 
 pub fn Contest.new() -> Contest { Contest {} }
 
@@ -96,6 +103,9 @@ pub fn Contest.lift(edit self) {
 }
 
 pub fn Contest.arch(edit self) {
+  spec before = old @stadium.flight
+  claim @stadium.flight == if old @is_coached() { before } else { before?.pressed() }
+
   if not @is_coached() { @stadium.arch() }
 }
 
@@ -110,9 +120,19 @@ fn Contest.follow_aim(edit self) {
 // ## Time
 
 pub fn Contest.step(edit self) {
+  claim Stadium.step.calls.size == 1
+
   // No jump is cut short before its verdict.
   claim if old @stadium.flight is some(jump) and (old @stadium).outcome() is none {
     @stadium.flight is some(later) and later.caught == jump.caught and later.age == jump.age + 1
+  }
+
+  // During a player's try, nobody conducts or presses for them, and no fan jumps unasked.
+  claim if not old @is_coached() { coach.conduct never called and Stadium.arch never called }
+  claim if not old @is_coached() and old @aim is none and @winning_jump() is none {
+    every id, before in old @stadium.columns {
+      before != :seated or @stadium.columns[id] == :seated
+    }
   }
 
   if @is_coached() { coach.conduct(edit @baton, edit @stadium, @round_age) } else { @follow_aim() }
@@ -130,6 +150,13 @@ pub fn Contest.step(edit self) {
   if was_won and @stadium.flight is none {
     if @conductor == :coach_showing { @take_over() } else { @move_to(@stadium.round.next()) }
   }
+}
+
+// The contest as `step` would leave it. It's for claims, which can't call that themselves.
+pub fn Contest.stepped(self) -> Contest {
+  var later = copy self
+  later.step()
+  later
 }
 
 fn Contest.keep_score(edit self) {
@@ -156,6 +183,7 @@ pub fn Contest.winning_jump(self) -> Flight? {
 
 fn Contest.celebrate(edit self) {
   claim @stadium.flight == old @stadium.flight and @stadium.outcome() == (old @stadium).outcome()
+  claim if old @winning_jump() is none { identical(self, old self) }
 
   jump = @winning_jump() else return
   spread = 2 * (jump.age - (jump.speed() - celebration_lead))

@@ -58,3 +58,28 @@ test "a coach who's asked to show a round hands it back afterward" {
   land(edit contest)
   expect not contest.is_coached() and contest.stadium == Stadium(:kepler)
 }
+
+test "the crowd celebrates a win, and none of its ripples is left for the next try" {
+  var contest = playing(:tranquility), leaping = 0
+  launch(edit contest, 1.0)
+  arch_at_top(edit contest)
+  while contest.stadium.flight is not none {
+    leaping = contest.stadium.columns.count(column => column != :seated)
+    contest.step()
+  }
+
+  expect leaping == 400
+  run(edit contest, 700)
+  expect contest.stadium == Stadium(:copernicus)
+}
+
+test "starting over drops a jump that hasn't been judged, but doesn't undo a miss" {
+  var contest = playing(:tranquility)
+  launch(edit contest, 1.0)
+  contest.choose(:tranquility)
+  expect contest.scorecard.misses == 0
+  launch(edit contest, 1.0)
+  while contest.stadium.outcome() is none { contest.step() }
+  contest.choose(:tranquility)
+  expect contest.scorecard.misses == 1
+}

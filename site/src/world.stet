@@ -52,6 +52,21 @@ fn World.place_under(self, across: F32) -> Place {
 
 // A press arches her back if she's on her way to the bar, and otherwise begins a stroke.
 pub fn World.press(edit self, across: F32) {
+  spec before = old @contest
+  claim not @contest.is_coached() and identical(@contest.scorecard, before.scorecard)
+
+  // A press that takes the baton inherits neither the coach's ripples nor her jump.
+  claim if before.is_coached() {
+    @contest.stadium.floor.is_still() and @contest.stadium.flight is none
+  }
+
+  // Any other is her one press, wherever it lands.
+  claim if not before.is_coached() {
+    @contest.stadium.flight == before.stadium.flight?.pressed()
+      and @contest.stadium.round == before.stadium.round
+      and @contest.stadium.floor == before.stadium.floor
+  }
+
   @contest.take_over()
   is_soaring = @contest.stadium.flight is some(jump)
     and jump.can_arch()
@@ -60,9 +75,19 @@ pub fn World.press(edit self, across: F32) {
   if not is_soaring { @contest.begin_stroke(@place_under(across)) }
 }
 
-pub fn World.drag(edit self, across: F32) { @contest.drag(@place_under(across)) }
+pub fn World.drag(edit self, across: F32) {
+  // Moving the pointer never spends her press, or takes the baton from the coach.
+  claim @contest.stadium == old @contest.stadium
+  claim @contest.is_coached() == (old @contest).is_coached()
+
+  @contest.drag(@place_under(across))
+}
 
 pub fn World.step(edit self) {
+  // The contest and the dust keep the same time, and how things look has no say in the contest.
+  claim identical(@contest, (old @contest).stepped())
+  claim Dust.step.calls.size == 1
+
   if @contest.round_age == 0 { (@deck, @dust) = (Deck(), Dust()) }
   @ticks += 1
   @contest.step()

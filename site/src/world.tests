@@ -1,4 +1,6 @@
 import ./rounds { Round }
+import ./scorecard { Scorecard }
+import ./stadium { Stadium }
 
 type Across = Int where -10 <= it <= 110
 type Move = press(Across) | drag(Across) | lift | wait(u8) | choose(Round) | ask_coach
@@ -26,4 +28,17 @@ test "whatever the player has done, the stadium comes to rest or the coach has i
   }
 
   expect waited < 2000
+}
+
+// The coach's fans are in the air at 0, her ripples are gathering at 300, the ring is green at 660,
+// she has arched at 700, and the crowd is celebrating at 1100.
+test "a press at any stage of the coach's jump leaves the player nothing of it" {
+  var world = World()
+  for _ in 0..each(0, 300, 660, 700, 1100) { world.step() }
+  expect not world.contest.stadium.is_at_rest()
+  world.press(0.5)
+  world.contest.lift()
+  for _ in 0..700 { world.step() }
+  expect world.contest.stadium == Stadium(:tranquility)
+  expect world.contest.scorecard == Scorecard()
 }
