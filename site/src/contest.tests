@@ -83,3 +83,14 @@ test "starting over drops a jump that hasn't been judged, but doesn't undo a mis
   contest.choose(:tranquility)
   expect contest.scorecard.misses == 1
 }
+
+test "the baton glides after a jerk of the pointer, and has caught up in half a second" {
+  (from, to) = each((-229, -30), (229, 30))
+  var contest = playing(:tranquility)
+  contest.begin_stroke(from)
+  contest.drag(to)
+  run(edit contest, 1)
+  expect 200 < contest.stadium.columns.count(column => column == :seated) < 380
+  run(edit contest, 29)
+  expect contest.baton.held?.place == to and not contest.stadium.columns.has(:seated)
+}

@@ -1,7 +1,7 @@
-import shading { vec2 }
 import ./commentary
 import ./contest { Contest }
 import ./falling { expect_free_fall }
+import ./hand { shows_green }
 import ./music
 import ./player { arch_at_top, launch, playing }
 
@@ -35,16 +35,6 @@ test "the bar stays on its pegs if she goes over it, or never reaches it" {
   launch(edit contest, each(1.0, 3.0))
   arch_at_top(edit contest)
   expect bar_heights(edit contest).all(height => height == 75)
-}
-
-// Whether anything green is drawn close to her. In the first round, nothing else up there is green.
-fn shows_green(world: World) -> Bool {
-  jump = world.contest.stadium.flight else return false
-  her = vec2(0, F32(jump.height()) / 1000)
-  in_front_of_fans(world, 0).strokes.any(stroke => {
-    is_green = stroke.color.g > 3 * max(stroke.color.r, stroke.color.b)
-    is_green and (stroke.from - her).length() < 4
-  })
 }
 
 fn would_clear_if_pressed(world: World) -> Bool {

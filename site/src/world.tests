@@ -1,4 +1,5 @@
-import ./rounds { Round }
+import ./hand { Hand }
+import ./rounds { ColumnId, Round }
 import ./scorecard { Scorecard }
 import ./stadium { Stadium }
 
@@ -6,8 +7,8 @@ type Across = Int where -10 <= it <= 110
 type Move = press(Across) | drag(Across) | lift | wait(u8) | choose(Round) | ask_coach
 type Moves = List<Move> where it.size <= 12
 
-test "whatever the player has done, the stadium comes to rest or the coach has it" (moves: Moves) {
-  set_time_limit(2m)
+// Makes these moves, lets go, and waits until the stadium is at rest or the coach has it.
+fn settled_after(moves: Moves) -> World {
   var world = World()
   for move in moves {
     match move {
@@ -28,6 +29,16 @@ test "whatever the player has done, the stadium comes to rest or the coach has i
   }
 
   expect waited < 2000
+  world
+}
+
+test "whatever the player has done, the stadium comes to rest, and its bar can still be cleared" (
+  moves: Moves,
+) {
+  set_time_limit(5m)
+  var world = settled_after(moves)
+  world.contest.take_over()
+  expect_win(Hand {}, edit world)
 }
 
 // The coach's fans are in the air at 0, her ripples are gathering at 300, the ring is green at 660,
@@ -41,4 +52,69 @@ test "a press at any stage of the coach's jump leaves the player nothing of it" 
   for _ in 0..700 { world.step() }
   expect world.contest.stadium == Stadium(:tranquility)
   expect world.contest.scorecard == Scorecard()
+}
+
+// Plays the round that's showing. It takes two strokes if there are visitors, and otherwise one.
+fn expect_win(hand: Hand, edit world: World) {
+  (round, misses) = (world.contest.stadium.round, world.contest.scorecard.misses)
+  expect hand.conduct(edit world) == if round is :kepler | :shackleton { 2 } else { 1 }
+  hand.finish(edit world)
+  expect world.contest.scorecard.cleared.has(round) and world.contest.scorecard.misses == misses
+  expect world.contest.stadium.round == round.next() and not world.contest.is_coached()
+}
+
+const steady_mouse = Hand {}
+const shaky_thumb = Hand { width: 390, gap: 6, wobble: 2, pause: 45, reaction: 54 }
+
+test "a player who follows the light and answers the ring wins all six rounds in a row" {
+  set_time_limit(5m)
+  hand = each(steady_mouse, shaky_thumb)
+  var world = World()
+  world.press(0.5)
+  world.contest.lift()
+  for round in Round.all {
+    expect world.contest.stadium.round == round and not world.contest.scorecard.is_champion()
+    expect_win(hand, edit world)
+  }
+
+  expect world.contest.scorecard.is_champion()
+}
+
+type Pixels = Int where 320 <= it <= 3840
+type Gap = Int where 1 <= it <= 6
+type Centimeters = Int where -100 <= it <= 100
+type Delay = Int where 0 <= it <= 45
+
+test "any bar can be cleared in any window, by a hand that keeps within a meter of the light" (
+  round: Round,
+  width: Pixels,
+  height: Pixels,
+  gap: Gap,
+  wobble: Centimeters,
+  pause: Delay,
+  reaction: Delay,
+) {
+  set_time_limit(5m)
+  var world = World()
+  world.contest.choose(round)
+  expect_win(Hand { width, height, gap, wobble: F32(wobble) / 100, pause, reaction }, edit world)
+}
+
+test "a press stirs the fans who are drawn under it" (
+  round: Round,
+  id: ColumnId,
+  width: Pixels,
+  height: Pixels,
+) {
+  var world = World()
+  world.contest.choose(round)
+  world.resize(width, height)
+  foot = world.deck.point(round.place_of(id), world.crater())
+  world.press((world.camera().to_clip(foot).x + 1) / 2)
+  expect world.contest.baton.held?.place == round.place_of(id)
+
+  // The six columns on each side of the visitors take a press as meant for the visitors alone.
+  (place, (from, to)) = (round.place_of(id), round.visitors)
+  is_beside_visitors = from - 6 <= place < from or to <= place < to + 6
+  expect (world.contest.stadium.columns[id] == :seated) == is_beside_visitors
 }
