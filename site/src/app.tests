@@ -1,7 +1,7 @@
 import test_tabs { becomes_true, css, open_tab, wait }
 import ./viewer {
-  color, conduct, is_bare, is_dark, is_white, look, open_page, open_stadium, patch, point, specks,
-  sweep,
+  color, conduct, is_bare, is_dark, is_white, look, open_page, open_stadium, patch, point, slide,
+  specks, sweep, sweep_shackleton, touch,
 }
 
 with test_tabs
@@ -177,6 +177,40 @@ test "a lopsided crater is drawn lopsided, and a press finds the fans who are un
   expect is_white(color(tab, 14.0, 2.5))
   expect is_bare(patch(tab, 33.0, 5.0)) and is_bare(patch(tab, -5.0, 4.0))
   expect patch(tab, 42.0, 8.0).b > 120 and patch(tab, -43.0, 24.0).b > 120
+}
+
+test "two strokes and a click clear the last bar, in an uneven crater with visitors" {
+  set_time_limit(5m)
+  tab = open_stadium()
+  tab.click("Shackleton")
+  sweep_shackleton(tab, 255, 11)
+  wait(900ms)
+  sweep_shackleton(tab, 283, 43)
+  wait(8s)
+  expect becomes_true(4s, () => tab.is_visible("Arch now!"))
+  tab.pointer_down()
+  tab.pointer_up()
+  wait(3.5s)
+  expect tab.is_visible("She's over!")
+  expect tab.texts(css(".won")) == ["6"]
+}
+
+test "of two fingers only the latest conducts, and R starts the round over" {
+  set_time_limit(5m)
+  tab = open_stadium()
+  touch(tab, 1, -12.0)
+  touch(tab, 2, -46.0)
+  slide(tab, 1, -20.0)
+  tab.finger_up(finger: 1)
+  slide(tab, 2, -36.0)
+  tab.finger_up(finger: 2)
+  wait(2s)
+  look(tab)
+  expect is_bare(patch(tab, -41.0, 15.0)) and patch(tab, -32.0, 7.0).r > 120
+  tab.press("r")
+  wait(500ms)
+  look(tab)
+  expect patch(tab, -41.0, 15.0).r > 110
 }
 
 test "a browser with no GPU is told so" {

@@ -70,3 +70,29 @@ pub fn specks(tab: BrowserTab, x: F64, y: F64) -> Int {
 
 // Bare terraces are a dull indigo, which no suit is.
 pub fn is_bare(seen: TestColor) -> Bool { seen.r < 70 and seen.g < 70 and 30 < seen.b < 105 }
+
+// Where a cell of Shackleton's left stand is in the window. Its floor is uneven, and its mat is 9.4
+// meters right of the middle.
+fn in_shackleton(cells_out: Int) -> F64 {
+  9.4 - (F64(cells_out) + 8.4 * (F64(max(cells_out - 30, 0)) / 24.0).sin()) / 5.0
+}
+
+// Sweeps down that stand at a ripple's speed, which is six cells in a tenth of a second.
+pub fn sweep_shackleton(tab: BrowserTab, cells_out: Int, tenths: Int) {
+  point(tab, in_shackleton(cells_out))
+  tab.pointer_down()
+  for step in 1..=tenths {
+    wait(100ms)
+    point(tab, in_shackleton(cells_out - 6 * step))
+  }
+
+  tab.pointer_up()
+}
+
+pub fn touch(tab: BrowserTab, finger: Int, x: F64) {
+  tab.finger_down(css("canvas"), 330.0 + x * 6.0, 230.0, finger: finger)
+}
+
+pub fn slide(tab: BrowserTab, finger: Int, x: F64) {
+  tab.finger_move(css("canvas"), 330.0 + x * 6.0, 230.0, finger: finger)
+}
