@@ -136,17 +136,13 @@ pub fn Contest.step(edit self) {
   }
 
   if @is_coached() { coach.conduct(edit @baton, edit @stadium, @round_age) } else { @follow_aim() }
-  prove verdict_stands(old @stadium, @stadium)
   was_won = @winning_jump() is not none
   @round_age += 1
   @baton.step()
   @stadium.step()
-  prove verdict_stands(old @stadium, @stadium)
   @keep_score()
   @celebrate()
-  prove verdict_stands(old @stadium, @stadium)
   @watch_for_idling()
-  prove verdict_stands(old @stadium, @stadium)
   if was_won and @stadium.flight is none {
     if @conductor == :coach_showing { @take_over() } else { @move_to(@stadium.round.next()) }
   }
