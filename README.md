@@ -9,25 +9,41 @@ The lunar high jump final, drawn in the browser by WebGPU. You conduct a hundred
 ## Playing
 - **Drag from the rim to the middle,** keeping pace with the gold light. Fans leap wherever you sweep, and those as far out on the other side join in.
 - She takes off by herself, at the top of the swell. **Click, tap or press Space** while the ring around her is green, to arch her back. You get one press.
-- There are six bars, each with a rival. Later craters are lopsided or uneven, and two have visitors in green, who jump two and a half seconds late. A stroke that begins on them cues them alone, so sweep them first, let go, and then sweep from the rim.
-- Try each bar as often as you like, in any order. Clear all six for the gold medal. R starts a round over. The score lasts until the page is reloaded.
+- There are six bars, each with a rival. Later craters are lopsided or uneven, and two have visitors in green, who jump two and a half seconds late. A stroke that begins on them, or just beside them, cues them alone, so sweep them first, let go, and then sweep from the rim.
+- Try each bar as often as you like, in any order. Clear all six for the gold medal. R starts a round over. A jump that's abandoned before its verdict isn't scored. The score lasts until the page is reloaded.
 - A coach conducts when the page opens, after half a minute of quiet, and when you press Show me. Her jumps aren't scored.
 
 ## The rules that it keeps
 They're kept in whole numbers, on the CPU. The fans take their cues in 400 columns of 250, and each fan is drawn at the height that the rules give their own seat.
 
-**Proved**
-- *Her extra height comes from ripples that reach her.* A ripple starts under the column that landed, and moves one cell inward at each tick. Every ripple is in the floor, has died away in the middle, or was caught by her, once. She takes off with just what's in the middle, and that fixes her height: neither a later ripple nor her arch adds to it. With no ripples she has only her legs, which clear no bar.
-- *Fans in flight can't jump again.* No cue disturbs a column that has had one, and a column isn't free until all of its fans are down.
-- *One gravity.* Under the law in gravity.stet, every throw slows by the same amount at each tick.
-- *One press.* Only her first arch counts. A jump is judged a clearance just when she's as high as the bar, and arched at the top.
-- *No bar is out of reach.* The ripples of nine fans in ten are enough for any of them. Following the pace light cues every column within three ticks of when it's due.
+**Her extra height comes from ripples that reach her.**
+- *Proved:* A ripple is made by just the fans who touch down. It starts under their column, and moves one cell inward at each tick. Every ripple is in the floor, has died away in the middle, or was caught by her, once. She takes off with just what's in the middle, and that fixes her height: neither a later ripple nor her arch adds to it. With no ripples she has only her legs, which clear no bar.
+- *Only tested:* That she does take off, and waits for the top of the swell.
+- *Checked at run time:* That she never catches more ripples than there are fans.
 
-**Only tested**
-- That every bar can be cleared from start to finish. Tests play all six with one baton, both exactly and with a hand that drifts by a sixth of a second.
-- That the landings which make ripples are just the fans who touch down, which is checked for every seat at every tick of a leap.
-- That dust flies as a fan does. The fans, the athlete, the dust and the falling bar all call the one law, but no claim says so.
-- What the page shows and says. Its tests run the shaders, and look for the Earth, the fans, the visitors, the ripples, the lights, the athlete, the ring, the bar, the rival, sparks and dust. Nothing checks the confetti or how the sound sounds, and it has only been run on a software GPU.
+**Fans in flight can't jump again, and visitors jump late.**
+- *Proved:* No cue disturbs a column that has had one, and a column isn't free until all of its fans are down. Visitors always wait out their delay, and home fans never wait. This is about one stadium: a new round, or a change of conductor, begins a fresh one with everyone seated.
+- *Only tested:* Which cues a stroke gives.
+
+**One gravity, dust included.**
+- *Proved:* Each fan, the athlete and the falling bar slow by the same amount at each tick in the air. Dust, sparks and confetti age by one tick for each of the contest's.
+- *Proved of the source, but not promised of a GPU's floats:* A grain of any kind is at the height that the same law gives for its speed and age.
+- *Only tested:* That they're drawn that way. Tests follow fans, the athlete, the bar and each kind of grain through the code that places them in the picture, on the CPU, and measure their fall at every tick.
+
+**One press, and the ring says when.**
+- *Proved:* Each jump begins with one press, which a player can make anywhere in the window, and only the first counts. A jump is judged a clearance just when she's as high as the bar, and arched at the top. The picture is given a green ring just while a press would turn a miss into a clearance. While the coach conducts, that means her press, since yours takes the baton.
+- *Only tested:* That the ring is around her and reaches the screen, that "Arch now!" and the chime come with it, and that a click and Space reach these rules.
+
+**Every bar can be cleared.**
+- *Proved:* The ripples of nine fans in ten are enough for any bar. The timetable that the pace light follows cues every column within three ticks of when it's due.
+- *Only tested:* Clearing them from start to finish. A simulated player follows the light and the ring as they're drawn, by presses, drags and lifts, with two strokes where there are visitors. They win all six in a row, even with a thumb that strays two meters on a phone. They also win in generated windows, and after random play. The first and last rounds are won in the page itself.
+
+**The score is the player's own.**
+- *Proved,* of all that can be done to a contest, including any method that's added later: Nothing is scored while the coach conducts. A player's jump is scored once, as its verdict is seen, and the card changes at no other time. After the coach, and after a win's celebration, the player gets a stadium with everyone seated, a still floor and no jump under way.
+- *Also proved:* The coach neither conducts nor presses during a player's try. Time alone never ends a jump before its verdict. A round is won only by clearing its bar, and the medal takes all six.
+- *Only tested:* When the coach steps in, and which round comes next.
+
+**The page is only tested.** Its tests run the shaders, and look for the Earth, the fans, the visitors, the ripples, the lights, the athlete, the ring, the bar, the rival, sparks and dust. They also read what it says. Nothing checks when confetti is fired or how the sound sounds, and it has only been run on a software GPU. The proofs are about calls that return, and don't rule out a panic.
 
 **Only for show.** Fans weave sideways as they fly, which curls the sheets. The floor's drawn bend is a smoothed copy of its ripples. The athlete is drawn larger than life, and the gravity is chosen for its pace, and isn't the Moon's real figure.
 
@@ -36,7 +52,7 @@ It's in site/src.
 
 | Part | Modules, in the order to read them |
 |-|-|
-| The rules | gravity, crowd, floor, flight, rounds, stadium, pace, scorecard |
+| The rules | gravity, crowd, floor, flight, rounds, stadium, crossbar, pace, scorecard |
 | The game | baton, review, coach, contest, commentary, music |
 | Where things are | crater, camera, deck, seating, effects, world |
 | Drawing | scene, sky, moon, fans, dust, sketch, props, springs, lights, uprights, figure, athlete |
