@@ -44,3 +44,28 @@ fn expect_leap(round: Round, fan: Fan) {
   expect_free_fall(path[..=landing].map(at => at.y))
   expect path[landing..].all(at => (at - path[0]).length() < 0.001)
 }
+
+// Follows a fan while the whole crater is swept at so many tenths of a cell a tick. For each tick,
+// it gives the heights at which the fan and their seat are drawn.
+fn heights_in_wave(round: Round, fan: Fan, tenths: Int) -> List<(F32, F32)> {
+  (id, crater, kit) = (Int(fan.column), Crater(round), seating.kit_for(round))
+  var stadium = Stadium(round), deck = Deck(), heights = List<(F32, F32)>(), tick = 0
+  while heights.is_empty() or stadium.columns[id] != :seated {
+    stadium.cue(Cue { place: max(300 - tick * tenths / 10, 0) })
+    stadium.step()
+    deck.follow(stadium.floor)
+    tick += 1
+    if stadium.columns[id] == :seated { continue }
+    slice = Slice(id, stadium, crater, deck)
+    (boots, _) = corner_of(fan, 0, slice, kit, 0) else panic("not drawn")
+    (seat, _) = corner_of(fan, 0, Slice { ..slice, age: 0 }, kit, 0) else panic("not drawn")
+    heights.push((boots.y, seat.y))
+  }
+
+  heights
+}
+
+test "a ripple that passes under a fan doesn't move them in mid-air" {
+  heights = heights_in_wave(:tranquility, speck(180, 249, 7), 10)
+  expect_free_fall(heights.filter(((boots, seat)) => boots > seat + 2).map(((boots, _)) => boots))
+}
