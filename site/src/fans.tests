@@ -69,3 +69,21 @@ test "a ripple that passes under a fan doesn't move them in mid-air" {
   heights = heights_in_wave(:tranquility, speck(180, 249, 7), 10)
   expect_free_fall(heights.filter(((boots, seat)) => boots > seat + 2).map(((boots, _)) => boots))
 }
+
+type Tenths = Int where 5 <= it <= 40
+
+test "however the floor bends, a fan is either on their seat or in free fall above it" (
+  round: Round,
+  id: ColumnId,
+  seat: Seat,
+  across: i8,
+  speed: Tenths,
+) {
+  set_time_limit(5m)
+  fan = Fan { ..speck(id, seat, 7), across: F32(across) / 100 }
+  heights = heights_in_wave(round, fan, speed)
+  expect heights.all(((boots, under)) => boots > under - 0.001)
+  aloft = heights.filter(((boots, under)) => boots > under + 0.001).map(((boots, _)) => boots)
+  expect aloft.size > 200
+  expect_free_fall(aloft)
+}
