@@ -17,8 +17,18 @@ import ./sketch { from_line }
 import ./stadium { Stadium }
 
 // One column, as it is in this frame. `foot` is where it meets the floor, and `span` runs along the
-// floor from one side of it to the other. `age` is 0 unless it's leaping.
-data Slice { foot: Vec2, span: Vec2, height: F32, age: u16, is_visiting: Bool, stirring: F32 }
+// floor from one side of it to the other. Ripples account for `foot_lift` and `span_lift` of their
+// heights. `age` is 0 unless it's leaping.
+data Slice {
+  foot: Vec2,
+  span: Vec2,
+  foot_lift: F32,
+  span_lift: F32,
+  height: F32,
+  age: u16,
+  is_visiting: Bool,
+  stirring: F32,
+}
 
 fn Slice.new(id: ColumnId, stadium: Stadium, crater: Crater, deck: Deck) -> Slice {
   (place, column) = (stadium.round.place_of(id), stadium.columns[id])
@@ -26,6 +36,8 @@ fn Slice.new(id: ColumnId, stadium: Stadium, crater: Crater, deck: Deck) -> Slic
   Slice {
     foot,
     span: (deck.point(place + 1, crater) - deck.point(place - 1, crater)) / 2,
+    foot_lift: deck.lift_at(place),
+    span_lift: (deck.lift_at(place + 1) - deck.lift_at(place - 1)) / 2,
     height: crater.terraces_at(foot.x),
     age: if column is :leaping(age) { u16(age) } else { 0 },
     is_visiting: stadium.round.team_at(place) == :visitors,
@@ -91,7 +103,11 @@ fn corner_of(fan: Fan, corner: Int, slice: Slice, kit: Kit, seconds: F32) -> (Ve
   progress = saturate(F32(age) / F32(crowd.leap_speed(seat)))
   aloft = saturate(sin(progress * pi))
   home = slice.foot + slice.span * fan.across + vec2(0, 0.1 + fan.depth * slice.height)
-  leap = vec2(sway(fan, progress) * aloft * sign(home.x), meters(crowd.fan_height(seat, age)))
+
+  // A ripple lifts the seat, and not the fan who's in the air above it.
+  (height, lift) = (crowd.fan_height(seat, age), slice.foot_lift + slice.span_lift * fan.across)
+  above_seat = if height > 0 { max(meters(height) - lift, 0) } else { 0 }
+  leap = vec2(sway(fan, progress) * aloft * sign(home.x), above_seat)
 
   at = if corner == 0 { vec2(0, -0.75) } else { vec2(F32(corner) * 1.6 - 2.4, 1.15) }
   fidget = sin(seconds * (2 + fan.quirk * 2) + fan.quirk * 80)
