@@ -81,3 +81,12 @@ test "a stroke from the rim is for everyone, and keeps its count as it crosses t
   expect not stadium.columns.has(:seated)
   expect baton.count == 229
 }
+
+test "home fans leap when they're swept, even right beside the visitors" {
+  var stadium = Stadium(:kepler), baton = Baton()
+  baton.sweep_to(-216, edit stadium)
+  baton.sweep_to(-100, edit stadium)
+
+  // These are the columns from -216 to -100.
+  expect stadium.columns[13..=129].count(column => column == :seated) == 0
+}
