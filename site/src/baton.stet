@@ -24,6 +24,12 @@ pub fn Baton.sweep_to(edit self, goal: Place, edit stadium: Stadium) {
   claim stadium.round == old stadium.round and stadium.floor == old stadium.floor
   claim stadium.flight == old stadium.flight
 
+  // Nobody whom it passes over stays seated, whatever kind of stroke it is.
+  spec from = old @held?.place else goal
+  claim every id, column in stadium.columns {
+    if min(from, goal) <= stadium.round.place_of(id) <= max(from, goal) { column != :seated }
+  }
+
   start = @held?.place else goal
   for step in 0..=(goal - start).abs() {
     @give_cue(if goal < start { start - step } else { start + step }, edit stadium)

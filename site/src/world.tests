@@ -112,9 +112,5 @@ test "a press stirs the fans who are drawn under it" (
   foot = world.deck.point(round.place_of(id), world.crater())
   world.press((world.camera().to_clip(foot).x + 1) / 2)
   expect world.contest.baton.held?.place == round.place_of(id)
-
-  // The six columns on each side of the visitors take a press as meant for the visitors alone.
-  (place, (from, to)) = (round.place_of(id), round.visitors)
-  is_beside_visitors = from - 6 <= place < from or to <= place < to + 6
-  expect (world.contest.stadium.columns[id] == :seated) == is_beside_visitors
+  expect world.contest.stadium.columns[id] != :seated
 }
