@@ -1,4 +1,5 @@
 // The conductor's hand. It turns strokes into cues, and keeps the count for the pace light.
+import ./crowd
 import ./floor { Place }
 import ./pace
 import ./review { Review }
@@ -6,7 +7,7 @@ import ./rounds { Cue, Round }
 import ./stadium { Stadium }
 
 // A stroke that begins this near the visitors is an aside to them, until it has been twice as far
-// away. So a hand that overshoots a little doesn't send their neighbors up early.
+// away. So a hand that overshoots a little sends up only the home fans whom it touches.
 const aside_margin = 6
 
 // `held` is the latest cue of the stroke that's under way. `count` is 0 between waves.
@@ -32,6 +33,13 @@ pub fn Baton.sweep_to(edit self, goal: Place, edit stadium: Stadium) {
 
   start = @held?.place else goal
   for step in 0..=(goal - start).abs() {
+    invariant every id, column in stadium.columns {
+      place = stadium.round.place_of(id)
+      if 0 <= (if goal < start { start - place } else { place - start }) < step {
+        column != :seated
+      }
+    }
+
     @give_cue(if goal < start { start - step } else { start + step }, edit stadium)
   }
 }
@@ -42,9 +50,12 @@ fn Baton.give_cue(edit self, place: Place, edit stadium: Stadium) {
   @held = cue
   stirred = stadium.stirred_by(cue)
 
-  // The first fans of a wave set the pace for the rest.
-  if stirred.first() is some(first) and @begins_wave(first, stadium) {
-    (@count, @review) = (pace.lead(stadium.round, first), Review())
+  // The first fans of a wave set the pace for the rest. An aside keeps the visitors' time, even if
+  // it begins on their neighbors.
+  if stirred.first() is some(first) {
+    delay = if cue.is_aside { crowd.visitors_delay } else { 0 }
+    lead = min(first.abs() + delay, pace.first_count(stadium.round))
+    if @begins_wave(lead, stadium) { (@count, @review) = (lead, Review()) }
   }
 
   for seats in stirred {
@@ -55,8 +66,7 @@ fn Baton.give_cue(edit self, place: Place, edit stadium: Stadium) {
 }
 
 // A stray tap doesn't tie the pace down, if the hand then goes farther out to begin in earnest.
-fn Baton.begins_wave(self, place: Place, stadium: Stadium) -> Bool {
-  lead = if @held?.is_aside == true { pace.lead(stadium.round, place) } else { place.abs() }
+fn Baton.begins_wave(self, lead: Int, stadium: Stadium) -> Bool {
   is_far_behind = lead > @count + floor.swell_ticks
   stadium.is_seated() or (is_far_behind and @review.is_only_a_tap())
 }

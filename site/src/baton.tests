@@ -69,9 +69,21 @@ test "an aside may overshoot a little, and becomes a cue for everyone if it goes
   baton.sweep_to(-215, edit stadium)
   baton.sweep_to(-127, edit stadium)
   expect stadium.columns.count(column => column is :dawdling(_)) == 75
-  expect not stadium.columns.any(column => column is :leaping(_))
+  expect stadium.columns.count(column => column is :leaping(_)) == 4 + 10
+  expect stadium.columns[200..].all(column => column == :seated)
   baton.sweep_to(-120, edit stadium)
-  expect stadium.columns.any(column => column is :leaping(_))
+  expect stadium.columns[200..].any(column => column is :leaping(_))
+}
+
+test "the light keeps the visitors' time for an aside, and the home fans' for any other stroke" {
+  (start, light) = each(
+    (-216, Cue { place: -211, is_aside: true }),
+    (-200, Cue { place: -203, is_aside: true }),
+    (200, Cue { place: -203 }),
+  )
+  var stadium = Stadium(:kepler), baton = Baton()
+  baton.sweep_to(start, edit stadium)
+  expect baton.pace_light(stadium) == light
 }
 
 test "a stroke from the rim is for everyone, and keeps its count as it crosses the visitors" {

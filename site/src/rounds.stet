@@ -43,12 +43,13 @@ pub fn Round.team_at(self, place: Int) -> Team {
   if @visitors.0 <= place < @visitors.1 { :visitors } else { :home }
 }
 
-// A cue at one place. It's an aside if it's meant for the visitors alone.
+// A cue at one place. It's an aside if it's meant for the visitors.
 pub data Cue { place: Place, is_aside: Bool = false }
 
 // Whether the fans at a place take a cue. Those as far out on the other side of the crater join in,
-// so that one hand can conduct both stands.
+// so that one hand can conduct both stands. Of the home fans, only those who are right under the
+// baton take an aside.
 pub fn Round.hears(self, place: Place, cue: Cue) -> Bool {
   is_near = (place.abs() - cue.place.abs()).abs() <= earshot
-  is_near and (not cue.is_aside or @team_at(place) == :visitors)
+  is_near and (not cue.is_aside or @team_at(place) == :visitors or place == cue.place)
 }

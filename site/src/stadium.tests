@@ -50,9 +50,10 @@ fn stirred_places(round: Round, cue: Cue) -> List<Int> {
   places
 }
 
-test "the fans across the crater join in, but an aside stirs only visitors" {
+test "the fans across the crater join in, but an aside carries only to visitors" {
   expect stirred_places(:tranquility, Cue { place: 28 }) == [-31, -30, 30, 31]
   expect stirred_places(:kepler, Cue { place: -137, is_aside: true }) == [-140, -139, -138, -137]
+  expect stirred_places(:kepler, Cue { place: -134, is_aside: true }) == [-137, -134]
   expect stirred_places(:tycho, Cue { place: -301 }) == [-299, -298]
   expect stirred_places(:tycho, Cue { place: 0 }) == []
 }
