@@ -1,4 +1,5 @@
 import ./hand { Hand }
+import ./player { launch, playing }
 import ./rounds { ColumnId, Round }
 import ./scorecard { Scorecard }
 import ./stadium { Stadium }
@@ -113,4 +114,14 @@ test "a press stirs the fans who are drawn under it" (
   world.press((world.camera().to_clip(foot).x + 1) / 2)
   expect world.contest.baton.held?.place == round.place_of(id)
   expect world.contest.stadium.columns[id] != :seated
+}
+
+test "a sweep that begins as she falls from a miss sends the fans up" {
+  var world = World { contest: playing(:tranquility) }
+  launch(edit world.contest, 3.0)
+  while world.contest.stadium.flight is some(jump) and jump.age < jump.speed() - 30 { world.step() }
+  world.press(0.05)
+  world.drag(0.5)
+  world.contest.lift()
+  expect not world.contest.stadium.columns.has(:seated)
 }
