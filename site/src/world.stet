@@ -67,6 +67,15 @@ pub fn World.press(edit self, across: F32) {
       and @contest.stadium.floor == before.stadium.floor
   }
 
+  // Unless she still has her press to use on a jump that's undecided, the fans under it leap.
+  spec is_hers = not before.is_coached()
+    and before.stadium.flight is some(jump)
+    and jump.arched_at is none
+    and before.stadium.outcome() is none
+  claim is_hers or every id, column in @contest.stadium.columns {
+    if @contest.stadium.round.place_of(id) == @place_under(across) { column != :seated }
+  }
+
   @contest.take_over()
   is_soaring = @contest.stadium.flight is some(jump)
     and jump.can_arch()
