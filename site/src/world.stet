@@ -80,6 +80,7 @@ pub fn World.press(edit self, across: F32) {
   is_soaring = @contest.stadium.flight is some(jump)
     and jump.can_arch()
     and jump.top_height() >= camera.followed_height
+    and @contest.stadium.outcome() is none
   @contest.arch()
   if not is_soaring { @contest.begin_stroke(@place_under(across)) }
 }

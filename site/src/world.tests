@@ -120,7 +120,7 @@ test "a sweep that begins as she falls from a miss sends the fans up" {
   var world = World { contest: playing(:tranquility) }
   launch(edit world.contest, 3.0)
   while world.contest.stadium.flight is some(jump) and jump.age < jump.speed() - 30 { world.step() }
-  world.press(0.05)
+  world.press((world.camera().to_clip(world.crater().left_rim).x + 1) / 2)
   world.drag(0.5)
   world.contest.lift()
   expect not world.contest.stadium.columns.has(:seated)
