@@ -73,15 +73,24 @@ test "the crowd celebrates a win, and none of its ripples is left for the next t
   expect contest.stadium == Stadium(:copernicus)
 }
 
-test "starting over drops a jump that hasn't been judged, but doesn't undo a miss" {
+test "a player who moves on as the confetti flies keeps their win" {
+  var contest = playing(:tranquility)
+  launch(edit contest, 1.0)
+  arch_at_top(edit contest)
+  run(edit contest, 180)
+  contest.choose(:copernicus)
+  expect contest.scorecard.cleared == Set.of([Round.tranquility])
+}
+
+test "starting over neither dodges a miss nor counts one twice" {
   var contest = playing(:tranquility)
   launch(edit contest, 1.0)
   contest.choose(:tranquility)
-  expect contest.scorecard.misses == 0
+  expect contest.scorecard.misses == 1
   launch(edit contest, 1.0)
   while contest.stadium.outcome() is none { contest.step() }
   contest.choose(:tranquility)
-  expect contest.scorecard.misses == 1
+  expect contest.scorecard.misses == 2
 }
 
 test "the baton glides after a jerk of the pointer, and has caught up in half a second" {
