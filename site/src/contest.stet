@@ -35,11 +35,11 @@ pub type Contest {
   claim every pub method {
     if old @is_coached() { identical(@scorecard, old @scorecard) }
   }
-  // A player's jump is scored as its verdict is first seen, and the card changes at no other time.
+  // A player's jump is scored as its verdict is first seen, or as it ends in any other way, and the
+  // card changes at no other time.
   claim every pub method {
-    is_new_verdict = (old @stadium).outcome() is none and @stadium.outcome() is not none
-    if is_new_verdict and not old @is_coached() and @stadium.flight is some(jump) {
-      identical(@scorecard, (old @scorecard).after(@stadium.round, jump))
+    if undecided_jump(old self) is some(jump) and undecided_jump(self) is none {
+      identical(@scorecard, (old @scorecard).after(old @stadium.round, jump))
     } else {
       identical(@scorecard, old @scorecard)
     }
@@ -53,6 +53,12 @@ pub type Contest {
   claim every pub method {
     if old @winning_jump() is not none { @winning_jump() is not none or @stadium.is_at_rest() }
   }
+
+// The player's jump, from take-off until its verdict is seen.
+spec fn undecided_jump(contest: Contest) -> Flight? {
+  is_undecided = contest.conductor == :player and contest.stadium.outcome() is none
+  if is_undecided { contest.stadium.flight } else { none }
+}
 
 pub fn Contest.new() -> Contest { Contest {} }
 
