@@ -65,14 +65,11 @@ pub fn Contest.new() -> Contest { Contest {} }
 pub fn Contest.is_coached(self) -> Bool { @conductor != :player }
 
 pub fn Contest.choose(edit self, round: Round) {
-  (@conductor, @idle_ticks) = (:player, 0)
-  @move_to(round)
+  @idle_ticks = 0
+  @move_to(round, :player)
 }
 
-pub fn Contest.ask_coach(edit self) {
-  @conductor = :coach_showing
-  @move_to(@stadium.round)
-}
+pub fn Contest.ask_coach(edit self) { @move_to(@stadium.round, :coach_showing) }
 
 // The player gets a quiet stadium, and so can't win with a wave that the coach raised.
 pub fn Contest.take_over(edit self) {
@@ -86,7 +83,10 @@ pub fn Contest.take_over(edit self) {
   }
 }
 
-fn Contest.move_to(edit self, round: Round) {
+fn Contest.move_to(edit self, round: Round, conductor: Conductor) {
+  // A jump that the player leaves in mid-air is scored as it stands.
+  if @stadium.outcome() is none { @score_jump() }
+  @conductor = conductor
   (@stadium, @baton, @aim, @round_age) = (Stadium(round), Baton(), none, 0)
 }
 
@@ -150,7 +150,11 @@ pub fn Contest.step(edit self) {
   @celebrate()
   @watch_for_idling()
   if was_won and @stadium.flight is none {
-    if @conductor == :coach_showing { @take_over() } else { @move_to(@stadium.round.next()) }
+    if @conductor == :coach_showing {
+      @take_over()
+    } else {
+      @move_to(@stadium.round.next(), @conductor)
+    }
   }
 }
 
@@ -164,18 +168,17 @@ pub fn Contest.stepped(self) -> Contest {
 fn Contest.keep_score(edit self) {
   jump = @stadium.flight else return
   if jump.age == 0 { @fault = @baton.review.worst_fault() }
-  if @stadium.outcome() is some((_, 0)) and not @is_coached() {
-    @scorecard.record(@stadium.round, jump)
-  }
+  if @stadium.outcome() is some((_, 0)) { @score_jump() }
+}
+
+fn Contest.score_jump(edit self) {
+  if @stadium.flight is some(jump) and not @is_coached() { @scorecard.record(@stadium.round, jump) }
 }
 
 fn Contest.watch_for_idling(edit self) {
   is_idle = not @is_coached() and @aim is none and @stadium.is_at_rest()
   @idle_ticks = if is_idle { @idle_ticks + 1 } else { 0 }
-  if @idle_ticks >= patience {
-    @conductor = :coach_touring(@stadium.round)
-    @move_to(@stadium.round)
-  }
+  if @idle_ticks >= patience { @move_to(@stadium.round, :coach_touring(@stadium.round)) }
 }
 
 // Her jump, from when she's seen to clear the bar until the next round begins.
