@@ -44,3 +44,9 @@ test "an early press is called early" {
   contest.arch()
   expect remark_at_verdict(edit contest).detail.starts_with("She arched too soon.")
 }
+
+test "the viewer isn't told to arch the coach's jump" {
+  var contest = Contest()
+  while contest.stadium.flight?.ticks_until_arch() != 0 { contest.step() }
+  expect remark_on(contest).headline == "The coach presses on green"
+}
