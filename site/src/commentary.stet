@@ -11,6 +11,11 @@ pub data Remark { headline: Text, detail: Text, mood: Mood = :calm }
 pub fn in_meters(millimeters: Int) -> Text { "{millimeters / 1000}.{millimeters / 100 % 10} m" }
 
 pub fn remark_on(contest: Contest) -> Remark {
+  // The page calls for a press just while the player's own would take her over.
+  claim (result.headline == "Arch now!")
+    == (not contest.is_coached()
+      and contest.stadium.flight?.is_time_to_arch(contest.stadium.round.bar) == true)
+
   remark = play_by_play(contest)
   if not contest.is_coached() { return remark }
   Remark { ..remark, detail: "The coach is conducting. Press anywhere to take the baton." }
