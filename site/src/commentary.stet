@@ -18,7 +18,12 @@ pub fn remark_on(contest: Contest) -> Remark {
 
   remark = play_by_play(contest)
   if not contest.is_coached() { return remark }
-  Remark { ..remark, detail: "The coach is conducting. Press anywhere to take the baton." }
+  detail = "The coach is conducting. Press anywhere to take the baton."
+  if contest.stadium.flight?.is_time_to_arch(contest.stadium.round.bar) == true {
+    return Remark { headline: "The coach presses on green", detail }
+  }
+
+  Remark { ..remark, detail }
 }
 
 fn play_by_play(contest: Contest) -> Remark {
