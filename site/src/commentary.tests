@@ -1,4 +1,4 @@
-import ./player { arch_at_top, launch, playing, run }
+import ./player { arch_at_top, launch, playing, run, stroke }
 
 expect (in_meters(74_999), in_meters(108_000)) == ("74.9 m", "108.0 m")
 
@@ -49,4 +49,19 @@ test "the viewer isn't told to arch the coach's jump" {
   var contest = Contest()
   while contest.stadium.flight?.ticks_until_arch() != 0 { contest.step() }
   expect remark_on(contest).headline == "The coach presses on green"
+}
+
+test "a tap after everyone has landed isn't taken for the wave that launched her" {
+  var contest = playing(:tranquility)
+  stroke(edit contest, -232, 0, 30)
+  while not contest.stadium.is_seated() { contest.step() }
+  stroke(edit contest, 100, 100, 10)
+  expect remark_at_verdict(edit contest).detail == advice(:too_fast)
+}
+
+test "a second stroke that doesn't wait for the light is blamed on the visitors, and not its speed" {
+  var contest = playing(:kepler)
+  stroke(edit contest, -211, -137, 10)
+  stroke(edit contest, -232, 0, 10)
+  expect remark_at_verdict(edit contest).detail == advice(:visitors_late)
 }

@@ -1,5 +1,6 @@
 // Helpers for the tests that play a contest without a page.
 import ./contest { Contest }
+import ./floor { Place }
 import ./rounds { Round }
 
 pub fn playing(round: Round) -> Contest {
@@ -20,6 +21,18 @@ pub fn launch(edit contest: Contest, speed: F64) {
     contest.step()
     place = min(place + speed, 0.0)
     contest.drag(place.to_int_clamped())
+  }
+
+  contest.lift()
+}
+
+// Makes one whole stroke, at so many tenths of a cell a tick.
+pub fn stroke(edit contest: Contest, from: Place, to: Place, tenths: Int) {
+  contest.begin_stroke(from)
+  ticks = ((to - from).abs() * 10).ceil_div(tenths)
+  for tick in 1..=ticks {
+    contest.step()
+    contest.drag(from + (to - from) * tick / ticks)
   }
 
   contest.lift()
