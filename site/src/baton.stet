@@ -10,11 +10,13 @@ import ./stadium { Stadium }
 // away. So a hand that overshoots a little sends up only the home fans whom it touches.
 const aside_margin = 6
 
-// `held` is the latest cue of the stroke that's under way. `count` is 0 between waves.
+// `held` is the latest cue of the stroke that's under way. `count` is 0 between waves, and
+// `wave_size` is how many columns the latest one has stirred.
 pub type Baton {
   pub readonly held: Cue? = none,
   pub readonly count: Size = 0,
   pub readonly review: Review = Review(),
+  wave_size: Int = 0,
 }
 
 pub fn Baton.new() -> Baton { Baton {} }
@@ -55,20 +57,19 @@ fn Baton.give_cue(edit self, place: Place, edit stadium: Stadium) {
   if stirred.first() is some(first) {
     delay = if cue.is_aside { crowd.visitors_delay } else { 0 }
     lead = min(first.abs() + delay, pace.first_count(stadium.round))
-    if @begins_wave(lead, stadium) { (@count, @review) = (lead, Review()) }
+    if @begins_wave(lead, stadium) { (@count, @wave_size) = (lead, 0) }
   }
 
-  for seats in stirred {
-    @review.note(stadium.round.team_at(seats), pace.lead(stadium.round, seats) - @count)
-  }
-
+  @wave_size += stirred.size
+  for seats in stirred { @review.note(seats, stadium.round.team_at(seats)) }
   stadium.cue(cue)
 }
 
 // A stray tap doesn't tie the pace down, if the hand then goes farther out to begin in earnest.
 fn Baton.begins_wave(self, lead: Int, stadium: Stadium) -> Bool {
   is_far_behind = lead > @count + floor.swell_ticks
-  stadium.is_seated() or (is_far_behind and @review.is_only_a_tap())
+  is_only_a_tap = @wave_size < crowd.column_count / 10
+  stadium.is_seated() or (is_far_behind and is_only_a_tap)
 }
 
 fn Baton.is_aside_at(self, place: Place, round: Round) -> Bool {
@@ -79,7 +80,10 @@ fn Baton.is_aside_at(self, place: Place, round: Round) -> Bool {
 
 pub fn Baton.lift(edit self) { @held = none }
 
-pub fn Baton.step(edit self) { @count = max(@count - 1, 0) }
+pub fn Baton.step(edit self) {
+  @count = max(@count - 1, 0)
+  @review.step()
+}
 
 // Where the pace light is: running with a wave, or waiting at the place to begin the next one.
 pub fn Baton.pace_light(self, stadium: Stadium) -> Cue? {

@@ -80,8 +80,8 @@ fn on_clearance(contest: Contest, jump: Flight) -> Remark {
 
 table advice(fault: Fault) -> Str {
   :left_seated   => "Too many fans never left their seats."
-  :visitors_late => "The visitors landed late. Sweep them before anyone else."
-  :too_fast      => "The near ripples came too soon. Sweep more slowly."
+  :visitors_late => "The visitors landed late. Sweep them first, and then wait for the light."
+  :too_fast      => "The near ripples came too soon. Start at the rim, and don't outrun the light."
   :too_slow      => "The ripples straggled in. Start at the rim, and keep up with the light."
 }
 

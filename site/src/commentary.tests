@@ -14,9 +14,9 @@ fn advice_after(round: Round, speed: F64) -> Text {
 }
 
 test advice_after {
-  :tranquility, 3.0 => "The near ripples came too soon. Sweep more slowly."
+  :tranquility, 3.0 => "The near ripples came too soon. Start at the rim, and don't outrun the light."
   :tranquility, 0.6 => "The ripples straggled in. Start at the rim, and keep up with the light."
-  :kepler, 1.0      => "The visitors landed late. Sweep them before anyone else."
+  :kepler, 1.0      => "The visitors landed late. Sweep them first, and then wait for the light."
   :tycho, 1.0       => "She didn't arch in time. Press while the ring is green."
 }
 

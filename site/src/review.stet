@@ -1,34 +1,71 @@
-// Keeps track of how a wave is timed, so that a player who falls short can be told why.
+// Keeps track of when each column's ripples are due, so that a player who falls short can be told
+// why.
 import ./crowd { Team }
+import ./floor { Place }
+import ./gravity
 
 pub type Fault = left_seated | visitors_late | too_fast | too_slow
 
-// Each loss is in benches whose ripple will miss the swell, which is about one for each tick that a
-// column is out by.
-pub type Review { cued: Int = 0, lost_early: Int = 0, lost_late: Int = 0, lost_visiting: Int = 0 }
-
 const benches = crowd.seats_per_column / crowd.seats_per_bench
+
+// A leap is forgotten this many ticks after its first ripple reaches the middle.
+const memory = 10 * gravity.ticks_per_second
+
+// One column's leap. `due` is the ticks until its first bench's ripple reaches the middle, and each
+// other bench's comes one tick after the last.
+data Leap { place: Place, team: Team, due: Int }
+
+// How many of its benches' ripples are still to come, and how many have already died away.
+fn Leap.late(self) -> Int { (@due + benches - 1).clamp(0, benches) }
+fn Leap.early(self) -> Int { (1 - floor.swell_ticks - @due).clamp(0, benches) }
+
+// How many ticks it is from having its ripples in the very middle of the swell.
+fn Leap.error(self) -> Int { (@due - 1 + (benches + floor.swell_ticks) / 2).abs() }
+
+pub type Review { leaps: List<Leap> = [] }
 
 pub fn Review.new() -> Review { Review {} }
 
-pub fn Review.note(edit self, team: Team, ticks_late: Int) {
-  loss = min(ticks_late.abs(), benches)
-  @cued += 1
-  if ticks_late < 0 {
-    @lost_early += loss
-  } else if team == :visitors and ticks_late > benches {
-    @lost_visiting += loss
-  } else {
-    @lost_late += loss
-  }
+// Notes that a seated column has just had its cue.
+pub fn Review.note(edit self, place: Place, team: Team) {
+  @leaps.push(Leap { place, team, due: team.delay + crowd.first_landing + place.abs() })
 }
 
-pub fn Review.is_only_a_tap(self) -> Bool { @cued < crowd.column_count / 10 }
+pub fn Review.step(edit self) {
+  for edit leap in @leaps { leap.due -= 1 }
+  @leaps.retain(leap => leap.due > -memory)
+}
 
+// A column that leapt more than once is judged by its best try.
+fn Review.best_leaps(self) -> List<Leap> {
+  var best = Map<Place, Leap>()
+  for leap in @leaps {
+    if leap.error() < best.get_or_insert(leap.place, leap).error() { best[leap.place] = leap }
+  }
+
+  best.values()
+}
+
+// What costs her the most ripples, if she takes off now.
 pub fn Review.worst_fault(self) -> Fault {
-  lost_seated = (crowd.column_count - @cued) * benches
-  worst = max(max(lost_seated, @lost_visiting), max(@lost_early, @lost_late))
-  if worst == lost_seated { return :left_seated }
-  if worst == @lost_visiting { return :visitors_late }
-  if worst == @lost_early { :too_fast } else { :too_slow }
+  leaps = @best_leaps()
+  felt = leaps.filter(leap => leap.late() + leap.early() < benches)
+  felt_distance = felt.sum(leap => leap.place.abs())
+
+  var losses = List.filled(Fault.all.size, 0)
+  losses[Int(Fault.left_seated)] = (crowd.column_count - leaps.size) * benches
+  for leap in leaps {
+    is_far = leap.place.abs() * felt.size > felt_distance
+    losses[Int(fault_of(leap.team, is_far, leap.late() > 0))] += leap.late() + leap.early()
+  }
+
+  Fault.all.max_by(fault => losses[Int(fault)]) else panic("there are four faults")
+}
+
+// A column is far if it's farther out than the average of those whose ripples are under her.
+table fault_of(team: Team, is_far: Bool, is_late: Bool) -> Fault {
+  :visitors | _     | true  => :visitors_late
+  _         | true  | true  => :too_fast
+  _         | false | false => :too_fast
+  _         | _     | _     => :too_slow
 }
