@@ -23,9 +23,12 @@ pub fn Baton.new() -> Baton { Baton {} }
 
 // Begins a stroke or carries it on, and cues every place on the way.
 pub fn Baton.sweep_to(edit self, goal: Place, edit stadium: Stadium) {
-  // A baton only moves the fans.
+  // A baton only moves fans who are seated.
   claim stadium.round == old stadium.round and stadium.floor == old stadium.floor
   claim stadium.flight == old stadium.flight
+  claim every id, before in old stadium.columns {
+    before == :seated or stadium.columns[id] == before
+  }
 
   // Nobody whom it passes over stays seated, whatever kind of stroke it is.
   spec from = old @held?.place else goal

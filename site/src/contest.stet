@@ -141,6 +141,13 @@ pub fn Contest.step(edit self) {
     }
   }
 
+  // Nor does the coach step in on a player's wave: short of a win, every leap runs its course.
+  claim if not old @is_coached() and old @winning_jump() is none and @winning_jump() is none {
+    every id, before in old @stadium.columns {
+      before == :seated or @stadium.columns[id] == before.next()
+    }
+  }
+
   if @is_coached() { coach.conduct(edit @baton, edit @stadium, @round_age) } else { @follow_aim() }
   was_won = @winning_jump() is not none
   @round_age += 1

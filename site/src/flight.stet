@@ -92,8 +92,9 @@ pub proof fn she_falls_freely(before: Flight, now: Flight, after: Flight) {
 }
 
 pub fn Flight.arch(edit self) {
-  // Only the first press counts, and it adds no height.
-  claim @arched_at == if old @can_arch() { some(@age) } else { old @arched_at }
+  // The first press in the air counts, however early it is, and no other does. It adds no height.
+  spec is_first = old @arched_at is none and old @age < launch_speed(old @caught)
+  claim @arched_at == if is_first { some(@age) } else { old @arched_at }
   claim @caught == old @caught and @age == old @age
 
   if @can_arch() { @arched_at = @age }

@@ -110,7 +110,7 @@ pub fn Stadium.step(edit self) {
   // What she takes is what had reached the middle, with what was one cell away from it.
   spec earlier = old @floor
   spec arrived = earlier.middle.cells[1..].sum() + earlier.ripple_at(-1) + earlier.ripple_at(1)
-  claim @floor.caught == earlier.caught or @floor.caught == earlier.caught + arrived
+  claim if old @flight is none and @flight is some(jump) { jump.caught == arrived }
 
   @floor.step()
   @move_crowd()
