@@ -1,4 +1,6 @@
+import ./effects
 import ./falling { expect_free_fall }
+import ./player { launch, playing }
 
 test "a grain that's thrown as hard as a fan leaps goes as high, and lands at the same time" {
   puff = Puff { kind: :moon_dust, at: vec2(3, 0), speed: 240, scatter: 0, life: 300 }
@@ -43,4 +45,28 @@ test "dust, sparks and confetti are all drawn in free fall, until they reach the
     // The rim is 13 m high, and no grain falls by as much as a meter in a tick.
     expect -0.01 < heights[heights.size - 1] < 14
   }
+}
+
+// Her ages when confetti is fired, after a sweep at this speed and a press at this age.
+fn confetti_ages(speed: F64, pressed_at: Int) -> List<Int> {
+  var contest = playing(:tranquility), ages = List<Int>()
+  launch(edit contest, speed)
+  while contest.stadium.flight?.age is some(age) {
+    var dust = Dust()
+    effects.follow(edit dust, contest.stadium)
+    if dust.thrown.any(thrown => thrown.puff.kind == :confetti) { ages.push(age) }
+    if age == pressed_at { contest.arch() }
+    contest.step()
+  }
+
+  ages
+}
+
+// After a perfect sweep, she's highest at 350, and lands at 700.
+test confetti_ages {
+  1.0, 296 => [351, 700]
+  1.0, 350 => [351, 700]
+  1.0, 295 => []
+  1.0, 351 => []
+  3.0, 220 => []
 }

@@ -76,3 +76,14 @@ test "however they're swept, everyone sits down again and the floor falls still"
   expect stadium.columns.all(column => column == :seated)
   expect stadium.floor.caught + stadium.floor.faded == leaps * 250
 }
+
+test "no fan's ripple is under her twice at once, even if they all leap again as soon as they can" {
+  var stadium = Stadium(:tranquility), greatest = 0
+  for tick in 0..1200 {
+    for place in max(232 - tick, 27)..=232 by 7 { stadium.cue(Cue { place }) }
+    stadium.step()
+    greatest = max(greatest, stadium.floor.swell())
+  }
+
+  expect stadium.floor.made > 300_000 and greatest == 100_000
+}
