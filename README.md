@@ -6,15 +6,25 @@ The lunar high jump final, drawn in the browser by WebGPU. You conduct a hundred
     stet test
     stet prove
 
+## Open questions for the owner
+- **Should a keyboard be able to conduct?** Today it takes a pointer. Keys can arch her, start over and work the buttons (by Enter, since Space is her arch), but can't send up a fan, and so can't win. A row of keys for the bands of seats, from the rim to the middle, would keep the knack.
+- **Should leaving a jump in mid-air count as a miss?** Today it does, unless she's already sure to clear. It could be free instead, but then "0 misses" would mean little.
+- **Should the coach's ring turn green?** Today it does, with its chime, to show when to press. A click then takes the baton and ends her jump, and Space does nothing. Her ring could have another color.
+- **Should fans weave sideways in flight?** It curls the sheets, but gravity alone wouldn't do it. Their heights do keep to the one law.
+
 ## Playing
 - **Drag from the rim to the middle,** keeping pace with the gold light. Fans leap wherever you sweep, and those as far out on the other side join in.
 - She takes off by herself, at the top of the swell. **Click, tap or press Space** while the ring around her is green, to arch her back. You get one press.
-- There are six bars, each with a rival. Later craters are lopsided or uneven, and two have visitors in green, who jump two and a half seconds late. A stroke that begins on them, or just beside them, cues them alone, so sweep them first, let go, and then sweep from the rim.
-- Try each bar as often as you like, in any order. Clear all six for the gold medal. R starts a round over. A jump that's abandoned before its verdict isn't scored. The score lasts until the page is reloaded.
+- There are six bars, each with a rival. Later craters are lopsided or uneven, and two have visitors in green, who jump two and a half seconds late. A stroke that begins on them, or just beside them, cues only them and the home fans that it passes right over, until it's well past them. So sweep them first, let go, and then follow the light from the rim.
+- Try each bar as often as you like, in any order. Clear all six for the gold medal. R starts a round over. A jump that's abandoned before its verdict is scored as it stands. The score lasts until the page is reloaded.
 - A coach conducts when the page opens, after half a minute of quiet, and when you press Show me. Her jumps aren't scored.
 
 ## The rules that it keeps
 They're kept in whole numbers, on the CPU. The fans take their cues in 400 columns of 250, and each fan is drawn at the height that the rules give their own seat.
+
+**Wherever you sweep, they leap.**
+- *Proved:* The baton leaves no column seated that it passes over. A press stirs the column under it, unless she's on an undecided jump and still has her press.
+- *Only tested:* That this is the column that's drawn there, that the baton follows a drag, and who else joins in.
 
 **Her extra height comes from ripples that reach her.**
 - *Proved:* A ripple is made by just the fans who touch down. It starts under their column, and moves one cell inward at each tick. Every ripple is in the floor, has died away in the middle, or was caught by her, once. She takes off with just what's in the middle, and that fixes her height: neither a later ripple nor her arch adds to it. With no ripples she has only her legs, which clear no bar.
@@ -23,29 +33,29 @@ They're kept in whole numbers, on the CPU. The fans take their cues in 400 colum
 
 **Fans in flight can't jump again, and visitors jump late.**
 - *Proved:* No cue disturbs a column that has had one, and a column isn't free until all of its fans are down. Visitors always wait out their delay, and home fans never wait. This is about one stadium: a new round, or a change of conductor, begins a fresh one with everyone seated.
-- *Only tested:* Which cues a stroke gives.
+- *Only tested:* How long the delay is.
 
 **One gravity, dust included.**
 - *Proved:* Each fan, the athlete and the falling bar slow by the same amount at each tick in the air. Dust, sparks and confetti age by one tick for each of the contest's.
 - *Proved of the source, but not promised of a GPU's floats:* A grain of any kind is at the height that the same law gives for its speed and age.
-- *Only tested:* That they're drawn that way. Tests follow fans, the athlete, the bar and each kind of grain through the code that places them in the picture, on the CPU, and measure their fall at every tick.
+- *Only tested:* That they're drawn that way. Tests follow fans, the athlete, the bar and each kind of grain through the code that places them in the picture, on the CPU, and measure their fall at every tick. Fans are followed over a bending floor too.
 
 **One press, and the ring says when.**
-- *Proved:* Each jump begins with one press, which a player can make anywhere in the window, and only the first counts. A jump is judged a clearance just when she's as high as the bar, and arched at the top. The picture is given a green ring just while a press would turn a miss into a clearance. While the coach conducts, that means her press, since yours takes the baton.
-- *Only tested:* That the ring is around her and reaches the screen, that "Arch now!" and the chime come with it, and that a click and Space reach these rules.
+- *Proved:* Each jump begins with one press, which a player can make anywhere in the window, and only the first counts. A jump is judged a clearance just when she's as high as the bar, and arched at the top. The picture is given a green ring just while a press would turn a miss into a clearance. While the coach conducts, that means her press, since yours takes the baton. The commentary says "Arch now!" just while the ring is green on a jump of your own.
+- *Only tested:* That the ring is around her and reaches the screen, that the chime comes with it, and that a click and Space reach these rules.
 
 **Every bar can be cleared.**
 - *Proved:* The ripples of nine fans in ten are enough for any bar. The timetable that the pace light follows cues every column within three ticks of when it's due.
 - *Only tested:* Clearing them from start to finish. A simulated player follows the light and the ring as they're drawn, by presses, drags and lifts, with two strokes where there are visitors. They win all six in a row, even with a thumb that strays two meters on a phone. They also win in generated windows, and after random play. The first and last rounds are won in the page itself.
 
 **The score is the player's own.**
-- *Proved,* of all that can be done to a contest, including any method that's added later: Nothing is scored while the coach conducts. A player's jump is scored once, as its verdict is seen, and the card changes at no other time. After the coach, and after a win's celebration, the player gets a stadium with everyone seated, a still floor and no jump under way.
-- *Also proved:* The coach neither conducts nor presses during a player's try. Time alone never ends a jump before its verdict. A round is won only by clearing its bar, and the medal takes all six.
-- *Only tested:* When the coach steps in, and which round comes next.
+- *Proved,* of all that can be done to a contest, including any method that's added later: Nothing is scored while the coach conducts. A player's jump is scored once, as its verdict is seen or as they abandon it, and the card changes at no other time. After the coach, and after a win's celebration, the player gets a stadium with everyone seated, a still floor and no jump under way.
+- *Also proved:* The coach neither conducts nor presses during a player's try, and never steps in unasked while their fans are in the air. Time alone never ends a jump before its verdict. A round is won only by clearing its bar, and the medal takes all six.
+- *Only tested:* When else the coach steps in, and which round comes next.
 
-**The page is only tested.** Its tests run the shaders, and look for the Earth, the fans, the visitors, the ripples, the lights, the athlete, the ring, the bar, the rival, sparks and dust. They also read what it says. Nothing checks when confetti is fired or how the sound sounds, and it has only been run on a software GPU. The proofs are about calls that return, and don't rule out a panic.
+**The page is only tested.** Its tests run the shaders, and look for the Earth, the fans, the visitors, the ripples, the lights, the athlete, the ring, the bar, the rival, sparks and dust. They also read what it says. Other tests check when confetti is fired, and compare the advice after a low jump with the ripples that missed her. Nothing checks how the sound sounds, and it has only been run on a software GPU. The proofs are about calls that return, and don't rule out a panic.
 
-**Only for show.** Fans weave sideways as they fly, which curls the sheets. The floor's drawn bend is a smoothed copy of its ripples. The athlete is drawn larger than life, and the gravity is chosen for its pace, and isn't the Moon's real figure.
+**Only for show.** Fans weave sideways as they fly, which curls the sheets. The floor's drawn bend is a smoothed copy of its ripples, and a seat that it lifts meets its fan a few ticks early. The athlete is drawn larger than life, and the gravity is chosen for its pace, and isn't the Moon's real figure.
 
 ## The code
 It's in site/src.
