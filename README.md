@@ -6,18 +6,14 @@ The lunar high jump final, drawn in the browser by WebGPU. You conduct a hundred
     stet test
     stet prove
 
-## Open questions for the owner
-- **Should a keyboard be able to conduct?** Today it takes a pointer. Keys can arch her, start over and work the buttons (by Enter, since Space is her arch), but can't send up a fan, and so can't win. A row of keys for the bands of seats, from the rim to the middle, would keep the knack.
-- **Should leaving a jump in mid-air count as a miss?** Today it does, unless she's already sure to clear. It could be free instead, but then "0 misses" would mean little.
-- **Should the coach's ring turn green?** Today it does, with its chime, to show when to press. A click then takes the baton and ends her jump, and Space does nothing. Her ring could have another color.
-- **Should fans weave sideways in flight?** It curls the sheets, but gravity alone wouldn't do it. Their heights do keep to the one law.
-
 ## Playing
 - **Drag from the rim to the middle,** keeping pace with the gold light. Fans leap wherever you sweep, and those as far out on the other side join in.
+- **Or conduct by keys.** Down puts the baton on the light, if one shows and no stroke is under way. Left and Right sweep at twice the light's speed, so keep time by easing off. Up lifts the baton, and so do her take-off, a fresh round, the coach, a press of the pointer, and leaving the window.
 - She takes off by herself, at the top of the swell. **Click, tap or press Space** while the ring around her is green, to arch her back. You get one press.
+- A wave that stirs at least 10,000 fans, and dies away with no take-off, gets "Not enough to lift her" and some advice. That stays until the next stroke, a fresh round or the coach. It isn't a miss.
 - There are six bars, each with a rival. Later craters are lopsided or uneven, and two have visitors in green, who jump two and a half seconds late. A stroke that begins on them, or just beside them, cues only them and the home fans that it passes right over, until it's well past them. So sweep them first, let go, and then follow the light from the rim.
-- Try each bar as often as you like, in any order. Clear all six for the gold medal. R starts a round over. A jump that's abandoned before its verdict is scored as it stands. The score lasts until the page is reloaded.
-- A coach conducts when the page opens, after half a minute of quiet, and when you press Show me. Her jumps aren't scored.
+- Try each bar as often as you like, in any order. Clear all six for the gold medal. R starts a round over. A jump that's left in mid-air is scored as it stands, so it's a miss unless she's already sure to clear. The score lasts until the page is reloaded.
+- A coach conducts when the page opens, after half a minute of quiet, and when you press Show me. Her jumps aren't scored. Her ring turns green as yours does, to show when to press.
 
 ## The rules that it keeps
 They're kept in whole numbers, on the CPU. The fans take their cues in 400 columns of 250, and each fan is drawn at the height that the rules give their own seat.
