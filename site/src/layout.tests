@@ -1,6 +1,12 @@
 // Tests of how the page's text and its picture share the window.
-import test_tabs { css, wait }
+import shading { Vec2, vec2 }
+import test_tabs { BoundingBox, BrowserTab, css, wait }
+import ./lights
+import ./pace
+import ./rounds { Round }
+import ./sketch { Sketch }
 import ./viewer { look, open_stadium }
+import ./world { World }
 
 with test_tabs
 
@@ -20,4 +26,64 @@ test "on a phone held sideways, the pace light doesn't shine under the commentar
   })
 
   expect golds == [true, false]
+}
+
+// A world like the page's own, which can say where the page draws things.
+fn twin_of(tab: BrowserTab, round: Round) -> World {
+  window = tab.bounding_box(css("canvas"))
+  var world = World()
+  world.contest.choose(round)
+  world.resize(window.width.to_int_clamped(), window.height.to_int_clamped())
+  world
+}
+
+fn in_pixels(world: World, at: Vec2) -> (F64, F64) {
+  camera = world.camera()
+  offset = (at - camera.from_window(Vec2.zero())) / camera.pixel
+  (F64(offset.x), -F64(offset.y))
+}
+
+// The box around the pace light's ring, at this count.
+fn ring_box(world: World, count: Size) -> BoundingBox {
+  var sketch = Sketch()
+  lights.draw_pace(edit sketch, pace.due_cue(world.contest.stadium.round, count), world.crater(), 0)
+  (halo, arc) = (sketch.strokes[0], sketch.strokes[1])
+  radius = (arc.from - halo.from).length() + arc.radius
+  (x, y) = in_pixels(world, halo.from + vec2(-radius, radius))
+  side = F64(2 * radius / world.camera().pixel)
+  BoundingBox { x, y, width: side, height: side }
+}
+
+fn expect_in_sight(tab: BrowserTab, boxes: [BoundingBox]) {
+  window = tab.bounding_box(css("canvas"))
+  covers = tab.bounding_boxes(css("hgroup, button, p, .remark"))
+  for box in boxes {
+    expect 0.0 <= box.x <= window.width - box.width and 0.0 <= box.y <= window.height - box.height
+    expect covers.filter(cover => cover.overlaps(box)) == []
+  }
+}
+
+// Checks the light's whole path, under the player's briefing and under the coach's.
+fn expect_light_in_sight(tab: BrowserTab, round: Round) {
+  for button in [round.title, "Show me"] {
+    tab.click(button)
+    wait(500ms)
+    twin = twin_of(tab, round)
+    counts = pace.first_count(round) - rounds.infield + 1
+    expect_in_sight(tab, List.filled_by(counts, k => ring_box(twin, rounds.infield + k)))
+  }
+
+  // The page does draw the light where its twin says.
+  look(tab)
+  ring = ring_box(twin_of(tab, round), pace.first_count(round))
+  seen = tab.color_at(css("canvas"), ring.x + ring.width / 2.0, ring.y + ring.height / 2.0)
+  expect max(seen.r, seen.g) > seen.b + 50
+}
+
+test "the pace light's ring is clear of all text and buttons, in every crater" {
+  set_time_limit(5m)
+  (width, height) = each((780, 390), (1100, 620), (390, 780), (568, 320), (320, 480), (1400, 400))
+  tab = open_stadium()
+  tab.resize(width, height)
+  for round in Round.all { expect_light_in_sight(tab, round) }
 }
