@@ -7,11 +7,15 @@ html, body { margin: 0; height: 100%; overflow: hidden; background: black; user-
 canvas { position: fixed; inset: 0; width: 100%; height: 100%; touch-action: none; cursor: pointer; outline: none; }
 .no-gpu { position: fixed; inset: 40% 1rem auto; width: fit-content; margin: auto; }
 
+/* The clearing is what the header and the footer leave free. The camera keeps the action in it. */
+main { height: 100%; display: flex; flex-direction: column; }
+#clearing { flex: 1 0 2rem; }
+
 /* Everything but the buttons lets the pointer through to the stadium. */
-header, .remark, .altimeter { position: fixed; pointer-events: none; text-shadow: 0 1px 3px black, 0 0 14px black; }
+header, #clearing, footer, .altimeter { position: relative; pointer-events: none; text-shadow: 0 1px 3px black, 0 0 14px black; }
 header button { pointer-events: auto; }
 
-header { inset: 1rem 1.25rem auto; display: flex; flex-wrap: wrap; gap: 0.6rem 2rem; justify-content: space-between; align-items: start; }
+header { padding: 1rem 1.25rem 0; display: flex; flex-wrap: wrap; gap: 0.6rem 2rem; justify-content: space-between; align-items: start; }
 h1, h2 { margin: 0; color: white; font-weight: 900; font-style: italic; line-height: 1.15; }
 h1 { font-size: 1.5rem; text-transform: uppercase; letter-spacing: 0.03em; }
 hgroup p { margin: 0; color: var(--haze); }
@@ -24,14 +28,24 @@ nav button:hover { border-color: white; }
 nav .wordy { padding: 0 0.8rem; }
 .round.won { background: var(--gold); color: #241800; }
 
-.remark { inset: auto 0.5rem 1.2vh; width: fit-content; margin: auto; padding: 0.45em 1.3em; border-radius: 1.1rem; background: #090a1cc0; text-align: center; }
+footer { padding: 0 0.5rem 1.2vh; }
+
+/* This keeps room for the tallest remark, so that the picture holds still as they change. */
+.commentary {
+  --shout: clamp(1.6rem, 6.5vmin, 4rem); --detail: clamp(0.85rem, 2vmin, 1.15rem); --lines: 1;
+  min-height: calc(0.9em + var(--shout) * 1.15 + var(--detail) * (0.2 + 1.4 * var(--lines)));
+  display: grid; place-items: end center;
+}
+@media (width < 34rem) { .commentary { --lines: 2; } }
+
+.remark { padding: 0.45em 1.3em; border-radius: 1.1rem; background: #090a1cc0; text-align: center; }
 .remark h2 { font-size: clamp(1.05rem, 3.4vmin, 2rem); }
-.remark p { margin: 0.2em 0 0; font-size: clamp(0.85rem, 2vmin, 1.15rem); color: var(--haze); }
-.remark:not(.calm) h2 { font-size: clamp(1.6rem, 6.5vmin, 4rem); }
+.remark p { margin: 0.2em 0 0; font-size: var(--detail); line-height: 1.4; color: var(--haze); }
+.remark:not(.calm) h2 { font-size: var(--shout); }
 .remark.good h2 { color: #8dffa8; }
 .remark.bad h2 { color: #ff9c8a; }
 
-.altimeter { inset: 24% auto 22% 2rem; border-left: 2px solid #ffffff40; opacity: 0; transition: opacity 0.4s; }
+.altimeter { position: fixed; inset: 24% auto 22% 2rem; border-left: 2px solid #ffffff40; opacity: 0; transition: opacity 0.4s; }
 .altimeter.shown { opacity: 1; }
 .altimeter span { position: absolute; translate: 0 50%; }
 .bar-mark { left: -16px; width: 30px; height: 4px; border-radius: 2px; background: repeating-linear-gradient(90deg, #ff4a5a 0 6px, white 6px 12px); }

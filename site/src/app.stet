@@ -42,10 +42,8 @@ view Page() {
     } else {
       <header><Scoreboard/><Controls/></header>
       <Altimeter/>
-      <div class="remark {game.remark.mood.name}" role="status">
-        <h2>{game.remark.headline}</h2>
-        <p>{game.remark.detail}</p>
-      </div>
+      <div id="clearing"></div>
+      <footer><Commentary/></footer>
     }
     <tooltips.Tooltips/>
   </main>
@@ -63,6 +61,15 @@ view Scoreboard() {
       </p>
     }
   </hgroup>
+}
+
+view Commentary() {
+  <div class="commentary">
+    <div class="remark {game.remark.mood.name}" role="status">
+      <h2>{game.remark.headline}</h2>
+      <p>{game.remark.detail}</p>
+    </div>
+  </div>
 }
 
 // The focus goes back to the stadium after a click, or Space would press the same button again.

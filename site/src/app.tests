@@ -73,28 +73,28 @@ test "she leaves her mat, and at the top a green ring calls for the press that a
   look(tab)
 
   // The camera has closed in, so these are only places in the window, where she's in the middle.
-  ring = color(tab, -9.9, 20.6)
+  ring = color(tab, -10.9, 17.6)
   expect ring.g > 220 and ring.r < 170
-  expect color(tab, 0.0, 20.6).r > 150 and color(tab, -4.5, 18.3).r < 70
+  expect color(tab, 0.0, 17.6).r > 150 and color(tab, -4.95, 15.0).r < 70
   tab.pointer_down()
   tab.pointer_up()
   wait(200ms)
   look(tab)
-  expect is_dark(color(tab, -9.9, 20.6)) and color(tab, -4.5, 18.3).r > 150
+  expect is_dark(color(tab, -10.9, 17.6)) and color(tab, -4.95, 15.0).r > 150
 }
 
 test "a tall window shows the bar at its height, with the rival beside it" {
   set_time_limit(5m)
   tab = open_stadium()
 
-  // Now a meter is 5 pixels, and the mat is at (264, 486).
+  // Now a meter is 5 pixels, and the mat is at (264, 467).
   tab.resize(528, 600)
   look(tab)
   (bar, rival) =
-    (tab.color_at(css("canvas"), 264.0, 111.0), tab.color_at(css("canvas"), 230.0, 98.0))
+    (tab.color_at(css("canvas"), 264.0, 92.0), tab.color_at(css("canvas"), 230.0, 79.0))
   expect bar.r > 180 and bar.g < 150
   expect rival.r > 130 and rival.b < 110
-  expect is_dark(tab.color_at(css("canvas"), 264.0, 135.0))
+  expect is_dark(tab.color_at(css("canvas"), 264.0, 116.0))
 }
 
 test "the page calls a winning jump, scores it, and moves on to the next round" {
@@ -142,7 +142,7 @@ test "without an arch she knocks the bar off, and lands in a cloud of dust" {
   expect tab.is_visible("A glorious miss!")
 
   // Above her, the bar is spinning end over end in a ball of sparks.
-  (bar, sparks) = (color(tab, -0.95, 35.3), patch(tab, 1.5, 43.4))
+  (bar, sparks) = (color(tab, -0.98, 32.6), patch(tab, 1.5, 40.9))
   expect bar.r > 150 and bar.g < 120
   expect sparks.r > 170 and sparks.r > sparks.b
   wait(2.6s)

@@ -9,15 +9,31 @@ pub const followed_height = 45_000
 // A close-up shows this many meters along the window's shorter side.
 const close_up: F32 = 20
 
+// The wide view shows this many meters above the mat, for the fans to leap into. The pace light
+// keeps between the other two heights.
+const headroom: F32 = 50
+const above_light: F32 = 17
+const below_light: F32 = -6.5
+
+// The band of the window that has no text or buttons, between the header and the commentary. These
+// run from 0 at the top of the window to 1 at the bottom.
+pub data Clearing { top: F32 = 0, bottom: F32 = 1 }
+
+pub Clearing is vector
+
 // `pixel` is the size of one pixel, in meters.
 pub data Camera { center: Vec2, size: Vec2, pixel: F32 }
 
-// The whole stadium, with room above it for the fans to leap. `window` is in pixels.
-pub fn Camera.wide(crater: Crater, window: Vec2) -> Camera {
-  pixel = max((crater.right_rim.x - crater.left_rim.x + 14) / window.x, 62 / window.y)
+// The whole stadium, with the pace light's path in the clearing. `window` is in pixels.
+pub fn Camera.wide(crater: Crater, window: Vec2, clearing: Clearing) -> Camera {
+  for_fans = (headroom - below_light) / clearing.bottom
+  for_light = (above_light - below_light) / (clearing.bottom - clearing.top)
+  width = crater.right_rim.x - crater.left_rim.x + 14
+  pixel = max(width / window.x, max(for_fans, for_light) / window.y)
   size = window * pixel
   middle = (crater.left_rim.x + crater.right_rim.x) / 2
-  Camera { center: vec2(middle, size.y * 0.31), size, pixel }
+  highest = below_light + (clearing.bottom - 0.5) * size.y
+  Camera { center: vec2(middle, min(size.y * 0.31, highest)), size, pixel }
 }
 
 // Climbs with her, and closes in at the top of her flight and again as she lands.

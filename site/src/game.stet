@@ -2,6 +2,8 @@
 import browser
 import gpu
 import graphics
+import page
+import ./camera { Clearing }
 import ./commentary
 import ./gravity
 import ./music
@@ -70,6 +72,12 @@ fn tick() {
   }
 }
 
+fn measure_clearing() -> Clearing? {
+  (window, band) = (try page.rect("#stadium"), try page.rect("#clearing"))
+  if window.height == 0.0 { return none }
+  Clearing { top: F32(band.y / window.height), bottom: F32((band.y + band.height) / window.height) }
+}
+
 task play {
   run while @has_gpu == true and @screen is some(canvas)
 
@@ -81,6 +89,7 @@ task play {
     last_frame = now
     graphics.resize_to_display(canvas)
     @world.resize(canvas.width, canvas.height)
+    if measure_clearing() is some(clearing) { @world.frame_in(clearing) }
     while unspent >= tick_ms {
       tick()
       unspent -= tick_ms

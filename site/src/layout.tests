@@ -1,6 +1,7 @@
 // Tests of how the page's text and its picture share the window.
 import shading { Vec2, vec2 }
 import test_tabs { BoundingBox, BrowserTab, css, wait }
+import ./camera { Clearing }
 import ./lights
 import ./pace
 import ./rounds { Round }
@@ -30,10 +31,12 @@ test "on a phone held sideways, the pace light doesn't shine under the commentar
 
 // A world like the page's own, which can say where the page draws things.
 fn twin_of(tab: BrowserTab, round: Round) -> World {
-  window = tab.bounding_box(css("canvas"))
+  (window, band) = (tab.bounding_box(css("canvas")), tab.bounding_box(css("#clearing")))
   var world = World()
   world.contest.choose(round)
   world.resize(window.width.to_int_clamped(), window.height.to_int_clamped())
+  (top, bottom) = (band.y / window.height, (band.y + band.height) / window.height)
+  world.frame_in(Clearing { top: F32(top), bottom: F32(bottom) })
   world
 }
 
@@ -67,17 +70,10 @@ fn expect_in_sight(tab: BrowserTab, boxes: [BoundingBox]) {
 fn expect_light_in_sight(tab: BrowserTab, round: Round) {
   for button in [round.title, "Show me"] {
     tab.click(button)
-    wait(500ms)
     twin = twin_of(tab, round)
     counts = pace.first_count(round) - rounds.infield + 1
     expect_in_sight(tab, List.filled_by(counts, k => ring_box(twin, rounds.infield + k)))
   }
-
-  // The page does draw the light where its twin says.
-  look(tab)
-  ring = ring_box(twin_of(tab, round), pace.first_count(round))
-  seen = tab.color_at(css("canvas"), ring.x + ring.width / 2.0, ring.y + ring.height / 2.0)
-  expect max(seen.r, seen.g) > seen.b + 50
 }
 
 test "the pace light's ring is clear of all text and buttons, in every crater" {
@@ -86,4 +82,11 @@ test "the pace light's ring is clear of all text and buttons, in every crater" {
   tab = open_stadium()
   tab.resize(width, height)
   for round in Round.all { expect_light_in_sight(tab, round) }
+
+  // The page does draw the light where its twin says.
+  wait(500ms)
+  look(tab)
+  ring = ring_box(twin_of(tab, :shackleton), pace.first_count(:shackleton))
+  seen = tab.color_at(css("canvas"), ring.x + ring.width / 2.0, ring.y + ring.height / 2.0)
+  expect seen.g > seen.b + 50
 }

@@ -5,7 +5,7 @@ import test_tabs { BrowserTab, TestColor, css, open_blank_tab, wait }
 pub fn open_page() -> BrowserTab {
   tab = open_blank_tab()
   tab.add_gpu()
-  tab.resize(660, 372)
+  tab.resize(660, 410)
   tab.set_frame_rate(10)
   tab.visit("/")
   tab.set_gpu_drawing(false)

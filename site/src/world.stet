@@ -1,7 +1,7 @@
 // The contest, and how it looks just now. None of this is on the GPU, so it outlasts the loss of
 // one.
 import shading { Vec2, smoothstep, vec2 }
-import ./camera { Camera }
+import ./camera { Camera, Clearing }
 import ./contest { Contest }
 import ./crater { Crater }
 import ./deck { Deck }
@@ -13,12 +13,15 @@ import ./floor { Place }
 // The picture takes this many ticks to fade between craters.
 const fade_ticks = 20
 
+// `clearing` glides after `page_clearing`, so that a new line of text doesn't jolt the picture.
 pub type World {
   pub contest: Contest,
   pub readonly deck: Deck = Deck(),
   pub readonly dust: Dust = Dust(),
   pub readonly ticks: Int = 0,
   window: Vec2 = vec2(1280, 800),
+  clearing: Clearing = Clearing {},
+  page_clearing: Clearing? = none,
 }
 
 // The page opens in the middle of the coach's first wave.
@@ -31,7 +34,7 @@ pub fn World.new() -> World {
 pub fn World.crater(self) -> Crater { Crater(@contest.stadium.round) }
 
 pub fn World.camera(self) -> Camera {
-  wide = Camera.wide(@crater(), @window)
+  wide = Camera.wide(@crater(), @window, @clearing)
   jump = @contest.stadium.flight else return wide
   wide.following(jump, @contest.stadium.round.bar)
 }
@@ -43,6 +46,11 @@ pub fn World.brightness(self) -> F32 {
 
 pub fn World.resize(edit self, width: Int, height: Int) {
   @window = vec2(F32(max(width, 1)), F32(max(height, 1)))
+}
+
+pub fn World.frame_in(edit self, clearing: Clearing) {
+  if @page_clearing is none { @clearing = clearing }
+  @page_clearing = clearing
 }
 
 // `across` runs from 0 at the left of the window to 1 at the right.
@@ -100,6 +108,7 @@ pub fn World.step(edit self) {
 
   if @contest.round_age == 0 { (@deck, @dust) = (Deck(), Dust()) }
   @ticks += 1
+  if @page_clearing is some(goal) { @clearing += (goal - @clearing) * 0.2 }
   @contest.step()
   @deck.follow(@contest.stadium.floor)
   @dust.step()
