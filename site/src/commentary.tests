@@ -1,4 +1,4 @@
-import ./player { arch_at_top, launch, playing, run, stroke }
+import ./player { arch_at_top, launch, playing, run, settle, stroke }
 
 expect (in_meters(74_999), in_meters(108_000)) == ("74.9 m", "108.0 m")
 
@@ -64,4 +64,44 @@ test "a second stroke that doesn't wait for the light is blamed on the visitors,
   stroke(edit contest, -211, -137, 10)
   stroke(edit contest, -232, 0, 10)
   expect remark_at_verdict(edit contest).detail == advice(:visitors_late)
+}
+
+const first_briefing = "Drag from the rim to the middle"
+
+test "a sweep of 15 seconds isn't enough, isn't a miss, and is answered until the next stroke" {
+  var contest = playing(:tranquility)
+  contest.begin_stroke(-229)
+  for tick in 1..=900 {
+    contest.step()
+    contest.drag(-229 + 199 * tick / 900)
+  }
+
+  contest.lift()
+  settle(edit contest)
+  run(edit contest, each(0, 1700))
+  expect remark_on(contest).headline == "Not enough to lift her"
+  expect remark_on(contest).detail
+    == "The ripples straggled in. Start at the rim, and keep up with the light."
+  expect contest.scorecard.misses == 0
+  contest.begin_stroke(each(-229, 0))
+  expect remark_on(contest).headline == first_briefing
+}
+
+// The fans whom a stroke at the light's pace stirs, and the headline once they've settled.
+fn answer_to(from: Int, to: Int) -> (Int, Text) {
+  var contest = playing(:tranquility)
+  stroke(edit contest, from, to, 10)
+  fans = 250 * contest.stadium.columns.count(column => column != :seated)
+  settle(edit contest)
+  remark = remark_on(contest)
+  expect remark.headline == first_briefing
+    or remark.detail == "Too many fans never left their seats."
+  (fans, remark.headline)
+}
+
+test answer_to {
+  -150, -135 => (11_000, "Not enough to lift her")
+  -150, -137 => (10_000, "Not enough to lift her")
+  -150, -138 => (9500, first_briefing)
+  -130, -130 => (3500, first_briefing)
 }

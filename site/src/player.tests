@@ -46,3 +46,7 @@ pub fn arch_at_top(edit contest: Contest) {
 pub fn land(edit contest: Contest) {
   while contest.stadium.flight is not none { contest.step() }
 }
+
+pub fn settle(edit contest: Contest) {
+  while not contest.stadium.is_at_rest() { contest.step() }
+}
