@@ -216,3 +216,14 @@ test "of two fingers only the latest conducts, and R starts the round over" {
 test "a browser with no GPU is told so" {
   expect open_tab("/").is_visible("This page needs WebGPU.")
 }
+
+test "a short stroke is told that it wasn't enough, until the next one" {
+  set_time_limit(5m)
+  tab = open_stadium()
+  sweep(tab, -12.0, -9.0, 3)
+  wait(7.5s)
+  expect tab.texts(css(".remark > *"))
+    == ["Not enough to lift her", "Too many fans never left their seats."]
+  sweep(tab, -46.0, -46.0, 1)
+  expect tab.is_visible("Drag from the rim to the middle")
+}

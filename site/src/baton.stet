@@ -1,8 +1,9 @@
 // The conductor's hand. It turns strokes into cues, and keeps the count for the pace light.
+import ./attempt { Attempt }
 import ./crowd
 import ./floor { Place }
 import ./pace
-import ./review { Review }
+import ./review { Leap, Review }
 import ./rounds { Cue, Round }
 import ./stadium { Stadium }
 
@@ -16,6 +17,7 @@ pub type Baton {
   pub readonly held: Cue? = none,
   pub readonly count: Size = 0,
   pub readonly review: Review = Review(),
+  pub readonly attempt: Attempt = Attempt(),
   wave_size: Int = 0,
 }
 
@@ -36,6 +38,7 @@ pub fn Baton.sweep_to(edit self, goal: Place, edit stadium: Stadium) {
     if min(from, goal) <= stadium.round.place_of(id) <= max(from, goal) { column != :seated }
   }
 
+  if @held is none { @attempt.begin_stroke() }
   start = @held?.place else goal
   for step in 0..=(goal - start).abs() {
     invariant every id, column in stadium.columns {
@@ -64,7 +67,12 @@ fn Baton.give_cue(edit self, place: Place, edit stadium: Stadium) {
   }
 
   @wave_size += stirred.size
-  for seats in stirred { @review.note(seats, stadium.round.team_at(seats)) }
+  for seats in stirred {
+    leap = Leap(seats, stadium.round.team_at(seats))
+    @review.note(leap)
+    @attempt.note(leap)
+  }
+
   stadium.cue(cue)
 }
 
@@ -83,9 +91,11 @@ fn Baton.is_aside_at(self, place: Place, round: Round) -> Bool {
 
 pub fn Baton.lift(edit self) { @held = none }
 
-pub fn Baton.step(edit self) {
+// This comes after each of the stadium's steps.
+pub fn Baton.step(edit self, stadium: Stadium) {
   @count = max(@count - 1, 0)
   @review.step()
+  @attempt.step(stadium)
 }
 
 // Where the pace light is: running with a wave, or waiting at the place to begin the next one.

@@ -51,7 +51,7 @@ test "the count begins with the first fans to move, and later cues don't reset i
   baton.sweep_to(260, edit stadium)
   expect baton.count == 0
   baton.sweep_to(220, edit stadium)
-  baton.step()
+  baton.step(stadium)
   baton.sweep_to(100, edit stadium)
   expect baton.count == 228
 }

@@ -42,6 +42,10 @@ table briefing(round: Round) -> (Str, Str) {
 }
 
 fn before_take_off(contest: Contest) -> Remark {
+  if contest.baton.attempt is :too_weak(fault) {
+    return Remark { headline: "Not enough to lift her", detail: advice(fault) }
+  }
+
   stadium = contest.stadium
   if stadium.is_at_rest() or contest.baton.count >= rounds.infield {
     (headline, detail) = briefing(stadium.round)
@@ -83,6 +87,7 @@ table advice(fault: Fault) -> Str {
   :visitors_late => "The visitors landed late. Sweep them first, and then wait for the light."
   :too_fast      => "The near ripples came too soon. Start at the rim, and don't outrun the light."
   :too_slow      => "The ripples straggled in. Start at the rim, and keep up with the light."
+  :before_ready  => "The ripples came before she was ready. Wait for the light."
 }
 
 fn on_miss(contest: Contest, jump: Flight, verdict: Verdict) -> Remark {

@@ -105,3 +105,45 @@ test answer_to {
   -150, -138 => (9500, first_briefing)
   -130, -130 => (3500, first_briefing)
 }
+
+test "fans who bounce under a resting baton are only counted once" {
+  var contest = playing(:tranquility)
+  contest.begin_stroke(-130)
+  run(edit contest, 1500)
+  contest.lift()
+  settle(edit contest)
+  expect remark_on(contest).headline == first_briefing
+}
+
+test "a wave that launches her too low gets no second answer, even if its stroke goes on" {
+  var contest = playing(:tranquility)
+  contest.begin_stroke(-230)
+  contest.drag(-190)
+  expect remark_at_verdict(edit contest).headline.ends_with("isn't enough")
+  contest.drag(each(-190, -165))
+  contest.lift()
+  settle(edit contest)
+  expect remark_on(contest).headline == first_briefing
+}
+
+test "a good wave that reaches the mat while she's in the air is told so" {
+  var contest = playing(:tranquility)
+  launch(edit contest, 1.0)
+  stroke(edit contest, -232, -27, 10)
+  settle(edit contest)
+  expect remark_on(contest).detail == "The ripples came before she was ready. Wait for the light."
+  expect contest.scorecard.misses == 1
+}
+
+test "a fresh round or the coach ends the answer to a weak wave" {
+  var contest = playing(:tranquility)
+  stroke(edit contest, -150, -135, 10)
+  settle(edit contest)
+  match each(0..3) {
+    0 => contest.choose(:tranquility)
+    1 => contest.ask_coach()
+    else => run(edit contest, 1800)
+  }
+
+  expect remark_on(contest).headline == first_briefing
+}

@@ -151,8 +151,8 @@ pub fn Contest.step(edit self) {
   if @is_coached() { coach.conduct(edit @baton, edit @stadium, @round_age) } else { @follow_aim() }
   was_won = @winning_jump() is not none
   @round_age += 1
-  @baton.step()
   @stadium.step()
+  @baton.step(@stadium)
   @keep_score()
   @celebrate()
   @watch_for_idling()
