@@ -1,4 +1,5 @@
 // The final, from one round to the next.
+import ./arrows { Arrow, Arrows }
 import ./baton { Baton }
 import ./coach
 import ./flight { Flight }
@@ -18,8 +19,10 @@ const patience = 30 * gravity.ticks_per_second
 // The coach either shows one round and hands it back, or tours them all while the player's waits.
 pub type Conductor = player | coach_showing | coach_touring(players_round: Round)
 
-// `aim` is where the pointer is being held, and `round_age` is the ticks since this crater
-// appeared.
+// What the player is making a stroke with. `aim` is where the pointer is being held.
+pub type Grip = lifted | pointer(aim: Place) | keys
+
+// `round_age` is the ticks since this crater appeared.
 // `fault` is the worst one of the wave that last launched her.
 pub type Contest {
   pub readonly stadium: Stadium = Stadium(:tranquility),
@@ -29,7 +32,8 @@ pub type Contest {
   pub readonly fault: Fault = :left_seated,
   conductor: Conductor = :coach_touring(:tranquility),
   idle_ticks: Int = 0,
-  aim: Place? = none,
+  pub readonly grip: Grip = :lifted,
+  arrows: Arrows = Arrows {},
 }
   // Nothing that happens while the coach conducts is scored.
   claim every pub method {
@@ -87,23 +91,25 @@ fn Contest.move_to(edit self, round: Round, conductor: Conductor) {
   // A jump that the player leaves in mid-air is scored as it stands.
   if @stadium.outcome() is none { @score_jump() }
   @conductor = conductor
-  (@stadium, @baton, @aim, @round_age) = (Stadium(round), Baton(), none, 0)
+  (@stadium, @baton, @grip, @round_age) = (Stadium(round), Baton(), :lifted, 0)
 }
 
-// ## The player's hand
+// ## The pointer
 
 pub fn Contest.begin_stroke(edit self, place: Place) {
   @lift()
-  @aim = place
+  @lift_keys()
+  @grip = :pointer(place)
   @baton.sweep_to(place, edit @stadium)
 }
 
 pub fn Contest.drag(edit self, place: Place) {
-  if @aim is not none { @aim = place }
+  if @grip is :pointer(_) { @grip = :pointer(place) }
 }
 
 pub fn Contest.lift(edit self) {
-  aim = @aim.take() else return
+  :pointer(aim) = @grip else return
+  @grip = :lifted
   @baton.sweep_to(aim, edit @stadium)
   @baton.lift()
 }
@@ -116,11 +122,34 @@ pub fn Contest.arch(edit self) {
 }
 
 // The baton glides after the pointer, so that a jerky hand still raises a smooth sheet.
-fn Contest.follow_aim(edit self) {
-  (some(aim), some(held)) = (@aim, @baton.held) else return
-  stride = (aim - held.place).abs().ceil_div(6)
-  next = if aim < held.place { held.place - stride } else { held.place + stride }
-  @baton.sweep_to(next, edit @stadium)
+fn glide(from: Place, aim: Place) -> Place {
+  stride = (aim - from).abs().ceil_div(6)
+  if aim < from { from - stride } else { from + stride }
+}
+
+// ## The keys
+
+pub fn Contest.begin_on_light(edit self) {
+  @take_over()
+  if @grip != :lifted { return }
+  light = @baton.pace_light(@stadium) else return
+  @grip = :keys
+  @baton.sweep_to(light.place, edit @stadium)
+}
+
+// A key stays held from one stroke or round to the next.
+pub fn Contest.hold(edit self, arrow: Arrow, is_held: Bool) { @arrows.set(arrow, is_held) }
+
+pub fn Contest.lift_keys(edit self) {
+  if @grip != :keys { return }
+  @grip = :lifted
+  @baton.lift()
+}
+
+// A key that's let go in another window is never reported.
+pub fn Contest.lose_focus(edit self) {
+  @lift_keys()
+  @arrows = Arrows {}
 }
 
 // ## Time
@@ -135,7 +164,7 @@ pub fn Contest.step(edit self) {
 
   // During a player's try, nobody conducts or presses for them, and no fan jumps unasked.
   claim if not old @is_coached() { coach.conduct never called and Stadium.arch never called }
-  claim if not old @is_coached() and old @aim is none and @winning_jump() is none {
+  claim if not old @is_coached() and old @grip == :lifted and @winning_jump() is none {
     every id, before in old @stadium.columns {
       before != :seated or @stadium.columns[id] == :seated
     }
@@ -148,11 +177,12 @@ pub fn Contest.step(edit self) {
     }
   }
 
-  if @is_coached() { coach.conduct(edit @baton, edit @stadium, @round_age) } else { @follow_aim() }
+  if @is_coached() { coach.conduct(edit @baton, edit @stadium, @round_age) } else { @move_baton() }
   was_won = @winning_jump() is not none
   @round_age += 1
   @stadium.step()
   @baton.step(@stadium)
+  if @stadium.flight is not none { @lift_keys() }
   @keep_score()
   @celebrate()
   @watch_for_idling()
@@ -172,6 +202,17 @@ pub fn Contest.stepped(self) -> Contest {
   later
 }
 
+fn Contest.move_baton(edit self) {
+  held = @baton.held else return
+  next = match @grip {
+    :lifted => return
+    :pointer(aim) => glide(held.place, aim)
+    :keys => @arrows.steer(held.place, @stadium.round)
+  }
+
+  @baton.sweep_to(next, edit @stadium)
+}
+
 fn Contest.keep_score(edit self) {
   jump = @stadium.flight else return
   if jump.age == 0 { @fault = @baton.review.worst_fault() }
@@ -183,7 +224,7 @@ fn Contest.score_jump(edit self) {
 }
 
 fn Contest.watch_for_idling(edit self) {
-  is_idle = not @is_coached() and @aim is none and @stadium.is_at_rest()
+  is_idle = not @is_coached() and @grip == :lifted and @stadium.is_at_rest()
   @idle_ticks = if is_idle { @idle_ticks + 1 } else { 0 }
   if @idle_ticks >= patience { @move_to(@stadium.round, :coach_touring(@stadium.round)) }
 }

@@ -1,3 +1,4 @@
+import ./arrows { Arrow }
 import ./hand { Hand }
 import ./player { launch, playing }
 import ./rounds { ColumnId, Round }
@@ -5,7 +6,18 @@ import ./scorecard { Scorecard }
 import ./stadium { Stadium }
 
 type Across = Int where -10 <= it <= 110
-type Move = press(Across) | drag(Across) | lift | wait(u8) | choose(Round) | ask_coach
+
+type Move =
+  | press(Across)
+  | drag(Across)
+  | lift
+  | wait(u8)
+  | choose(Round)
+  | ask_coach
+  | down
+  | up
+  | hold(Arrow, Bool)
+
 type Moves = List<Move> where it.size <= 12
 
 // Makes these moves, lets go, and waits until the stadium is at rest or the coach has it.
@@ -19,10 +31,14 @@ fn settled_after(moves: Moves) -> World {
       :wait(ticks) => for _ in 0..ticks { world.step() }
       :choose(round) => world.contest.choose(round)
       :ask_coach => world.contest.ask_coach()
+      :down => world.contest.begin_on_light()
+      :up => world.contest.lift_keys()
+      :hold(arrow, is_held) => world.contest.hold(arrow, is_held)
     }
   }
 
   world.contest.lift()
+  world.contest.lift_keys()
   var waited = 0
   while not (world.contest.stadium.is_at_rest() or world.contest.is_coached()) and waited < 2000 {
     world.contest.step()
@@ -124,4 +140,25 @@ test "a sweep that begins as she falls from a miss sends the fans up" {
   world.drag(0.5)
   world.contest.lift()
   expect not world.contest.stadium.columns.has(:seated)
+}
+
+test "keys take the baton past every seat, and no farther than a pointer in the window could" (
+  round: Round,
+  width: Pixels,
+  height: Pixels,
+) {
+  set_time_limit(5m)
+  var world = World { contest: playing(round) }
+  world.resize(width, height)
+  for arrow in Arrow.all {
+    world.contest = playing(round)
+    world.contest.begin_on_light()
+    world.contest.hold(arrow, true)
+    for _ in 0..270 { world.contest.step() }
+    end = world.contest.baton.held?.place else panic("the baton was lifted")
+    expect match arrow {
+      :left => world.place_under(0) < end < round.left_rim()
+      :right => round.right_rim() < end < world.place_under(1)
+    }
+  }
 }

@@ -1,0 +1,156 @@
+import ./commentary { remark_on }
+import ./contest { Contest }
+import ./flight { Flight }
+import ./player { land, launch, playing, run }
+import ./stadium { Stadium }
+
+fn place(contest: Contest) -> Place { contest.baton.held?.place else panic("the baton is lifted") }
+
+// Holds an arrow and lets it go by turns, until the baton is this near the middle, and then lifts.
+fn pulse(edit contest: Contest, held: Int, eased: Int, until: Int) {
+  contest.begin_on_light()
+  arrow = if place(contest) < 0 { Arrow.right } else { Arrow.left }
+  while place(contest).abs() >= until {
+    contest.hold(arrow, true)
+    run(edit contest, held)
+    contest.hold(arrow, false)
+    run(edit contest, eased)
+  }
+
+  contest.lift_keys()
+}
+
+// Presses Space if the ring turns green, and waits for the verdict.
+fn finish(edit contest: Contest) -> Flight {
+  while contest.stadium.outcome() is none {
+    if remark_on(contest).headline == "Arch now!" { contest.arch() }
+    contest.step()
+  }
+
+  contest.stadium.flight else panic("a verdict comes during a flight")
+}
+
+test "holding Right all the way is too fast" {
+  var contest = playing(:tranquility)
+  pulse(edit contest, 1, 0, 30)
+  expect 68_000 < finish(edit contest).top_height() < 72_000
+  expect remark_on(contest).detail.starts_with("The near ripples came too soon.")
+  expect contest.scorecard.misses == 1
+}
+
+test "easing off for every other fifth of a second clears the first bar by far" {
+  var contest = playing(:tranquility)
+  pulse(edit contest, 12, 12, 30)
+  expect finish(edit contest).top_height() > 115_000
+  expect contest.scorecard.cleared.has(:tranquility)
+}
+
+// Kepler's light is beside its visitors 15 ticks after it leaves the rim, and a press there is an
+// aside. So a player who's slower than that has to press Down while the light is still waiting.
+test "keys alone win all six rounds in a row" {
+  set_time_limit(5m)
+  (beat, reaction) = (each(6, 12), each(0, 12, 15, 20))
+  var contest = Contest()
+  for round in Round.all {
+    if round is :kepler | :shackleton {
+      pulse(edit contest, beat, beat, -round.visitors.1 + 4)
+      while contest.baton.count > -round.left_rim() + 4 { contest.step() }
+      if reaction >= 15 { contest.begin_on_light() }
+      run(edit contest, reaction)
+    }
+
+    pulse(edit contest, beat, beat, 30)
+    expect finish(edit contest).verdict(round.bar) == :cleared
+    land(edit contest)
+  }
+
+  expect contest.scorecard.is_champion() and contest.scorecard.misses == 0
+}
+
+test "Down does what a press on the light would, whenever it shows" (round: Round, ticks: u8) {
+  var by_keys = playing(round)
+  by_keys.begin_on_light()
+  by_keys.lift_keys()
+  run(edit by_keys, 2 * Int(ticks))
+  var by_pointer = copy by_keys
+  if by_keys.baton.pace_light(by_keys.stadium) is some(light) {
+    by_pointer.begin_stroke(light.place)
+  }
+
+  by_keys.begin_on_light()
+  expect by_keys.stadium == by_pointer.stadium and by_keys.baton == by_pointer.baton
+}
+
+test "one arrow sweeps two cells a tick, and both or neither leave the baton still" {
+  (left, right, end) =
+    each((false, true, -219), (true, false, -239), (true, true, -229), (false, false, -229))
+  var contest = playing(:tranquility)
+  contest.hold(:left, left)
+  contest.begin_on_light()
+  contest.hold(:right, right)
+  run(edit contest, 5)
+
+  // A second Down doesn't take it back to the light.
+  contest.begin_on_light()
+  expect place(contest) == end
+}
+
+test "no arrow moves a pointer's stroke or lifts it, and nor does losing the focus" {
+  var contest = playing(:tranquility)
+  contest.begin_stroke(-100)
+  contest.begin_on_light()
+  contest.hold(:right, true)
+  run(edit contest, 5)
+  contest.lift_keys()
+  contest.lose_focus()
+  expect place(contest) == -100
+}
+
+test "a pointer leaves the keys' stroke alone until it's pressed" {
+  var contest = playing(:tranquility)
+  contest.begin_on_light()
+  contest.drag(-100)
+  contest.lift()
+  run(edit contest, 5)
+  expect place(contest) == -229
+  contest.hold(:right, true)
+  contest.begin_stroke(-100)
+  run(edit contest, 5)
+  expect place(contest) == -100
+  expect contest.stadium.columns.count(column => column != :seated) == 2 * (4 + 7)
+}
+
+test "her take-off, a fresh round, the coach and losing the focus each lift the keys' stroke" {
+  var contest = playing(:tranquility)
+  contest.begin_on_light()
+  contest.hold(:right, true)
+  match each(0..4) {
+    0 => while contest.stadium.flight is none { contest.step() }
+    1 => contest.choose(:tranquility)
+    2 => contest.ask_coach()
+    else => contest.lose_focus()
+  }
+
+  expect contest.baton.held is none and contest.grip == :lifted
+}
+
+test "Down during the coach's jump begins on the light, in a fresh stadium" {
+  var contest = Contest(), fresh = Stadium(:tranquility)
+  contest.hold(:right, true)
+  contest.lift_keys()
+  run(edit contest, 800)
+  expect contest.is_coached() and contest.stadium.flight is not none
+  contest.begin_on_light()
+  fresh.cue(rounds.Cue { place: -229 })
+  expect not contest.is_coached() and contest.stadium == fresh and place(contest) == -229
+}
+
+test "during the player's jump, no arrow stirs a fan or spends her press" {
+  var contest = playing(:tranquility)
+  launch(edit contest, 1.0)
+  contest.begin_on_light()
+  contest.hold(each(Arrow.left, Arrow.right), true)
+  run(edit contest, 20)
+  contest.lift_keys()
+  expect contest.stadium.is_seated() and contest.stadium.flight?.can_arch() == true
+}
