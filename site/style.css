@@ -45,6 +45,15 @@ footer { padding: 0 0.5rem 1.2vh; }
 .remark.good h2 { color: #8dffa8; }
 .remark.bad h2 { color: #ff9c8a; }
 
+dl.shortcuts { display: flex; flex-wrap: wrap; justify-content: center; gap: 0.2rem 1rem; width: fit-content; margin: 0.25rem auto 0; padding: 0.125rem 0.7rem; border-radius: 0.8rem; background: #090a1cc0; color: var(--haze); font-size: 0.8rem; }
+dl.shortcuts > div { display: flex; flex-direction: row-reverse; gap: 0.4em; align-items: center; height: 1.25rem; padding: 0; border: 0; }
+kbd.shortcut kbd { border-color: #ffffff60; color: white; font: 700 0.85rem/1.2 var(--font-sans); }
+
+/* A phone's screen has no room for the keys, until one is pressed. */
+@media (pointer: coarse) or (width < 45rem) or (height < 30rem) {
+  footer:not(.has-keyboard) dl.shortcuts { display: none; }
+}
+
 .altimeter { position: fixed; inset: 24% auto 22% 2rem; border-left: 2px solid #ffffff40; opacity: 0; transition: opacity 0.4s; }
 .altimeter.shown { opacity: 1; }
 .altimeter span { position: absolute; translate: 0 50%; }

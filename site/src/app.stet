@@ -8,29 +8,52 @@ import ./game
 import ./rounds { Round }
 import ./sound
 
-type Action = arch | start_over
+type Action = begin | left | right | lift | arch | start_over
 
 const commands: List<shortcuts.Command<Action>> = [
-  shortcuts.Command { id: Action.arch, label: "Arch her back", keys: "space" },
-  shortcuts.Command { id: Action.start_over, label: "Start this round over", keys: "r" },
+  shortcuts.Command { id: Action.begin, label: "Begin on the light", keys: "down" },
+  shortcuts.Command { id: Action.left, label: "Sweep left", keys: "left" },
+  shortcuts.Command { id: Action.right, label: "Sweep right", keys: "right" },
+  shortcuts.Command { id: Action.lift, label: "Lift", keys: "up" },
+  shortcuts.Command { id: Action.arch, label: "Arch", keys: "space" },
+  shortcuts.Command { id: Action.start_over, label: "Start over", keys: "r" },
 ]
 
-fn run(action: Action) {
+fn run(action: Action, is_repeat: Bool) {
   match action {
+    :begin | :left | :right | :lift if is_repeat => {}
+    :begin => game.begin_on_light()
+    :left => game.hold(:left, true)
+    :right => game.hold(:right, true)
+    :lift => game.lift_keys()
     :arch => game.arch()
     :start_over => game.choose(game.round)
   }
 }
 
+fn release(event: KeyEvent) {
+  if event.key == "ArrowLeft" { game.hold(:left, false) }
+  if event.key == "ArrowRight" { game.hold(:right, false) }
+}
+
 view Page() {
   var listener = shortcuts.Listener()
+  var has_keyboard = false
 
-  <main class="dark" on.keydown={if @listener.press(event, commands) is some(id) { run(id) }}>
+  <main
+    class="dark"
+    on.keydown={
+      @has_keyboard = true
+      if @listener.press(event, commands) is some(id) { run(id, event.repeat) }
+    }
+    on.keyup={release(event)}
+    on.pointerdown={game.lift_keys()}
+  >
     <canvas
       id="stadium"
       role="img"
       tabindex="0"
-      aria-label="A stadium in a lunar crater. Drag from the rim toward the middle to make the fans leap, and press Space to arch the athlete's back."
+      aria-label="A stadium in a lunar crater. Drag from the rim toward the middle to make the fans leap, and press Space to arch the athlete's back. Or press Down to begin on the light, hold Left or Right to sweep, and press Up to lift."
       on.mount={game.show_on(element)}
       on.pointerdown={game.press(event)}
       on.pointermove={game.drag(event)}
@@ -43,7 +66,10 @@ view Page() {
       <header><Scoreboard/><Controls/></header>
       <Altimeter/>
       <div id="clearing"></div>
-      <footer><Commentary/></footer>
+      <footer class.has-keyboard={@has_keyboard}>
+        <Commentary/>
+        <shortcuts.Sheet commands={commands} aria-label="Keys"/>
+      </footer>
     }
     <tooltips.Tooltips/>
   </main>

@@ -1,7 +1,7 @@
 import test_tabs { becomes_true, css, open_tab, wait }
 import ./viewer {
-  color, conduct, is_bare, is_dark, is_white, look, open_page, open_stadium, patch, point, slide,
-  specks, sweep, sweep_shackleton, touch,
+  color, conduct, is_bare, is_dark, is_white, look, make_room_for_keys, open_page, open_stadium,
+  patch, point, slide, specks, sweep, sweep_shackleton, touch,
 }
 
 with test_tabs
@@ -208,6 +208,7 @@ test "of two fingers only the latest conducts, and R starts the round over" {
   look(tab)
   expect is_bare(patch(tab, -41.0, 15.0)) and patch(tab, -32.0, 7.0).r > 120
   tab.press("r")
+  make_room_for_keys(tab)
   wait(500ms)
   look(tab)
   expect patch(tab, -41.0, 15.0).r > 110

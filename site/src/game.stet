@@ -3,6 +3,7 @@ import browser
 import gpu
 import graphics
 import page
+import ./arrows { Arrow }
 import ./camera { Clearing }
 import ./commentary
 import ./gravity
@@ -48,9 +49,19 @@ pub fn lift(event: PointerEvent) {
   if event.id == @conducting_pointer { @world.contest.lift() }
 }
 
+pub fn begin_on_light() { @world.contest.begin_on_light() }
+pub fn hold(arrow: Arrow, is_held: Bool) { @world.contest.hold(arrow, is_held) }
+pub fn lift_keys() { @world.contest.lift_keys() }
 pub fn arch() { @world.contest.arch() }
 pub fn choose(chosen: Round) { @world.contest.choose(chosen) }
 pub fn ask_coach() { @world.contest.ask_coach() }
+
+task watch_focus {
+  loop {
+    await Window.wait_for(["blur"])
+    @world.contest.lose_focus()
+  }
+}
 
 // A browser may take its GPU away, as after a long sleep, and then have none for a while.
 task find_gpu {

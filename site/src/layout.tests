@@ -59,7 +59,7 @@ fn ring_box(world: World, count: Size) -> BoundingBox {
 
 fn expect_in_sight(tab: BrowserTab, boxes: [BoundingBox]) {
   window = tab.bounding_box(css("canvas"))
-  covers = tab.bounding_boxes(css("hgroup, button, p, .remark"))
+  covers = tab.bounding_boxes(css("hgroup, button, p, .remark, dl"))
   for box in boxes {
     expect 0.0 <= box.x <= window.width - box.width and 0.0 <= box.y <= window.height - box.height
     expect covers.filter(cover => cover.overlaps(box)) == []
@@ -82,6 +82,10 @@ test "the pace light's ring is clear of all text and buttons, in every crater" {
   tab = open_stadium()
   tab.resize(width, height)
   for round in Round.all { expect_light_in_sight(tab, round) }
+
+  // Even a small window names the keys once one is pressed.
+  tab.press("up")
+  expect_light_in_sight(tab, :shackleton)
 
   // The page does draw the light where its twin says.
   wait(500ms)

@@ -1,5 +1,5 @@
-// Draws the baton's beams, the pace light that it should follow, and the stadium's lamps.
-import shading { Rgb, rgb, sign, sin, vec2 }
+// Draws the baton, the pace light that it should follow, and the stadium's lamps.
+import shading { Rgb, black, rgb, sign, sin, vec2, white }
 import ./crater { Crater }
 import ./crowd
 import ./deck { Deck }
@@ -16,6 +16,20 @@ pub fn draw_baton(edit sketch: Sketch, cue: Cue, round: Round) {
   draw_beam(edit sketch, cue.place, Crater(round), tint(cue))
   if not cue.is_aside and round.left_rim() <= -cue.place <= round.right_rim() {
     draw_beam(edit sketch, -cue.place, Crater(round), tint(cue) * 0.4)
+  }
+
+  draw_wand(edit sketch, cue.place, Crater(round))
+}
+
+// The baton itself is white and solid, as the light never is. Its grip is among the springs, where
+// no fan can hide it, and a dark edge sets it off from their suits.
+fn draw_wand(edit sketch: Sketch, place: Int, crater: Crater) {
+  x = crater.x_of(F32(place))
+  grip = vec2(x, crater.floor_at(x) - 1.6)
+  tip = grip + vec2(0, 7)
+  for (edge, color) in [(F32(0.2), black), (F32(0), white * 2)] {
+    sketch.line(grip, tip, 0.22 + edge, color)
+    sketch.line(grip, grip + vec2(0, 0.6), 0.65 + edge, color)
   }
 }
 

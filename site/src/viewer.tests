@@ -20,6 +20,9 @@ pub fn open_stadium() -> BrowserTab {
   tab
 }
 
+// The first key brings up a row that names them all. This makes room for it below the picture.
+pub fn make_room_for_keys(tab: BrowserTab) { tab.resize(660, 438) }
+
 // Drawing in software is slow, so it's only turned on for one frame at a time.
 pub fn look(tab: BrowserTab) {
   tab.set_gpu_drawing(true)

@@ -1,0 +1,111 @@
+// Tests of the page, played by keys.
+import test_tabs { BrowserTab, becomes_true, css, wait }
+import ./viewer { color, is_white, look, make_room_for_keys, open_page, open_stadium, patch }
+
+with test_tabs
+
+fn open_for_keys() -> BrowserTab {
+  tab = open_page()
+  tab.press("r")
+  make_room_for_keys(tab)
+  wait(500ms)
+  tab
+}
+
+// Whether the baton's white grip is at this place in the first crater.
+fn is_baton_at(tab: BrowserTab, place: Int) -> Bool {
+  outward = F64(place.abs() - 30) / 199.0
+  floor = 13.0 * outward * (0.15 + 0.85 * outward)
+  is_white(color(tab, F64(place) / 5.0, floor - 1.5))
+}
+
+fn follow_light(tab: BrowserTab, beats: Int) {
+  tab.press("down")
+  for _ in 0..beats {
+    tab.key_down("right")
+    wait(200ms)
+    tab.key_up("right")
+    wait(200ms)
+  }
+
+  tab.press("up")
+}
+
+test "keys alone clear the last bar, and no arrow spends her press" {
+  set_time_limit(5m)
+  tab = open_for_keys()
+  tab.press_in("Shackleton", "enter")
+  follow_light(tab, 3)
+  wait(900ms)
+  follow_light(tab, 11)
+  wait(7s)
+  for key in ["down", "left", "right", "up"] { tab.press(key) }
+  expect tab.is_visible("You get one press. Wait for the ring to turn green.")
+  expect becomes_true(5s, () => tab.is_visible("Arch now!"))
+  tab.press("space")
+  wait(3.5s)
+  expect tab.is_visible("She's over!") and tab.texts(css(".won")) == ["6"]
+}
+
+test "the white baton runs ahead of the gold light, and holding Down counts once" {
+  set_time_limit(5m)
+  tab = open_for_keys()
+  tab.key_down("down")
+  tab.key_down("right")
+  wait(1s)
+  tab.key_down("left")
+  look(tab)
+  light = color(tab, -32.4, 1.8)
+  expect is_baton_at(tab, -109) and light.r > 200 and not is_white(light)
+  tab.key_up("right")
+  wait(200ms)
+  tab.key_up("left")
+  look(tab)
+  expect is_baton_at(tab, -133) and not is_baton_at(tab, -109)
+  tab.press("up")
+  tab.key_repeat("down")
+  look(tab)
+  expect not is_baton_at(tab, -133) and not is_baton_at(tab, -145)
+}
+
+test "leaving the window lifts the baton and lets go of the keys, and a click lifts it too" {
+  set_time_limit(5m)
+  tab = open_for_keys()
+  tab.press("down")
+  tab.key_down("right")
+  wait(300ms)
+  tab.hide()
+  tab.show()
+  wait(400ms)
+  look(tab)
+  expect not is_baton_at(tab, -193) and patch(tab, -32.0, 7.0).r > 120
+  tab.press("down")
+  tab.key_repeat("right")
+  wait(300ms)
+  look(tab)
+  expect is_baton_at(tab, -181)
+  tab.click("Sound")
+  look(tab)
+  expect not is_baton_at(tab, -181)
+}
+
+test "the keys are named in a large window, and on a phone once one is pressed" {
+  set_time_limit(5m)
+  tab = open_stadium()
+  tab.resize(1100, 620)
+  expect tab.texts(css("dl > div")) == [
+    "Begin on the light ↓",
+    "Sweep left ←",
+    "Sweep right →",
+    "Lift ↑",
+    "Arch Space",
+    "Start over R",
+  ]
+  for (width, height) in [(780, 390), (390, 780)] {
+    tab.resize(width, height)
+    expect not tab.is_visible("Sweep left")
+  }
+
+  tab.press("tab")
+  expect tab.is_visible("Sweep left")
+}
