@@ -6,8 +6,10 @@ import ./flight { Flight }
 // A jump that's lower than this, in millimeters, fits in the wide view.
 pub const followed_height = 45_000
 
-// A close-up shows this many meters along the window's shorter side.
+// A close-up shows this many meters along the window's shorter side, and at least this many
+// in the clearing.
 const close_up: F32 = 20
+const least_clear: F32 = 12
 
 // The wide view shows this many meters above the mat, for the fans to leap into. The pace light
 // keeps between the other two heights.
@@ -37,7 +39,7 @@ pub fn Camera.wide(crater: Crater, window: Vec2, clearing: Clearing) -> Camera {
 }
 
 // Climbs with her, and closes in at the top of her flight and again as she lands.
-pub fn Camera.following(self, jump: Flight, bar: Int) -> Camera {
+pub fn Camera.following(self, jump: Flight, bar: Int, clearing: Clearing) -> Camera {
   if jump.top_height() < followed_height { return self }
 
   (age, top, landing) = (F32(jump.age), F32(jump.top_age()), F32(jump.speed()))
@@ -45,15 +47,24 @@ pub fn Camera.following(self, jump: Flight, bar: Int) -> Camera {
   (near_top, near_mat) =
     (smoothstep(top, 60, (age - top).abs()), smoothstep(-30, 50, age - landing))
 
-  // The view stays wide enough to keep the bar in sight, unless that's a long way off.
-  gap = meters(bar - jump.top_height())
-  to_bar = gap * smoothstep(33, 28, gap.abs()) * near_top
-  closest = (close_up + to_bar.abs()) / min(@size.x, @size.y)
-  zoom = closest.pow(max(near_top, near_mat) * attention)
-  focus = vec2(0, max(meters(jump.height()) + to_bar * 0.4 * near_top, @center.y * zoom))
+  // If she falls short, the view stays wide enough to show the bar, unless that's a long way off.
+  shortfall = meters(max(bar - jump.top_height(), 0))
+  to_bar = shortfall * smoothstep(33, 28, shortfall) * near_top
+  clear = @size.y * (clearing.bottom - clearing.top)
+  closest = max((close_up + to_bar) / min(@size.x, @size.y), least_clear / clear)
+
+  // Once she's above the bar, the clearing takes in all that's between them too.
+  lead = eased_excess(meters(jump.height() - bar)) * attention
+  zoom = closest.pow(max(near_top, near_mat) * attention) + lead / clear
+  subject = meters(jump.height()) + to_bar * 0.4 * near_top - lead / 2
+  off_center = (clearing.top + clearing.bottom - 1) / 2 * @size.y
+  focus = vec2(0, max(subject + off_center * zoom, @center.y * zoom))
   center = focus + (@center - focus) * ((1 - attention) * zoom)
   Camera { center, size: @size * zoom, pixel: @pixel * zoom }
 }
+
+// This is `max(x, 0)` with its corner filled in, so that the camera doesn't jerk there.
+fn eased_excess(x: F32) -> F32 { (x + vec2(x, 8).length()) / 2 }
 
 // The place in the world for a point of the window, which runs from (0, 0) to (1, 1), with y down.
 pub fn Camera.from_window(self, point: Vec2) -> Vec2 {

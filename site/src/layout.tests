@@ -1,7 +1,8 @@
 // Tests of how the page's text and its picture share the window.
 import shading { Vec2, vec2 }
-import test_tabs { BoundingBox, BrowserTab, css, wait }
+import test_tabs { BoundingBox, BrowserTab, TestColor, css, wait }
 import ./camera { Clearing }
+import ./crater { meters }
 import ./lights
 import ./pace
 import ./rounds { Round }
@@ -57,6 +58,10 @@ fn ring_box(world: World, count: Size) -> BoundingBox {
   BoundingBox { x, y, width: side, height: side }
 }
 
+fn color_in(tab: BrowserTab, box: BoundingBox) -> TestColor {
+  tab.color_at(css("canvas"), box.x + box.width / 2.0, box.y + box.height / 2.0)
+}
+
 fn expect_in_sight(tab: BrowserTab, boxes: [BoundingBox]) {
   window = tab.bounding_box(css("canvas"))
   covers = tab.bounding_boxes(css("hgroup, button, p, .remark, dl"))
@@ -91,6 +96,39 @@ test "the pace light's ring is clear of all text and buttons, in every crater" {
   wait(500ms)
   look(tab)
   ring = ring_box(twin_of(tab, :shackleton), pace.first_count(:shackleton))
-  seen = tab.color_at(css("canvas"), ring.x + ring.width / 2.0, ring.y + ring.height / 2.0)
+  seen = color_in(tab, ring)
   expect seen.g > seen.b + 50
+}
+
+// Runs the coach's wave, and returns the boxes around her and the bar at the top of her jump.
+fn boxes_at_top(tab: BrowserTab, round: Round) -> List<BoundingBox> {
+  var twin = twin_of(tab, round)
+  twin.contest.ask_coach()
+  while twin.contest.stadium.flight?.height() != 122_500 { twin.contest.step() }
+  meter = 1.0 / F64(twin.camera().pixel)
+  (her, bar) =
+    (in_pixels(twin, vec2(-2.5, 125.5)), in_pixels(twin, vec2(-5, meters(round.bar) + 1)))
+  [
+    BoundingBox { x: her.0, y: her.1, width: 5.0 * meter, height: 5.0 * meter },
+    BoundingBox { x: bar.0, y: bar.1, width: 10.0 * meter, height: 2.0 * meter },
+  ]
+}
+
+test "at the top of the coach's jump, she and the bar are both in sight, in every crater" {
+  set_time_limit(10m)
+  (width, height) = each((780, 390), (1100, 620), (390, 780))
+  tab = open_stadium()
+  tab.resize(width, height)
+  for round in reverse Round.all {
+    tab.click(round.title)
+    tab.click("Show me")
+    expect_in_sight(tab, boxes_at_top(tab, round))
+  }
+
+  // The page does draw them there, in the crater where they're farthest apart.
+  wait(15.5s)
+  look(tab)
+  boxes = boxes_at_top(tab, :tranquility)
+  expect_in_sight(tab, boxes)
+  for box in boxes { expect color_in(tab, box).r > 150 }
 }

@@ -36,7 +36,7 @@ pub fn World.crater(self) -> Crater { Crater(@contest.stadium.round) }
 pub fn World.camera(self) -> Camera {
   wide = Camera.wide(@crater(), @window, @clearing)
   jump = @contest.stadium.flight else return wide
-  wide.following(jump, @contest.stadium.round.bar)
+  wide.following(jump, @contest.stadium.round.bar, @clearing)
 }
 
 pub fn World.brightness(self) -> F32 {
