@@ -28,6 +28,11 @@ nav button:hover { border-color: white; }
 nav .wordy { padding: 0 0.8rem; }
 .round.won { background: var(--gold); color: #241800; }
 
+.marker { position: absolute; top: 0.4rem; translate: -50%; transition: translate 0.3s; display: grid; margin: 0; padding: 0.25em 0.7em; border-radius: 0.6rem; background: #090a1cc0; color: var(--haze); font-size: 0.8rem; line-height: 1.25; text-align: center; white-space: nowrap; }
+.marker strong { color: white; }
+.marker::before { content: ""; position: absolute; inset: auto 0 100%; width: 1.1rem; height: 0.7rem; margin: auto; background: #ff4a5a; clip-path: polygon(50% 0, 100% 100%, 0 100%); }
+.marker.aside { translate: calc(-100% - 3vw); }
+
 footer { padding: 0 0.5rem 1.2vh; }
 
 /* This keeps room for the tallest remark, so that the picture holds still as they change. */

@@ -65,7 +65,7 @@ view Page() {
     } else {
       <header><Scoreboard/><Controls/></header>
       <Altimeter/>
-      <div id="clearing"></div>
+      <div id="clearing"><BarMarker/></div>
       <footer class.has-keyboard={@has_keyboard}>
         <Commentary/>
         <shortcuts.Sheet commands={commands} aria-label="Keys"/>
@@ -87,6 +87,14 @@ view Scoreboard() {
       </p>
     }
   </hgroup>
+}
+
+view BarMarker() {
+  marker = game.marker else return
+  <p class="marker" class.aside={marker.is_aside} style.left="{100.0 * F64(marker.across)}%">
+    <strong>"Bar {in_meters(game.round.bar)}"</strong>
+    <span>{game.round.rival}</span>
+  </p>
 }
 
 view Commentary() {

@@ -29,6 +29,7 @@ var conducting_pointer = 0
 pub live round = @world.contest.stadium.round
 pub live scorecard = @world.contest.scorecard
 pub live height = @world.contest.stadium.flight?.height() else 0
+pub live marker = @world.marker()
 pub live remark = commentary.remark_on(@world.contest)
 
 pub fn show_on(canvas: HTMLCanvasElement) { @screen = canvas }

@@ -132,3 +132,22 @@ test "at the top of the coach's jump, she and the bar are both in sight, in ever
   expect_in_sight(tab, boxes)
   for box in boxes { expect color_in(tab, box).r > 150 }
 }
+
+test "a marker tops the uprights while the bar is above the picture, with its height and rival" {
+  set_time_limit(5m)
+  tab = open_stadium()
+  tab.resize(1100, 620)
+  for round in Round.all {
+    tab.click(round.title)
+    wait(400ms)
+    marker = tab.bounding_box(css(".marker"))
+    (uprights, _) = in_pixels(twin_of(tab, round), Vec2.zero())
+    expect (marker.x + marker.width / 2.0 - uprights).abs() < 1.0 and marker.y < 80.0
+    expect not marker.overlaps(tab.bounding_box(css("header")))
+  }
+
+  expect tab.texts(css(".marker > *")) == ["Bar 108.0 m", "Vega Lindqvist of Pluto"]
+  tab.resize(390, 780)
+  wait(400ms)
+  expect not tab.is_visible(css(".marker"))
+}

@@ -3,7 +3,8 @@
 import shading { Vec2, smoothstep, vec2 }
 import ./camera { Camera, Clearing }
 import ./contest { Contest }
-import ./crater { Crater }
+import ./crater { Crater, meters }
+import ./crossbar
 import ./deck { Deck }
 import ./dust { Dust }
 import ./effects
@@ -37,6 +38,21 @@ pub fn World.camera(self) -> Camera {
   wide = Camera.wide(@crater(), @window, @clearing)
   jump = @contest.stadium.flight else return wide
   wide.following(jump, @contest.stadium.round.bar, @clearing)
+}
+
+// The sign that points up to the bar. `across` is where the uprights are in the window. It stands
+// aside for a jump that the camera doesn't follow, which would otherwise peak behind it.
+pub data Marker { across: F32, is_aside: Bool }
+
+// There's one while the bar is on its pegs, and above the clearing.
+pub fn World.marker(self) -> Marker? {
+  (stadium, seen) = (@contest.stadium, @camera())
+  is_above = meters(stadium.round.bar) > seen.from_window(vec2(0, @clearing.top)).y
+  if not is_above or crossbar.knocked_for(stadium) > 0 { return none }
+  is_aside = stadium.flight is some(jump)
+    and jump.top_height() < camera.followed_height
+    and not jump.has_landed()
+  Marker { across: (seen.to_clip(Vec2.zero()).x + 1) / 2, is_aside }
 }
 
 pub fn World.brightness(self) -> F32 {

@@ -1,6 +1,6 @@
 import ./arrows { Arrow }
 import ./hand { Hand }
-import ./player { launch, playing }
+import ./player { land, launch, playing, run }
 import ./rounds { ColumnId, Round }
 import ./scorecard { Scorecard }
 import ./stadium { Stadium }
@@ -161,4 +161,24 @@ test "keys take the baton past every seat, and no farther than a pointer in the 
       :right => round.right_rim() < end < world.place_under(1)
     }
   }
+}
+
+test "the marker shows until the camera finds the bar, and comes back unless she knocks it off" {
+  var world = World { contest: playing(:tranquility) }
+  launch(edit world.contest, 1.0)
+  expect world.marker() == Marker { across: 0.5, is_aside: false }
+  is_arched = each(true, false)
+  run(edit world.contest, 330)
+  if is_arched { world.contest.arch() }
+  expect world.marker() is none
+  run(edit world.contest, 360)
+  expect (world.marker() is not none) == is_arched
+}
+
+test "the marker stands aside for a jump that's too low for the camera to follow" {
+  var world = World { contest: playing(:tranquility) }
+  launch(edit world.contest, 0.4)
+  expect world.marker()?.is_aside == true
+  land(edit world.contest)
+  expect world.marker()?.is_aside == false
 }
