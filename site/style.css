@@ -1,7 +1,8 @@
 @import "stet/look";
 @palette { color: #ffc94d; gray: cool }
 
-:root { --gold: #ffc94d; --haze: #c4c8e4; }
+/* All text is on a plate, which is dark enough to read it by even with pure white behind. */
+:root { --gold: #ffc94d; --haze: #c4c8e4; --plate: #090a1ce0; }
 
 html, body { margin: 0; height: 100%; overflow: hidden; background: black; user-select: none; -webkit-user-select: none; }
 canvas { position: fixed; inset: 0; width: 100%; height: 100%; touch-action: none; cursor: pointer; outline: none; }
@@ -18,17 +19,18 @@ header button { pointer-events: auto; }
 header { padding: 1rem 1.25rem 0; display: flex; flex-wrap: wrap; gap: 0.6rem 2rem; justify-content: space-between; align-items: start; }
 h1, h2 { margin: 0; color: white; font-weight: 900; font-style: italic; line-height: 1.15; }
 h1 { font-size: 1.5rem; text-transform: uppercase; letter-spacing: 0.03em; }
+hgroup { margin: -0.3rem -0.6rem; padding: 0.3rem 0.6rem; border-radius: 0.7rem; background: var(--plate); }
 hgroup p { margin: 0; color: var(--haze); }
 hgroup .score { display: flex; gap: 0.3em; align-items: center; color: var(--gold); }
 
 nav { display: flex; flex-wrap: wrap; gap: 0.3rem; }
-nav button { min-width: 2.1rem; height: 2.1rem; min-height: 0; padding: 0; border: 1px solid #ffffff30; border-radius: 2rem; background: #10122a99; color: var(--haze); text-shadow: none; }
+nav button { min-width: 2.1rem; height: 2.1rem; min-height: 0; padding: 0; border: 1px solid #ffffff30; border-radius: 2rem; background: var(--plate); color: var(--haze); text-shadow: none; }
 nav button:hover { border-color: white; }
 .round[aria-pressed="true"] { border: 2px solid white; color: white; }
 nav .wordy { padding: 0 0.8rem; }
 .round.won { background: var(--gold); color: #241800; }
 
-.marker { position: absolute; top: 0.4rem; translate: -50%; transition: translate 0.3s; display: grid; margin: 0; padding: 0.25em 0.7em; border-radius: 0.6rem; background: #090a1cc0; color: var(--haze); font-size: 0.8rem; line-height: 1.25; text-align: center; white-space: nowrap; }
+.marker { position: absolute; top: 0.4rem; translate: -50%; transition: translate 0.3s; display: grid; margin: 0; padding: 0.25em 0.7em; border-radius: 0.6rem; background: var(--plate); color: var(--haze); font-size: 0.8rem; line-height: 1.25; text-align: center; white-space: nowrap; }
 .marker strong { color: white; }
 .marker::before { content: ""; position: absolute; inset: auto 0 100%; width: 1.1rem; height: 0.7rem; margin: auto; background: #ff4a5a; clip-path: polygon(50% 0, 100% 100%, 0 100%); }
 .marker.aside { translate: calc(-100% - 3vw); }
@@ -43,14 +45,14 @@ footer { padding: 0 0.5rem 1.2vh; }
 }
 @media (width < 34rem) { .commentary { --lines: 2; } }
 
-.remark { padding: 0.45em 1.3em; border-radius: 1.1rem; background: #090a1cc0; text-align: center; }
+.remark { padding: 0.45em 1.3em; border-radius: 1.1rem; background: var(--plate); text-align: center; }
 .remark h2 { font-size: clamp(1.05rem, 3.4vmin, 2rem); }
 .remark p { margin: 0.2em 0 0; font-size: var(--detail); line-height: 1.4; color: var(--haze); }
 .remark:not(.calm) h2 { font-size: var(--shout); }
 .remark.good h2 { color: #8dffa8; }
 .remark.bad h2 { color: #ff9c8a; }
 
-dl.shortcuts { display: flex; flex-wrap: wrap; justify-content: center; gap: 0.2rem 1rem; width: fit-content; margin: 0.25rem auto 0; padding: 0.125rem 0.7rem; border-radius: 0.8rem; background: #090a1cc0; color: var(--haze); font-size: 0.8rem; }
+dl.shortcuts { display: flex; flex-wrap: wrap; justify-content: center; gap: 0.2rem 1rem; width: fit-content; margin: 0.25rem auto 0; padding: 0.125rem 0.7rem; border-radius: 0.8rem; background: var(--plate); color: var(--haze); font-size: 0.8rem; }
 dl.shortcuts > div { display: flex; flex-direction: row-reverse; gap: 0.4em; align-items: center; height: 1.25rem; padding: 0; border: 0; }
 kbd.shortcut kbd { border-color: #ffffff60; color: white; font: 700 0.85rem/1.2 var(--font-sans); }
 
@@ -63,5 +65,5 @@ kbd.shortcut kbd { border-color: #ffffff60; color: white; font: 700 0.85rem/1.2 
 .altimeter.shown { opacity: 1; }
 .altimeter span { position: absolute; translate: 0 50%; }
 .bar-mark { left: -16px; width: 30px; height: 4px; border-radius: 2px; background: repeating-linear-gradient(90deg, #ff4a5a 0 6px, white 6px 12px); }
-.her-mark { left: -6px; display: flex; gap: 1rem; align-items: center; white-space: nowrap; color: white; font-size: 1.15rem; font-weight: 700; font-variant-numeric: tabular-nums; }
-.her-mark::before { content: ""; width: 10px; height: 10px; border-radius: 50%; background: var(--gold); }
+.her-mark { left: 0.7rem; padding: 0 0.4rem; border-radius: 0.5rem; background: var(--plate); white-space: nowrap; color: white; font-size: 1.15rem; font-weight: 700; font-variant-numeric: tabular-nums; }
+.her-mark::before { content: ""; position: absolute; inset: 0 auto 0 calc(-0.7rem - 6px); margin: auto; width: 10px; height: 10px; border-radius: 50%; background: var(--gold); }
