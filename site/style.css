@@ -16,21 +16,22 @@ main { height: 100%; display: flex; flex-direction: column; }
 header, #clearing, footer, .altimeter { position: relative; pointer-events: none; text-shadow: 0 1px 3px black, 0 0 14px black; }
 header button { pointer-events: auto; }
 
-header { padding: 1rem 1.25rem 0; display: flex; flex-wrap: wrap; gap: 0.6rem 2rem; justify-content: space-between; align-items: start; }
+header { padding: 1rem min(1.25rem, 4vw) 0; display: flex; flex-wrap: wrap; gap: 0.6rem 2rem; justify-content: space-between; align-items: start; }
 h1, h2 { margin: 0; color: white; font-weight: 900; font-style: italic; line-height: 1.15; }
 h1 { font-size: 1.5rem; text-transform: uppercase; letter-spacing: 0.03em; }
 hgroup { margin: -0.3rem -0.6rem; padding: 0.3rem 0.6rem; border-radius: 0.7rem; background: var(--plate); }
 hgroup p { margin: 0; color: var(--haze); }
 hgroup .score { display: flex; gap: 0.3em; align-items: center; color: var(--gold); }
 
-nav { display: flex; flex-wrap: wrap; gap: 0.3rem; }
-nav button { min-width: 2.1rem; height: 2.1rem; min-height: 0; padding: 0; border: 1px solid #ffffff30; border-radius: 2rem; background: var(--plate); color: var(--haze); text-shadow: none; }
+/* On a narrow screen the buttons squeeze together, and stay on one row. */
+nav { display: flex; flex-wrap: nowrap; gap: min(0.3rem, 1vw); min-width: 0; }
+nav button { flex: 0 1 auto; width: 2.1rem; min-width: 0; height: 2.1rem; min-height: 0; padding: 0; border: 1px solid #ffffff30; border-radius: 2rem; background: var(--plate); color: var(--haze); text-shadow: none; }
 nav button:hover { border-color: white; }
 .round[aria-pressed="true"] { border: 2px solid white; color: white; }
-nav .wordy { padding: 0 0.8rem; }
+nav .wordy { flex: none; width: auto; padding: 0 min(0.8rem, 2.5vw); }
 .round.won { background: var(--gold); color: #241800; }
 
-.marker { position: absolute; top: 0.4rem; translate: -50%; transition: translate 0.3s; display: grid; margin: 0; padding: 0.25em 0.7em; border-radius: 0.6rem; background: var(--plate); color: var(--haze); font-size: 0.8rem; line-height: 1.25; text-align: center; white-space: nowrap; }
+.marker { position: absolute; top: 0.75rem; translate: -50%; transition: translate 0.3s; display: grid; margin: 0; padding: 0.25em 0.7em; border-radius: 0.6rem; background: var(--plate); color: var(--haze); font-size: 0.8rem; line-height: 1.25; text-align: center; white-space: nowrap; }
 .marker strong { color: white; }
 .marker::before { content: ""; position: absolute; inset: auto 0 100%; width: 1.1rem; height: 0.7rem; margin: auto; background: #ff4a5a; clip-path: polygon(50% 0, 100% 100%, 0 100%); }
 .marker.aside { translate: calc(-100% - 3vw); }

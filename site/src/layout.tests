@@ -7,7 +7,7 @@ import ./lights
 import ./pace
 import ./rounds { Round }
 import ./sketch { Sketch }
-import ./viewer { look, open_stadium }
+import ./viewer { look, open_page, open_stadium }
 import ./world { World }
 
 with test_tabs
@@ -150,4 +150,17 @@ test "a marker tops the uprights while the bar is above the picture, with its he
   tab.resize(390, 780)
   wait(400ms)
   expect not tab.is_visible(css(".marker"))
+}
+
+test "the buttons share one row, inside the window, and are big enough to tap" {
+  set_time_limit(5m)
+  tab = open_page(has_touch: each(false, true))
+  for (width, height) in [(320, 480), (360, 740), (390, 780), (568, 320), (780, 390), (1100, 620)] {
+    tab.resize(width, height)
+    sound = tab.bounding_box("Sound")
+    expect sound.x + sound.width <= F64(width)
+    for button in tab.bounding_boxes(css("nav button")) {
+      expect button.y == sound.y and button.width >= 24.0
+    }
+  }
 }

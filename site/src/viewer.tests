@@ -2,9 +2,10 @@
 // athlete's mat. In their window a meter is 6 pixels, and an even crater's mat is at (330, 301).
 import test_tabs { BrowserTab, TestColor, css, open_blank_tab, wait }
 
-pub fn open_page() -> BrowserTab {
+pub fn open_page(has_touch: Bool = false) -> BrowserTab {
   tab = open_blank_tab()
   tab.add_gpu()
+  if has_touch { tab.add_touch_screen() }
   tab.resize(660, 410)
   tab.set_frame_rate(10)
   tab.visit("/")
