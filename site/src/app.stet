@@ -22,7 +22,7 @@ const commands: List<shortcuts.Command<Action>> = [
 fn run(action: Action, is_repeat: Bool) {
   match action {
     :begin | :left | :right | :lift if is_repeat => {}
-    :begin => game.begin_on_light()
+    :begin => game.press_on_light()
     :left => game.hold(:left, true)
     :right => game.hold(:right, true)
     :lift => game.lift_keys()
@@ -91,6 +91,7 @@ view Scoreboard() {
 
 view BarMarker() {
   marker = game.marker else return
+
   <p class="marker" class.aside={marker.is_aside} style.left="{100.0 * F64(marker.across)}%">
     <strong>"Bar {in_meters(game.round.bar)}"</strong>
     <span>{game.round.rival}</span>

@@ -2,7 +2,6 @@ import ./commentary { remark_on }
 import ./contest { Contest }
 import ./flight { Flight }
 import ./player { land, launch, playing, run }
-import ./stadium { Stadium }
 
 fn place(contest: Contest) -> Place { contest.baton.held?.place else panic("the baton is lifted") }
 
@@ -50,7 +49,7 @@ test "easing off for every other fifth of a second clears the first bar by far" 
 test "keys alone win all six rounds in a row" {
   set_time_limit(5m)
   (beat, reaction) = (each(6, 12), each(0, 12, 15, 20))
-  var contest = Contest()
+  var contest = playing(:tranquility)
   for round in Round.all {
     if round is :kepler | :shackleton {
       pulse(edit contest, beat, beat, -round.visitors.1 + 4)
@@ -132,17 +131,6 @@ test "her take-off, a fresh round, the coach and losing the focus each lift the 
   }
 
   expect contest.baton.held is none and contest.grip == :lifted
-}
-
-test "Down during the coach's jump begins on the light, in a fresh stadium" {
-  var contest = Contest(), fresh = Stadium(:tranquility)
-  contest.hold(:right, true)
-  contest.lift_keys()
-  run(edit contest, 800)
-  expect contest.is_coached() and contest.stadium.flight is not none
-  contest.begin_on_light()
-  fresh.cue(rounds.Cue { place: -229 })
-  expect not contest.is_coached() and contest.stadium == fresh and place(contest) == -229
 }
 
 test "during the player's jump, no arrow stirs a fan or spends her press" {

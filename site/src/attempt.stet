@@ -43,6 +43,13 @@ pub fn Attempt.note(edit self, leap: Leap) {
 
 // This comes after each of the stadium's steps.
 pub fn Attempt.step(edit self, stadium: Stadium) {
+  // An answer begins just as the stadium is at rest after a wave of 10,000, with no take-off since.
+  claim if stadium.flight?.age == 0 { self == :launched }
+  claim if old self is not :too_weak(_) {
+    (self is :too_weak(_))
+      == (stadium.is_at_rest() and old self is :open(seen) and seen.leaps.size * 250 >= 10_000)
+  }
+
   if edit self is :open(wave) { wave.age += 1 }
   if stadium.flight?.age == 0 {
     self = :launched

@@ -38,9 +38,27 @@ pub fn Baton.sweep_to(edit self, goal: Place, edit stadium: Stadium) {
     if min(from, goal) <= stadium.round.place_of(id) <= max(from, goal) { column != :seated }
   }
 
+  // Those whom it stirs have their whole leap before them, and it ends where it was sent.
+  claim every id, before in old stadium.columns {
+    stadium.columns[id] == before or stadium.columns[id] is :leaping(0) | :dawdling(_)
+  }
+
+  claim @held?.place == goal
+
+  // The answer to a weak wave doesn't outlast a new stroke, or any fan's stirring.
+  claim if @attempt is :too_weak(_) {
+    @attempt == old @attempt and old @held is not none and stadium.columns == old stadium.columns
+  }
+
   if @held is none { @attempt.begin_stroke() }
   start = @held?.place else goal
   for step in 0..=(goal - start).abs() {
+    invariant step == 0
+      or @held?.place == if goal < start { start - step + 1 } else { start + step - 1 }
+    invariant if @attempt is :too_weak(_) {
+      @attempt == old @attempt and old @held is not none and stadium.columns == old stadium.columns
+    }
+
     invariant every id, column in stadium.columns {
       place = stadium.round.place_of(id)
       if 0 <= (if goal < start { start - place } else { place - start }) < step {
@@ -67,7 +85,9 @@ fn Baton.give_cue(edit self, place: Place, edit stadium: Stadium) {
   }
 
   @wave_size += stirred.size
-  for seats in stirred {
+  for noted, seats in stirred {
+    invariant if @attempt is :too_weak(_) { noted == 0 and @attempt == old @attempt }
+
     leap = Leap(seats, stadium.round.team_at(seats))
     @review.note(leap)
     @attempt.note(leap)

@@ -48,6 +48,28 @@ pub type Contest {
       identical(@scorecard, old @scorecard)
     }
   }
+  // Without a take-off, nothing is scored.
+  claim every pub method {
+    if old @stadium.flight is none { identical(@scorecard, old @scorecard) }
+  }
+  // The keys' stroke is the player's own, and is over once she takes off.
+  claim if @grip == :keys {
+    @conductor == :player and @baton.held is not none and @stadium.flight is none
+  }
+  // Short of beginning a fresh stadium, no key or pointer adds a ripple or disturbs a leap.
+  claim every pub method except [step, choose, ask_coach] {
+    if not old @is_coached() {
+      @stadium.floor == old @stadium.floor and every id, before in old @stadium.columns {
+        before == :seated or @stadium.columns[id] == before
+      }
+    }
+  }
+  // Nor does one touch her jump, other than by her press.
+  claim every pub method except [step, choose, ask_coach, arch] {
+    if not old @is_coached() { @stadium.flight == old @stadium.flight }
+  }
+  // A wave is only called too weak while the stadium is at rest.
+  claim if @baton.attempt is :too_weak(_) { @stadium.is_at_rest() }
   // A verdict stands until that flight is over, so it's never seen for the first time twice.
   claim every pub method { verdict_stands(old @stadium, @stadium) }
   // The coach hands over a stadium at rest, and so does a win, whose celebration makes ripples too.
@@ -130,8 +152,14 @@ fn glide(from: Place, aim: Place) -> Place {
 // ## The keys
 
 pub fn Contest.begin_on_light(edit self) {
-  @take_over()
-  if @grip != :lifted { return }
+  spec shown = (old @baton).pace_light(old @stadium)
+  claim if not old @is_coached() and old @grip == :lifted and shown is some(cue) {
+    @grip == :keys and @baton.held?.place == cue.place
+  } else {
+    identical(self, old self)
+  }
+
+  if @is_coached() or @grip != :lifted { return }
   light = @baton.pace_light(@stadium) else return
   @grip = :keys
   @baton.sweep_to(light.place, edit @stadium)
@@ -177,12 +205,25 @@ pub fn Contest.step(edit self) {
     }
   }
 
+  // Nobody stays seated whom the keys sweep the baton over.
+  claim if old @grip == :keys and old @baton.held is some(from) {
+    to = (old @arrows).steer(from.place, old @stadium.round)
+    every id, before in old @stadium.columns {
+      is_swept = min(from.place, to) <= @stadium.round.place_of(id) <= max(from.place, to)
+      if is_swept and before == :seated { @stadium.columns[id] != :seated }
+    }
+  }
+
   if @is_coached() { coach.conduct(edit @baton, edit @stadium, @round_age) } else { @move_baton() }
   was_won = @winning_jump() is not none
   @round_age += 1
   @stadium.step()
   @baton.step(@stadium)
-  if @stadium.flight is not none { @lift_keys() }
+  if @grip == :keys and @stadium.flight is not none {
+    @grip = :lifted
+    @baton.lift()
+  }
+
   @keep_score()
   @celebrate()
   @watch_for_idling()

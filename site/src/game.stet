@@ -50,7 +50,7 @@ pub fn lift(event: PointerEvent) {
   if event.id == @conducting_pointer { @world.contest.lift() }
 }
 
-pub fn begin_on_light() { @world.contest.begin_on_light() }
+pub fn press_on_light() { @world.press_on_light() }
 pub fn hold(arrow: Arrow, is_held: Bool) { @world.contest.hold(arrow, is_held) }
 pub fn lift_keys() { @world.contest.lift_keys() }
 pub fn arch() { @world.contest.arch() }

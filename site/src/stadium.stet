@@ -67,6 +67,10 @@ pub fn Stadium.cue(edit self, cue: Cue) {
 
 // The places of the seated columns that would take this cue.
 pub fn Stadium.stirred_by(self, cue: Cue) -> List<Place> {
+  claim result.is_empty() == every id, column in @columns {
+    column != :seated or not @round.hears(@round.place_of(id), cue)
+  }
+
   var places = List<Place>()
   for id, column in @columns {
     place = @round.place_of(id)

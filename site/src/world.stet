@@ -109,6 +109,16 @@ pub fn World.press(edit self, across: F32) {
   if not is_soaring { @contest.begin_stroke(@place_under(across)) }
 }
 
+// The Down key takes the baton from the coach, as a press does.
+pub fn World.press_on_light(edit self) {
+  claim if (old @contest).is_coached() {
+    @contest.grip == :keys and @contest.stadium.floor.is_still() and @contest.stadium.flight is none
+  }
+
+  @contest.take_over()
+  @contest.begin_on_light()
+}
+
 pub fn World.drag(edit self, across: F32) {
   // Moving the pointer never spends her press, or takes the baton from the coach.
   claim @contest.stadium == old @contest.stadium

@@ -31,7 +31,7 @@ fn settled_after(moves: Moves) -> World {
       :wait(ticks) => for _ in 0..ticks { world.step() }
       :choose(round) => world.contest.choose(round)
       :ask_coach => world.contest.ask_coach()
-      :down => world.contest.begin_on_light()
+      :down => world.press_on_light()
       :up => world.contest.lift_keys()
       :hold(arrow, is_held) => world.contest.hold(arrow, is_held)
     }
@@ -69,6 +69,18 @@ test "a press at any stage of the coach's jump leaves the player nothing of it" 
   for _ in 0..700 { world.step() }
   expect world.contest.stadium == Stadium(:tranquility)
   expect world.contest.scorecard == Scorecard()
+}
+
+test "Down during the coach's jump begins on the light, in a fresh stadium" {
+  var world = World(), fresh = Stadium(:tranquility)
+  world.contest.hold(:right, true)
+  world.contest.lift_keys()
+  run(edit world.contest, 600)
+  expect world.contest.is_coached() and world.contest.stadium.flight is not none
+  world.press_on_light()
+  fresh.cue(rounds.Cue { place: -229 })
+  expect not world.contest.is_coached() and world.contest.stadium == fresh
+  expect world.contest.baton.held?.place == -229
 }
 
 // Plays the round that's showing. It takes two strokes if there are visitors, and otherwise one.
