@@ -49,6 +49,9 @@ test "the baton throws a beam, and the pace light sets off from the rim at a rip
   look(tab)
   expect is_dark(color(tab, -45.5, 8.6)) and color(tab, -21.5, -1.9).r > 200
   expect color(tab, 4.0, 2.0).r > 200
+
+  // The baton stands in front of that beam, but not of the one across the crater.
+  expect color(tab, -4.0, 2.0).r > 150
 }
 
 test "a landing sends a shining ripple down the floor to the middle" {
