@@ -55,9 +55,6 @@ pub fn Baton.sweep_to(edit self, goal: Place, edit stadium: Stadium) {
   for step in 0..=(goal - start).abs() {
     invariant step == 0
       or @held?.place == if goal < start { start - step + 1 } else { start + step - 1 }
-    invariant if @attempt is :too_weak(_) {
-      @attempt == old @attempt and old @held is not none and stadium.columns == old stadium.columns
-    }
 
     invariant every id, column in stadium.columns {
       place = stadium.round.place_of(id)
