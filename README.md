@@ -8,12 +8,14 @@ The lunar high jump final, drawn in the browser by WebGPU. You conduct a hundred
 
 ## Playing
 - **Drag from the rim to the middle,** keeping pace with the gold light. Fans leap wherever you sweep, and those as far out on the other side join in.
-- **Or conduct by keys.** Down puts the baton on the light, if one shows and no stroke is under way. Left and Right sweep at twice the light's speed, so keep time by easing off. Up lifts the baton, and so do her take-off, a fresh round, the coach, a press of the pointer, and leaving the window.
+- **Or conduct by keys.** Down puts the baton on the light, if one shows and no stroke is under way. Left and Right sweep at twice the light's speed, so keep time by easing off. Up lifts the baton, and so do her take-off, a fresh round, the coach, a press of the pointer, and leaving the window. A row under the commentary names the keys. On a phone or in a small window, it appears once a key is pressed.
 - She takes off by herself, at the top of the swell. **Click, tap or press Space** while the ring around her is green, to arch her back. You get one press.
 - A wave that stirs at least 10,000 fans, and dies away with no take-off, gets "Not enough to lift her" and some advice. That stays until the next stroke, a fresh round or the coach. It isn't a miss.
-- There are six bars, each with a rival. Later craters are lopsided or uneven, and two have visitors in green, who jump two and a half seconds late. A stroke that begins on them, or just beside them, cues only them and the home fans that it passes right over, until it's well past them. So sweep them first, let go, and then follow the light from the rim.
+  - A wave is all that's stirred until the stadium is at rest, and a fan who leaps twice counts once. A stroke that goes on after her take-off belongs to the wave that launched her. One that's held until the stadium is at rest, and then stirs more fans, counts as the next stroke.
+  - A wave that was strong enough, but came while she was busy with her last jump, is told that.
+- There are six bars, each with a rival. Later craters are lopsided or uneven, and two have visitors in green, who jump two and a half seconds late. A stroke that begins on them, or just beside them, cues only them and the home fans that it passes right over, until it's well past them. So sweep them first, let go, and then follow the light from the rim. By keys, it's safest to press Down while the light still waits there.
 - Try each bar as often as you like, in any order. Clear all six for the gold medal. R starts a round over. A jump that's left in mid-air is scored as it stands, so it's a miss unless she's already sure to clear. The score lasts until the page is reloaded.
-- A coach conducts when the page opens, after half a minute of quiet, and when you press Show me. Her jumps aren't scored. Her ring turns green as yours does, to show when to press.
+- A coach conducts when the page opens, after half a minute of quiet with the baton lifted, and when you press Show me. Her jumps aren't scored. Her ring turns green as yours does, to show when to press.
 
 ## The rules that it keeps
 They're kept in whole numbers, on the CPU. The fans take their cues in 400 columns of 250, and each fan is drawn at the height that the rules give their own seat.
@@ -21,6 +23,14 @@ They're kept in whole numbers, on the CPU. The fans take their cues in 400 colum
 **Wherever you sweep, they leap.**
 - *Proved:* The baton leaves no column seated that it passes over. A press stirs the column under it, unless she's on an undecided jump and still has her press.
 - *Only tested:* That this is the column that's drawn there, that the baton follows a drag, and who else joins in.
+
+**Keys conduct under a pointer's rules.**
+- *Proved:* On a player's turn, Down begins a stroke on the light just when one shows and no stroke is under way, and otherwise changes nothing. Taking the baton with it leaves none of the coach's ripples, nor her jump. Nobody stays seated whom the keys sweep it over. No arrow puts a ripple in the floor itself, disturbs a leap, or touches a player's jump. The keys' stroke never outlasts her take-off or the coach's arrival.
+- *Only tested:* The baton's speed, that it stops just beyond each rim and inside the window, the other things that lift it, and that the page's keys reach these rules.
+
+**A weak wave is answered.**
+- *Proved:* Without a take-off, the score doesn't change. A wave is called too weak only while the stadium is at rest, and that begins just when 10,000 fans have been counted with no take-off since.
+- *Only tested:* Counting them, how long the answer stays, its advice, and that the page says it.
 
 **Her extra height comes from ripples that reach her.**
 - *Proved:* A ripple is made by just the fans who touch down. It starts under their column, and moves one cell inward at each tick. Every ripple is in the floor, has died away in the middle, or was caught by her, once. She takes off with just what's in the middle, and that fixes her height: neither a later ripple nor her arch adds to it. With no ripples she has only her legs, which clear no bar.
@@ -42,14 +52,18 @@ They're kept in whole numbers, on the CPU. The fans take their cues in 400 colum
 
 **Every bar can be cleared.**
 - *Proved:* The ripples of nine fans in ten are enough for any bar. The timetable that the pace light follows cues every column within three ticks of when it's due.
-- *Only tested:* Clearing them from start to finish. A simulated player follows the light and the ring as they're drawn, by presses, drags and lifts, with two strokes where there are visitors. They win all six in a row, even with a thumb that strays two meters on a phone. They also win in generated windows, and after random play. The first and last rounds are won in the page itself.
+- *Only tested:* Clearing them from start to finish. A simulated player follows the light and the ring as they're drawn, by presses, drags and lifts, with two strokes where there are visitors. They win all six in a row, even with a thumb that strays two meters on a phone. They also win in generated windows, and after random play. Another wins all six by keys alone. In the page itself, a pointer wins the first and last rounds, and keys win the last.
 
 **The score is the player's own.**
 - *Proved,* of all that can be done to a contest, including any method that's added later: Nothing is scored while the coach conducts. A player's jump is scored once, as its verdict is seen or as they abandon it, and the card changes at no other time. After the coach, and after a win's celebration, the player gets a stadium with everyone seated, a still floor and no jump under way.
 - *Also proved:* The coach neither conducts nor presses during a player's try, and never steps in unasked while their fans are in the air. Time alone never ends a jump before its verdict. A round is won only by clearing its bar, and the medal takes all six.
 - *Only tested:* When else the coach steps in, and which round comes next.
 
-**The page is only tested.** Its tests run the shaders, and look for the Earth, the fans, the visitors, the ripples, the lights, the athlete, the ring, the bar, the rival, sparks and dust. They also read what it says. Other tests check when confetti is fired, and compare the advice after a low jump with the ripples that missed her. Nothing checks how the sound sounds, and it has only been run on a software GPU. The proofs are about calls that return, and don't rule out a panic.
+**Text doesn't hide the action.** The page measures the *clearing* between its header and its commentary, and the camera frames things in that.
+- *Only tested:* The pace light's ring is in the window and clear of all text and buttons, along its whole path, in every crater and six windows. On a jump that reaches the bar, she and the bar are in the clearing from when the ring is due to turn green until the verdict. While the bar is on its pegs above the clearing, a marker points to it, with its height and rival. The marker stands aside for a jump that's too low for the camera to follow. The buttons share one row.
+- *Only looked at:* All text is on dark plates, so that it can be read over anything.
+
+**The page is only tested.** Its tests run the shaders, and look for the Earth, the fans, the visitors, the ripples, the lights, the baton, the athlete, the ring, the bar, the rival, sparks and dust. They also read what it says. Other tests check when confetti is fired, and compare the advice after a low jump with the ripples that missed her. Nothing checks how the sound sounds, and it has only been run on a software GPU. The proofs are about calls that return, and don't rule out a panic.
 
 **Only for show.** Fans weave sideways as they fly, which curls the sheets. The floor's drawn bend is a smoothed copy of its ripples, and a seat that it lifts meets its fan a few ticks early. The athlete is drawn larger than life, and the gravity is chosen for its pace, and isn't the Moon's real figure.
 
@@ -59,9 +73,9 @@ It's in site/src.
 | Part | Modules, in the order to read them |
 |-|-|
 | The rules | gravity, crowd, floor, flight, rounds, stadium, crossbar, pace, scorecard |
-| The game | baton, review, coach, contest, commentary, music |
+| The game | baton, arrows, review, attempt, coach, contest, commentary, music |
 | Where things are | crater, camera, deck, seating, effects, world |
 | Drawing | scene, sky, moon, fans, dust, sketch, props, springs, lights, uprights, figure, athlete |
 | The page | game, sound, app |
 
-The page uses Stet's look, icons, tooltips and shortcuts. It leaves out the dialog, since the commentary teaches the game without stopping it.
+The page uses Stet's look, icons, tooltips and shortcuts, whose sheet is the row of keys. It leaves out the dialog, since the commentary teaches the game without stopping it.
