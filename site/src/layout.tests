@@ -62,9 +62,13 @@ fn color_in(tab: BrowserTab, box: BoundingBox) -> TestColor {
   tab.color_at(css("canvas"), box.x + box.width / 2.0, box.y + box.height / 2.0)
 }
 
-fn expect_in_sight(tab: BrowserTab, boxes: [BoundingBox]) {
+fn expect_in_sight(
+  tab: BrowserTab,
+  boxes: [BoundingBox],
+  text: Str = "hgroup, button, .marker, .remark, dl",
+) {
   window = tab.bounding_box(css("canvas"))
-  covers = tab.bounding_boxes(css("hgroup, button, p, .remark, dl"))
+  covers = tab.bounding_boxes(css(text))
   for box in boxes {
     expect 0.0 <= box.x <= window.width - box.width and 0.0 <= box.y <= window.height - box.height
     expect covers.filter(cover => cover.overlaps(box)) == []
@@ -105,6 +109,7 @@ fn boxes_at_top(tab: BrowserTab, round: Round) -> List<BoundingBox> {
   var twin = twin_of(tab, round)
   twin.contest.ask_coach()
   while twin.contest.stadium.flight?.height() != 122_500 { twin.contest.step() }
+  expect twin.marker() is none
   meter = 1.0 / F64(twin.camera().pixel)
   (her, bar) =
     (in_pixels(twin, vec2(-2.5, 125.5)), in_pixels(twin, vec2(-5, meters(round.bar) + 1)))
@@ -122,7 +127,9 @@ test "at the top of the coach's jump, she and the bar are both in sight, in ever
   for round in reverse Round.all {
     tab.click(round.title)
     tab.click("Show me")
-    expect_in_sight(tab, boxes_at_top(tab, round))
+
+    // The page is still at the start of the round, and has a marker that will have gone by then.
+    expect_in_sight(tab, boxes_at_top(tab, round), text: "hgroup, button, footer")
   }
 
   // The page does draw them there, in the crater where they're farthest apart.
