@@ -10,12 +10,29 @@ The lunar high jump final, drawn in the browser by WebGPU. You conduct a hundred
 - **Drag from the rim to the middle,** keeping pace with the gold light. Fans leap wherever you sweep, and those as far out on the other side join in.
 - **Or conduct by keys.** Down puts the baton on the light, if one shows and no stroke is under way. Left and Right sweep at twice the light's speed, so keep time by easing off. Up lifts the baton, and so do her take-off, a fresh round, the coach, a press of the pointer, and leaving the window. A row under the commentary names the keys. On a phone or in a small window, it appears once a key is pressed.
 - She takes off by herself, at the top of the swell. **Click, tap or press Space** while the ring around her is green, to arch her back. You get one press.
-- A wave that stirs at least 10,000 fans, and dies away with no take-off, gets "Not enough to lift her" and some advice. That stays until the next stroke, a fresh round or the coach. It isn't a miss.
+- A wave that stirs at least 10,000 fans, and dies away with no take-off, gets "Not enough to lift her" and some advice. That stays until the next stroke, a fresh round or the coach. It's a miss in the final, but not in Practice.
   - A wave is all that's stirred until the stadium is at rest, and a fan who leaps twice counts once. A stroke that goes on after her take-off belongs to the wave that launched her. One that's held until the stadium is at rest, and then stirs more fans, counts as the next stroke.
   - A wave that was strong enough, but came while she was busy with her last jump, is told that.
 - There are six bars, each with a rival. Later craters are lopsided or uneven, and two have visitors in green, who jump two and a half seconds late. A stroke that begins on them, or just beside them, cues only them and the home fans that it passes right over, until it's well past them. So sweep them first, let go, and then follow the light from the rim. By keys, it's safest to press Down while the light still waits there.
-- Try each bar as often as you like, in any order. Clear all six for the gold medal. R starts a round over. A jump that's left in mid-air is scored as it stands, so it's a miss unless she's already sure to clear. The score lasts until the page is reloaded.
+
+There are two games, and neither changes the other's score. Tab and Enter work every button.
+
+### Practice
+- The page opens on Practice. Try each bar as often as you like, in any order, until it says "All six cleared". R starts a round over. A jump that's left in mid-air, even by a reload, is scored as it stands, so it's a miss unless she's already sure to clear.
 - A coach conducts when the page opens, after half a minute of quiet with the baton lifted, and when you press Show me. Her jumps aren't scored. Her ring turns green as yours does, to show when to press.
+
+### The final
+Final begins one, or returns to the latest. The coach never steps in, and Practice goes back to the round that you left.
+- **The bars come in order.** A clearance (O) leads to the next. Three misses (X) in a row end the final, even at different bars, and so does clearing 108 m. Pass (–) gives up a bar, and carries her run of misses along. There's no passing the last bar. The header says how many tries she has left.
+- **A try begins** once your wave has stirred 10,000 fans, and until then starting over is free. If that wave dies without launching her, it's a miss. Each try has a fresh stadium, and one jump at most. Pass and Card are unavailable from when a try begins until the next stadium appears.
+- **Leaving a try,** by R, Practice, or reloading or closing the page, scores it as it stands: a miss, unless she's already sure to clear.
+- **Each bar's rival clears it first,** by less than 3 m, on a real wave that stops once it has stirred enough fans. A press, Down or R cuts that short, and so do Pass and Practice. A rival who has begun doesn't jump again in that final. Their marks are the same in every final.
+- **Places** go by the highest bar cleared, then by fewer misses at that bar, then by fewer misses up to and including it. Athletes who are still level share the place, and the next is skipped. With no clearance she's last, with "No height". Places one to three earn gold, silver and bronze.
+- **Card** shows everyone's marks up to the current bar, and the stadium waits while it's open. When her final ends it opens by itself, with all the marks, the places and the podium. After that the fans still leap, but she doesn't. "New final" begins again at once, and a final that's given up earns no place.
+
+### What's remembered
+- This browser keeps the latest final, your best place and Practice's score. If they can't be read or saved, the header says so, and you can play on.
+- **With two tabs open, the one that saved last has the game.** A tab saves when you press Final, and whenever a try begins or a score changes. Any other tab then takes up what it saved, says so, and goes back to the coach in Practice. A try that was under way there is scored as it stood.
 
 ## The rules that it keeps
 They're kept in whole numbers, on the CPU. The fans take their cues in 400 columns of 250, and each fan is drawn at the height that the rules give their own seat.
