@@ -48,7 +48,7 @@ pub fn Marks.is_over(self) -> Bool { @tries_left() <= 0 }
 pub fn Marks.allows(self, mark: Mark) -> Bool { may_follow(@entries, Entry { bar: @bar(), mark }) }
 
 pub fn Marks.add(edit self, mark: Mark) {
-  require @allows(mark)
+  proved require @allows(mark)
   claim @entries == old @entries + [Entry { bar: (old self).bar(), mark }]
 
   @entries.push(Entry { bar: @bar(), mark })
@@ -63,7 +63,8 @@ pub fn Marks.at(self, bar: Round) -> Text {
 pub fn Marks.read(signs: Str) -> Marks {
   var marks = Marks()
   for sign in signs.replace(" ", "").chars {
-    marks.add(Mark.all.first_where(mark => mark.sign == "{sign}") else panic("that's no mark"))
+    mark = Mark.all.first_where(it => it.sign == "{sign}" and marks.allows(it))
+    marks.add(mark else panic("that mark can't come next"))
   }
 
   marks
