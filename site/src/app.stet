@@ -82,7 +82,7 @@ view Scoreboard() {
     card = game.scorecard
     if card.best > 0 {
       <p class="score">
-        if card.is_champion() { <Icon name={icons.medal}/> "Gold medal · " }
+        if card.has_all_six() { "All six cleared · " }
         "Best {in_meters(card.best)} · {card.misses.with_noun("miss", "misses")}"
       </p>
     }

@@ -63,7 +63,7 @@ test "keys alone win all six rounds in a row" {
     land(edit contest)
   }
 
-  expect contest.scorecard.is_champion() and contest.scorecard.misses == 0
+  expect contest.scorecard.has_all_six() and contest.scorecard.misses == 0
 }
 
 test "Down does what a press on the light would, whenever it shows" (round: Round, ticks: u8) {

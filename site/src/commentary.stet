@@ -38,7 +38,7 @@ table briefing(round: Round) -> (Str, Str) {
   :tycho       => ("A lopsided crater", "Start on the long side. The short side will join in.")
   :kepler      => ("The visitors always jump late", "Sweep the green seats first. Let go, then sweep from the rim.")
   :aristarchus => ("An uneven floor", "Ripples race and crawl here, and so does the light.")
-  :shackleton  => ("For the gold medal", "Green seats first. Let go, then follow the light from the rim.")
+  :shackleton  => ("The highest bar", "Green seats first. Let go, then follow the light from the rim.")
 }
 
 fn before_take_off(contest: Contest) -> Remark {
@@ -72,8 +72,8 @@ fn on_the_way(jump: Flight, bar: Int) -> Remark {
 
 fn on_clearance(contest: Contest, jump: Flight) -> Remark {
   Remark {
-    headline: if contest.scorecard.is_champion() and not contest.is_coached() {
-      "Champion of the Moon!"
+    headline: if contest.scorecard.has_all_six() and not contest.is_coached() {
+      "All six cleared"
     } else {
       "She's over!"
     },

@@ -1,4 +1,4 @@
-import ./player { arch_at_top, launch, playing, run, settle, stroke }
+import ./player { arch_at_top, conduct, land, launch, playing, run, settle, stroke }
 
 expect (in_meters(74_999), in_meters(108_000)) == ("74.9 m", "108.0 m")
 
@@ -146,4 +146,16 @@ test "a fresh round or the coach ends the answer to a weak wave" {
   }
 
   expect remark_on(contest).headline == first_briefing
+}
+
+test "Practice's sixth bar is called all six cleared, and no medal is spoken of" {
+  var contest = playing(:tranquility)
+  for round in Round.all {
+    expect not remark_on(contest).headline.contains("medal")
+    conduct(edit contest)
+    arch_at_top(edit contest)
+    expect remark_at_verdict(edit contest).headline
+      == if round == :shackleton { "All six cleared" } else { "She's over!" }
+    land(edit contest)
+  }
 }

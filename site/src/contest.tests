@@ -8,7 +8,7 @@ test "a clearance is scored, and leads to the next crater" {
   expect contest.stadium.round == :copernicus and contest.stadium.is_at_rest()
   expect contest.scorecard.cleared == Set.of([Round.tranquility])
   expect (contest.scorecard.best, contest.scorecard.misses) == (122_500, 0)
-  expect not contest.scorecard.is_champion()
+  expect not contest.scorecard.has_all_six()
 }
 
 test "a miss is counted once, and she tries the same bar again" {

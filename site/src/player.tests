@@ -26,6 +26,19 @@ pub fn launch(edit contest: Contest, speed: F64) {
   contest.lift()
 }
 
+// Sweeps well in any crater, with an aside to any visitors, and waits until she takes off.
+pub fn conduct(edit contest: Contest) {
+  round = contest.stadium.round
+  if round.visitors != (0, 0) {
+    stroke(edit contest, round.visitors.0, round.visitors.1 - 1, 10)
+    while contest.baton.count > -round.left_rim() { contest.step() }
+  }
+
+  rim = if round.right_rim() > -round.left_rim() { round.right_rim() } else { round.left_rim() }
+  stroke(edit contest, rim, 0, 10)
+  while contest.stadium.flight is none { contest.step() }
+}
+
 // Makes one whole stroke, at so many tenths of a cell a tick.
 pub fn stroke(edit contest: Contest, from: Place, to: Place, tenths: Int) {
   contest.begin_stroke(from)

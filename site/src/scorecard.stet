@@ -1,4 +1,4 @@
-// What the player has achieved so far.
+// What the player has achieved in Practice.
 import ./flight { Flight }
 import ./rounds { Round }
 
@@ -36,7 +36,7 @@ pub fn Scorecard.after(self, round: Round, jump: Flight) -> Scorecard {
   card
 }
 
-pub fn Scorecard.is_champion(self) -> Bool {
+pub fn Scorecard.has_all_six(self) -> Bool {
   claim result == every round: Round { @cleared.has(round) }
 
   Round.all.all(round => @cleared.has(round))

@@ -5,13 +5,13 @@ fn perfect_jump() -> Flight {
   jump
 }
 
-test "the gold medal takes all six bars, and not one bar six times" {
+test "all six means six bars, and not one bar six times" {
   var card = Scorecard()
   for round in Round.all {
     card.record(:tranquility, perfect_jump())
-    expect not card.is_champion()
+    expect not card.has_all_six()
     card.record(round, perfect_jump())
   }
 
-  expect card.is_champion()
+  expect card.has_all_six()
 }

@@ -102,11 +102,11 @@ test "a player who follows the light and answers the ring wins all six rounds in
   world.press(0.5)
   world.contest.lift()
   for round in Round.all {
-    expect world.contest.stadium.round == round and not world.contest.scorecard.is_champion()
+    expect world.contest.stadium.round == round and not world.contest.scorecard.has_all_six()
     expect_win(hand, edit world)
   }
 
-  expect world.contest.scorecard.is_champion()
+  expect world.contest.scorecard.has_all_six()
 }
 
 type Pixels = Int where 320 <= it <= 3840
