@@ -5,7 +5,7 @@ import ./floor { Place }
 import ./review { Fault, Leap }
 import ./stadium { Stadium, least_swell }
 
-// A wave that stirs fewer fans than this gets no answer.
+// A wave that stirs fewer fans than this gets no answer, and in the final it isn't a try.
 const least_answered = 10_000
 
 // The latest leap of each column that has stirred. They're all timed from when `age` was 0.
@@ -31,6 +31,9 @@ pub type Attempt = open(Wave) | launched | too_weak(Fault)
 
 pub fn Attempt.new() -> Attempt { :open(Wave {}) }
 
+// Whether a wave that's large enough to answer has yet to launch her, or to die away.
+pub fn Attempt.is_in_earnest(self) -> Bool { self is :open(wave) and wave.fans() >= least_answered }
+
 pub fn Attempt.begin_stroke(edit self) {
   if self is not :open(_) { self = Attempt() }
 }
@@ -47,7 +50,10 @@ pub fn Attempt.step(edit self, stadium: Stadium) {
   claim if stadium.flight?.age == 0 { self == :launched }
   claim if old self is not :too_weak(_) {
     (self is :too_weak(_))
-      == (stadium.is_at_rest() and old self is :open(seen) and seen.leaps.size * 250 >= 10_000)
+      == (stadium.is_open
+        and stadium.is_at_rest()
+        and old self is :open(seen)
+        and seen.leaps.size * 250 >= 10_000)
   }
 
   if edit self is :open(wave) { wave.age += 1 }
@@ -55,7 +61,7 @@ pub fn Attempt.step(edit self, stadium: Stadium) {
     self = :launched
   } else if stadium.is_at_rest() {
     self = match self {
-      :open(wave) if wave.fans() >= least_answered => :too_weak(wave.worst_fault())
+      :open(wave) if stadium.is_open and @is_in_earnest() => :too_weak(wave.worst_fault())
       :open(_) | :launched => Attempt()
       :too_weak(_) => return
     }

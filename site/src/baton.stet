@@ -117,6 +117,7 @@ pub fn Baton.step(edit self, stadium: Stadium) {
 
 // Where the pace light is: running with a wave, or waiting at the place to begin the next one.
 pub fn Baton.pace_light(self, stadium: Stadium) -> Cue? {
+  if not stadium.is_open { return none }
   if stadium.is_at_rest() {
     return pace.due_cue(stadium.round, pace.first_count(stadium.round))
   }

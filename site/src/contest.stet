@@ -1,10 +1,12 @@
-// The final, from one round to the next.
+// Practice and the final, from one round or try to the next.
 import ./arrows { Arrow, Arrows }
 import ./baton { Baton }
 import ./coach
+import ./final { Final }
 import ./flight { Flight }
 import ./floor { Place }
 import ./gravity
+import ./marks { Mark }
 import ./review { Fault }
 import ./rounds { Cue, Round }
 import ./scorecard { Scorecard }
@@ -15,6 +17,9 @@ const celebration_lead = 10
 
 // The coach takes over once the stadium has been at rest for this many ticks.
 const patience = 30 * gravity.ticks_per_second
+
+// Practice's round waits while the final is played.
+pub type Game = practice | final(practice_round: Round)
 
 // The coach either shows one round and hands it back, or tours them all while the player's waits.
 pub type Conductor = player | coach_showing | coach_touring(players_round: Round)
@@ -28,6 +33,8 @@ pub type Contest {
   pub readonly stadium: Stadium = Stadium(:tranquility),
   pub readonly baton: Baton = Baton(),
   pub readonly scorecard: Scorecard = Scorecard(),
+  pub readonly final: Final = Final(),
+  game: Game = :practice,
   pub readonly round_age: Int = 0,
   pub readonly fault: Fault = :left_seated,
   conductor: Conductor = :coach_touring(:tranquility),
@@ -80,40 +87,105 @@ pub type Contest {
     if old @winning_jump() is not none { @winning_jump() is not none or @stadium.is_at_rest() }
   }
 
-// The player's jump, from take-off until its verdict is seen.
+// The player's jump in Practice, from take-off until its verdict is seen.
 spec fn undecided_jump(contest: Contest) -> Flight? {
   is_undecided = contest.conductor == :player and contest.stadium.outcome() is none
-  if is_undecided { contest.stadium.flight } else { none }
+  if is_undecided and contest.game == :practice { contest.stadium.flight } else { none }
 }
 
 pub fn Contest.new() -> Contest { Contest {} }
 
 pub fn Contest.is_coached(self) -> Bool { @conductor != :player }
+pub fn Contest.is_in_final(self) -> Bool { @game != :practice }
 
+// Goes to a round of Practice.
 pub fn Contest.choose(edit self, round: Round) {
   @idle_ticks = 0
   @move_to(round, :player)
 }
 
-pub fn Contest.ask_coach(edit self) { @move_to(@stadium.round, :coach_showing) }
+pub fn Contest.ask_coach(edit self) {
+  if not @is_in_final() { @move_to(@stadium.round, :coach_showing) }
+}
+
+pub fn Contest.start_over(edit self) {
+  if @is_in_final() { @go_to_final() } else { @choose(@stadium.round) }
+}
 
 // The player gets a quiet stadium, and so can't win with a wave that the coach raised.
 pub fn Contest.take_over(edit self) {
   claim not @is_coached()
   claim if old @is_coached() { @stadium.is_at_rest() } else { identical(self, old self) }
 
-  match @conductor {
-    :player => {}
-    :coach_showing => @choose(@stadium.round)
-    :coach_touring(players_round) => @choose(players_round)
-  }
+  if @is_coached() { @go_to_practice() }
+}
+
+pub fn Contest.go_to_practice(edit self) {
+  @choose(match (@game, @conductor) {
+    (:final(waiting), _) | (_, :coach_touring(waiting)) => waiting
+    else => @stadium.round
+  })
 }
 
 fn Contest.move_to(edit self, round: Round, conductor: Conductor) {
   // A jump that the player leaves in mid-air is scored as it stands.
   if @stadium.outcome() is none { @score_jump() }
-  @conductor = conductor
+  (@final, @game, @conductor) = (@final_if_left(), :practice, conductor)
   (@stadium, @baton, @grip, @round_age) = (Stadium(round), Baton(), :lifted, 0)
+}
+
+// ## The final
+
+// A try lasts from when its wave has stirred enough fans until it has its mark.
+pub fn Contest.is_trying(self) -> Bool {
+  if not @is_in_final() or @conductor != :player or not @stadium.is_open { return false }
+  if @stadium.flight is none { @baton.attempt.is_in_earnest() } else { @stadium.outcome() is none }
+}
+
+// She isn't between tries until she has got up from the last one.
+pub fn Contest.is_between_tries(self) -> Bool {
+  @is_in_final() and not @is_trying() and (@conductor != :player or @stadium.flight is none)
+}
+
+pub fn Contest.can_pass(self) -> Bool { @is_between_tries() and @final.marks.allows(:passed) }
+
+pub fn Contest.pass(edit self) {
+  if not @can_pass() { return }
+  @go_to_practice()
+  @final = @final.after(:passed)
+  @go_to_final()
+}
+
+pub fn Contest.new_final(edit self) {
+  if not @is_between_tries() { return }
+  @go_to_practice()
+  @final = @final.next()
+  @go_to_final()
+}
+
+// Leaves whatever is under way, for a fresh stadium at the bar that she has reached.
+pub fn Contest.go_to_final(edit self) {
+  @go_to_practice()
+  (@game, @stadium) = (:final(@stadium.round), stadium_for(@final))
+}
+
+fn stadium_for(final: Final) -> Stadium {
+  Stadium(final.marks.bar(), is_open: not final.marks.is_over())
+}
+
+fn Contest.mark_as_it_stands(self) -> Mark {
+  if @stadium.flight?.verdict(@stadium.round.bar) == :cleared { :cleared } else { :missed }
+}
+
+fn Contest.final_if_left(self) -> Final {
+  if @is_trying() { @final.after(@mark_as_it_stands()) } else { @final }
+}
+
+// No other try is made in that stadium. If her wave died away, the next is there at once, and the
+// baton is kept so that its answer stays.
+fn Contest.mark_try(edit self) {
+  @final = @final.after(@mark_as_it_stands())
+  if @stadium.flight is none { @stadium = stadium_for(@final) } else { @stadium.close() }
 }
 
 // ## The pointer
@@ -215,7 +287,7 @@ pub fn Contest.step(edit self) {
   }
 
   if @is_coached() { coach.conduct(edit @baton, edit @stadium, @round_age) } else { @move_baton() }
-  was_won = @winning_jump() is not none
+  (was_trying, was_closing) = (@is_trying(), @closing_jump() is not none)
   @round_age += 1
   @stadium.step()
   @baton.step(@stadium)
@@ -224,11 +296,14 @@ pub fn Contest.step(edit self) {
     @baton.lift()
   }
 
+  if was_trying and not @is_trying() { @mark_try() }
   @keep_score()
   @celebrate()
   @watch_for_idling()
-  if was_won and @stadium.flight is none {
-    if @conductor == :coach_showing {
+  if was_closing and @stadium.flight is none {
+    if @is_in_final() {
+      @go_to_final()
+    } else if @conductor == :coach_showing {
       @take_over()
     } else {
       @move_to(@stadium.round.next(), @conductor)
@@ -261,18 +336,24 @@ fn Contest.keep_score(edit self) {
 }
 
 fn Contest.score_jump(edit self) {
-  if @stadium.flight is some(jump) and not @is_coached() { @scorecard.record(@stadium.round, jump) }
+  if @is_in_final() or @is_coached() { return }
+  if @stadium.flight is some(jump) { @scorecard.record(@stadium.round, jump) }
 }
 
 fn Contest.watch_for_idling(edit self) {
   is_idle = not @is_coached() and @grip == :lifted and @stadium.is_at_rest()
-  @idle_ticks = if is_idle { @idle_ticks + 1 } else { 0 }
+  @idle_ticks = if is_idle and not @is_in_final() { @idle_ticks + 1 } else { 0 }
   if @idle_ticks >= patience { @move_to(@stadium.round, :coach_touring(@stadium.round)) }
 }
 
 // Her jump, from when she's seen to clear the bar until the next round begins.
 pub fn Contest.winning_jump(self) -> Flight? {
   if @stadium.outcome() is some((:cleared, _)) { @stadium.flight } else { none }
+}
+
+// A jump that has had its verdict, and that a fresh stadium will follow. In the final, they all do.
+pub fn Contest.closing_jump(self) -> Flight? {
+  if @is_in_final() and @stadium.outcome() is not none { @stadium.flight } else { @winning_jump() }
 }
 
 fn Contest.celebrate(edit self) {

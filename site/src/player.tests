@@ -9,6 +9,34 @@ pub fn playing(round: Round) -> Contest {
   contest
 }
 
+// A new final, with the baton in the player's hand.
+pub fn in_final() -> Contest {
+  var contest = Contest()
+  contest.go_to_final()
+  contest.take_over()
+  contest
+}
+
+// Plays on to earn these marks, such as "O X– XO". Each miss is a good jump with no arch.
+pub fn earn(edit contest: Contest, signs: Str) {
+  for sign in signs.replace(" ", "").chars {
+    if sign == '–' {
+      contest.pass()
+    } else {
+      conduct(edit contest)
+      if sign == 'O' { arch_at_top(edit contest) }
+      land(edit contest)
+    }
+
+    contest.take_over()
+  }
+}
+
+// Her marks, as the card has them.
+pub fn card_of(contest: Contest) -> Text {
+  Round.all.map(bar => contest.final.marks.at(bar)).join(" ").trim()
+}
+
 pub fn run(edit contest: Contest, ticks: Int) {
   for _ in 0..ticks { contest.step() }
 }

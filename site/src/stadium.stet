@@ -9,13 +9,19 @@ import ./rounds { Cue, Round }
 // She rides out any swell that's smaller than this.
 pub const least_swell = 12_000
 
+// In a stadium that isn't open, she rides out every swell.
 pub type Stadium {
   pub readonly round: Round,
   pub readonly columns: List<Column>,
   pub readonly floor: Floor,
   pub readonly flight: Flight? = none,
+  pub readonly is_open: Bool,
 } where columns.size == crowd.column_count
   claim every pub method { @round == old @round }
+  claim every pub method except [close] { @is_open == old @is_open }
+  claim every pub method {
+    if not old @is_open and old @flight is none { @flight is none }
+  }
   // A verdict that's been seen stands until that flight is over.
   claim every pub method { verdict_stands(old self, self) }
   // Only time moves the floor, the athlete or the fans who've had their cue.
@@ -31,11 +37,14 @@ pub spec fn verdict_stands(before: Stadium, after: Stadium) -> Bool {
   after.flight is none or (after.outcome() is some((standing, _)) and standing == verdict)
 }
 
-pub fn Stadium.new(round: Round) -> Stadium {
-  claim result.round == round and result.is_at_rest()
+pub fn Stadium.new(round: Round, is_open: Bool = true) -> Stadium {
+  claim result.round == round and result.is_open == is_open and result.is_at_rest()
 
-  Stadium { round, columns: List.filled(crowd.column_count, Column.seated), floor: Floor() }
+  columns = List.filled(crowd.column_count, Column.seated)
+  Stadium { round, columns, floor: Floor(), is_open }
 }
+
+pub fn Stadium.close(edit self) { @is_open = false }
 
 pub fn Stadium.cue(edit self, cue: Cue) {
   // No cue disturbs fans in flight, or does anything to the floor or the athlete.
@@ -138,7 +147,7 @@ fn Stadium.move_crowd(edit self) {
 fn Stadium.move_athlete(edit self) {
   if @flight is some(jump) {
     @flight = jump.next()
-  } else if @floor.swell() >= least_swell and not @floor.is_building() {
+  } else if @is_open and @floor.swell() >= least_swell and not @floor.is_building() {
     @flight = Flight(@floor.release())
   }
 }

@@ -56,7 +56,7 @@ pub fn World.marker(self) -> Marker? {
 }
 
 pub fn World.brightness(self) -> F32 {
-  jump = @contest.winning_jump() else return smoothstep(-4, fade_ticks, F32(@contest.round_age))
+  jump = @contest.closing_jump() else return smoothstep(-4, fade_ticks, F32(@contest.round_age))
   smoothstep(-4, fade_ticks, F32(jump.speed() + flight.rest_ticks - jump.age))
 }
 

@@ -1,0 +1,33 @@
+// The player's latest final, and the best place that she has taken in any.
+import ./marks { Mark, Marks }
+import ./places
+
+pub type Final { pub readonly marks: Marks = Marks(), earlier_best: Int? = none }
+
+pub fn Final.new() -> Final { Final {} }
+
+// She has a place once her final has ended, and none before.
+pub fn Final.place(self) -> Int? {
+  if @marks.is_over() { places.place_of(@marks, @marks) } else { none }
+}
+
+pub fn Final.best_place(self) -> Int? {
+  place = @place() else return @earlier_best
+  min(place, @earlier_best else place)
+}
+
+// The final with one more mark.
+pub fn Final.after(self, mark: Mark) -> Final {
+  proved require @marks.allows(mark)
+
+  var later = copy self
+  later.marks.add(mark)
+  later
+}
+
+// The final that follows this one, whether this one has ended or is given up.
+pub fn Final.next(self) -> Final {
+  claim result.marks.entries.is_empty() and result.best_place() == @best_place()
+
+  Final { earlier_best: @best_place() }
+}
