@@ -1,13 +1,25 @@
 // How the athlete carries herself. Her height is the flight's, and the rest is acting.
 import math { pi }
-import shading { Vec2, mix, rgb, saturate, sin, smoothstep, vec2 }
+import shading { Rgb, Vec2, mix, rgb, saturate, sin, smoothstep, vec2 }
 import ./crater { meters }
 import ./figure { Figure, Pose }
 import ./flight { Flight }
+import ./places { Athlete }
+import ./rounds { Round }
 import ./sketch { Sketch }
 
 const suit = rgb(1.25, 1.25, 1.35)
 const trim = rgb(1.4, 0.08, 0.12)
+const rivals_trim = rgb(0.26, 0.3, 0.48)
+
+table rival_suit(round: Round) -> Rgb {
+  :tranquility => rgb(1.3, 0.8, 0.1)
+  :copernicus  => rgb(0.2, 0.9, 1.3)
+  :tycho       => rgb(0.7, 0.25, 1.4)
+  :kepler      => rgb(0.35, 1.2, 0.05)
+  :aristarchus => rgb(1.4, 0.35, 0.05)
+  :shackleton  => rgb(0.1, 1.2, 0.3)
+}
 
 pub const ring_green = rgb(0.2, 3, 0.5)
 
@@ -17,14 +29,22 @@ const soaring = Pose { arch: 0.15, hip: 0.15, knee: 0.35, shoulder: 2.4, elbow: 
 const arched = Pose { arch: 0.7, hip: -0.25, knee: 0.7, shoulder: 1.9, elbow: 0.5, stride: 0.16 }
 const cheering = Pose { arch: 0.1, shoulder: 3.2, stride: -0.5 }
 
-// `ground` is the height of her mat, which rises as the ripples gather under it.
-pub fn waiting(ground: F32, seconds: F32) -> Figure {
-  crouch = saturate(ground / 2.2 + 0.08 + sin(seconds * 2.5) * 0.06)
-  hips = vec2(0, ground + figure.leg_length - crouch * crouch * 0.72)
-  Figure { hips, pose: standing.mix(crouching, crouch), suit, trim }
+// Someone in their own suit.
+pub fn posed(who: Athlete, hips: Vec2, pose: Pose, turn: F32 = 0) -> Figure {
+  match who {
+    :her => Figure { hips, pose, suit, trim, turn }
+    :rival(round) => Figure { hips, pose, suit: rival_suit(round) * 0.7, trim: rivals_trim, turn }
+  }
 }
 
-pub fn jumping(jump: Flight, bar: Int, ground: F32) -> Figure {
+// `ground` is the height of her mat, which rises as the ripples gather under it.
+pub fn waiting(ground: F32, seconds: F32, who: Athlete) -> Figure {
+  crouch = saturate(ground / 2.2 + 0.08 + sin(seconds * 2.5) * 0.06)
+  hips = vec2(0, ground + figure.leg_length - crouch * crouch * 0.72)
+  posed(who, hips, standing.mix(crouching, crouch))
+}
+
+pub fn jumping(jump: Flight, bar: Int, ground: F32, who: Athlete = :her) -> Figure {
   is_cleared = jump.verdict(bar) == :cleared
   (age, top, landing) = (F32(jump.age), F32(jump.top_age()), F32(jump.speed()))
   judged = F32(jump.judged_at(bar))
@@ -46,7 +66,7 @@ pub fn jumping(jump: Flight, bar: Int, ground: F32) -> Figure {
 
   // A jump's height is measured to the small of her back, which is what has to get over the bar.
   hips = vec2(0, max(meters(jump.height()) + 0.45, ground + stance))
-  Figure { hips, pose: pose.mix(standing, recovery), suit, trim, turn }
+  posed(who, hips, pose.mix(standing, recovery), turn: turn)
 }
 
 fn arch_amount(jump: Flight) -> F32 {

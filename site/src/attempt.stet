@@ -31,8 +31,12 @@ pub type Attempt = open(Wave) | launched | too_weak(Fault)
 
 pub fn Attempt.new() -> Attempt { :open(Wave {}) }
 
+pub fn Attempt.fans(self) -> Int {
+  if self is :open(wave) { wave.fans() } else { 0 }
+}
+
 // Whether a wave that's large enough to answer has yet to launch her, or to die away.
-pub fn Attempt.is_in_earnest(self) -> Bool { self is :open(wave) and wave.fans() >= least_answered }
+pub fn Attempt.is_in_earnest(self) -> Bool { @fans() >= least_answered }
 
 pub fn Attempt.begin_stroke(edit self) {
   if self is not :open(_) { self = Attempt() }

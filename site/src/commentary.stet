@@ -3,6 +3,7 @@ import ./contest { Contest }
 import ./flight { Flight, Verdict }
 import ./review { Fault }
 import ./rounds { Round }
+import ./stadium { Stadium }
 
 pub type Mood = calm | good | bad
 pub data Remark { headline: Text, detail: Text, mood: Mood = :calm }
@@ -13,9 +14,10 @@ pub fn in_meters(millimeters: Int) -> Text { "{millimeters / 1000}.{millimeters 
 pub fn remark_on(contest: Contest) -> Remark {
   // The page calls for a press just while the player's own would take her over.
   claim (result.headline == "Arch now!")
-    == (not contest.is_coached()
+    == (not contest.is_watching()
       and contest.stadium.flight?.is_time_to_arch(contest.stadium.round.bar) == true)
 
+  if contest.is_rivals_turn() { return on_rival(contest.stadium) }
   remark = play_by_play(contest)
   if not contest.is_coached() { return remark }
   detail = "The coach is conducting. Press anywhere to take the baton."
@@ -24,6 +26,16 @@ pub fn remark_on(contest: Contest) -> Remark {
   }
 
   Remark { ..remark, detail }
+}
+
+fn on_rival(stadium: Stadium) -> Remark {
+  (name, bar) = (stadium.round.rival, in_meters(stadium.round.bar))
+  skip = "Press anywhere to take your turn."
+  if stadium.flight is some(jump) and stadium.outcome() is some((:cleared, _)) {
+    return Remark { headline: "{name} is over", detail: "{in_meters(jump.top_height())}. {skip}" }
+  }
+
+  Remark { headline: "{name} jumps first", detail: "The bar is at {bar}. {skip}" }
 }
 
 fn play_by_play(contest: Contest) -> Remark {

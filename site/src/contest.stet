@@ -22,7 +22,8 @@ const patience = 30 * gravity.ticks_per_second
 pub type Game = practice | final(practice_round: Round)
 
 // The coach either shows one round and hands it back, or tours them all while the player's waits.
-pub type Conductor = player | coach_showing | coach_touring(players_round: Round)
+// In the final, a rival has a stadium of their own.
+pub type Conductor = player | coach_showing | coach_touring(players_round: Round) | rival
 
 // What the player is making a stroke with. `aim` is where the pointer is being held.
 pub type Grip = lifted | pointer(aim: Place) | keys
@@ -42,9 +43,9 @@ pub type Contest {
   pub readonly grip: Grip = :lifted,
   arrows: Arrows = Arrows {},
 }
-  // Nothing that happens while the coach conducts is scored.
+  // Nothing that happens while the coach conducts or a rival jumps is scored.
   claim every pub method {
-    if old @is_coached() { identical(@scorecard, old @scorecard) }
+    if old @is_watching() { identical(@scorecard, old @scorecard) }
   }
   // A player's jump is scored as its verdict is first seen, or as it ends in any other way, and the
   // card changes at no other time.
@@ -65,7 +66,7 @@ pub type Contest {
   }
   // Short of beginning a fresh stadium, no key or pointer adds a ripple or disturbs a leap.
   claim every pub method except [step, choose, ask_coach] {
-    if not old @is_coached() {
+    if not old @is_watching() {
       @stadium.floor == old @stadium.floor and every id, before in old @stadium.columns {
         before == :seated or @stadium.columns[id] == before
       }
@@ -73,15 +74,16 @@ pub type Contest {
   }
   // Nor does one touch her jump, other than by her press.
   claim every pub method except [step, choose, ask_coach, arch] {
-    if not old @is_coached() { @stadium.flight == old @stadium.flight }
+    if not old @is_watching() { @stadium.flight == old @stadium.flight }
   }
   // A wave is only called too weak while the stadium is at rest.
   claim if @baton.attempt is :too_weak(_) { @stadium.is_at_rest() }
   // A verdict stands until that flight is over, so it's never seen for the first time twice.
   claim every pub method { verdict_stands(old @stadium, @stadium) }
-  // The coach hands over a stadium at rest, and so does a win, whose celebration makes ripples too.
+  // The coach and the rivals hand over a stadium at rest, and so does a win, whose celebration
+  // makes ripples too.
   claim every pub method {
-    if old @is_coached() { @is_coached() or @stadium.is_at_rest() }
+    if old @is_watching() { @is_watching() or @stadium.is_at_rest() }
   }
   claim every pub method {
     if old @winning_jump() is not none { @winning_jump() is not none or @stadium.is_at_rest() }
@@ -95,7 +97,9 @@ spec fn undecided_jump(contest: Contest) -> Flight? {
 
 pub fn Contest.new() -> Contest { Contest {} }
 
-pub fn Contest.is_coached(self) -> Bool { @conductor != :player }
+pub fn Contest.is_coached(self) -> Bool { @conductor is :coach_showing | :coach_touring(_) }
+pub fn Contest.is_rivals_turn(self) -> Bool { @conductor == :rival }
+pub fn Contest.is_watching(self) -> Bool { @conductor != :player }
 pub fn Contest.is_in_final(self) -> Bool { @game != :practice }
 
 // Goes to a round of Practice.
@@ -112,12 +116,12 @@ pub fn Contest.start_over(edit self) {
   if @is_in_final() { @go_to_final() } else { @choose(@stadium.round) }
 }
 
-// The player gets a quiet stadium, and so can't win with a wave that the coach raised.
+// The player gets a quiet stadium, and so can't win with a wave that someone else raised.
 pub fn Contest.take_over(edit self) {
-  claim not @is_coached()
-  claim if old @is_coached() { @stadium.is_at_rest() } else { identical(self, old self) }
+  claim not @is_watching()
+  claim if old @is_watching() { @stadium.is_at_rest() } else { identical(self, old self) }
 
-  if @is_coached() { @go_to_practice() }
+  if @is_rivals_turn() { @go_to_final() } else if @is_coached() { @go_to_practice() }
 }
 
 pub fn Contest.go_to_practice(edit self) {
@@ -167,6 +171,7 @@ pub fn Contest.new_final(edit self) {
 pub fn Contest.go_to_final(edit self) {
   @go_to_practice()
   (@game, @stadium) = (:final(@stadium.round), stadium_for(@final))
+  if @final.call_rival() { @conductor = :rival }
 }
 
 fn stadium_for(final: Final) -> Stadium {
@@ -210,9 +215,9 @@ pub fn Contest.lift(edit self) {
 
 pub fn Contest.arch(edit self) {
   spec before = old @stadium.flight
-  claim @stadium.flight == if old @is_coached() { before } else { before?.pressed() }
+  claim @stadium.flight == if old @is_watching() { before } else { before?.pressed() }
 
-  if not @is_coached() { @stadium.arch() }
+  if not @is_watching() { @stadium.arch() }
 }
 
 // The baton glides after the pointer, so that a jerky hand still raises a smooth sheet.
@@ -225,13 +230,13 @@ fn glide(from: Place, aim: Place) -> Place {
 
 pub fn Contest.begin_on_light(edit self) {
   spec shown = (old @baton).pace_light(old @stadium)
-  claim if not old @is_coached() and old @grip == :lifted and shown is some(cue) {
+  claim if not old @is_watching() and old @grip == :lifted and shown is some(cue) {
     @grip == :keys and @baton.held?.place == cue.place
   } else {
     identical(self, old self)
   }
 
-  if @is_coached() or @grip != :lifted { return }
+  if @is_watching() or @grip != :lifted { return }
   light = @baton.pace_light(@stadium) else return
   @grip = :keys
   @baton.sweep_to(light.place, edit @stadium)
@@ -263,15 +268,15 @@ pub fn Contest.step(edit self) {
   }
 
   // During a player's try, nobody conducts or presses for them, and no fan jumps unasked.
-  claim if not old @is_coached() { coach.conduct never called and Stadium.arch never called }
-  claim if not old @is_coached() and old @grip == :lifted and @winning_jump() is none {
+  claim if not old @is_watching() { coach.conduct never called and Stadium.arch never called }
+  claim if not old @is_watching() and old @grip == :lifted and @winning_jump() is none {
     every id, before in old @stadium.columns {
       before != :seated or @stadium.columns[id] == :seated
     }
   }
 
   // Nor does the coach step in on a player's wave: short of a win, every leap runs its course.
-  claim if not old @is_coached() and old @winning_jump() is none and @winning_jump() is none {
+  claim if not old @is_watching() and old @winning_jump() is none and @winning_jump() is none {
     every id, before in old @stadium.columns {
       before == :seated or @stadium.columns[id] == before.next()
     }
@@ -286,7 +291,12 @@ pub fn Contest.step(edit self) {
     }
   }
 
-  if @is_coached() { coach.conduct(edit @baton, edit @stadium, @round_age) } else { @move_baton() }
+  if @is_watching() {
+    coach.conduct(edit @baton, edit @stadium, @round_age, @is_rivals_turn())
+  } else {
+    @move_baton()
+  }
+
   (was_trying, was_closing) = (@is_trying(), @closing_jump() is not none)
   @round_age += 1
   @stadium.step()
@@ -336,12 +346,12 @@ fn Contest.keep_score(edit self) {
 }
 
 fn Contest.score_jump(edit self) {
-  if @is_in_final() or @is_coached() { return }
+  if @is_in_final() or @is_watching() { return }
   if @stadium.flight is some(jump) { @scorecard.record(@stadium.round, jump) }
 }
 
 fn Contest.watch_for_idling(edit self) {
-  is_idle = not @is_coached() and @grip == :lifted and @stadium.is_at_rest()
+  is_idle = not @is_watching() and @grip == :lifted and @stadium.is_at_rest()
   @idle_ticks = if is_idle and not @is_in_final() { @idle_ticks + 1 } else { 0 }
   if @idle_ticks >= patience { @move_to(@stadium.round, :coach_touring(@stadium.round)) }
 }

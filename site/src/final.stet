@@ -1,8 +1,14 @@
 // The player's latest final, and the best place that she has taken in any.
 import ./marks { Mark, Marks }
 import ./places
+import ./rounds { Round }
 
-pub type Final { pub readonly marks: Marks = Marks(), earlier_best: Int? = none }
+// `last_shown` is the latest bar whose rival has begun to jump for her.
+pub type Final {
+  pub readonly marks: Marks = Marks(),
+  last_shown: Round? = none,
+  earlier_best: Int? = none,
+}
 
 pub fn Final.new() -> Final { Final {} }
 
@@ -14,6 +20,13 @@ pub fn Final.place(self) -> Int? {
 pub fn Final.best_place(self) -> Int? {
   place = @place() else return @earlier_best
   min(place, @earlier_best else place)
+}
+
+// Whether the rival at her bar is to jump now. Each is only called once.
+pub fn Final.call_rival(edit self) -> Bool {
+  is_due = @last_shown != @marks.bar() and not @marks.is_over()
+  @last_shown = @marks.bar()
+  is_due
 }
 
 // The final with one more mark.

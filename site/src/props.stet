@@ -3,6 +3,7 @@ import shading { smoothstep }
 import ./athlete
 import ./crossbar
 import ./lights
+import ./places { Athlete }
 import ./sketch { Sketch }
 import ./springs
 import ./stadium { Stadium }
@@ -28,9 +29,13 @@ pub fn in_front_of_fans(world: World, seconds: F32) -> Sketch {
   (stadium, baton) = (world.contest.stadium, world.contest.baton)
   round = stadium.round
   var sketch = Sketch()
-  uprights.draw_rival(edit sketch, round, rivals_glee(stadium), seconds)
+  who: Athlete = if world.contest.is_rivals_turn() { :rival(round) } else { :her }
+  if who == :her {
+    uprights.draw_rival(edit sketch, round, rivals_glee(stadium), seconds)
+  }
+
   springs.draw(edit sketch, world.deck, round)
-  draw_jump(edit sketch, stadium, world.deck.lift_at(0), seconds)
+  draw_jump(edit sketch, stadium, world.deck.lift_at(0), seconds, who)
   uprights.draw_mat(edit sketch, world.deck.lift_at(0))
   if baton.pace_light(stadium) is some(cue) {
     lights.draw_pace(edit sketch, cue, world.crater(), seconds)
@@ -46,12 +51,12 @@ fn rivals_glee(stadium: Stadium) -> F32 {
 }
 
 // She goes up in front of the bar, and comes down behind it if she's cleared it.
-fn draw_jump(edit sketch: Sketch, stadium: Stadium, ground: F32, seconds: F32) {
+fn draw_jump(edit sketch: Sketch, stadium: Stadium, ground: F32, seconds: F32, who: Athlete) {
   round = stadium.round
   her = if stadium.flight is some(jump) {
-    athlete.jumping(jump, round.bar, ground)
+    athlete.jumping(jump, round.bar, ground, who: who)
   } else {
-    athlete.waiting(ground, seconds)
+    athlete.waiting(ground, seconds, who)
   }
 
   is_behind = stadium.flight is some(jump)

@@ -11,7 +11,7 @@ fn bar_heights(edit contest: Contest) -> List<F32> {
   while contest.stadium.outcome() is none { contest.step() }
   while contest.stadium.flight is not none {
     var sketch = Sketch()
-    draw_jump(edit sketch, contest.stadium, 0, 0)
+    draw_jump(edit sketch, contest.stadium, 0, 0, :her)
     bar = sketch.strokes.max_by(stroke => (stroke.to - stroke.from).length().to_int_clamped())
       else panic("nothing is drawn")
     heights.push((bar.from.y + bar.to.y) / 2)

@@ -1,9 +1,10 @@
 // Draws the high jump's apparatus, and the rival who watches from beside the bar.
 import math { pi }
-import shading { Rgb, direction, rgb, sin, smoothstep, vec2, white }
+import shading { direction, rgb, sin, smoothstep, vec2, white }
+import ./athlete
 import ./crater { meters }
 import ./crossbar
-import ./figure { Figure, Pose }
+import ./figure { Pose }
 import ./gravity { Age }
 import ./moon
 import ./rounds { Round }
@@ -54,15 +55,6 @@ pub fn draw_mat(edit sketch: Sketch, ground: F32) {
   }
 }
 
-table rival_suit(round: Round) -> Rgb {
-  :tranquility => rgb(1.3, 0.8, 0.1)
-  :copernicus  => rgb(0.2, 0.9, 1.3)
-  :tycho       => rgb(0.7, 0.25, 1.4)
-  :kepler      => rgb(0.35, 1.2, 0.05)
-  :aristarchus => rgb(1.4, 0.35, 0.05)
-  :shackleton  => rgb(0.1, 1.2, 0.3)
-}
-
 // `glee` runs from -1, for a rival who's been beaten, to 1, for one who's seen a miss.
 pub fn draw_rival(edit sketch: Sketch, round: Round, glee: F32, seconds: F32) {
   feet = vec2(-mast_x - 1.7, meters(round.bar))
@@ -72,10 +64,5 @@ pub fn draw_rival(edit sketch: Sketch, round: Round, glee: F32, seconds: F32) {
   pose = watching.mix(if glee > 0 { gloating } else { slumped }, glee.abs())
   sketch.tube(feet + vec2(-1.3, -0.1), feet + vec2(1.5, -0.1), 0.1, steel * 2)
   sketch.line(feet + vec2(-1, -0.1), feet + vec2(1.45, -2), 0.04, steel)
-  Figure {
-    hips: feet + vec2(0, figure.leg_length),
-    pose,
-    suit: rival_suit(round) * 0.7,
-    trim: steel * 2,
-  }.draw(edit sketch)
+  athlete.posed(:rival(round), feet + vec2(0, figure.leg_length), pose).draw(edit sketch)
 }

@@ -77,22 +77,22 @@ fn World.place_under(self, across: F32) -> Place {
 // A press arches her back if she's on her way to the bar, and otherwise begins a stroke.
 pub fn World.press(edit self, across: F32) {
   spec before = old @contest
-  claim not @contest.is_coached() and identical(@contest.scorecard, before.scorecard)
+  claim not @contest.is_watching() and identical(@contest.scorecard, before.scorecard)
 
-  // A press that takes the baton inherits neither the coach's ripples nor her jump.
-  claim if before.is_coached() {
+  // A press that takes the baton inherits neither the ripples nor the jump of the coach or a rival.
+  claim if before.is_watching() {
     @contest.stadium.floor.is_still() and @contest.stadium.flight is none
   }
 
   // Any other is her one press, wherever it lands.
-  claim if not before.is_coached() {
+  claim if not before.is_watching() {
     @contest.stadium.flight == before.stadium.flight?.pressed()
       and @contest.stadium.round == before.stadium.round
       and @contest.stadium.floor == before.stadium.floor
   }
 
   // Unless she still has her press to use on a jump that's undecided, the fans under it leap.
-  spec is_hers = not before.is_coached()
+  spec is_hers = not before.is_watching()
     and before.stadium.flight is some(jump)
     and jump.arched_at is none
     and before.stadium.outcome() is none
@@ -109,9 +109,9 @@ pub fn World.press(edit self, across: F32) {
   if not is_soaring { @contest.begin_stroke(@place_under(across)) }
 }
 
-// The Down key takes the baton from the coach, as a press does.
+// The Down key takes the baton from the coach or a rival, as a press does.
 pub fn World.press_on_light(edit self) {
-  claim if (old @contest).is_coached() {
+  claim if (old @contest).is_watching() {
     @contest.grip == :keys and @contest.stadium.floor.is_still() and @contest.stadium.flight is none
   }
 
@@ -122,7 +122,7 @@ pub fn World.press_on_light(edit self) {
 pub fn World.drag(edit self, across: F32) {
   // Moving the pointer never spends her press, or takes the baton from the coach.
   claim @contest.stadium == old @contest.stadium
-  claim @contest.is_coached() == (old @contest).is_coached()
+  claim @contest.is_watching() == (old @contest).is_watching()
 
   @contest.drag(@place_under(across))
 }
