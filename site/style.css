@@ -16,7 +16,7 @@ main { height: 100%; display: flex; flex-direction: column; }
 header, #clearing, footer, .altimeter { position: relative; pointer-events: none; text-shadow: 0 1px 3px black, 0 0 14px black; }
 header button { pointer-events: auto; }
 
-header { padding: 1rem min(1.25rem, 4vw) 0; display: flex; flex-wrap: wrap; gap: 0.6rem 2rem; justify-content: space-between; align-items: start; }
+header { padding: 1rem min(1.25rem, 4vw) 0; display: flex; flex-wrap: wrap; gap: 0.6rem 1.2rem; justify-content: space-between; align-items: start; }
 h1, h2 { margin: 0; color: white; font-weight: 900; font-style: italic; line-height: 1.15; }
 h1 { font-size: 1.5rem; text-transform: uppercase; letter-spacing: 0.03em; }
 hgroup { margin: -0.3rem -0.6rem; padding: 0.3rem 0.6rem; border-radius: 0.7rem; background: var(--plate); }
@@ -24,11 +24,12 @@ hgroup p { margin: 0; color: var(--haze); }
 hgroup .score { display: flex; gap: 0.3em; align-items: center; color: var(--gold); }
 
 /* On a narrow screen the buttons squeeze together, and stay on one row. */
-nav { display: flex; flex-wrap: nowrap; gap: min(0.3rem, 1vw); min-width: 0; }
+nav { display: flex; flex: 1 1 22rem; flex-wrap: nowrap; gap: min(0.3rem, 0.7vw); min-width: 0; max-width: max-content; }
 nav button { flex: 0 1 auto; width: 2.1rem; min-width: 0; height: 2.1rem; min-height: 0; padding: 0; border: 1px solid #ffffff30; border-radius: 2rem; background: var(--plate); color: var(--haze); text-shadow: none; }
-nav button:hover { border-color: white; }
+nav button:enabled:hover { border-color: white; }
+nav button:disabled { opacity: 1; border-color: #ffffff14; color: #6d7190; }
 .round[aria-pressed="true"] { border: 2px solid white; color: white; }
-nav .wordy { flex: none; width: auto; padding: 0 min(0.8rem, 2.5vw); }
+nav .wordy { flex: none; width: auto; padding: 0 min(0.8rem, 1.8vw); font-size: min(1em, 3.8vw); }
 .round.won { background: var(--gold); color: #241800; }
 
 .marker { position: absolute; top: 0.75rem; translate: -50%; transition: translate 0.3s; display: grid; margin: 0; padding: 0.25em 0.7em; border-radius: 0.6rem; background: var(--plate); color: var(--haze); font-size: 0.8rem; line-height: 1.25; text-align: center; white-space: nowrap; }

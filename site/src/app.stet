@@ -3,7 +3,7 @@ import browser
 import icons { Icon }
 import widgets/shortcuts
 import widgets/tooltips
-import ./commentary { in_meters }
+import ./commentary { in_meters, ordinal }
 import ./game
 import ./rounds { Round }
 import ./sound
@@ -27,7 +27,7 @@ fn run(action: Action, is_repeat: Bool) {
     :right => game.hold(:right, true)
     :lift => game.lift_keys()
     :arch => game.arch()
-    :start_over => game.choose(game.round)
+    :start_over => game.start_over()
   }
 }
 
@@ -79,14 +79,33 @@ view Scoreboard() {
   <hgroup>
     <h1>"Everybody Jump"</h1>
     <p>"{game.round.title} · bar at {in_meters(game.round.bar)}"</p>
-    card = game.scorecard
-    if card.best > 0 {
-      <p class="score">
-        if card.has_all_six() { "All six cleared · " }
-        "Best {in_meters(card.best)} · {card.misses.with_noun("miss", "misses")}"
-      </p>
+    if game.is_in_final { <Tries/> } else { <PracticeScore/> }
+    if game.final.best_place() is some(place) {
+      <p class="score best-place"><Icon name={icons.trophy}/>"Best place: {ordinal(place)}"</p>
     }
   </hgroup>
+}
+
+view PracticeScore() {
+  card = game.scorecard
+
+  if card.best == 0 { return }
+
+  <p class="score">
+    if card.has_all_six() { "All six cleared · " }
+    "Best {in_meters(card.best)} · {card.misses.with_noun("miss", "misses")}"
+  </p>
+}
+
+view Tries() {
+  marks = game.final.marks
+  here = marks.at(game.round)
+
+  <p class="score tries">
+    "Final · "
+    if not here.is_empty() { "{here} · " }
+    "{marks.tries_left().with_noun("try", "tries")} left"
+  </p>
 }
 
 view BarMarker() {
@@ -110,23 +129,33 @@ view Commentary() {
 // The focus goes back to the stadium after a click, or Space would press the same button again.
 view Controls() {
   <nav aria-label="Controls" on.click={Window.focus("stadium")}>
-    for round in Round.all {
-      <button
-        class="round"
-        class.won={game.scorecard.cleared.has(round)}
-        aria-label={round.title}
-        aria-pressed={round == game.round}
-        data-tip="{round.title}: {in_meters(round.bar)}, against {round.rival}"
-        on.click={game.choose(round)}
-      >
-        "{Int(round) + 1}"
-      </button>
-    }
-    <button class="wordy" on.click={game.ask_coach()}>"Show me"</button>
+    if game.is_in_final { <FinalButtons/> } else { <PracticeButtons/> }
     <button aria-label="Sound" aria-pressed={sound.is_on} on.click={sound.toggle()}>
       <Icon name={if sound.is_on { icons.volume_2 } else { icons.volume_x }}/>
     </button>
   </nav>
+}
+
+view PracticeButtons() {
+  for round in Round.all {
+    <button
+      class="round"
+      class.won={game.scorecard.cleared.has(round)}
+      aria-label={round.title}
+      aria-pressed={round == game.round}
+      data-tip="{round.title}: {in_meters(round.bar)}, against {round.rival}"
+      on.click={game.choose(round)}
+    >
+      "{Int(round) + 1}"
+    </button>
+  }
+  <button class="wordy" on.click={game.ask_coach()}>"Show me"</button>
+  <button class="wordy" on.click={game.go_to_final()}>"Final"</button>
+}
+
+view FinalButtons() {
+  <button class="wordy" disabled={not game.can_pass} on.click={game.pass()}>"Pass"</button>
+  <button class="wordy" on.click={game.go_to_practice()}>"Practice"</button>
 }
 
 // The top of the gauge is this many millimeters up.

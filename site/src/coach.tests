@@ -2,7 +2,6 @@
 import shading { Vec2 }
 import ./athlete
 import ./commentary { remark_on }
-import ./contest { Contest }
 import ./figure { Pose }
 import ./places { Athlete }
 import ./player { card_of, earn, in_final, run }

@@ -1,6 +1,8 @@
 // What the page says about the contest.
 import ./contest { Contest }
+import ./final { Final }
 import ./flight { Flight, Verdict }
+import ./places
 import ./review { Fault }
 import ./rounds { Round }
 import ./stadium { Stadium }
@@ -10,6 +12,32 @@ pub data Remark { headline: Text, detail: Text, mood: Mood = :calm }
 
 // This rounds down, so that a jump which falls short never reads the same as its bar.
 pub fn in_meters(millimeters: Int) -> Text { "{millimeters / 1000}.{millimeters / 100 % 10} m" }
+
+pub table ordinal(place: Int) -> Text {
+  1    => "1st"
+  2    => "2nd"
+  3    => "3rd"
+  else => "{place}th"
+}
+
+// How her final ended, if it has.
+pub fn result_of(final: Final) -> Remark? {
+  (place, height) = (try final.place(), places.height(final.marks))
+  level = places.placings(final.marks).filter(it => it.place == place and it.athlete != :her)
+  shared = if level.first() is some(rival) {
+    ", shared with {rival.athlete.short_name()}"
+  } else {
+    ""
+  }
+
+  feat = if height > 0 { "She cleared {in_meters(height)}." } else { "No height." }
+  detail = "{ordinal(place)} place{shared}. {feat}"
+  match places.medal_for(place) {
+    none => Remark { headline: "The final is over", detail }
+    some(:gold) => Remark { headline: "Gold! Champion of the Moon!", detail, mood: :good }
+    some(medal) => Remark { headline: "{medal.title} medal", detail, mood: :good }
+  }
+}
 
 pub fn remark_on(contest: Contest) -> Remark {
   // The page calls for a press just while the player's own would take her over.
@@ -58,6 +86,7 @@ fn before_take_off(contest: Contest) -> Remark {
     return Remark { headline: "Not enough to lift her", detail: advice(fault) }
   }
 
+  if contest.is_in_final() and result_of(contest.final) is some(ending) { return ending }
   stadium = contest.stadium
   if stadium.is_at_rest() or contest.baton.count >= rounds.infield {
     (headline, detail) = briefing(stadium.round)
@@ -83,6 +112,13 @@ fn on_the_way(jump: Flight, bar: Int) -> Remark {
 }
 
 fn on_clearance(contest: Contest, jump: Flight) -> Remark {
+  // In the final, the rival has cleared this bar too.
+  if contest.is_in_final() {
+    detail =
+      "{in_meters(jump.top_height())} clears the bar at {in_meters(contest.stadium.round.bar)}."
+    return Remark { headline: "She's over!", detail, mood: :good }
+  }
+
   Remark {
     headline: if contest.scorecard.has_all_six() and not contest.is_coached() {
       "All six cleared"

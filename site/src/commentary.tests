@@ -1,3 +1,4 @@
+import ./marks { Marks }
 import ./player { arch_at_top, conduct, land, launch, playing, run, settle, stroke }
 
 expect (in_meters(74_999), in_meters(108_000)) == ("74.9 m", "108.0 m")
@@ -158,4 +159,19 @@ test "Practice's sixth bar is called all six cleared, and no medal is spoken of"
       == if round == :shackleton { "All six cleared" } else { "She's over!" }
     land(edit contest)
   }
+}
+
+fn ending_of(signs: Str) -> Text? {
+  var final = Final()
+  for entry in Marks.read(signs).entries { final = final.after(entry.mark) }
+  result_of(final).map(remark => "{remark.headline} | {remark.detail}")
+}
+
+test ending_of {
+  "O O O XO O XO"  => "Gold! Champion of the Moon! | 1st place, shared with Vega. She cleared 108.0 m."
+  "XO O O XO O XO" => "Silver medal | 2nd place. She cleared 108.0 m."
+  "XO O O O XXX"   => "Bronze medal | 3rd place, shared with Mara. She cleared 100.0 m."
+  "O O O XO XXX"   => "The final is over | 4th place. She cleared 100.0 m."
+  "X– X– X"        => "The final is over | 7th place. No height."
+  "O O O O O XX"   => none
 }

@@ -1,6 +1,5 @@
 // Tests of the final, played without a page.
 import ./commentary { remark_on }
-import ./contest { Contest }
 import ./player {
   arch_at_top, card_of, conduct, earn, in_final, land, playing, run, settle, stroke,
 }

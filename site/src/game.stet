@@ -28,6 +28,9 @@ var conducting_pointer = 0
 
 pub live round = @world.contest.stadium.round
 pub live scorecard = @world.contest.scorecard
+pub live final = @world.contest.final
+pub live is_in_final = @world.contest.is_in_final()
+pub live can_pass = @world.contest.can_pass()
 pub live height = @world.contest.stadium.flight?.height() else 0
 pub live marker = @world.marker()
 pub live remark = commentary.remark_on(@world.contest)
@@ -56,6 +59,10 @@ pub fn lift_keys() { @world.contest.lift_keys() }
 pub fn arch() { @world.contest.arch() }
 pub fn choose(chosen: Round) { @world.contest.choose(chosen) }
 pub fn ask_coach() { @world.contest.ask_coach() }
+pub fn start_over() { @world.contest.start_over() }
+pub fn go_to_final() { @world.contest.go_to_final() }
+pub fn go_to_practice() { @world.contest.go_to_practice() }
+pub fn pass() { @world.contest.pass() }
 
 task watch_focus {
   loop {

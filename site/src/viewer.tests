@@ -21,6 +21,16 @@ pub fn open_stadium() -> BrowserTab {
   tab
 }
 
+// Begins a final, and cuts the first rival short.
+pub fn open_final() -> BrowserTab {
+  tab = open_page()
+  tab.click("Final")
+  tab.press("r")
+  make_room_for_keys(tab)
+  wait(500ms)
+  tab
+}
+
 // The first key brings up a row that names them all. This makes room for it below the picture.
 pub fn make_room_for_keys(tab: BrowserTab) { tab.resize(660, 438) }
 

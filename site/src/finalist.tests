@@ -1,0 +1,59 @@
+// Tests of the final, in the page.
+import test_tabs { BrowserTab, becomes_true, css, wait }
+import ./viewer { conduct, open_final, open_page, sweep }
+
+with test_tabs
+
+fn tries(tab: BrowserTab) -> Text { tab.texts(css(".tries")).join("") }
+
+test "Final brings its own buttons, and Pip jumps first, out of Space's reach" {
+  set_time_limit(5m)
+  tab = open_page()
+  tab.click("Final")
+  expect tab.texts(css("nav .wordy, .round")) == ["Pass", "Practice"]
+  var top = 0.0
+  for _ in 0..170 {
+    tab.press("space")
+    wait(100ms)
+    expect tab.texts(css(".remark h2"))[0].starts_with("Pip Okafor of Ceres")
+    top = max(top, tab.texts(css(".her-mark"))[0].cut(' ').0.to_float() else panic("no height"))
+  }
+
+  expect 75.0 <= top < 78.0 and tab.is_visible("Pip Okafor of Ceres is over")
+  wait(6s)
+  expect tab.is_visible("Drag from the rim to the middle") and tries(tab) == "Final · 3 tries left"
+}
+
+test "a weak wave and a sweep that's started over are two misses, and a clearance wipes them" {
+  set_time_limit(5m)
+  tab = open_final()
+  sweep(tab, -12.0, -9.0, 3)
+  expect tab.is_disabled("Pass")
+  wait(7.5s)
+  expect tab.texts(css(".remark > *"))
+    == ["Not enough to lift her", "Too many fans never left their seats."]
+  expect tries(tab) == "Final · X · 2 tries left" and not tab.is_disabled("Pass")
+  conduct(tab)
+  tab.press("r")
+  expect tries(tab) == "Final · XX · 1 try left"
+  tab.click("Practice")
+  expect tab.texts(css("hgroup p")) == ["Tranquility · bar at 75.0 m"]
+  tab.click("Final")
+  wait(500ms)
+  conduct(tab)
+  expect becomes_true(12s, () => tab.is_visible("Arch now!"))
+  tab.press("space")
+  wait(5s)
+  expect tab.is_visible("122.5 m clears the bar at 75.0 m.")
+  expect tries(tab) == "Final · XXO · 3 tries left"
+  wait(6s)
+  expect tab.is_visible("Ines Valk of Europa jumps first")
+}
+
+test "five passes lead to the last bar, where there's no passing" {
+  set_time_limit(5m)
+  tab = open_final()
+  for _ in 0..5 { tab.click("Pass") }
+  expect tab.texts(css("hgroup p")) == ["Shackleton · bar at 108.0 m", "Final · 3 tries left"]
+  expect tab.is_disabled("Pass")
+}
