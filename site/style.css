@@ -21,7 +21,7 @@ h1, h2 { margin: 0; color: white; font-weight: 900; font-style: italic; line-hei
 h1 { font-size: 1.5rem; text-transform: uppercase; letter-spacing: 0.03em; }
 hgroup { margin: -0.3rem -0.6rem; padding: 0.3rem 0.6rem; border-radius: 0.7rem; background: var(--plate); }
 hgroup p { margin: 0; color: var(--haze); }
-hgroup .score { display: flex; gap: 0.3em; align-items: center; color: var(--gold); }
+p.score { display: flex; gap: 0.3em; align-items: center; color: var(--gold); }
 
 /* On a narrow screen the buttons squeeze together, and stay on one row. */
 nav { display: flex; flex: 1 1 22rem; flex-wrap: nowrap; gap: min(0.3rem, 0.7vw); min-width: 0; max-width: max-content; }
@@ -69,3 +69,35 @@ kbd.shortcut kbd { border-color: #ffffff60; color: white; font: 700 0.85rem/1.2 
 .bar-mark { left: -16px; width: 30px; height: 4px; border-radius: 2px; background: repeating-linear-gradient(90deg, #ff4a5a 0 6px, white 6px 12px); }
 .her-mark { left: 0.7rem; padding: 0 0.4rem; border-radius: 0.5rem; background: var(--plate); white-space: nowrap; color: white; font-size: 1.15rem; font-weight: 700; font-variant-numeric: tabular-nums; }
 .her-mark::before { content: ""; position: absolute; inset: 0 auto 0 calc(-0.7rem - 6px); margin: auto; width: 10px; height: 10px; border-radius: 50%; background: var(--gold); }
+
+/* The card takes the place of all other text. In a short window, the podium stands beside the marks. */
+main:has(.final-card) :is(header, #clearing, footer, .altimeter) { visibility: hidden; }
+dialog.final-card { width: min(30rem, 100vw - 1rem); max-width: none; max-height: calc(100dvh - 1rem); margin: auto; padding: 0.9rem min(1rem, 2.5vw); border: 1px solid #ffffff30; border-radius: 1.1rem; background: var(--plate); color: var(--haze); }
+dialog.final-card[open] { display: grid; gap: 0.7rem 1rem; grid-template-columns: minmax(0, 1fr); }
+dialog.final-card > * { margin: 0; }
+dialog.final-card::backdrop { background: none; backdrop-filter: none; }
+.final-card .heading { text-align: center; }
+.final-card h2 { font-size: 1.35rem; }
+.final-card .heading p { margin: 0.2em 0 0; justify-content: center; }
+.final-card .choices { display: flex; gap: 0.5rem; justify-content: center; }
+.final-card .choices button { border-radius: 2rem; }
+
+.final-card .lines { --row-background: transparent; padding: 0; border: 0; background: none; }
+.lines table { width: 100%; min-width: 0; font-size: min(0.9rem, 3.2vw); }
+.lines th, .lines td { height: 1.65rem; padding: 0 0.25em; background: none; font-size: inherit; text-align: center; white-space: nowrap; }
+.lines .marks { width: 10.5%; color: white; }
+.lines tr:has(.hers) td { background: #ffc94d26; color: var(--gold); font-weight: 700; }
+
+.podium { display: flex; gap: 2px; justify-content: center; align-items: end; padding: 0; list-style: none; }
+.podium li { flex: 0 1 4.4rem; margin: 0; }
+.podium svg { display: block; width: 100%; height: 5rem; overflow: visible; stroke-linecap: round; }
+.podium circle { fill: var(--metal); stroke: #241800; stroke-width: 0.05; }
+.podium p { display: grid; place-content: center; height: var(--step); margin: 0; border-radius: 0.4rem 0.4rem 0 0; background: var(--metal); color: #1a1408; font-size: 0.8rem; line-height: 1.15; text-align: center; }
+.podium .gold { --metal: var(--gold); --step: 3.8rem; }
+.podium .silver { --metal: #d5dae8; --step: 3rem; order: -1; }
+.podium .bronze { --metal: #dd9560; --step: 2.2rem; }
+
+@media (height < 34rem) and (width >= 34rem) {
+  dialog.final-card:has(.podium) { width: min(44rem, 100vw - 1rem); grid-template-columns: minmax(0, 2fr) minmax(0, 3.5fr); align-items: center; }
+  .final-card:has(.podium) .lines { grid-area: 1 / 2 / 4; }
+}

@@ -3,7 +3,8 @@ import browser
 import icons { Icon }
 import widgets/shortcuts
 import widgets/tooltips
-import ./commentary { in_meters, ordinal }
+import ./card { BestPlace, Card }
+import ./commentary { in_meters }
 import ./game
 import ./rounds { Round }
 import ./sound
@@ -71,6 +72,9 @@ view Page() {
         <shortcuts.Sheet commands={commands} aria-label="Keys"/>
       </footer>
     }
+    if game.shows_card {
+      <Card final={game.final} on.close={game.close_card()} on.new_final={game.new_final()}/>
+    }
     <tooltips.Tooltips/>
   </main>
 }
@@ -80,31 +84,28 @@ view Scoreboard() {
     <h1>"Everybody Jump"</h1>
     <p>"{game.round.title} · bar at {in_meters(game.round.bar)}"</p>
     if game.is_in_final { <Tries/> } else { <PracticeScore/> }
-    if game.final.best_place() is some(place) {
-      <p class="score best-place"><Icon name={icons.trophy}/>"Best place: {ordinal(place)}"</p>
-    }
+    <BestPlace final={game.final}/>
   </hgroup>
 }
 
 view PracticeScore() {
-  card = game.scorecard
+  score = game.scorecard
 
-  if card.best == 0 { return }
+  if score.best == 0 { return }
 
   <p class="score">
-    if card.has_all_six() { "All six cleared · " }
-    "Best {in_meters(card.best)} · {card.misses.with_noun("miss", "misses")}"
+    if score.has_all_six() { "All six cleared · " }
+    "Best {in_meters(score.best)} · {score.misses.with_noun("miss", "misses")}"
   </p>
 }
 
 view Tries() {
-  marks = game.final.marks
-  here = marks.at(game.round)
+  here = game.final.marks.at(game.round)
 
   <p class="score tries">
     "Final · "
     if not here.is_empty() { "{here} · " }
-    "{marks.tries_left().with_noun("try", "tries")} left"
+    {commentary.tries_left(game.final)}
   </p>
 }
 
@@ -155,6 +156,9 @@ view PracticeButtons() {
 
 view FinalButtons() {
   <button class="wordy" disabled={not game.can_pass} on.click={game.pass()}>"Pass"</button>
+  <button class="wordy" disabled={not game.is_between_tries} on.click={game.open_card()}>
+    "Card"
+  </button>
   <button class="wordy" on.click={game.go_to_practice()}>"Practice"</button>
 }
 

@@ -27,7 +27,7 @@ const standing = Pose { shoulder: 0.1, elbow: 0.4, stride: 0.14 }
 const crouching = Pose { arch: -0.8, hip: 1.2, knee: 2, shoulder: -0.7, elbow: 0.3, stride: 0.08 }
 const soaring = Pose { arch: 0.15, hip: 0.15, knee: 0.35, shoulder: 2.4, elbow: 0.3, stride: 0.14 }
 const arched = Pose { arch: 0.7, hip: -0.25, knee: 0.7, shoulder: 1.9, elbow: 0.5, stride: 0.16 }
-const cheering = Pose { arch: 0.1, shoulder: 3.2, stride: -0.5 }
+pub const cheering = Pose { arch: 0.1, shoulder: 3.2, stride: -0.5 }
 
 // Someone in their own suit.
 pub fn posed(who: Athlete, hips: Vec2, pose: Pose, turn: F32 = 0) -> Figure {

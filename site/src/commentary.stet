@@ -20,6 +20,10 @@ pub table ordinal(place: Int) -> Text {
   else => "{place}th"
 }
 
+pub fn tries_left(final: Final) -> Text {
+  "{final.marks.tries_left().with_noun("try", "tries")} left"
+}
+
 // How her final ended, if it has.
 pub fn result_of(final: Final) -> Remark? {
   (place, height) = (try final.place(), places.height(final.marks))

@@ -10,7 +10,7 @@ test "Final brings its own buttons, and Pip jumps first, out of Space's reach" {
   set_time_limit(5m)
   tab = open_page()
   tab.click("Final")
-  expect tab.texts(css("nav .wordy, .round")) == ["Pass", "Practice"]
+  expect tab.texts(css("nav .wordy, .round")) == ["Pass", "Card", "Practice"]
   var top = 0.0
   for _ in 0..170 {
     tab.press("space")
@@ -28,7 +28,7 @@ test "a weak wave and a sweep that's started over are two misses, and a clearanc
   set_time_limit(5m)
   tab = open_final()
   sweep(tab, -12.0, -9.0, 3)
-  expect tab.is_disabled("Pass")
+  expect tab.is_disabled("Pass") and tab.is_disabled("Card")
   wait(7.5s)
   expect tab.texts(css(".remark > *"))
     == ["Not enough to lift her", "Too many fans never left their seats."]

@@ -22,6 +22,7 @@ const longest_gap_ms = 6.25 * tick_ms
 var world = World()
 var screen: HTMLCanvasElement? = none
 pub var has_gpu: Bool? = none
+pub var shows_card = false
 
 // Of several fingers, only the latest conducts. Otherwise the baton would sweep between them.
 var conducting_pointer = 0
@@ -30,7 +31,9 @@ pub live round = @world.contest.stadium.round
 pub live scorecard = @world.contest.scorecard
 pub live final = @world.contest.final
 pub live is_in_final = @world.contest.is_in_final()
+pub live is_between_tries = @world.contest.is_between_tries()
 pub live can_pass = @world.contest.can_pass()
+live has_ended = @is_between_tries and @final.marks.is_over()
 pub live height = @world.contest.stadium.flight?.height() else 0
 pub live marker = @world.marker()
 pub live remark = commentary.remark_on(@world.contest)
@@ -64,6 +67,28 @@ pub fn go_to_final() { @world.contest.go_to_final() }
 pub fn go_to_practice() { @world.contest.go_to_practice() }
 pub fn pass() { @world.contest.pass() }
 
+// The card takes the keys, so one that's let go there may not be reported.
+pub fn open_card() {
+  @world.contest.lift()
+  @world.contest.lose_focus()
+  @shows_card = @world.contest.is_between_tries()
+}
+
+pub fn close_card() { @shows_card = false }
+
+pub fn new_final() {
+  @world.contest.new_final()
+  close_card()
+}
+
+task present_card {
+  run while @has_ended
+
+  // If her last wave died away, its advice has only just appeared.
+  if @world.contest.baton.attempt is :too_weak(_) { await sleep(4s) }
+  open_card()
+}
+
 task watch_focus {
   loop {
     await Window.wait_for(["blur"])
@@ -85,6 +110,8 @@ task find_gpu {
 }
 
 fn tick() {
+  // A rival's jump waits for the card that would hide it.
+  if @shows_card and not @has_ended { return }
   @world.step()
   if sound.is_on {
     for note in music.notes_for(@world.contest.stadium) { sound.play(note) }

@@ -1,6 +1,6 @@
 // Tests of the page, played by keys.
 import test_tabs { BrowserTab, becomes_true, css, wait }
-import ./viewer { color, is_white, look, make_room_for_keys, open_page, open_stadium, patch }
+import ./viewer { color, follow_light, is_white, look, make_room_for_keys, open_page, open_stadium, patch }
 
 with test_tabs
 
@@ -17,18 +17,6 @@ fn is_baton_at(tab: BrowserTab, place: Int) -> Bool {
   outward = F64(place.abs() - 30) / 199.0
   floor = 13.0 * outward * (0.15 + 0.85 * outward)
   is_white(color(tab, F64(place) / 5.0, floor - 1.5))
-}
-
-fn follow_light(tab: BrowserTab, beats: Int) {
-  tab.press("down")
-  for _ in 0..beats {
-    tab.key_down("right")
-    wait(200ms)
-    tab.key_up("right")
-    wait(200ms)
-  }
-
-  tab.press("up")
 }
 
 test "keys alone clear the last bar, and no arrow spends her press" {

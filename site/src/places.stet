@@ -5,9 +5,11 @@ import ./rounds { Round }
 // A rival goes by the round that's theirs.
 pub type Athlete = her | rival(Round)
 
+pub const her_name = "You"
+
 pub fn Athlete.short_name(self) -> Str {
   match self {
-    :her => "You"
+    :her => her_name
     :rival(round) => round.rival.cut(' ').0
   }
 }

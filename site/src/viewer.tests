@@ -110,3 +110,28 @@ pub fn touch(tab: BrowserTab, finger: Int, x: F64) {
 pub fn slide(tab: BrowserTab, finger: Int, x: F64) {
   tab.finger_move(css("canvas"), 330.0 + x * 6.0, 230.0, finger: finger)
 }
+
+// Keeps time by keys, for so many beats of two fifths of a second.
+pub fn follow_light(tab: BrowserTab, beats: Int) {
+  tab.press("down")
+  for _ in 0..beats {
+    tab.key_down("right")
+    wait(200ms)
+    tab.key_up("right")
+    wait(200ms)
+  }
+
+  tab.press("up")
+}
+
+// Begins a try by keys, and leaves it at once.
+pub fn miss(tab: BrowserTab) {
+  tab.press("r")
+  follow_light(tab, 2)
+  tab.press("r")
+}
+
+// The rows of the open card, with one space between cells.
+pub fn card_rows(tab: BrowserTab) -> List<Text> {
+  tab.texts(css(".lines tbody tr")).map(row => row.words().list().join(" "))
+}
