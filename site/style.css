@@ -79,6 +79,9 @@ dialog.final-card::backdrop { background: none; backdrop-filter: none; }
 .final-card .heading { text-align: center; }
 .final-card h2 { font-size: 1.35rem; }
 .final-card .heading p { margin: 0.2em 0 0; justify-content: center; }
+dialog.golden { border-color: var(--gold); box-shadow: 0 0 3rem #ffc94d70; }
+.golden h2 { color: var(--gold); }
+.golden .gold svg { filter: drop-shadow(0 0 0.7rem var(--gold)); }
 .final-card .choices { display: flex; gap: 0.5rem; justify-content: center; }
 .final-card .choices button { border-radius: 2rem; }
 

@@ -51,7 +51,12 @@ pub view Card(final: Final, on.close, on.new_final) {
   live columns = columns_for(final.marks.is_over())
   live table = data_table.table(lines_of(final), line => line.name, @columns)
 
-  <dialog.Dialog class="final-card" aria-label="The final's card" on.close={on.close()}>
+  <dialog.Dialog
+    class="final-card"
+    class.golden={final.place() == 1}
+    aria-label="The final's card"
+    on.close={on.close()}
+  >
     <div class="heading">
       if @ending is some(ending) {
         <h2>{ending.headline}</h2>

@@ -82,8 +82,10 @@ test "keys alone begin a final, win it, and begin another" {
   expect becomes_true(5s, () => tab.is_visible("Arch now!"))
   tab.press("space")
   wait(10.5s)
-  expect tab.is_visible("Gold! Champion of the Moon!")
-    and card_rows(tab)[0] == "1 You – – – – – O 108 m"
+  expect tab.texts(css(".remark h2")) == ["Gold! Champion of the Moon!"]
+  expect not tab.is_visible(css(".podium"))
+  wait(4s)
+  expect tab.is_visible(css(".golden .podium")) and card_rows(tab)[0] == "1 You – – – – – O 108 m"
   expect tab.texts(css(".podium p")) == ["You Gold", "Vega Silver", "Wren Bronze"]
 
   // She's in white, and Vega is in green.

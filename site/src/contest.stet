@@ -15,6 +15,9 @@ import ./stadium { Stadium, verdict_stands }
 // The crowd begins a wave of its own this many ticks before a winner lands.
 const celebration_lead = 10
 
+// After a gold medal, it begins another every so many ticks.
+const ovation_gap = 330
+
 // The coach takes over once the stadium has been at rest for this many ticks.
 const patience = 30 * gravity.ticks_per_second
 
@@ -366,11 +369,20 @@ pub fn Contest.closing_jump(self) -> Flight? {
   if @is_in_final() and @stadium.outcome() is not none { @stadium.flight } else { @winning_jump() }
 }
 
+// Whether her final has ended in gold, and she has got up from its last jump.
+pub fn Contest.is_honored(self) -> Bool { @is_between_tries() and @final.place() == 1 }
+
 fn Contest.celebrate(edit self) {
   claim @stadium.flight == old @stadium.flight and @stadium.outcome() == (old @stadium).outcome()
-  claim if old @winning_jump() is none { identical(self, old self) }
+  claim if old @winning_jump() is none and not old @is_honored() { identical(self, old self) }
 
-  jump = @winning_jump() else return
-  spread = 2 * (jump.age - (jump.speed() - celebration_lead))
+  spread = 2 * if @winning_jump() is some(jump) {
+    jump.age - (jump.speed() - celebration_lead)
+  } else if @is_honored() {
+    @round_age % ovation_gap
+  } else {
+    return
+  }
+
   if 0 <= spread <= floor.reach { @stadium.cue(Cue { place: spread }) }
 }

@@ -1,5 +1,5 @@
 // What throws up dust, sparks and confetti, and when.
-import shading { vec2 }
+import shading { mix, random, vec2 }
 import ./crater { Crater, meters }
 import ./crowd
 import ./dust { Dust, Puff }
@@ -68,4 +68,19 @@ fn at_bar(edit dust: Dust, jump: Flight, stadium: Stadium) {
       dust.throw(Puff { ..burst, at: vec2(x, meters(bar)) }, handfuls: 30)
     }
   }
+}
+
+// For a gold medal, cannons all over the terraces fire confetti and sparks by turns.
+pub fn salute(edit dust: Dust, crater: Crater, tick: Int) {
+  if tick % 8 != 0 { return }
+  x = mix(crater.left_rim.x, crater.right_rim.x, random(2 * tick))
+  shot = Puff {
+    kind: if tick % 24 == 0 { :sparks } else { :confetti },
+    at: vec2(x, crater.floor_at(x)),
+    speed: mix(300, 750, random(2 * tick + 1)),
+    scatter: 70,
+    life: 700,
+  }
+
+  dust.throw(shot, handfuls: 5)
 }

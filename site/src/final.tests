@@ -5,6 +5,8 @@ import ./player {
 }
 import ./scorecard { Scorecard }
 import ./stadium { Stadium }
+import ./world { World }
+import ./dust { Dust }
 
 fn place_after(signs: Str) -> Int? {
   var contest = in_final()
@@ -149,4 +151,16 @@ test "after her third miss the fans still leap, but she doesn't" {
   settle(edit contest)
   expect contest.stadium.floor.faded == 100_000 and contest.stadium.floor.caught == 0
   expect card_of(contest) == "XXX" and remark_on(contest).headline != "Not enough to lift her"
+}
+
+test "gold, even if it's shared, brings wave after wave and confetti, and silver doesn't" {
+  (signs, is_gold) = each(("– – – – – O", true), ("O O O XO O XO", true), ("– – – – – XXO", false))
+  var world = World()
+  world.contest = in_final()
+  earn(edit world.contest, signs)
+  for _ in 0..100 { world.step() }
+  expect (world.dust != Dust()) == is_gold
+  for _ in 0..1200 { world.step() }
+  expect (world.contest.stadium.floor.made > 300_000) == is_gold
+  expect world.contest.stadium.floor.caught == 0 and card_of(world.contest) == signs
 }

@@ -84,8 +84,8 @@ pub fn new_final() {
 task present_card {
   run while @has_ended
 
-  // If her last wave died away, its advice has only just appeared.
-  if @world.contest.baton.attempt is :too_weak(_) { await sleep(4s) }
+  // The card would hide the ovation, or the advice on a last wave that has only just died away.
+  if @world.contest.is_honored() or @world.contest.baton.attempt is :too_weak(_) { await sleep(4s) }
   open_card()
 }
 
@@ -115,6 +115,9 @@ fn tick() {
   @world.step()
   if sound.is_on {
     for note in music.notes_for(@world.contest.stadium) { sound.play(note) }
+    if @world.contest.is_honored() and @world.contest.round_age == 1 {
+      for note in music.fanfare() { sound.play(note) }
+    }
   }
 }
 

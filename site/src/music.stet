@@ -58,6 +58,9 @@ fn athlete_notes(jump: Flight, stadium: Stadium) -> List<Note> {
   }
 }
 
+// For a gold medal.
+pub fn fanfare() -> List<Note> { phrase([0, 0, 0, 7, 4, 7, 12, 12, 16, 19, 24], 0.16) }
+
 fn phrase(pitches: [Int], gap: F64) -> List<Note> {
   List.filled_by(pitches.size, k => Note { pitch: pitches[k], delay: F64(k) * gap })
 }

@@ -139,4 +139,5 @@ pub fn World.step(edit self) {
   @deck.follow(@contest.stadium.floor)
   @dust.step()
   effects.follow(edit @dust, @contest.stadium)
+  if @contest.is_honored() { effects.salute(edit @dust, @crater(), @contest.round_age) }
 }
