@@ -21,6 +21,7 @@ h1, h2 { margin: 0; color: white; font-weight: 900; font-style: italic; line-hei
 h1 { font-size: 1.5rem; text-transform: uppercase; letter-spacing: 0.03em; }
 hgroup { margin: -0.3rem -0.6rem; padding: 0.3rem 0.6rem; border-radius: 0.7rem; background: var(--plate); }
 hgroup p { margin: 0; color: var(--haze); }
+hgroup .notice { color: #ff9c8a; }
 p.score { display: flex; gap: 0.3em; align-items: center; color: var(--gold); }
 
 /* On a narrow screen the buttons squeeze together, and stay on one row. */

@@ -7,6 +7,7 @@ import ./card { BestPlace, Card }
 import ./commentary { in_meters }
 import ./game
 import ./rounds { Round }
+import ./saving
 import ./sound
 
 type Action = begin | left | right | lift | arch | start_over
@@ -85,6 +86,7 @@ view Scoreboard() {
     <p>"{game.round.title} · bar at {in_meters(game.round.bar)}"</p>
     if game.is_in_final { <Tries/> } else { <PracticeScore/> }
     <BestPlace final={game.final}/>
+    for notice in saving.notices { <p class="notice" role="alert">{notice}</p> }
   </hgroup>
 }
 

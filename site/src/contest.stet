@@ -7,6 +7,7 @@ import ./flight { Flight }
 import ./floor { Place }
 import ./gravity
 import ./marks { Mark }
+import ./record { Record }
 import ./review { Fault }
 import ./rounds { Cue, Round }
 import ./scorecard { Scorecard }
@@ -98,7 +99,14 @@ spec fn undecided_jump(contest: Contest) -> Flight? {
   if is_undecided and contest.game == :practice { contest.stadium.flight } else { none }
 }
 
-pub fn Contest.new() -> Contest { Contest {} }
+pub fn Contest.new(record: Record = Record()) -> Contest {
+  Contest { scorecard: record.practice, final: record.final }
+}
+
+// Both games, as they'd stand if she left now.
+pub fn Contest.record(self) -> Record {
+  Record { practice: @scorecard_if_left(), final: @final_if_left() }
+}
 
 pub fn Contest.is_coached(self) -> Bool { @conductor is :coach_showing | :coach_touring(_) }
 pub fn Contest.is_rivals_turn(self) -> Bool { @conductor == :rival }
@@ -136,8 +144,8 @@ pub fn Contest.go_to_practice(edit self) {
 
 fn Contest.move_to(edit self, round: Round, conductor: Conductor) {
   // A jump that the player leaves in mid-air is scored as it stands.
-  if @stadium.outcome() is none { @score_jump() }
-  (@final, @game, @conductor) = (@final_if_left(), :practice, conductor)
+  (@scorecard, @final) = (@scorecard_if_left(), @final_if_left())
+  (@game, @conductor) = (:practice, conductor)
   (@stadium, @baton, @grip, @round_age) = (Stadium(round), Baton(), :lifted, 0)
 }
 
@@ -345,17 +353,24 @@ fn Contest.move_baton(edit self) {
 fn Contest.keep_score(edit self) {
   jump = @stadium.flight else return
   if jump.age == 0 { @fault = @baton.review.worst_fault() }
-  if @stadium.outcome() is some((_, 0)) { @score_jump() }
+  if @is_practicing() and @stadium.outcome() is some((_, 0)) {
+    @scorecard.record(@stadium.round, jump)
+  }
 }
 
-fn Contest.score_jump(edit self) {
-  if @is_in_final() or @is_watching() { return }
-  if @stadium.flight is some(jump) { @scorecard.record(@stadium.round, jump) }
+fn Contest.is_practicing(self) -> Bool { not @is_in_final() and not @is_watching() }
+
+fn Contest.scorecard_if_left(self) -> Scorecard {
+  if @is_practicing() and @stadium.outcome() is none and @stadium.flight is some(jump) {
+    return @scorecard.after(@stadium.round, jump)
+  }
+
+  @scorecard
 }
 
 fn Contest.watch_for_idling(edit self) {
-  is_idle = not @is_watching() and @grip == :lifted and @stadium.is_at_rest()
-  @idle_ticks = if is_idle and not @is_in_final() { @idle_ticks + 1 } else { 0 }
+  is_idle = @is_practicing() and @grip == :lifted and @stadium.is_at_rest()
+  @idle_ticks = if is_idle { @idle_ticks + 1 } else { 0 }
   if @idle_ticks >= patience { @move_to(@stadium.round, :coach_touring(@stadium.round)) }
 }
 
@@ -376,13 +391,14 @@ fn Contest.celebrate(edit self) {
   claim @stadium.flight == old @stadium.flight and @stadium.outcome() == (old @stadium).outcome()
   claim if old @winning_jump() is none and not old @is_honored() { identical(self, old self) }
 
-  spread = 2 * if @winning_jump() is some(jump) {
-    jump.age - (jump.speed() - celebration_lead)
-  } else if @is_honored() {
-    @round_age % ovation_gap
-  } else {
-    return
-  }
+  spread = 2
+    * if @winning_jump() is some(jump) {
+      jump.age - (jump.speed() - celebration_lead)
+    } else if @is_honored() {
+      @round_age % ovation_gap
+    } else {
+      return
+    }
 
   if 0 <= spread <= floor.reach { @stadium.cue(Cue { place: spread }) }
 }

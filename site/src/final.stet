@@ -1,23 +1,26 @@
 // The player's latest final, and the best place that she has taken in any.
+import json { Json }
 import ./marks { Mark, Marks }
-import ./places
+import ./places { Standing }
 import ./rounds { Round }
 
 // `last_shown` is the latest bar whose rival has begun to jump for her.
 pub type Final {
   pub readonly marks: Marks = Marks(),
   last_shown: Round? = none,
-  earlier_best: Int? = none,
+  earlier_best: Standing? = none,
 }
+
+pub Final is Json
 
 pub fn Final.new() -> Final { Final {} }
 
 // She has a place once her final has ended, and none before.
-pub fn Final.place(self) -> Int? {
+pub fn Final.place(self) -> Standing? {
   if @marks.is_over() { places.place_of(@marks, @marks) } else { none }
 }
 
-pub fn Final.best_place(self) -> Int? {
+pub fn Final.best_place(self) -> Standing? {
   place = @place() else return @earlier_best
   min(place, @earlier_best else place)
 }

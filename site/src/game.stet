@@ -6,9 +6,12 @@ import page
 import ./arrows { Arrow }
 import ./camera { Clearing }
 import ./commentary
+import ./contest { Contest }
 import ./gravity
 import ./music
+import ./record { Record }
 import ./rounds { Round }
+import ./saving
 import ./scene
 import ./seating
 import ./sound
@@ -19,7 +22,7 @@ const tick_ms = 1000.0 / F64(gravity.ticks_per_second)
 // A hidden tab gets no frames, so only this much of a gap between two is made up.
 const longest_gap_ms = 6.25 * tick_ms
 
-var world = World()
+var world = World(record: saving.on_arrival())
 var screen: HTMLCanvasElement? = none
 pub var has_gpu: Bool? = none
 pub var shows_card = false
@@ -30,6 +33,7 @@ var conducting_pointer = 0
 pub live round = @world.contest.stadium.round
 pub live scorecard = @world.contest.scorecard
 pub live final = @world.contest.final
+pub live record = @world.contest.record()
 pub live is_in_final = @world.contest.is_in_final()
 pub live is_between_tries = @world.contest.is_between_tries()
 pub live can_pass = @world.contest.can_pass()
@@ -63,9 +67,19 @@ pub fn arch() { @world.contest.arch() }
 pub fn choose(chosen: Round) { @world.contest.choose(chosen) }
 pub fn ask_coach() { @world.contest.ask_coach() }
 pub fn start_over() { @world.contest.start_over() }
-pub fn go_to_final() { @world.contest.go_to_final() }
 pub fn go_to_practice() { @world.contest.go_to_practice() }
 pub fn pass() { @world.contest.pass() }
+
+pub fn go_to_final() {
+  saving.claim_final()
+  @world.contest.go_to_final()
+}
+
+// Drops what's under way, and carries on from what another tab has saved.
+pub fn resume(saved: Record) {
+  @world.contest = Contest(record: saved)
+  close_card()
+}
 
 // The card takes the keys, so one that's let go there may not be reported.
 pub fn open_card() {

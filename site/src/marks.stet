@@ -1,4 +1,5 @@
 // One athlete's marks in a final. Which bar is next, and whether there is one, follow from them.
+import json { Json }
 import ./rounds { Round }
 
 // This many misses in a row end an athlete's final.
@@ -19,6 +20,8 @@ pub type Marks { pub readonly entries: List<Entry> = [] }
   claim every at, entry in @entries { may_follow(@entries[..at], entry) }
   // A mark never changes.
   claim every pub method { @entries.starts_with(old @entries) }
+
+pub Marks is Json
 
 fn may_follow(earlier: [Entry], entry: Entry) -> Bool {
   tries_after(earlier) > 0

@@ -23,6 +23,9 @@ table rival_signs(round: Round) -> Str {
   :shackleton  => "O O O O XO XO"
 }
 
+// A place in the final. The floor's cells have the shorter name.
+pub type Standing = Int where 1 <= it <= 7
+
 pub data Entrant { athlete: Athlete, marks: Marks }
 
 const rivals: List<Entrant> =
@@ -70,11 +73,11 @@ spec fn misses_between(marks: Marks, low: Int, high: Int) -> Int {
 
 // The place that these marks take, in a final where hers are `hers`. So those who are level share
 // a place, and the next one is skipped.
-pub fn place_of(marks: Marks, hers: Marks) -> Int {
+pub fn place_of(marks: Marks, hers: Marks) -> Standing {
   1 + field(hers).count(other => beats(other.marks, marks))
 }
 
-pub data Placing { place: Int, athlete: Athlete, marks: Marks }
+pub data Placing { place: Standing, athlete: Athlete, marks: Marks }
 
 // The whole field, from first to last.
 pub fn placings(hers: Marks) -> List<Placing> {

@@ -1,4 +1,5 @@
 // What the player has achieved in Practice.
+import json { Json }
 import ./flight { Flight }
 import ./rounds { Round }
 
@@ -8,6 +9,9 @@ pub type Scorecard {
   pub readonly misses: Int = 0,
   pub readonly best: Int = 0,
 }
+  claim @misses >= 0 and @best >= 0
+
+pub Scorecard is Json
 
 pub fn Scorecard.new() -> Scorecard { Scorecard {} }
 
@@ -29,7 +33,7 @@ pub fn Scorecard.record(edit self, round: Round, jump: Flight) {
   }
 }
 
-// The card as `record` would leave it. It's for claims, which can't call that themselves.
+// The card as `record` would leave it.
 pub fn Scorecard.after(self, round: Round, jump: Flight) -> Scorecard {
   var card = copy self
   card.record(round, jump)

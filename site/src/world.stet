@@ -10,6 +10,7 @@ import ./dust { Dust }
 import ./effects
 import ./flight
 import ./floor { Place }
+import ./record { Record }
 
 // The picture takes this many ticks to fade between craters.
 const fade_ticks = 20
@@ -26,8 +27,8 @@ pub type World {
 }
 
 // The page opens in the middle of the coach's first wave.
-pub fn World.new() -> World {
-  var contest = Contest()
+pub fn World.new(record: Record = Record()) -> World {
+  var contest = Contest(record: record)
   for _ in 0..240 { contest.step() }
   World { contest }
 }

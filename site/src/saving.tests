@@ -1,0 +1,123 @@
+import test_tabs { BrowserTab, becomes_true, css, wait }
+import ./viewer { card_rows, conduct, follow_light, miss, open_final, open_page, open_stadium }
+
+with test_tabs
+
+const key = "everybody-jump"
+
+fn header(tab: BrowserTab) -> List<Text> { tab.texts(css("hgroup p")) }
+
+fn reload(tab: BrowserTab) {
+  tab.reload()
+  tab.set_gpu_drawing(false)
+}
+
+// Goes to the final, and reads her line of the card.
+fn her_line(tab: BrowserTab) -> Text {
+  tab.click("Final")
+  tab.click("Card")
+  line = card_rows(tab)[0]
+  tab.click("Close")
+  wait(500ms)
+  line
+}
+
+test "a reload scores a try as it stands, and a second one changes nothing" {
+  set_time_limit(10m)
+  tab = open_final()
+  conduct(tab)
+  reload(tab)
+  expect header(tab) == ["Tranquility · bar at 75.0 m"]
+  expect her_line(tab) == "You X" and tab.is_visible("Drag from the rim to the middle")
+  conduct(tab)
+  expect becomes_true(12s, () => tab.is_visible("Arch now!"))
+  tab.press("space")
+  reload(tab)
+  expect her_line(tab) == "You XO" and tab.is_visible("Ines Valk of Europa jumps first")
+  for _ in 0..2 { miss(tab) }
+  follow_light(tab, 9)
+  expect becomes_true(
+    9s,
+    () => tab.is_visible("You get one press. Wait for the ring to turn green."),
+  )
+  for _ in 0..2 {
+    reload(tab)
+    expect header(tab) == ["Tranquility · bar at 75.0 m", "Best place: 6th"]
+    tab.click("Final")
+    expect card_rows(tab)[5..] == ["6 You XO XXX 75 m", "6 Pip XO XXX 75 m"]
+    expect tab.is_visible("6th place, shared with Pip. She cleared 75.0 m.")
+  }
+}
+
+test "Practice's score is kept, with any jump that was left in mid-air" {
+  set_time_limit(5m)
+  tab = open_stadium()
+  for is_arched in [true, false] {
+    tab.click("Tranquility")
+    conduct(tab)
+    expect becomes_true(12s, () => tab.is_visible("Arch now!"))
+    if is_arched { tab.press("space") }
+    reload(tab)
+  }
+
+  expect header(tab) == ["Tranquility · bar at 75.0 m", "Best 122.5 m · 1 miss"]
+  expect tab.texts(css(".won")) == ["1"] and her_line(tab) == "You"
+}
+
+// A save whose final has these members.
+fn with_final(members: Str) -> Text {
+  `{"claims":1,"record":{"practice":{},"final":{` + members + "}}}"
+}
+
+test "nonsense is said to be unreadable, and a final can still be played to its end" {
+  set_time_limit(5m)
+  nonsense = each(
+    "nonsense",
+    "\{}",
+    with_final(`"earlier_best":0`),
+    with_final(`"marks":{"entries":[{"bar":"shackleton","mark":"cleared"}]}`),
+  )
+  tab = open_page()
+  tab.store(:local, key, with_final(`"earlier_best":2`))
+  reload(tab)
+  expect header(tab) == ["Tranquility · bar at 75.0 m", "Best place: 2nd"]
+  tab.store(:local, key, nonsense)
+  reload(tab)
+  expect header(tab) == ["Tranquility · bar at 75.0 m", "Saved scores couldn't be read."]
+  tab.click("Final")
+  for _ in 0..3 { miss(tab) }
+  expect card_rows(tab)[6] == "7 You XXX No height"
+  reload(tab)
+  expect header(tab) == ["Tranquility · bar at 75.0 m", "Best place: 7th"]
+}
+
+test "a browser that can't save says so, and the final goes on" {
+  set_time_limit(5m)
+  tab = open_final()
+  miss(tab)
+  tab.set_storage_full(true)
+  miss(tab)
+  tab.click("Pass")
+  expect header(tab)
+    == ["Copernicus · bar at 88.0 m", "Final · 1 try left", "Scores can't be saved here."]
+  tab.set_storage_full(false)
+  tab.click("Pass")
+  expect header(tab) == ["Tycho · bar at 95.0 m", "Final · 1 try left"]
+  reload(tab)
+  expect her_line(tab) == "You XX– –"
+}
+
+test "a second tab takes the final over, and the try that the first was making is one miss" {
+  set_time_limit(5m)
+  first = open_final()
+  conduct(first)
+  expect becomes_true(12s, () => first.is_visible("Arch now!"))
+  second = open_page()
+  second.click("Final")
+  first.press("space")
+  expect header(first) == ["Tranquility · bar at 75.0 m", "Another tab has taken over."]
+  expect header(second) == ["Tranquility · bar at 75.0 m", "Final · X · 2 tries left"]
+  miss(second)
+  expect her_line(first) == "You XX" and not first.is_visible("Another tab has taken over.")
+  expect second.is_visible("Another tab has taken over.") and second.is_visible("Show me")
+}
