@@ -64,7 +64,7 @@ kbd.shortcut kbd { border-color: #ffffff60; color: white; font: 700 0.85rem/1.2 
   footer:not(.has-keyboard) dl.shortcuts { display: none; }
 }
 
-.altimeter { position: fixed; inset: 24% auto 22% 2rem; border-left: 2px solid #ffffff40; opacity: 0; transition: opacity 0.4s; }
+.altimeter { position: fixed; inset: max(24%, 8rem) auto 22% 2rem; border-left: 2px solid #ffffff40; opacity: 0; transition: opacity 0.4s; }
 .altimeter.shown { opacity: 1; }
 .altimeter span { position: absolute; translate: 0 50%; }
 .bar-mark { left: -16px; width: 30px; height: 4px; border-radius: 2px; background: repeating-linear-gradient(90deg, #ff4a5a 0 6px, white 6px 12px); }

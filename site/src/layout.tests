@@ -1,9 +1,11 @@
 // Tests of how the page's text and its picture share the window.
+import json
 import shading { Vec2, vec2 }
 import test_tabs { BoundingBox, BrowserTab, TestColor, css, wait }
 import ./camera { Clearing }
 import ./crater { meters }
 import ./lights
+import ./marks { Marks }
 import ./pace
 import ./rounds { Round }
 import ./sketch { Sketch }
@@ -79,10 +81,14 @@ fn expect_in_sight(
 fn expect_light_in_sight(tab: BrowserTab, round: Round) {
   for button in [round.title, "Show me"] {
     tab.click(button)
-    twin = twin_of(tab, round)
-    counts = pace.first_count(round) - rounds.infield + 1
-    expect_in_sight(tab, List.filled_by(counts, k => ring_box(twin, rounds.infield + k)))
+    expect_path_in_sight(tab, round)
   }
+}
+
+fn expect_path_in_sight(tab: BrowserTab, round: Round) {
+  twin = twin_of(tab, round)
+  counts = pace.first_count(round) - rounds.infield + 1
+  expect_in_sight(tab, List.filled_by(counts, k => ring_box(twin, rounds.infield + k)))
 }
 
 test "the pace light's ring is clear of all text and buttons, in every crater" {
@@ -162,6 +168,7 @@ test "a marker tops the uprights while the bar is above the picture, with its he
 test "the buttons share one row, inside the window, and are big enough to tap" {
   set_time_limit(5m)
   tab = open_page(has_touch: each(false, true))
+  if each(false, true) { tab.click("Final") }
   for (width, height) in [(320, 480), (360, 740), (390, 780), (568, 320), (780, 390), (1100, 620)] {
     tab.resize(width, height)
     sound = tab.bounding_box("Sound")
@@ -169,5 +176,63 @@ test "the buttons share one row, inside the window, and are big enough to tap" {
     for button in tab.bounding_boxes(css("nav button")) {
       expect button.y == sound.y and button.width >= 24.0
     }
+  }
+}
+
+// A page whose header has all that it can have to say, and whose final has these marks.
+fn open_veterans_page(signs: Str, has_touch: Bool = false) -> BrowserTab {
+  tab = open_page(has_touch: has_touch)
+  practice = json.fill(`{"cleared":?,"misses":120,"best":122500}`, Round.all.map(it => it.name))
+  final = json.fill(`{"marks":?,"earlier_best":2}`, Marks.read(signs))
+  saved = `{"claims":1,"record":{"practice":` + practice + `,"final":` + final + "}}"
+  tab.store(:local, "everybody-jump", saved)
+  tab.reload()
+  tab.set_gpu_drawing(false)
+  tab
+}
+
+test "under a full header, the light is clear of all text in Practice and at each bar of a final" {
+  set_time_limit(5m)
+  (width, height) = each((1100, 620), (780, 390), (390, 780))
+  tab = open_veterans_page("X")
+  tab.resize(width, height)
+  tab.press("up")
+  expect tab.is_visible("All six cleared · Best 122.5 m · 120 misses")
+  expect tab.bounding_boxes(css("nav button")).all(it => it.y == tab.bounding_box("Sound").y)
+  for round in Round.all { expect_light_in_sight(tab, round) }
+  tab.click("Final")
+  for round in Round.all {
+    // First under the rival's commentary, and then under her own.
+    expect_path_in_sight(tab, round)
+    tab.press("r")
+    expect_path_in_sight(tab, round)
+    if round != :shackleton { tab.click("Pass") }
+  }
+}
+
+fn is_inside(box: BoundingBox, frame: BoundingBox) -> Bool {
+  frame.x <= box.x <= frame.x + frame.width - box.width
+    and frame.y <= box.y <= frame.y + frame.height - box.height
+}
+
+test "the whole final card is in the window, with everyone who's on its podium" {
+  set_time_limit(5m)
+  (signs, medallists) = each(
+    ("XO O O O XXX", "Vega Gold, Wren Silver, You Bronze, Mara Bronze"),
+    ("O O O XO O XO", "You Gold, Vega Gold, Wren Bronze"),
+    ("XX– – – – – X", "Vega Gold, Wren Silver, Mara Bronze"),
+  )
+  tab = open_veterans_page(signs, has_touch: each(false, true))
+  tab.click("Final")
+  wait(4.1s)
+  expect tab.texts(css(".podium p")).join(", ") == medallists
+  for (width, height) in [(1100, 620), (780, 390), (390, 780)] {
+    tab.resize(width, height)
+    card = tab.bounding_box(css("dialog"))
+    expect is_inside(card, tab.bounding_box(css("canvas")))
+    expect not tab.overflows_horizontally(css(".lines"))
+    parts = tab.bounding_boxes(css(".heading, .podium, .lines table, .choices"))
+    expect parts.size == 4 and parts.all(part => is_inside(part, card))
+    expect parts.all(part => parts.count(other => other.overlaps(part)) == 1)
   }
 }
