@@ -50,6 +50,11 @@ pub fn Baton.sweep_to(edit self, goal: Place, edit stadium: Stadium) {
     @attempt == old @attempt and old @held is not none and stadium.columns == old stadium.columns
   }
 
+  // A wave never shrinks, and it only grows by fans who really stir.
+  claim @attempt.fans() >= old @attempt.fans()
+  claim @attempt.fans() == old @attempt.fans()
+    or any column in stadium.columns { column is :leaping(0) | :dawdling(_) }
+
   if @held is none { @attempt.begin_stroke() }
   start = @held?.place else goal
   for step in 0..=(goal - start).abs() {
@@ -62,6 +67,9 @@ pub fn Baton.sweep_to(edit self, goal: Place, edit stadium: Stadium) {
         column != :seated
       }
     }
+
+    invariant @attempt.fans() == old @attempt.fans()
+      or any column in stadium.columns { column is :leaping(0) | :dawdling(_) }
 
     @give_cue(if goal < start { start - step } else { start + step }, edit stadium)
   }
@@ -84,6 +92,7 @@ fn Baton.give_cue(edit self, place: Place, edit stadium: Stadium) {
   @wave_size += stirred.size
   for noted, seats in stirred {
     invariant if @attempt is :too_weak(_) { noted == 0 and @attempt == old @attempt }
+    invariant noted > 0 or @attempt.fans() == old @attempt.fans()
 
     leap = Leap(seats, stadium.round.team_at(seats))
     @review.note(leap)

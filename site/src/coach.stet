@@ -19,6 +19,9 @@ fn is_enough_for_rival(fans: Int, round: Round) -> Bool {
 pub fn conduct(edit baton: Baton, edit stadium: Stadium, round_age: Int, is_for_rival: Bool) {
   claim stadium.round == old stadium.round and stadium.floor == old stadium.floor
   claim stadium.flight == old stadium.flight or stadium.flight == (old stadium.flight)?.pressed()
+  claim if baton.attempt is :too_weak(_) {
+    old baton.attempt is :too_weak(_) and stadium.columns == old stadium.columns
+  }
 
   count = pace.first_count(stadium.round) + pause - round_age
   is_done = is_for_rival and is_enough_for_rival(baton.attempt.fans(), stadium.round)

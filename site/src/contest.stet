@@ -6,7 +6,7 @@ import ./final { Final }
 import ./flight { Flight }
 import ./floor { Place }
 import ./gravity
-import ./marks { Mark }
+import ./marks { Entry, Mark }
 import ./record { Record }
 import ./review { Fault }
 import ./rounds { Cue, Round }
@@ -60,7 +60,40 @@ pub type Contest {
       identical(@scorecard, old @scorecard)
     }
   }
-  // Without a take-off, nothing is scored.
+  // A try gets one mark, at the bar that it was made at, as it ends in any way. Nothing else but a
+  // pass or a new final touches her marks.
+  claim every pub method except [pass, new_final] {
+    if old @is_trying() and not @is_trying() {
+      @final.marks.entries == old @final.marks.entries + [entry_for(old @stadium)]
+    } else {
+      @final.marks == old @final.marks
+    }
+  }
+  // Her best place moves only with a mark.
+  claim every pub method {
+    if not old @is_trying() { @final.best_place() == (old @final).best_place() }
+  }
+  // In the final, an open stadium is at the bar that she has reached, and she has a try left.
+  claim if @is_in_final() and @stadium.is_open {
+    @stadium.round == @final.marks.bar() and not @final.marks.is_over()
+  }
+  // So nobody takes off once it's over, and every jump of hers is a try until its verdict.
+  claim if @is_in_final() and @stadium.flight is not none and @stadium.outcome() is none {
+    not @final.marks.is_over() and (@is_trying() or @is_rivals_turn())
+  }
+  // A stadium of the final has one jump at most, and her verdict closes it.
+  claim if @is_in_final() and not @is_watching() and @stadium.outcome() is not none {
+    not @stadium.is_open
+  }
+  claim every pub method {
+    if old @is_in_final() and old @stadium.flight is not none and @stadium.flight is none {
+      @stadium.is_at_rest()
+    }
+  }
+  // The coach keeps to Practice, and the rivals to the final.
+  claim if @is_in_final() { not @is_coached() } else { not @is_rivals_turn() and @stadium.is_open }
+  claim if @is_rivals_turn() { @stadium.is_open and @final.last_shown == @final.marks.bar() }
+  // Without a take-off, nothing is scored in Practice.
   claim every pub method {
     if old @stadium.flight is none { identical(@scorecard, old @scorecard) }
   }
@@ -69,7 +102,16 @@ pub type Contest {
     @conductor == :player and @baton.held is not none and @stadium.flight is none
   }
   // Short of beginning a fresh stadium, no key or pointer adds a ripple or disturbs a leap.
-  claim every pub method except [step, choose, ask_coach] {
+  claim every pub method except [
+    step,
+    choose,
+    ask_coach,
+    start_over,
+    go_to_practice,
+    go_to_final,
+    pass,
+    new_final,
+  ] {
     if not old @is_watching() {
       @stadium.floor == old @stadium.floor and every id, before in old @stadium.columns {
         before == :seated or @stadium.columns[id] == before
@@ -77,17 +119,30 @@ pub type Contest {
     }
   }
   // Nor does one touch her jump, other than by her press.
-  claim every pub method except [step, choose, ask_coach, arch] {
+  claim every pub method except [
+    step,
+    choose,
+    ask_coach,
+    start_over,
+    go_to_practice,
+    go_to_final,
+    pass,
+    new_final,
+    arch,
+  ] {
     if not old @is_watching() { @stadium.flight == old @stadium.flight }
   }
-  // A wave is only called too weak while the stadium is at rest.
-  claim if @baton.attempt is :too_weak(_) { @stadium.is_at_rest() }
+  // A wave is only called too weak while the stadium is at rest, and never in an ovation.
+  claim if @baton.attempt is :too_weak(_) { @stadium.is_at_rest() and not @is_honored() }
   // A verdict stands until that flight is over, so it's never seen for the first time twice.
   claim every pub method { verdict_stands(old @stadium, @stadium) }
   // The coach and the rivals hand over a stadium at rest, and so does a win, whose celebration
   // makes ripples too.
   claim every pub method {
     if old @is_watching() { @is_watching() or @stadium.is_at_rest() }
+  }
+  claim every pub method {
+    if not old @is_rivals_turn() and @is_rivals_turn() { @stadium.is_at_rest() }
   }
   claim every pub method {
     if old @winning_jump() is not none { @winning_jump() is not none or @stadium.is_at_rest() }
@@ -99,7 +154,15 @@ spec fn undecided_jump(contest: Contest) -> Flight? {
   if is_undecided and contest.game == :practice { contest.stadium.flight } else { none }
 }
 
+// A try is a miss, unless she's high enough and has arched in time.
+spec fn entry_for(stadium: Stadium) -> Entry {
+  is_sure = stadium.flight is some(jump) and jump.verdict(stadium.round.bar) == :cleared
+  Entry { bar: stadium.round, mark: if is_sure { :cleared } else { :missed } }
+}
+
 pub fn Contest.new(record: Record = Record()) -> Contest {
+  claim identical(result.record(), record) and not result.is_trying()
+
   Contest { scorecard: record.practice, final: record.final }
 }
 
@@ -129,13 +192,18 @@ pub fn Contest.start_over(edit self) {
 
 // The player gets a quiet stadium, and so can't win with a wave that someone else raised.
 pub fn Contest.take_over(edit self) {
-  claim not @is_watching()
+  claim not @is_watching() and @is_in_final() == old @is_in_final()
   claim if old @is_watching() { @stadium.is_at_rest() } else { identical(self, old self) }
 
   if @is_rivals_turn() { @go_to_final() } else if @is_coached() { @go_to_practice() }
 }
 
 pub fn Contest.go_to_practice(edit self) {
+  // What's kept for a reload is just what leaving in this way gives.
+  spec kept = (old self).record()
+  claim identical(@final, kept.final) and identical(@scorecard, kept.practice)
+  claim not @is_in_final()
+
   @choose(match (@game, @conductor) {
     (:final(waiting), _) | (_, :coach_touring(waiting)) => waiting
     else => @stadium.round
@@ -143,6 +211,11 @@ pub fn Contest.go_to_practice(edit self) {
 }
 
 fn Contest.move_to(edit self, round: Round, conductor: Conductor) {
+  proved require conductor != :rival
+  claim not @is_in_final() and @stadium.is_at_rest() and @baton.attempt is :open(_)
+  claim if old @stadium.flight is none { identical(@scorecard, old @scorecard) }
+  claim if not old @is_trying() { identical(@final, old @final) }
+
   // A jump that the player leaves in mid-air is scored as it stands.
   (@scorecard, @final) = (@scorecard_if_left(), @final_if_left())
   (@game, @conductor) = (:practice, conductor)
@@ -154,7 +227,7 @@ fn Contest.move_to(edit self, round: Round, conductor: Conductor) {
 // A try lasts from when its wave has stirred enough fans until it has its mark.
 pub fn Contest.is_trying(self) -> Bool {
   if not @is_in_final() or @conductor != :player or not @stadium.is_open { return false }
-  if @stadium.flight is none { @baton.attempt.is_in_earnest() } else { @stadium.outcome() is none }
+  @stadium.flight is not none or @baton.attempt.is_in_earnest()
 }
 
 // She isn't between tries until she has got up from the last one.
@@ -165,6 +238,16 @@ pub fn Contest.is_between_tries(self) -> Bool {
 pub fn Contest.can_pass(self) -> Bool { @is_between_tries() and @final.marks.allows(:passed) }
 
 pub fn Contest.pass(edit self) {
+  spec is_allowed = old @is_between_tries()
+    and not old @final.marks.is_over()
+    and old @final.marks.bar() != :shackleton
+  claim if is_allowed {
+    @final.marks.entries
+      == old @final.marks.entries + [Entry { bar: old @final.marks.bar(), mark: :passed }]
+  } else {
+    identical(self, old self)
+  }
+
   if not @can_pass() { return }
   @go_to_practice()
   @final = @final.after(:passed)
@@ -172,6 +255,12 @@ pub fn Contest.pass(edit self) {
 }
 
 pub fn Contest.new_final(edit self) {
+  claim if old @is_between_tries() {
+    @final.marks.entries.is_empty()
+  } else {
+    identical(self, old self)
+  }
+
   if not @is_between_tries() { return }
   @go_to_practice()
   @final = @final.next()
@@ -180,6 +269,9 @@ pub fn Contest.new_final(edit self) {
 
 // Leaves whatever is under way, for a fresh stadium at the bar that she has reached.
 pub fn Contest.go_to_final(edit self) {
+  claim @is_in_final() and @stadium.is_at_rest() and @baton.attempt is :open(_) and not @is_trying()
+  claim @stadium.round == @final.marks.bar() and @stadium.is_open == not @final.marks.is_over()
+
   @go_to_practice()
   (@game, @stadium) = (:final(@stadium.round), stadium_for(@final))
   if @final.call_rival() { @conductor = :rival }
@@ -189,19 +281,12 @@ fn stadium_for(final: Final) -> Stadium {
   Stadium(final.marks.bar(), is_open: not final.marks.is_over())
 }
 
-fn Contest.mark_as_it_stands(self) -> Mark {
-  if @stadium.flight?.verdict(@stadium.round.bar) == :cleared { :cleared } else { :missed }
+fn mark_as_it_stands(stadium: Stadium) -> Mark {
+  if stadium.flight?.verdict(stadium.round.bar) == :cleared { :cleared } else { :missed }
 }
 
 fn Contest.final_if_left(self) -> Final {
-  if @is_trying() { @final.after(@mark_as_it_stands()) } else { @final }
-}
-
-// No other try is made in that stadium. If her wave died away, the next is there at once, and the
-// baton is kept so that its answer stays.
-fn Contest.mark_try(edit self) {
-  @final = @final.after(@mark_as_it_stands())
-  if @stadium.flight is none { @stadium = stadium_for(@final) } else { @stadium.close() }
+  if @is_trying() { @final.after(mark_as_it_stands(@stadium)) } else { @final }
 }
 
 // ## The pointer
@@ -278,16 +363,32 @@ pub fn Contest.step(edit self) {
     @stadium.flight is some(later) and later.caught == jump.caught and later.age == jump.age + 1
   }
 
+  // A wave of hers in the final that's called too weak has cost her a miss.
+  claim if @is_in_final()
+      and not @is_watching()
+      and old @baton.attempt is not :too_weak(_)
+      and @baton.attempt is :too_weak(_) {
+    @final.marks.entries
+      == old @final.marks.entries + [Entry { bar: old @stadium.round, mark: :missed }]
+  }
+
   // During a player's try, nobody conducts or presses for them, and no fan jumps unasked.
   claim if not old @is_watching() { coach.conduct never called and Stadium.arch never called }
-  claim if not old @is_watching() and old @grip == :lifted and @winning_jump() is none {
+  claim if not old @is_watching()
+      and old @grip == :lifted
+      and @winning_jump() is none
+      and not @is_honored() {
     every id, before in old @stadium.columns {
       before != :seated or @stadium.columns[id] == :seated
     }
   }
 
-  // Nor does the coach step in on a player's wave: short of a win, every leap runs its course.
-  claim if not old @is_watching() and old @winning_jump() is none and @winning_jump() is none {
+  // Nor does the coach step in on a player's wave: short of a win, an ovation or a verdict in the
+  // final, every leap runs its course.
+  claim if not old @is_watching()
+      and old @closing_jump() is none
+      and @winning_jump() is none
+      and not @is_honored() {
     every id, before in old @stadium.columns {
       before == :seated or @stadium.columns[id] == before.next()
     }
@@ -317,7 +418,13 @@ pub fn Contest.step(edit self) {
     @baton.lift()
   }
 
-  if was_trying and not @is_trying() { @mark_try() }
+  // No other try is made in that stadium. If her wave died away, the next is there at once, and the
+  // baton is kept so that its answer stays.
+  if was_trying and (@stadium.outcome() is not none or @stadium.is_at_rest()) {
+    @final = @final.after(mark_as_it_stands(@stadium))
+    if @stadium.flight is none { @stadium = stadium_for(@final) } else { @stadium.close() }
+  }
+
   @keep_score()
   @celebrate()
   @watch_for_idling()
@@ -390,6 +497,12 @@ pub fn Contest.is_honored(self) -> Bool { @is_between_tries() and @final.place()
 fn Contest.celebrate(edit self) {
   claim @stadium.flight == old @stadium.flight and @stadium.outcome() == (old @stadium).outcome()
   claim if old @winning_jump() is none and not old @is_honored() { identical(self, old self) }
+  claim every id, before in old @stadium.columns {
+    before == :seated or @stadium.columns[id] == before
+  }
+
+  claim identical(self, Contest { ..old self, stadium: @stadium })
+    and @stadium.is_open == old @stadium.is_open
 
   spread = 2
     * if @winning_jump() is some(jump) {

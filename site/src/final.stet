@@ -1,13 +1,13 @@
 // The player's latest final, and the best place that she has taken in any.
 import json { Json }
-import ./marks { Mark, Marks }
+import ./marks { Entry, Mark, Marks }
 import ./places { Standing }
 import ./rounds { Round }
 
 // `last_shown` is the latest bar whose rival has begun to jump for her.
 pub type Final {
   pub readonly marks: Marks = Marks(),
-  last_shown: Round? = none,
+  pub readonly last_shown: Round? = none,
   earlier_best: Standing? = none,
 }
 
@@ -17,10 +17,24 @@ pub fn Final.new() -> Final { Final {} }
 
 // She has a place once her final has ended, and none before.
 pub fn Final.place(self) -> Standing? {
+  // Gold takes the last bar.
+  claim if result == 1 {
+    @marks.entries.last() == Entry { bar: :shackleton, mark: :cleared }
+  }
+
   if @marks.is_over() { places.place_of(@marks, @marks) } else { none }
 }
 
 pub fn Final.best_place(self) -> Standing? {
+  claim if @place() is some(latest) {
+    result is some(best) and best <= latest
+  } else {
+    result == @earlier_best
+  }
+
+  claim if @earlier_best is some(earlier) { result is some(best) and best <= earlier }
+  claim result == @place() or result == @earlier_best
+
   place = @place() else return @earlier_best
   min(place, @earlier_best else place)
 }

@@ -1,6 +1,8 @@
 // Tests of the page, played by keys.
 import test_tabs { BrowserTab, becomes_true, css, wait }
-import ./viewer { color, follow_light, is_white, look, make_room_for_keys, open_page, open_stadium, patch }
+import ./viewer {
+  color, follow_light, is_white, look, make_room_for_keys, open_page, open_stadium, patch,
+}
 
 with test_tabs
 

@@ -48,6 +48,16 @@ pub fn Marks.bar(self) -> Round { bar_after(@entries) }
 pub fn Marks.tries_left(self) -> Int { tries_after(@entries) }
 pub fn Marks.is_over(self) -> Bool { @tries_left() <= 0 }
 
+// Three misses with no clearance among or after them end a final, at whatever bars they were made.
+pub proof fn three_misses_end_it(marks: Marks, from: Int) {
+  require 0 <= from <= marks.entries.size
+
+  spec run = marks.entries[from..]
+  claim if run.all(it => it.mark != :cleared) and run.count(it => it.mark == :missed) >= 3 {
+    marks.is_over() and every mark: Mark { not marks.allows(mark) }
+  }
+}
+
 pub fn Marks.allows(self, mark: Mark) -> Bool { may_follow(@entries, Entry { bar: @bar(), mark }) }
 
 pub fn Marks.add(edit self, mark: Mark) {
