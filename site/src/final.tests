@@ -1,5 +1,7 @@
 // Tests of the final, played without a page.
 import ./commentary { remark_on }
+import ./contest { Contest }
+import ./floor { Place }
 import ./player {
   arch_at_top, card_of, conduct, earn, in_final, land, playing, run, settle, stroke,
 }
@@ -163,4 +165,97 @@ test "gold, even if it's shared, brings wave after wave and confetti, and silver
   for _ in 0..1200 { world.step() }
   expect (world.contest.stadium.floor.made > 300_000) == is_gold
   expect world.contest.stadium.floor.caught == 0 and card_of(world.contest) == signs
+}
+
+// Someone who counts her tries by watching the fans. `wave` has the columns that have stirred since
+// the stadium was last at rest.
+data Steward { contest: Contest, wave: Set<Int> = Set(), tries: Int = 0, is_over: Bool = false }
+
+fn Steward.watch(edit self, act: fn(edit Contest)) {
+  before = copy @contest.final.marks.entries
+  act(edit @contest)
+  expect @contest.final.marks.entries.starts_with(before)
+  if @contest.stadium.is_at_rest() { (@wave, @is_over) = (Set(), @contest.final.marks.is_over()) }
+  if not @contest.is_in_final() or @contest.is_watching() { return }
+  if @is_over {
+    expect @contest.stadium.flight is none
+    return
+  }
+
+  was_begun = @wave.size >= 40
+  for id, column in @contest.stadium.columns {
+    if column != :seated { _ = @wave.add(id) }
+  }
+
+  if @wave.size >= 40 and not was_begun { @tries += 1 }
+
+  // Whenever the page might close, each try so far has one mark in what's kept.
+  expect @contest.record().final.marks.entries.count(it => it.mark != :passed) == @tries
+}
+
+type Length = Int where 0 <= it <= 60
+
+type Move =
+  | sweep_well
+  | flick(Place, Length)
+  | wait(u8)
+  | wait_for_green
+  | wait_for_rest
+  | space
+  | start_over
+  | pass
+  | visit_practice
+  | reload
+
+type Moves = List<Move> where it.size <= 12
+
+fn Steward.make(edit self, move: Move) {
+  match move {
+    :sweep_well => {
+      @watch((edit it) => it.take_over())
+      rim = max(-@contest.stadium.round.left_rim(), @contest.stadium.round.right_rim())
+      @watch((edit it) => it.begin_stroke(rim))
+      for place in reverse 0..rim {
+        @contest.drag(place)
+        @watch((edit it) => it.step())
+      }
+
+      @watch((edit it) => it.lift())
+    }
+    :flick(from, length) => {
+      @watch((edit it) => it.take_over())
+      @watch((edit it) => it.begin_stroke(from))
+      @contest.drag(if from < 0 { from + length } else { from - length })
+      @watch((edit it) => it.lift())
+    }
+    :wait(ticks) => for _ in 0..2 * Int(ticks) { @watch((edit it) => it.step()) }
+    :wait_for_green | :wait_for_rest => for _ in 0..1500 {
+      is_green = remark_on(@contest).headline == "Arch now!"
+      if @contest.stadium.is_at_rest() or (is_green and move == :wait_for_green) { break }
+      @watch((edit it) => it.step())
+    }
+    :space => @watch((edit it) => it.arch())
+    :start_over => @watch((edit it) => it.start_over())
+    :pass => @watch((edit it) => it.pass())
+    :visit_practice | :reload => {
+      @watch((edit it) => if move == :reload {
+        it = Contest(record: it.record())
+      } else {
+        it.go_to_practice()
+      })
+
+      @watch((edit it) => it.go_to_final())
+    }
+  }
+}
+
+test "whatever she does, each try that a steward sees begin gets one mark, for good" (
+  moves: Moves,
+) {
+  set_time_limit(5m)
+  var steward = Steward { contest: in_final() }
+  for move in moves { steward.make(move) }
+  steward.make(:visit_practice)
+  expect steward.contest.final.marks.entries.count(it => it.mark != :passed) == steward.tries
+  expect steward.contest.scorecard == Scorecard()
 }
