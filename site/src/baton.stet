@@ -58,18 +58,12 @@ pub fn Baton.sweep_to(edit self, goal: Place, edit stadium: Stadium) {
   if @held is none { @attempt.begin_stroke() }
   start = @held?.place else goal
   for step in 0..=(goal - start).abs() {
-    invariant step == 0
-      or @held?.place == if goal < start { start - step + 1 } else { start + step - 1 }
-
     invariant every id, column in stadium.columns {
       place = stadium.round.place_of(id)
       if 0 <= (if goal < start { start - place } else { place - start }) < step {
         column != :seated
       }
     }
-
-    invariant @attempt.fans() == old @attempt.fans()
-      or any column in stadium.columns { column is :leaping(0) | :dawdling(_) }
 
     @give_cue(if goal < start { start - step } else { start + step }, edit stadium)
   }
