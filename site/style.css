@@ -24,6 +24,14 @@ hgroup p { margin: 0; color: var(--haze); }
 hgroup .notice { color: #ff9c8a; }
 p.score { display: flex; gap: 0.3em; align-items: center; color: var(--gold); }
 
+/* In a short window, a fourth line would hide the leaping fans. */
+@media (height < 34rem) and (width >= 34rem) {
+  hgroup { display: grid; grid-template-columns: auto auto; gap: 0; }
+  hgroup > * { grid-column: 1 / -1; }
+  hgroup > h1 + p { grid-area: 2 / 1; }
+  hgroup > p.best-place { grid-area: 2 / 2; margin-left: 0.7em; }
+}
+
 /* On a narrow screen the buttons squeeze together, and stay on one row. */
 nav { display: flex; flex: 1 1 22rem; flex-wrap: nowrap; gap: min(0.3rem, 0.7vw); min-width: 0; max-width: max-content; }
 nav button { flex: 0 1 auto; width: 2.1rem; min-width: 0; height: 2.1rem; min-height: 0; padding: 0; border: 1px solid #ffffff30; border-radius: 2rem; background: var(--plate); color: var(--haze); text-shadow: none; }
@@ -104,4 +112,5 @@ dialog.golden { border-color: var(--gold); box-shadow: 0 0 3rem #ffc94d70; }
 @media (height < 34rem) and (width >= 34rem) {
   dialog.final-card:has(.podium) { width: min(44rem, 100vw - 1rem); grid-template-columns: minmax(0, 2fr) minmax(0, 3.5fr); align-items: center; }
   .final-card:has(.podium) .lines { grid-area: 1 / 2 / 4; }
+  .final-card:has(.podium) table { font-size: min(0.9rem, 1.9vw); }
 }

@@ -226,7 +226,7 @@ test "the whole final card is in the window, with everyone who's on its podium" 
   tab.click("Final")
   wait(4.1s)
   expect tab.texts(css(".podium p")).join(", ") == medallists
-  for (width, height) in [(1100, 620), (780, 390), (390, 780)] {
+  for (width, height) in [(1100, 620), (780, 390), (390, 780), (667, 375)] {
     tab.resize(width, height)
     card = tab.bounding_box(css("dialog"))
     expect is_inside(card, tab.bounding_box(css("canvas")))

@@ -30,7 +30,7 @@ fn strokes_of(who: Athlete, medal: Medal) -> List<Stroke> {
 fn level(light: F32) -> Int { (100.0 * F64(tanh(light)).pow(1.0 / 2.2)).to_int_clamped() }
 
 view Medallist(who: Athlete, medal: Medal) {
-  <svg viewBox="-1.6 -4.3 3.2 4.3" aria-hidden="true">
+  <svg viewBox="-1.6 -4.3 3.2 4.3" preserveAspectRatio="xMidYMax" aria-hidden="true">
     for at, stroke in strokes_of(who, medal) key at {
       color = stroke.color
       <line
