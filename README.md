@@ -28,7 +28,7 @@ Final begins one, or returns to the latest. The coach never steps in, and Practi
 - **Leaving a try,** by R, Practice, or reloading or closing the page, scores it as it stands: a miss, unless she's already sure to clear.
 - **Each bar's rival clears it first,** by less than 3 m, on a real wave that stops once it has stirred enough fans. A press, Down or R cuts that short, and so do Pass and Practice. A rival who has begun doesn't jump again in that final. Their marks are the same in every final.
 - **Places** go by the highest bar cleared, then by fewer misses at that bar, then by fewer misses up to and including it. Athletes who are still level share the place, and the next is skipped. With no clearance she's last, with "No height". Places one to three earn gold, silver and bronze.
-- **Card** shows everyone's marks up to the current bar, and the stadium waits while it's open. When her final ends it opens by itself, with all the marks, the places and the podium. After that the fans still leap, but she doesn't. "New final" begins again at once, and a final that's given up earns no place.
+- **Card** shows everyone's marks up to the current bar, and the stadium waits while it's open. When her final ends it opens by itself, with all the marks, the places and the podium. It waits four seconds for the ovation that gold gets, or for the advice on a last wave that died away. After that the fans still leap, but she doesn't. "New final" begins again at once, and a final that's given up earns no place.
 
 ### What's remembered
 - This browser keeps the latest final, your best place and Practice's score. If they can't be read or saved, the header says so, and you can play on.
@@ -42,20 +42,20 @@ They're kept in whole numbers, on the CPU. The fans take their cues in 400 colum
 - *Only tested:* That this is the column that's drawn there, that the baton follows a drag, and who else joins in.
 
 **Keys conduct under a pointer's rules.**
-- *Proved:* On a player's turn, Down begins a stroke on the light just when one shows and no stroke is under way, and otherwise changes nothing. Taking the baton with it leaves none of the coach's ripples, nor her jump. Nobody stays seated whom the keys sweep it over. No arrow puts a ripple in the floor itself, disturbs a leap, or touches a player's jump. The keys' stroke never outlasts her take-off or the coach's arrival.
+- *Proved:* On a player's turn, Down begins a stroke on the light just when one shows and no stroke is under way, and otherwise changes nothing. Taking the baton with it leaves none of the coach's or a rival's ripples, nor their jump. Nobody stays seated whom the keys sweep it over. No arrow puts a ripple in the floor itself, disturbs a leap, or touches a player's jump. The keys' stroke never outlasts her take-off or the coach's arrival.
 - *Only tested:* The baton's speed, that it stops just beyond each rim and inside the window, the other things that lift it, and that the page's keys reach these rules.
 
 **A weak wave is answered.**
-- *Proved:* Without a take-off, the score doesn't change. A wave is called too weak only while the stadium is at rest, and that begins just when 10,000 fans have been counted with no take-off since.
+- *Proved:* Without a take-off, Practice's score doesn't change. A wave is called too weak only while the stadium is at rest, and that begins just when 10,000 fans have been counted with no take-off since, unless her final is over. In the final, such a wave is marked as a miss.
 - *Only tested:* Counting them, how long the answer stays, its advice, and that the page says it.
 
 **Her extra height comes from ripples that reach her.**
-- *Proved:* A ripple is made by just the fans who touch down. It starts under their column, and moves one cell inward at each tick. Every ripple is in the floor, has died away in the middle, or was caught by her, once. She takes off with just what's in the middle, and that fixes her height: neither a later ripple nor her arch adds to it. With no ripples she has only her legs, which clear no bar.
-- *Only tested:* That she does take off, and waits for the top of the swell.
+- *Proved:* A ripple is made by just the fans who touch down. It starts under their column, and moves one cell inward at each tick. Every ripple is in the floor, has died away in the middle, or was caught by her, once. She takes off with just what's in the middle, and that fixes her height: neither a later ripple nor her arch adds to it. With no ripples she has only her legs, which clear no bar. A rival jumps by the same rules, in a stadium that begins at rest, and she gets one at rest after them.
+- *Only tested:* That she does take off, and waits for the top of the swell. That each rival jumps once, in their own suit, and clears their bar by less than 3 m.
 - *Checked at run time:* That she never catches more ripples than there are fans.
 
 **Fans in flight can't jump again, and visitors jump late.**
-- *Proved:* No cue disturbs a column that has had one, and a column isn't free until all of its fans are down. Visitors always wait out their delay, and home fans never wait. This is about one stadium: a new round, or a change of conductor, begins a fresh one with everyone seated.
+- *Proved:* No cue disturbs a column that has had one, and a column isn't free until all of its fans are down. Visitors always wait out their delay, and home fans never wait. This is about one stadium: a new round, a new try in the final, or a change of conductor, begins a fresh one with everyone seated.
 - *Only tested:* How long the delay is.
 
 **One gravity, dust included.**
@@ -64,20 +64,31 @@ They're kept in whole numbers, on the CPU. The fans take their cues in 400 colum
 - *Only tested:* That they're drawn that way. Tests follow fans, the athlete, the bar and each kind of grain through the code that places them in the picture, on the CPU, and measure their fall at every tick. Fans are followed over a bending floor too.
 
 **One press, and the ring says when.**
-- *Proved:* Each jump begins with one press, which a player can make anywhere in the window, and only the first counts. A jump is judged a clearance just when she's as high as the bar, and arched at the top. The picture is given a green ring just while a press would turn a miss into a clearance. While the coach conducts, that means her press, since yours takes the baton. The commentary says "Arch now!" just while the ring is green on a jump of your own.
+- *Proved:* Each jump begins with one press, which a player can make anywhere in the window, and only the first counts. A jump is judged a clearance just when she's as high as the bar, and arched at the top. The picture is given a green ring just while a press would turn a miss into a clearance. While the coach conducts or a rival jumps, that means their press, since yours takes the baton. The commentary says "Arch now!" just while the ring is green on a jump of your own.
 - *Only tested:* That the ring is around her and reaches the screen, that the chime comes with it, and that a click and Space reach these rules.
 
 **Every bar can be cleared.**
 - *Proved:* The ripples of nine fans in ten are enough for any bar. The timetable that the pace light follows cues every column within three ticks of when it's due.
 - *Only tested:* Clearing them from start to finish. A simulated player follows the light and the ring as they're drawn, by presses, drags and lifts, with two strokes where there are visitors. They win all six in a row, even with a thumb that strays two meters on a phone. They also win in generated windows, and after random play. Another wins all six by keys alone. In the page itself, a pointer wins the first and last rounds, and keys win the last.
 
-**The score is the player's own.**
-- *Proved,* of all that can be done to a contest, including any method that's added later: Nothing is scored while the coach conducts. A player's jump is scored once, as its verdict is seen or as they abandon it, and the card changes at no other time. After the coach, and after a win's celebration, the player gets a stadium with everyone seated, a still floor and no jump under way.
-- *Also proved:* The coach neither conducts nor presses during a player's try, and never steps in unasked while their fans are in the air. Time alone never ends a jump before its verdict. A round is won only by clearing its bar, and the medal takes all six.
+**Practice's score is the player's own.**
+- *Proved,* of all that can be done to a contest, including any method that's added later: Nothing is scored while the coach conducts. A player's jump in Practice is scored once, as its verdict is seen or as they abandon it, and the score changes at no other time, nor in the final. After the coach, and after a win's celebration, the player gets a stadium with everyone seated, a still floor and no jump under way.
+- *Also proved:* The coach neither conducts nor presses during a player's try, and never steps in unasked while their fans are in the air. Time alone never ends a jump before its verdict. A round is won only by clearing its bar, and "All six cleared" takes all six.
 - *Only tested:* When else the coach steps in, and which round comes next.
 
+**Every try gets one mark, which never changes.**
+- *Proved,* of all that can be done to a contest: However a try ends, it adds one mark, at the bar where it was made. That's O just if she's high enough and has arched in time. Nothing else touches her marks but Pass, which adds its own, and New final, and neither works during a try. Every jump of hers in the final is a try, and a stadium has one at most. What's given to the browser to keep is just what leaving for Practice would give.
+- *Also proved:* Three misses with no clearance among them end her final, and then nobody is in the air on an undecided jump. The last bar can't be passed. The coach never conducts in the final.
+- *Only tested:* That a try begins at 10,000 fans, which a simulated steward counts through generated play. That a final doesn't end sooner than it should, which bar comes next, and how many tries she has left.
+
+**Places follow from the marks alone.**
+- *Proved:* One athlete beats another just as the rule above says, and the card is in order of place. Gold takes a clearance of 108 m. Her best place is the better of her earlier best and the place of a final that has ended, and New final doesn't change it.
+- *Only tested:* Shared and skipped places, and the rivals' marks. Every final that can be played is compared with a second way of judging. Page tests read back the card, the medals and the podium.
+
+**Remembering is only tested,** in the page: reloads during a try and a jump in Practice, nonsense and impossible marks in place of a save, full storage, and two tabs. A browser that's killed may lose its last minute of saves.
+
 **Text doesn't hide the action.** The page measures the *clearing* between its header and its commentary, and the camera frames things in that.
-- *Only tested:* The pace light's ring is in the window and clear of all text and buttons, along its whole path, in every crater and six windows. On a jump that reaches the bar, she and the bar are in the clearing from when the ring is due to turn green until the verdict. While the bar is on its pegs above the clearing, a marker points to it, with its height and rival. The marker stands aside for a jump that's too low for the camera to follow. The buttons share one row.
+- *Only tested:* The pace light's ring is in the window and clear of all text and buttons, along its whole path, in every crater and six windows. On a jump that reaches the bar, she and the bar are in the clearing from when the ring is due to turn green until the verdict. While the bar is on its pegs above the clearing, a marker points to it, with its height and rival. The marker stands aside for a jump that's too low for the camera to follow. The buttons share one row in both games. The light is clear in the final too, and its whole card fits, in three windows. In a still smaller one, the card scrolls.
 - *Only looked at:* All text is on dark plates, so that it can be read over anything.
 
 **The page is only tested.** Its tests run the shaders, and look for the Earth, the fans, the visitors, the ripples, the lights, the baton, the athlete, the ring, the bar, the rival, sparks and dust. They also read what it says. Other tests check when confetti is fired, and compare the advice after a low jump with the ripples that missed her. Nothing checks how the sound sounds, and it has only been run on a software GPU. The proofs are about calls that return, and don't rule out a panic.
@@ -90,9 +101,10 @@ It's in site/src.
 | Part | Modules, in the order to read them |
 |-|-|
 | The rules | gravity, crowd, floor, flight, rounds, stadium, crossbar, pace, scorecard |
-| The game | baton, arrows, review, attempt, coach, contest, commentary, music |
+| The final | marks, places, final |
+| The game | baton, arrows, review, attempt, coach, record, contest, commentary, music |
 | Where things are | crater, camera, deck, seating, effects, world |
 | Drawing | scene, sky, moon, fans, dust, sketch, props, springs, lights, uprights, figure, athlete |
-| The page | game, sound, app |
+| The page | game, saving, sound, podium, card, app |
 
-The page uses Stet's look, icons, tooltips and shortcuts, whose sheet is the row of keys. It leaves out the dialog, since the commentary teaches the game without stopping it.
+The page uses Stet's look, icons, tooltips and shortcuts, whose sheet is the row of keys. The card is its dialog and data table. It leaves out toasts, which would float over the action, so a notice about saving is a line of the header.
