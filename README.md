@@ -20,10 +20,15 @@ There are two games, and neither changes the other's score. Tab and Enter work e
 ### Practice
 - The page opens on Practice. Try each bar as often as you like, in any order, until it says "All six cleared". R starts a round over. A jump that's left in mid-air, even by a reload, is scored as it stands, so it's a miss unless she's already sure to clear.
 - A coach conducts when the page opens, after half a minute of quiet with the baton lifted, and when you press Show me. Her jumps aren't scored. Her ring turns green as yours does, to show when to press.
+- **Raise** puts this crater's bar up by 5 m, and starts the round over. It's unavailable until she has cleared the bar here at the height shown, or higher, on a jump of your own in Practice. It's also unavailable while the coach conducts, and from her take-off until its verdict. Beside it is the highest bar that she has cleared in the crater that's showing.
+  - **No bar goes above 122.5 m,** which is as high as all the fans together can send her, since every bar has to be clearable. So the last step is to 118, 119 or 120 m, and once she has cleared that, the page calls it the limit.
+  - Jumps at a raised bar count toward Best and misses. After she clears one, you stay in that crater at that height. After a usual bar, you move on.
+  - R and Show me keep a raised bar. The coach's tour uses the usual bars, and taking the baton brings yours back. So do R and Show me, wherever the tour has got to, though with no bar raised they stay in the crater that's showing.
+  - A round button, Final, a reload or another tab's taking over puts the bar back to its usual height.
 
 ### The final
 Final begins one, or returns to the latest. The coach never steps in, and Practice goes back to the round that you left.
-- **The bars come in order.** A clearance (O) leads to the next. Three misses (X) in a row end the final, even at different bars, and so does clearing 108 m. Pass (–) gives up a bar, and carries her run of misses along. There's no passing the last bar. The header says how many tries she has left.
+- **The bars come in order.** A clearance (O) leads to the next. Three misses (X) in a row end the final, even at different bars, and so does clearing 108 m. Pass (–) gives up a bar, and carries her run of misses along. There's no passing the last bar. The header says how many tries she has left, and once her final has ended, her place.
 - **A try begins** once your wave has stirred 10,000 fans, and until then starting over is free. If that wave dies without launching her, it's a miss. Each try has a fresh stadium, and one jump at most. Pass and Card are unavailable from when a try begins until the next stadium appears.
 - **Leaving a try,** by R, Practice, or reloading or closing the page, scores it as it stands: a miss, unless she's already sure to clear.
 - **Each bar's rival clears it first,** by less than 3 m, on a real wave that stops once it has stirred enough fans. A press, Down or R cuts that short, and so do Pass and Practice. A rival who has begun doesn't jump again in that final. Their marks are the same in every final.
@@ -31,7 +36,7 @@ Final begins one, or returns to the latest. The coach never steps in, and Practi
 - **Card** shows everyone's marks up to the current bar, and the stadium waits while it's open. When her final ends it opens by itself, with all the marks, the places and the podium. It waits four seconds for the ovation that gold gets, or for the advice on a last wave that died away. After that the fans still leap, but she doesn't. "New final" begins again at once, and a final that's given up earns no place.
 
 ### What's remembered
-- This browser keeps the latest final, your best place and Practice's score. If they can't be read or saved, the header says so, and you can play on.
+- This browser keeps the latest final, your best place and Practice's score, with the highest bar that she has cleared in each crater. A crater that was won before bars could be raised counts as cleared at its usual height. If they can't be read or saved, the header says so, and you can play on.
 - **With two tabs open, the one that saved last has the game.** A tab saves when you press Final, and whenever a try begins or a score changes. Any other tab then takes up what it saved, says so, and goes back to the coach in Practice. A try that was under way there is scored as it stood.
 
 ## The rules that it keeps
