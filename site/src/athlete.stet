@@ -16,7 +16,7 @@ table rival_suit(round: Round) -> Rgb {
   :tranquility => rgb(1.3, 0.8, 0.1)
   :copernicus  => rgb(0.2, 0.9, 1.3)
   :tycho       => rgb(0.7, 0.25, 1.4)
-  :kepler      => rgb(0.35, 1.2, 0.05)
+  :kepler      => rgb(1.6, 0.1, 0.5)
   :aristarchus => rgb(1.4, 0.35, 0.05)
   :shackleton  => rgb(0.1, 1.2, 0.3)
 }

@@ -1,5 +1,6 @@
 import ./falling { expect_free_fall }
 import ./flight { Caught }
+import ./marks
 
 type PressAge = Int where 0 <= it <= 800
 
@@ -20,4 +21,13 @@ test "she's drawn in free fall at her flight's height, whenever she arches" (
   }
 
   expect_free_fall(heights)
+}
+
+test "no two athletes wear suits that look alike" {
+  suits = places.field(marks.Marks()).map(it => posed(it.athlete, Vec2.zero(), standing).suit)
+  for at, one in suits {
+    for other in suits[..at] {
+      expect (one.r - other.r).abs() + (one.g - other.g).abs() + (one.b - other.b).abs() > 0.4
+    }
+  }
 }
