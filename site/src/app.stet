@@ -107,7 +107,11 @@ view Tries() {
   <p class="score tries">
     "Final · "
     if not here.is_empty() { "{here} · " }
-    {commentary.tries_left(game.final)}
+    if game.final.place() is some(place) {
+      "{commentary.ordinal(place)} place"
+    } else {
+      {commentary.tries_left(game.final)}
+    }
   </p>
 }
 

@@ -53,7 +53,7 @@ test "a third miss brings up the whole card, once its advice has been seen" {
   ]
   expect tab.texts(css(".podium p")) == ["Vega Gold", "Wren Silver", "Mara Bronze"]
   tab.press("escape")
-  expect tab.is_visible("Final · X · 0 tries left") and tab.is_disabled("Pass")
+  expect tab.is_visible("Final · X · 7th place") and tab.is_disabled("Pass")
   tab.click("Practice")
   expect tab.is_visible("Best place: 7th")
   tab.click("Final")
@@ -83,7 +83,7 @@ test "keys alone begin a final, win it, and begin another" {
   tab.press("space")
   wait(10.5s)
   expect tab.texts(css(".remark h2")) == ["Gold! Champion of the Moon!"]
-  expect not tab.is_visible(css(".podium"))
+  expect tab.is_visible("Final · O · 1st place") and not tab.is_visible(css(".podium"))
   wait(4s)
   expect tab.is_visible(css(".golden .podium")) and card_rows(tab)[0] == "1 You – – – – – O 108 m"
   expect tab.texts(css(".podium p")) == ["You Gold", "Vega Silver", "Wren Bronze"]
