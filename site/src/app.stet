@@ -83,7 +83,7 @@ view Page() {
 view Scoreboard() {
   <hgroup>
     <h1>"Everybody Jump"</h1>
-    <p>"{game.round.title} · bar at {in_meters(game.round.bar)}"</p>
+    <p>"{game.round.title} · bar at {in_meters(game.bar)}"</p>
     if game.is_in_final { <Tries/> } else { <PracticeScore/> }
     <BestPlace final={game.final}/>
     for notice in saving.notices { <p class="notice" role="alert">{notice}</p> }
@@ -119,7 +119,7 @@ view BarMarker() {
   marker = game.marker else return
 
   <p class="marker" class.aside={marker.is_aside} style.left="{100.0 * F64(marker.across)}%">
-    <strong>"Bar {in_meters(game.round.bar)}"</strong>
+    <strong>"Bar {in_meters(game.bar)}"</strong>
     <span>{game.round.rival}</span>
   </p>
 }
@@ -175,7 +175,7 @@ fn gauge_percent(height: Int) -> F64 { 100.0 * F64(height) / gauge_height }
 
 view Altimeter() {
   <div class="altimeter" class.shown={game.height > 0} aria-hidden="true">
-    <span class="bar-mark" style.bottom="{gauge_percent(game.round.bar)}%"></span>
+    <span class="bar-mark" style.bottom="{gauge_percent(game.bar)}%"></span>
     <span class="her-mark" style.bottom="{gauge_percent(game.height)}%">
       {in_meters(game.height)}
     </span>

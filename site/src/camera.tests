@@ -1,16 +1,19 @@
 import ./athlete
 import ./flight { Caught }
+import ./player { pegs_of }
 import ./rounds { Round }
 import ./sketch { Sketch, Stroke }
 import ./uprights
 
-test "she never leaves the picture" (caught: Caught, round: Round, is_tall: Bool) {
+test "she never leaves the picture" (caught: Caught, round: Round, pick: u8, is_tall: Bool) {
   (window, clearing) =
     (if is_tall { vec2(390, 800) } else { vec2(1600, 700) }, Clearing { top: 0.15, bottom: 0.82 })
   wide = Camera.wide(Crater(round), window, clearing)
+  bars = pegs_of(round)
+  bar = bars[Int(pick) % bars.size]
   var jump = Flight(caught)
   while jump.next() is some(later) {
-    seen = wide.following(jump, round.bar, clearing).to_clip(vec2(0, meters(jump.height())))
+    seen = wide.following(jump, bar, clearing).to_clip(vec2(0, meters(jump.height())))
     expect seen.x.abs() < 0.9 and seen.y.abs() < 0.9
     jump = later
   }
@@ -47,22 +50,25 @@ type Missed = Int where 0 <= it <= 40_000
 test "she, her ring and the bar are in the clearing, from the green ring to the verdict" (
   missed: Missed,
   round: Round,
+  pick: u8,
   layout: Layout,
   pressed_at: u8,
 ) {
   set_time_limit(5m)
   var jump = Flight(100_000 - missed)
-  if jump.top_height() < round.bar { return }
-  judged = jump.judged_at(round.bar)
+  bars = pegs_of(round).filter(it => it <= jump.top_height())
+  if bars.is_empty() { return }
+  bar = bars[Int(pick) % bars.size]
+  judged = jump.judged_at(bar)
   while jump.age <= judged {
     if jump.age == 2 * Int(pressed_at) { jump.arch() }
     if jump.ticks_until_arch() <= 0 {
       var sketch = Sketch()
-      her = athlete.jumping(jump, round.bar, 0)
+      her = athlete.jumping(jump, bar, 0)
       her.draw(edit sketch)
-      athlete.draw_arch_cue(edit sketch, jump, round.bar, her.hips)
-      uprights.draw_bar(edit sketch, round, 0)
-      camera = layout.wide(round).following(jump, round.bar, layout.clearing())
+      athlete.draw_arch_cue(edit sketch, jump, bar, her.hips)
+      uprights.draw_bar(edit sketch, bar, 0)
+      camera = layout.wide(round).following(jump, bar, layout.clearing())
       expect_in_clearing(sketch.strokes, camera, layout.clearing())
     }
 

@@ -47,13 +47,13 @@ pub fn remark_on(contest: Contest) -> Remark {
   // The page calls for a press just while the player's own would take her over.
   claim (result.headline == "Arch now!")
     == (not contest.is_watching()
-      and contest.stadium.flight?.is_time_to_arch(contest.stadium.round.bar) == true)
+      and contest.stadium.flight?.is_time_to_arch(contest.stadium.bar) == true)
 
   if contest.is_rivals_turn() { return on_rival(contest.stadium) }
   remark = play_by_play(contest)
   if not contest.is_coached() { return remark }
   detail = "The coach is conducting. Press anywhere to take the baton."
-  if contest.stadium.flight?.is_time_to_arch(contest.stadium.round.bar) == true {
+  if contest.stadium.flight?.is_time_to_arch(contest.stadium.bar) == true {
     return Remark { headline: "The coach presses on green", detail }
   }
 
@@ -61,7 +61,7 @@ pub fn remark_on(contest: Contest) -> Remark {
 }
 
 fn on_rival(stadium: Stadium) -> Remark {
-  (name, bar) = (stadium.round.rival, in_meters(stadium.round.bar))
+  (name, bar) = (stadium.round.rival, in_meters(stadium.bar))
   skip = "Press anywhere to take your turn."
   if stadium.flight is some(jump) and stadium.outcome() is some((:cleared, _)) {
     return Remark { headline: "{name} is over", detail: "{in_meters(jump.top_height())}. {skip}" }
@@ -72,7 +72,7 @@ fn on_rival(stadium: Stadium) -> Remark {
 
 fn play_by_play(contest: Contest) -> Remark {
   jump = contest.stadium.flight else return before_take_off(contest)
-  (verdict, _) = contest.stadium.outcome() else return on_the_way(jump, contest.stadium.round.bar)
+  (verdict, _) = contest.stadium.outcome() else return on_the_way(jump, contest.stadium.bar)
   if verdict == :cleared { on_clearance(contest, jump) } else { on_miss(contest, jump, verdict) }
 }
 
@@ -118,8 +118,7 @@ fn on_the_way(jump: Flight, bar: Int) -> Remark {
 fn on_clearance(contest: Contest, jump: Flight) -> Remark {
   // In the final, the rival has cleared this bar too.
   if contest.is_in_final() {
-    detail =
-      "{in_meters(jump.top_height())} clears the bar at {in_meters(contest.stadium.round.bar)}."
+    detail = "{in_meters(jump.top_height())} clears the bar at {in_meters(contest.stadium.bar)}."
     return Remark { headline: "She's over!", detail, mood: :good }
   }
 

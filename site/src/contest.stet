@@ -156,7 +156,7 @@ spec fn undecided_jump(contest: Contest) -> Flight? {
 
 // A try is a miss, unless she's high enough and has arched in time.
 spec fn entry_for(stadium: Stadium) -> Entry {
-  is_sure = stadium.flight is some(jump) and jump.verdict(stadium.round.bar) == :cleared
+  is_sure = stadium.flight is some(jump) and jump.verdict(stadium.bar) == :cleared
   Entry { bar: stadium.round, mark: if is_sure { :cleared } else { :missed } }
 }
 
@@ -282,7 +282,7 @@ fn stadium_for(final: Final) -> Stadium {
 }
 
 fn mark_as_it_stands(stadium: Stadium) -> Mark {
-  if stadium.flight?.verdict(stadium.round.bar) == :cleared { :cleared } else { :missed }
+  if stadium.flight?.verdict(stadium.bar) == :cleared { :cleared } else { :missed }
 }
 
 fn Contest.final_if_left(self) -> Final {

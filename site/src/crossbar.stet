@@ -1,6 +1,5 @@
 // Where the bar is: on its pegs, or on its way down after she's hit it. Heights are in millimeters.
 import ./gravity { Age }
-import ./rounds { Round }
 import ./stadium { Stadium }
 
 // The speed at which a bar that's been hit springs off its pegs.
@@ -20,18 +19,19 @@ pub fn knocked_for(stadium: Stadium) -> Age {
   if stadium.outcome() is some((:arched_early | :not_arched, since)) { since } else { 0 }
 }
 
-pub fn height(round: Round, knocked: Age) -> Int {
-  claim if knocked == 0 { result == round.bar }
+pub fn height(bar: Int, knocked: Age) -> Int {
+  require bar >= lying_height
+  claim if knocked == 0 { result == bar }
   claim result >= lying_height
 
-  max(round.bar + gravity.height(knock_speed, knocked), lying_height)
+  max(bar + gravity.height(knock_speed, knocked), lying_height)
 }
 
 // It falls as the fans do, until the tick that would take it through the mat.
-pub proof fn the_bar_falls_freely(round: Round, knocked: Age) {
-  require knocked > 0 and height(round, knocked) > lying_height
+pub proof fn the_bar_falls_freely(bar: Int, knocked: Age) {
+  require bar >= lying_height and knocked > 0 and height(bar, knocked) > lying_height
 
-  spec now = height(round, knocked)
-  spec rise = now - height(round, knocked - 1)
-  claim height(round, knocked + 1) == max(now + rise - gravity.pull, lying_height)
+  spec now = height(bar, knocked)
+  spec rise = now - height(bar, knocked - 1)
+  claim height(bar, knocked + 1) == max(now + rise - gravity.pull, lying_height)
 }

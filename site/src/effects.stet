@@ -11,7 +11,7 @@ import ./uprights
 pub fn follow(edit dust: Dust, stadium: Stadium) {
   under_fans(edit dust, stadium)
   jump = stadium.flight else return
-  around_athlete(edit dust, jump, jump.verdict(stadium.round.bar))
+  around_athlete(edit dust, jump, jump.verdict(stadium.bar))
   at_bar(edit dust, jump, stadium)
 }
 
@@ -59,7 +59,7 @@ fn around_athlete(edit dust: Dust, jump: Flight, verdict: Verdict) {
 
 // Confetti is fired as she goes over the top, so that she falls through it.
 fn at_bar(edit dust: Dust, jump: Flight, stadium: Stadium) {
-  bar = stadium.round.bar
+  bar = stadium.bar
   burst = Puff { kind: :confetti, at: vec2(0, meters(bar)), speed: 130, scatter: 130, life: 480 }
   if stadium.outcome() is some((:arched_early | :not_arched, 0)) {
     dust.throw(Puff { ..burst, kind: :sparks }, handfuls: 60)

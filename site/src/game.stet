@@ -31,6 +31,7 @@ pub var shows_card = false
 var conducting_pointer = 0
 
 pub live round = @world.contest.stadium.round
+pub live bar = @world.contest.stadium.bar
 pub live scorecard = @world.contest.scorecard
 pub live final = @world.contest.final
 pub live record = @world.contest.record()

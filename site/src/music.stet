@@ -47,7 +47,7 @@ fn athlete_notes(jump: Flight, stadium: Stadium) -> List<Note> {
   }
 
   if jump.age == jump.speed() { return [Note { pitch: -12, bend: -24, volume: 0.4 }] }
-  if jump.is_time_to_arch(stadium.round.bar) and jump.ticks_until_arch() == 0 {
+  if jump.is_time_to_arch(stadium.bar) and jump.ticks_until_arch() == 0 {
     return [Note { pitch: 24 }]
   }
 

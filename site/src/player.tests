@@ -9,6 +9,11 @@ pub fn playing(round: Round) -> Contest {
   contest
 }
 
+// Every height that a crater's bar can be put at, from the usual one up.
+pub fn pegs_of(round: Round) -> List<Int> {
+  List.filled_by(200, meters => meters * 1000).filter(height => round.has_pegs_at(height))
+}
+
 // A new final, with the baton in the player's hand.
 pub fn in_final() -> Contest {
   var contest = Contest()

@@ -20,7 +20,7 @@ pub fn behind_fans(world: World) -> Sketch {
 pub fn in_front_of_fans(world: World, seconds: F32) -> Sketch {
   // The green ring is drawn just while a press would take her over.
   spec seen = world.contest.stadium
-  claim if seen.flight?.is_time_to_arch(seen.round.bar) == true {
+  claim if seen.flight?.is_time_to_arch(seen.bar) == true {
     Sketch.ring(color: athlete.ring_green) called
   } else {
     Sketch.ring(color: athlete.ring_green) never called
@@ -31,7 +31,7 @@ pub fn in_front_of_fans(world: World, seconds: F32) -> Sketch {
   var sketch = Sketch()
   who: Athlete = if world.contest.is_rivals_turn() { :rival(round) } else { :her }
   if who == :her {
-    uprights.draw_rival(edit sketch, round, rivals_glee(stadium), seconds)
+    uprights.draw_rival(edit sketch, round, stadium.bar, rivals_glee(stadium), seconds)
   }
 
   springs.draw(edit sketch, world.deck, round)
@@ -52,21 +52,18 @@ fn rivals_glee(stadium: Stadium) -> F32 {
 
 // She goes up in front of the bar, and comes down behind it if she's cleared it.
 fn draw_jump(edit sketch: Sketch, stadium: Stadium, ground: F32, seconds: F32, who: Athlete) {
-  round = stadium.round
+  bar = stadium.bar
   her = if stadium.flight is some(jump) {
-    athlete.jumping(jump, round.bar, ground, who: who)
+    athlete.jumping(jump, bar, ground, who: who)
   } else {
     athlete.waiting(ground, seconds, who)
   }
 
-  is_behind = stadium.flight is some(jump)
-    and jump.age > jump.top_age()
-    and jump.verdict(round.bar) == :cleared
+  is_behind =
+    stadium.flight is some(jump) and jump.age > jump.top_age() and jump.verdict(bar) == :cleared
 
   if is_behind { her.draw(edit sketch) }
-  uprights.draw_bar(edit sketch, round, crossbar.knocked_for(stadium))
+  uprights.draw_bar(edit sketch, bar, crossbar.knocked_for(stadium))
   if not is_behind { her.draw(edit sketch) }
-  if stadium.flight is some(jump) {
-    athlete.draw_arch_cue(edit sketch, jump, round.bar, her.hips)
-  }
+  if stadium.flight is some(jump) { athlete.draw_arch_cue(edit sketch, jump, bar, her.hips) }
 }

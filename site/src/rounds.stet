@@ -11,7 +11,8 @@ pub const earshot = 3
 
 pub type ColumnId = Int where 0 <= it < crowd.column_count
 
-// `bar` is in millimeters. The visitors sit from the first place in `visitors` up to the second.
+// `bar` is the usual height, in millimeters, and a stadium has the one that she jumps at. The
+// visitors sit from the first place in `visitors` up to the second.
 pub table Round | title: Str    | rival: Str                | bar: Int | left_columns: Int | visitors: (Int, Int) {
   tranquility   | "Tranquility" | "Pip Okafor of Ceres"     | 75_000   | 200               | (0, 0)
   copernicus    | "Copernicus"  | "Ines Valk of Europa"     | 88_000   | 200               | (0, 0)
@@ -21,9 +22,17 @@ pub table Round | title: Str    | rival: Str                | bar: Int | left_co
   shackleton    | "Shackleton"  | "Vega Lindqvist of Pluto" | 108_000  | 250               | (-255, -190)
 }
 
-// Her legs alone clear no bar, and nine fans in ten are enough for any of them.
+// Her legs alone clear no bar, and nine fans in ten are enough for any usual one.
 claim every round: Round {
   flight.best_height(0) < round.bar <= flight.best_height(90_000)
+}
+
+// In Practice, a bar goes up by this many millimeters at a time.
+pub const raise_step = 5000
+
+// Whether this crater's bar can be put at a height. It never goes out of the whole crowd's reach.
+pub fn Round.has_pegs_at(self, height: Int) -> Bool {
+  @bar <= height <= flight.best_height(crowd.fan_count) and (height - @bar) % raise_step == 0
 }
 
 pub fn Round.next(self) -> Round { Round.all[(Int(self) + 1) % Round.all.size] }

@@ -9,15 +9,17 @@ import ./rounds { Cue, Round }
 // She rides out any swell that's smaller than this.
 pub const least_swell = 12_000
 
-// In a stadium that isn't open, she rides out every swell.
+// `bar` is in millimeters. In a stadium that isn't open, she rides out every swell.
 pub type Stadium {
   pub readonly round: Round,
+  pub readonly bar: Int,
   pub readonly columns: List<Column>,
   pub readonly floor: Floor,
   pub readonly flight: Flight? = none,
   pub readonly is_open: Bool,
 } where columns.size == crowd.column_count
-  claim every pub method { @round == old @round }
+  claim @round.has_pegs_at(@bar)
+  claim every pub method { @round == old @round and @bar == old @bar }
   claim every pub method except [close] { @is_open == old @is_open }
   claim every pub method {
     if not old @is_open and old @flight is none { @flight is none }
@@ -37,11 +39,14 @@ pub spec fn verdict_stands(before: Stadium, after: Stadium) -> Bool {
   after.flight is none or (after.outcome() is some((standing, _)) and standing == verdict)
 }
 
-pub fn Stadium.new(round: Round, is_open: Bool = true) -> Stadium {
+// With no `bar`, it has the crater's usual one.
+pub fn Stadium.new(round: Round, bar: Int? = none, is_open: Bool = true) -> Stadium {
+  proved require round.has_pegs_at(bar else round.bar)
   claim result.round == round and result.is_open == is_open and result.is_at_rest()
+  claim result.bar == (bar else round.bar)
 
   columns = List.filled(crowd.column_count, Column.seated)
-  Stadium { round, columns, floor: Floor(), is_open }
+  Stadium { round, bar: bar else round.bar, columns, floor: Floor(), is_open }
 }
 
 pub fn Stadium.close(edit self) { @is_open = false }
@@ -164,5 +169,5 @@ pub fn Stadium.is_at_rest(self) -> Bool {
 // Her jump's verdict, once everyone has seen it, and the ticks since they did.
 pub fn Stadium.outcome(self) -> (Verdict, Age)? {
   jump = try @flight
-  (jump.verdict(@round.bar), try Age.of(jump.age - jump.judged_at(@round.bar)))
+  (jump.verdict(@bar), try Age.of(jump.age - jump.judged_at(@bar)))
 }

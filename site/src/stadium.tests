@@ -1,4 +1,5 @@
 import ./floor { Place }
+import ./player { pegs_of }
 
 fn run(edit stadium: Stadium, ticks: Int) {
   for _ in 0..ticks { stadium.step() }
@@ -86,4 +87,30 @@ test "no fan's ripple is under her twice at once, even if they all leap again as
   }
 
   expect stadium.floor.made > 300_000 and greatest == 100_000
+}
+
+// The whole crowd sends her to 122.5 m, and 64,500 of them to 77.8 m.
+fn verdict_at(bar: Int, nearest: Place) -> Verdict {
+  var stadium = Stadium(:tranquility, bar: bar)
+  for place in reverse nearest..=232 {
+    stadium.cue(Cue { place })
+    stadium.step()
+  }
+
+  loop {
+    if stadium.outcome() is some((verdict, _)) { return verdict }
+    if stadium.flight?.ticks_until_arch() == 0 { stadium.arch() }
+    stadium.step()
+  }
+}
+
+test verdict_at {
+  75_000, 104 => :cleared
+  80_000, 104 => :too_low
+  120_000, 30 => :cleared
+}
+
+test "a bar's pegs go up by 5 m, as far as the whole crowd can send her" {
+  expect pegs_of(:kepler) == [100_000, 105_000, 110_000, 115_000, 120_000]
+  expect pegs_of(:shackleton) == [108_000, 113_000, 118_000]
 }

@@ -31,8 +31,8 @@ pub fn draw_masts(edit sketch: Sketch) {
 }
 
 // `knocked` is the number of ticks since she hit it, which is 0 if she hasn't.
-pub fn draw_bar(edit sketch: Sketch, round: Round, knocked: Age) {
-  height = meters(crossbar.height(round, knocked))
+pub fn draw_bar(edit sketch: Sketch, bar: Int, knocked: Age) {
+  height = meters(crossbar.height(bar, knocked))
   along = direction(smoothstep(0, 280, F32(knocked)).sqrt() * -3 * pi) * mast_x
   (left, right) = (vec2(0, height) - along, vec2(0, height) + along)
   sketch.glow(left, right, 1.6, red * 0.1)
@@ -56,8 +56,8 @@ pub fn draw_mat(edit sketch: Sketch, ground: F32) {
 }
 
 // `glee` runs from -1, for a rival who's been beaten, to 1, for one who's seen a miss.
-pub fn draw_rival(edit sketch: Sketch, round: Round, glee: F32, seconds: F32) {
-  feet = vec2(-mast_x - 1.7, meters(round.bar))
+pub fn draw_rival(edit sketch: Sketch, round: Round, bar: Int, glee: F32, seconds: F32) {
+  feet = vec2(-mast_x - 1.7, meters(bar))
   watching = Pose { shoulder: 0.3, elbow: 1.7, stride: 0.1 }
   gloating = Pose { arch: 0.3, shoulder: 2.5 + sin(seconds * 7) * 0.3, elbow: 0.4, stride: 0.2 }
   slumped = Pose { arch: -1, shoulder: 0.8, stride: 0.05 }

@@ -38,7 +38,7 @@ pub fn World.crater(self) -> Crater { Crater(@contest.stadium.round) }
 pub fn World.camera(self) -> Camera {
   wide = Camera.wide(@crater(), @window, @clearing)
   jump = @contest.stadium.flight else return wide
-  wide.following(jump, @contest.stadium.round.bar, @clearing)
+  wide.following(jump, @contest.stadium.bar, @clearing)
 }
 
 // The sign that points up to the bar. `across` is where the uprights are in the window. It stands
@@ -48,7 +48,7 @@ pub data Marker { across: F32, is_aside: Bool }
 // There's one while the bar is on its pegs, and above the clearing.
 pub fn World.marker(self) -> Marker? {
   (stadium, seen) = (@contest.stadium, @camera())
-  is_above = meters(stadium.round.bar) > seen.from_window(vec2(0, @clearing.top)).y
+  is_above = meters(stadium.bar) > seen.from_window(vec2(0, @clearing.top)).y
   if not is_above or crossbar.knocked_for(stadium) > 0 { return none }
   is_aside = stadium.flight is some(jump)
     and jump.top_height() < camera.followed_height
