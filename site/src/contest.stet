@@ -55,7 +55,7 @@ pub type Contest {
   // card changes at no other time.
   claim every pub method {
     if undecided_jump(old self) is some(jump) and undecided_jump(self) is none {
-      identical(@scorecard, (old @scorecard).after(old @stadium.round, jump))
+      identical(@scorecard, (old @scorecard).after(old @stadium.round, old @stadium.bar, jump))
     } else {
       identical(@scorecard, old @scorecard)
     }
@@ -461,7 +461,7 @@ fn Contest.keep_score(edit self) {
   jump = @stadium.flight else return
   if jump.age == 0 { @fault = @baton.review.worst_fault() }
   if @is_practicing() and @stadium.outcome() is some((_, 0)) {
-    @scorecard.record(@stadium.round, jump)
+    @scorecard.record(@stadium.round, @stadium.bar, jump)
   }
 }
 
@@ -469,7 +469,7 @@ fn Contest.is_practicing(self) -> Bool { not @is_in_final() and not @is_watching
 
 fn Contest.scorecard_if_left(self) -> Scorecard {
   if @is_practicing() and @stadium.outcome() is none and @stadium.flight is some(jump) {
-    return @scorecard.after(@stadium.round, jump)
+    return @scorecard.after(@stadium.round, @stadium.bar, jump)
   }
 
   @scorecard

@@ -3,21 +3,36 @@ import json { Json }
 import ./flight { Flight }
 import ./rounds { Round }
 
-// `best` is her greatest height, in millimeters, on a jump that cleared its bar.
+// `best` is her greatest height, in millimeters, on a jump that cleared its bar. `raised` has the
+// highest bar that she has cleared in each crater where that's above the usual one.
 pub type Scorecard {
   pub readonly cleared: Set<Round> = Set(),
   pub readonly misses: Int = 0,
   pub readonly best: Int = 0,
+  raised: Map<Round, Int> = Map(),
 }
   claim @misses >= 0 and @best >= 0
+  claim every round, bar in @raised { @cleared.has(round) and round.has_pegs_at(bar) }
 
 pub Scorecard is Json
 
 pub fn Scorecard.new() -> Scorecard { Scorecard {} }
 
-pub fn Scorecard.record(edit self, round: Round, jump: Flight) {
+// The highest bar that she has cleared in a crater.
+pub fn Scorecard.highest_bar(self, round: Round) -> Int? {
+  if @cleared.has(round) { @raised.get(round) else round.bar } else { none }
+}
+
+// Whether she has cleared a crater's bar at this height, or higher.
+pub fn Scorecard.has_cleared(self, round: Round, bar: Int) -> Bool {
+  @highest_bar(round) is some(highest) and highest >= bar
+}
+
+pub fn Scorecard.record(edit self, round: Round, bar: Int, jump: Flight) {
+  proved require round.has_pegs_at(bar)
+
   // A round is won only by clearing its bar, and stays won.
-  spec is_cleared = jump.verdict(round.bar) == :cleared
+  spec is_cleared = jump.verdict(bar) == :cleared
   claim every other: Round {
     @cleared.has(other) == ((old @cleared).has(other) or (other == round and is_cleared))
   }
@@ -25,8 +40,9 @@ pub fn Scorecard.record(edit self, round: Round, jump: Flight) {
   claim @misses == old @misses + (if is_cleared { 0 } else { 1 })
   claim @best == if is_cleared { max(old @best, jump.top_height()) } else { old @best }
 
-  if jump.verdict(round.bar) == :cleared {
+  if jump.verdict(bar) == :cleared {
     _ = @cleared.add(round)
+    if not @has_cleared(round, bar) { @raised[round] = bar }
     @best = max(@best, jump.top_height())
   } else {
     @misses += 1
@@ -34,9 +50,11 @@ pub fn Scorecard.record(edit self, round: Round, jump: Flight) {
 }
 
 // The card as `record` would leave it.
-pub fn Scorecard.after(self, round: Round, jump: Flight) -> Scorecard {
+pub fn Scorecard.after(self, round: Round, bar: Int, jump: Flight) -> Scorecard {
+  proved require round.has_pegs_at(bar)
+
   var card = copy self
-  card.record(round, jump)
+  card.record(round, bar, jump)
   card
 }
 

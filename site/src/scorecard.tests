@@ -8,10 +8,40 @@ fn perfect_jump() -> Flight {
 test "all six means six bars, and not one bar six times" {
   var card = Scorecard()
   for round in Round.all {
-    card.record(:tranquility, perfect_jump())
+    card.record(:tranquility, 75_000, perfect_jump())
     expect not card.has_all_six()
-    card.record(round, perfect_jump())
+    card.record(round, round.bar, perfect_jump())
   }
 
   expect card.has_all_six()
+}
+
+test "a crater's highest bar outlasts a lower clearance and a miss, and is that crater's alone" {
+  var card = Scorecard()
+  card.record(:copernicus, 88_000, Flight(100_000))
+  expect card.highest_bar(:copernicus) is none
+  for (bar, highest) in [(88_000, 88_000), (93_000, 93_000), (88_000, 93_000)] {
+    card.record(:copernicus, bar, perfect_jump())
+    expect card.highest_bar(:copernicus) == highest
+  }
+
+  card.record(:copernicus, 98_000, Flight(100_000))
+  expect card.highest_bar(:copernicus) == 93_000 and card.highest_bar(:tranquility) is none
+  expect (card.best, card.misses) == (122_500, 2)
+  expect json.try_decode<Scorecard>(json.encode(card)) == card
+}
+
+// Kepler's highest bar in a saved score, or none if that can't be read.
+fn highest_in(saved: Str) -> Int? {
+  (try json.try_decode<Scorecard>(saved)).highest_bar(:kepler) else 0
+}
+
+test highest_in {
+  `{"cleared":["tycho"]}`                               => 0
+  `{"cleared":["kepler"]}`                              => 100_000
+  `{"cleared":["kepler"],"raised":[["kepler",120000]]}` => 120_000
+  `{"cleared":["kepler"],"raised":[["kepler",125000]]}` => none
+  `{"cleared":["kepler"],"raised":[["kepler",101000]]}` => none
+  `{"cleared":["kepler"],"raised":[["kepler",95000]]}`  => none
+  `{"cleared":["tycho"],"raised":[["kepler",105000]]}`  => none
 }
