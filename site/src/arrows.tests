@@ -1,7 +1,7 @@
 import ./commentary { remark_on }
 import ./contest { Contest }
 import ./flight { Flight }
-import ./player { land, launch, playing, run }
+import ./player { land, launch, pegs_of, playing, raised_to, run }
 
 fn place(contest: Contest) -> Place { contest.baton.held?.place else panic("the baton is lifted") }
 
@@ -64,6 +64,20 @@ test "keys alone win all six rounds in a row" {
   }
 
   expect contest.scorecard.has_all_six() and contest.scorecard.misses == 0
+}
+
+test "keys alone clear each crater's highest bar" {
+  set_time_limit(5m)
+  round = Round.all[each(0..6)]
+  limit = pegs_of(round).max() else panic("there's no bar")
+  var contest = raised_to(round, limit)
+  if round is :kepler | :shackleton {
+    pulse(edit contest, 6, 6, -round.visitors.1 + 4)
+    while contest.baton.count > -round.left_rim() + 4 { contest.step() }
+  }
+
+  pulse(edit contest, 6, 6, 30)
+  expect finish(edit contest).verdict(limit) == :cleared
 }
 
 test "Down does what a press on the light would, whenever it shows" (round: Round, ticks: u8) {

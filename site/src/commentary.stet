@@ -116,8 +116,8 @@ fn on_the_way(jump: Flight, bar: Int) -> Remark {
 }
 
 fn on_clearance(contest: Contest, jump: Flight) -> Remark {
-  // In the final, the rival has cleared this bar too.
-  if contest.is_in_final() {
+  // In the final the rival has cleared this bar too, and a raised bar isn't theirs.
+  if contest.is_in_final() or contest.stadium.is_raised() {
     detail = "{in_meters(jump.top_height())} clears the bar at {in_meters(contest.stadium.bar)}."
     return Remark { headline: "She's over!", detail, mood: :good }
   }

@@ -27,7 +27,11 @@ pub type Game = practice | final(practice_round: Round)
 
 // The coach either shows one round and hands it back, or tours them all while the player's waits.
 // In the final, a rival has a stadium of their own.
-pub type Conductor = player | coach_showing | coach_touring(players_round: Round) | rival
+pub type Conductor =
+  | player
+  | coach_showing
+  | coach_touring(players_round: Round, players_bar: Int)
+  | rival
 
 // What the player is making a stroke with. `aim` is where the pointer is being held.
 pub type Grip = lifted | pointer(aim: Place) | keys
@@ -42,7 +46,7 @@ pub type Contest {
   game: Game = :practice,
   pub readonly round_age: Int = 0,
   pub readonly fault: Fault = :left_seated,
-  conductor: Conductor = :coach_touring(:tranquility),
+  conductor: Conductor = :coach_touring(:tranquility, Round.tranquility.bar),
   idle_ticks: Int = 0,
   pub readonly grip: Grip = :lifted,
   arrows: Arrows = Arrows {},
@@ -105,6 +109,7 @@ pub type Contest {
   claim every pub method except [
     step,
     choose,
+    raise,
     ask_coach,
     start_over,
     go_to_practice,
@@ -122,6 +127,7 @@ pub type Contest {
   claim every pub method except [
     step,
     choose,
+    raise,
     ask_coach,
     start_over,
     go_to_practice,
@@ -171,23 +177,51 @@ pub fn Contest.record(self) -> Record {
   Record { practice: @scorecard_if_left(), final: @final_if_left() }
 }
 
-pub fn Contest.is_coached(self) -> Bool { @conductor is :coach_showing | :coach_touring(_) }
+pub fn Contest.is_coached(self) -> Bool { @conductor is :coach_showing | :coach_touring(_, _) }
 pub fn Contest.is_rivals_turn(self) -> Bool { @conductor == :rival }
 pub fn Contest.is_watching(self) -> Bool { @conductor != :player }
 pub fn Contest.is_in_final(self) -> Bool { @game != :practice }
 
-// Goes to a round of Practice.
-pub fn Contest.choose(edit self, round: Round) {
+// Goes to a round of Practice, at its usual bar.
+pub fn Contest.choose(edit self, round: Round) { @practice_at(round, round.bar) }
+
+fn Contest.practice_at(edit self, round: Round, bar: Int) {
   @idle_ticks = 0
-  @move_to(round, :player)
+  @move_to(round, bar, :player)
 }
 
 pub fn Contest.ask_coach(edit self) {
-  if not @is_in_final() { @move_to(@stadium.round, :coach_showing) }
+  if @is_in_final() { return }
+  (round, bar) = @round_to_repeat()
+  @move_to(round, bar, :coach_showing)
 }
 
 pub fn Contest.start_over(edit self) {
-  if @is_in_final() { @go_to_final() } else { @choose(@stadium.round) }
+  if @is_in_final() { return @go_to_final() }
+  (round, bar) = @round_to_repeat()
+  @practice_at(round, bar)
+}
+
+// The crater and bar that are showing, unless a raised bar is waiting for the coach's tour to end.
+fn Contest.round_to_repeat(self) -> (Round, Int) {
+  match @conductor {
+    :coach_touring(round, bar) if bar > round.bar => (round, bar)
+    else => (@stadium.round, @stadium.bar)
+  }
+}
+
+pub fn Contest.can_raise(self) -> Bool {
+  (round, bar) = (@stadium.round, @stadium.bar)
+  @is_practicing()
+    and (@stadium.flight is none or @stadium.outcome() is not none)
+    and @scorecard.has_cleared(round, bar)
+    and round.has_pegs_at(bar + rounds.raise_step)
+}
+
+pub fn Contest.raise(edit self) {
+  if @can_raise() {
+    @practice_at(@stadium.round, @stadium.bar + rounds.raise_step)
+  }
 }
 
 // The player gets a quiet stadium, and so can't win with a wave that someone else raised.
@@ -204,13 +238,16 @@ pub fn Contest.go_to_practice(edit self) {
   claim identical(@final, kept.final) and identical(@scorecard, kept.practice)
   claim not @is_in_final()
 
-  @choose(match (@game, @conductor) {
-    (:final(waiting), _) | (_, :coach_touring(waiting)) => waiting
-    else => @stadium.round
-  })
+  (round, bar) = match (@game, @conductor) {
+    (:final(waiting), _) => (waiting, waiting.bar)
+    (_, :coach_touring(waiting, height)) => (waiting, height)
+    else => (@stadium.round, @stadium.bar)
+  }
+
+  @practice_at(round, bar)
 }
 
-fn Contest.move_to(edit self, round: Round, conductor: Conductor) {
+fn Contest.move_to(edit self, round: Round, bar: Int, conductor: Conductor) {
   proved require conductor != :rival
   claim not @is_in_final() and @stadium.is_at_rest() and @baton.attempt is :open(_)
   claim if old @stadium.flight is none { identical(@scorecard, old @scorecard) }
@@ -219,7 +256,7 @@ fn Contest.move_to(edit self, round: Round, conductor: Conductor) {
   // A jump that the player leaves in mid-air is scored as it stands.
   (@scorecard, @final) = (@scorecard_if_left(), @final_if_left())
   (@game, @conductor) = (:practice, conductor)
-  (@stadium, @baton, @grip, @round_age) = (Stadium(round), Baton(), :lifted, 0)
+  (@stadium, @baton, @grip, @round_age) = (Stadium(round, bar: bar), Baton(), :lifted, 0)
 }
 
 // ## The final
@@ -433,8 +470,11 @@ pub fn Contest.step(edit self) {
       @go_to_final()
     } else if @conductor == :coach_showing {
       @take_over()
+    } else if @stadium.is_raised() {
+      @start_over()
     } else {
-      @move_to(@stadium.round.next(), @conductor)
+      next = @stadium.round.next()
+      @move_to(next, next.bar, @conductor)
     }
   }
 }
@@ -478,7 +518,10 @@ fn Contest.scorecard_if_left(self) -> Scorecard {
 fn Contest.watch_for_idling(edit self) {
   is_idle = @is_practicing() and @grip == :lifted and @stadium.is_at_rest()
   @idle_ticks = if is_idle { @idle_ticks + 1 } else { 0 }
-  if @idle_ticks >= patience { @move_to(@stadium.round, :coach_touring(@stadium.round)) }
+  if @idle_ticks >= patience {
+    round = @stadium.round
+    @move_to(round, round.bar, :coach_touring(round, @stadium.bar))
+  }
 }
 
 // Her jump, from when she's seen to clear the bar until the next round begins.

@@ -14,6 +14,20 @@ pub fn pegs_of(round: Round) -> List<Int> {
   List.filled_by(200, meters => meters * 1000).filter(height => round.has_pegs_at(height))
 }
 
+// A fresh round with its bar at this height, by clearing each one below it.
+pub fn raised_to(round: Round, bar: Int) -> Contest {
+  var contest = playing(round)
+  while contest.stadium.bar < bar {
+    conduct(edit contest)
+    arch_at_top(edit contest)
+    while contest.stadium.outcome() is none { contest.step() }
+    expect contest.can_raise()
+    contest.raise()
+  }
+
+  contest
+}
+
 // A new final, with the baton in the player's hand.
 pub fn in_final() -> Contest {
   var contest = Contest()

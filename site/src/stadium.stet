@@ -157,6 +157,7 @@ fn Stadium.move_athlete(edit self) {
   }
 }
 
+pub fn Stadium.is_raised(self) -> Bool { @bar > @round.bar }
 pub fn Stadium.is_seated(self) -> Bool { @columns.all(column => column == :seated) }
 
 pub fn Stadium.is_at_rest(self) -> Bool {
