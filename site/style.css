@@ -32,13 +32,20 @@ p.score { display: flex; gap: 0.3em; align-items: center; color: var(--gold); }
   hgroup > p.best-place { grid-area: 2 / 2; margin-left: 0.7em; }
 }
 
-/* On a narrow screen the buttons squeeze together, and stay on one row. */
-nav { display: flex; flex: 1 1 22rem; flex-wrap: nowrap; gap: min(0.3rem, 0.7vw); min-width: 0; max-width: max-content; }
-nav button { flex: 0 1 auto; width: 2.1rem; min-width: 0; height: 2.1rem; min-height: 0; padding: 0; border: 1px solid #ffffff30; border-radius: 2rem; background: var(--plate); color: var(--haze); text-shadow: none; }
-nav button:enabled:hover { border-color: white; }
-nav button:disabled { opacity: 1; border-color: #ffffff14; color: #6d7190; }
+/* Raise stands before the other buttons where there's room, and otherwise goes below them. */
+.controls { display: flex; flex: 1 1 22rem; flex-wrap: wrap-reverse; gap: 0.3rem 0.6rem; justify-content: end; min-width: 0; max-width: max-content; }
+.controls:has(.raising) { margin-left: auto; }
+.raising { display: flex; gap: 0.3rem; align-items: center; }
+.raising p { margin: 0; padding: 0.1rem 0.6rem; border-radius: 0.6rem; background: var(--plate); color: var(--haze); font-size: 0.8rem; line-height: 1.15; text-align: center; white-space: nowrap; }
+.raising span { display: block; color: var(--gold); }
+
+/* On a narrow screen the other buttons squeeze together, and stay on one row. */
+nav { display: flex; flex: 1 1 21rem; flex-wrap: nowrap; gap: min(0.3rem, 0.7vw); min-width: 0; max-width: max-content; }
+.controls button { flex: 0 1 auto; width: 2.1rem; min-width: 0; height: 2.1rem; min-height: 0; padding: 0; border: 1px solid #ffffff30; border-radius: 2rem; background: var(--plate); color: var(--haze); text-shadow: none; }
+.controls button:enabled:hover { border-color: white; }
+.controls button:disabled { opacity: 1; border-color: #ffffff14; color: #6d7190; }
 .round[aria-pressed="true"] { border: 2px solid white; color: white; }
-nav .wordy { flex: none; width: auto; padding: 0 min(0.8rem, 1.8vw); font-size: min(1em, 3.8vw); }
+.controls .wordy { flex: none; width: auto; padding: 0 min(0.8rem, 1.8vw); font-size: min(1em, 3.8vw); }
 .round.won { background: var(--gold); color: #241800; }
 
 .marker { position: absolute; top: 0.75rem; translate: -50%; transition: translate 0.3s; display: grid; margin: 0; padding: 0.25em 0.7em; border-radius: 0.6rem; background: var(--plate); color: var(--haze); font-size: 0.8rem; line-height: 1.25; text-align: center; white-space: nowrap; }

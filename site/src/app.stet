@@ -135,12 +135,30 @@ view Commentary() {
 
 // The focus goes back to the stadium after a click, or Space would press the same button again.
 view Controls() {
-  <nav aria-label="Controls" on.click={Window.focus("stadium")}>
-    if game.is_in_final { <FinalButtons/> } else { <PracticeButtons/> }
-    <button aria-label="Sound" aria-pressed={sound.is_on} on.click={sound.toggle()}>
-      <Icon name={if sound.is_on { icons.volume_2 } else { icons.volume_x }}/>
-    </button>
-  </nav>
+  <div class="controls" on.click={Window.focus("stadium")}>
+    if not game.is_in_final { <Raising/> }
+    <nav aria-label="Controls">
+      if game.is_in_final { <FinalButtons/> } else { <PracticeButtons/> }
+      <button aria-label="Sound" aria-pressed={sound.is_on} on.click={sound.toggle()}>
+        <Icon name={if sound.is_on { icons.volume_2 } else { icons.volume_x }}/>
+      </button>
+    </nav>
+  </div>
+}
+
+view Raising() {
+  <div class="raising">
+    if game.scorecard.highest_bar(game.round) is some(highest) {
+      is_limit = not game.round.has_pegs_at(highest + rounds.raise_step)
+      <p>
+        "Highest bar "
+        <span>
+          {in_meters(highest)} if is_limit { ", the limit" }
+        </span>
+      </p>
+    }
+    <button class="wordy" disabled={not game.can_raise} on.click={game.raise()}>"Raise"</button>
+  </div>
 }
 
 view PracticeButtons() {

@@ -80,14 +80,14 @@ test "she leaves her mat, and at the top a green ring calls for the press that a
   look(tab)
 
   // The camera has closed in, so these are only places in the window.
-  ring = color(tab, -7.4, 24.5)
+  ring = color(tab, -7.2, 22.5)
   expect ring.g > 220 and ring.r < 170
-  expect color(tab, 0.0, 25.2).r > 150 and color(tab, -3.75, 23.6).r < 70
+  expect color(tab, 0.0, 23.2).r > 150 and color(tab, -3.75, 21.6).r < 70
   tab.pointer_down()
   tab.pointer_up()
   wait(200ms)
   look(tab)
-  expect is_dark(color(tab, -7.4, 24.5)) and color(tab, -3.75, 23.6).r > 150
+  expect is_dark(color(tab, -7.2, 22.5)) and color(tab, -3.75, 21.6).r > 150
 }
 
 test "a tall window shows the bar at its height, with the rival beside it" {
@@ -149,7 +149,7 @@ test "without an arch she knocks the bar off, and lands in a cloud of dust" {
   expect tab.is_visible("A glorious miss!")
 
   // Above her, the bar is spinning end over end in a ball of sparks.
-  (bar, sparks) = (color(tab, -1.1, 33.5), patch(tab, 1.5, 42.7))
+  (bar, sparks) = (color(tab, -1.1, 31.5), patch(tab, 1.5, 40.7))
   expect bar.r > 150 and bar.g < 120
   expect sparks.r > 170 and sparks.r > sparks.b
   wait(2.6s)

@@ -1,5 +1,5 @@
-import test_tabs { BrowserTab, becomes_true, css, wait }
-import ./viewer { card_rows, follow_light, miss, open_final, open_page, sweep }
+import test_tabs { becomes_true, css, wait }
+import ./viewer { card_rows, follow_light, miss, open_final, open_page, sweep, tab_to_and_press }
 
 with test_tabs
 
@@ -58,16 +58,6 @@ test "a third miss brings up the whole card, once its advice has been seen" {
   expect tab.is_visible("Best place: 7th")
   tab.click("Final")
   expect tab.is_visible("No height")
-}
-
-fn tab_to_and_press(tab: BrowserTab, button: Str) {
-  for _ in 0..12 {
-    if tab.is_focused(button) { break }
-    tab.press("tab")
-  }
-
-  expect tab.is_focused(button)
-  tab.press("enter")
 }
 
 test "keys alone begin a final, win it, and begin another" {

@@ -38,6 +38,7 @@ pub live record = @world.contest.record()
 pub live is_in_final = @world.contest.is_in_final()
 pub live is_between_tries = @world.contest.is_between_tries()
 pub live can_pass = @world.contest.can_pass()
+pub live can_raise = @world.contest.can_raise()
 live has_ended = @is_between_tries and @final.marks.is_over()
 pub live height = @world.contest.stadium.flight?.height() else 0
 pub live marker = @world.marker()
@@ -68,6 +69,7 @@ pub fn arch() { @world.contest.arch() }
 pub fn choose(chosen: Round) { @world.contest.choose(chosen) }
 pub fn ask_coach() { @world.contest.ask_coach() }
 pub fn start_over() { @world.contest.start_over() }
+pub fn raise() { @world.contest.raise() }
 pub fn go_to_practice() { @world.contest.go_to_practice() }
 pub fn pass() { @world.contest.pass() }
 

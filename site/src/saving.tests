@@ -1,16 +1,11 @@
 import test_tabs { BrowserTab, becomes_true, css, wait }
-import ./viewer { card_rows, conduct, follow_light, miss, open_final, open_page, open_stadium }
+import ./viewer {
+  card_rows, conduct, follow_light, header, miss, open_final, open_page, open_stadium, reload,
+}
 
 with test_tabs
 
 const key = "everybody-jump"
-
-fn header(tab: BrowserTab) -> List<Text> { tab.texts(css("hgroup p")) }
-
-fn reload(tab: BrowserTab) {
-  tab.reload()
-  tab.set_gpu_drawing(false)
-}
 
 // Goes to the final, and reads her line of the card.
 fn her_line(tab: BrowserTab) -> Text {

@@ -13,6 +13,19 @@ pub fn open_page(has_touch: Bool = false) -> BrowserTab {
   tab
 }
 
+pub fn reload(tab: BrowserTab) {
+  tab.reload()
+  tab.set_gpu_drawing(false)
+}
+
+// A page in a browser that has this record saved.
+pub fn open_with(record: Str, has_touch: Bool = false) -> BrowserTab {
+  tab = open_page(has_touch: has_touch)
+  tab.store(:local, "everybody-jump", `{"claims":1,"record":` + record + "}")
+  reload(tab)
+  tab
+}
+
 // Takes over from the coach in the first round, and waits for the picture to fade in.
 pub fn open_stadium() -> BrowserTab {
   tab = open_page()
@@ -124,12 +137,24 @@ pub fn follow_light(tab: BrowserTab, beats: Int) {
   tab.press("up")
 }
 
+pub fn tab_to_and_press(tab: BrowserTab, button: Str) {
+  for _ in 0..12 {
+    if tab.is_focused(button) { break }
+    tab.press("tab")
+  }
+
+  expect tab.is_focused(button)
+  tab.press("enter")
+}
+
 // Begins a try by keys, and leaves it at once.
 pub fn miss(tab: BrowserTab) {
   tab.press("r")
   follow_light(tab, 2)
   tab.press("r")
 }
+
+pub fn header(tab: BrowserTab) -> List<Text> { tab.texts(css("hgroup p")) }
 
 // The rows of the open card, with one space between cells.
 pub fn card_rows(tab: BrowserTab) -> List<Text> {
