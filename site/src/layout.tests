@@ -7,9 +7,10 @@ import ./crater { meters }
 import ./lights
 import ./marks { Marks }
 import ./pace
+import ./player { raised_to }
 import ./rounds { Round }
 import ./sketch { Sketch }
-import ./viewer { look, open_page, open_stadium }
+import ./viewer { look, open_page, open_stadium, open_with }
 import ./world { World }
 
 with test_tabs
@@ -67,7 +68,7 @@ fn color_in(tab: BrowserTab, box: BoundingBox) -> TestColor {
 fn expect_in_sight(
   tab: BrowserTab,
   boxes: [BoundingBox],
-  text: Str = "hgroup, button, .marker, .remark, dl",
+  text: Str = "hgroup, .raising, button, .marker, .remark, dl",
 ) {
   window = tab.bounding_box(css("canvas"))
   covers = tab.bounding_boxes(css(text))
@@ -135,7 +136,7 @@ test "at the top of the coach's jump, she and the bar are both in sight, in ever
     tab.click("Show me")
 
     // The page is still at the start of the round, and has a marker that will have gone by then.
-    expect_in_sight(tab, boxes_at_top(tab, round), text: "hgroup, button, footer")
+    expect_in_sight(tab, boxes_at_top(tab, round), text: "hgroup, .raising, button, footer")
   }
 
   // The page does draw them there, in the crater where they're farthest apart.
@@ -207,6 +208,53 @@ test "under a full header, the light is clear of all text in Practice and at eac
     tab.press("r")
     expect_path_in_sight(tab, round)
     if round != :shackleton { tab.click("Pass") }
+  }
+}
+
+// The boxes around her and the bar, at each tick of a perfect jump from the green ring to the
+// verdict.
+fn boxes_until_verdict(edit twin: World) -> List<BoundingBox> {
+  var boxes = List<BoundingBox>()
+  player.conduct(edit twin.contest)
+  while twin.contest.stadium.flight is some(jump) and twin.contest.stadium.outcome() is none {
+    if jump.ticks_until_arch() <= 0 {
+      meter = 1.0 / F64(twin.camera().pixel)
+      her = in_pixels(twin, vec2(-2.5, meters(jump.height()) + 3))
+      bar = in_pixels(twin, vec2(-5, meters(twin.contest.stadium.bar) + 1))
+      boxes.push(BoundingBox { x: her.0, y: her.1, width: 5.0 * meter, height: 5.0 * meter })
+      boxes.push(BoundingBox { x: bar.0, y: bar.1, width: 10.0 * meter, height: 2.0 * meter })
+      expect twin.marker() is none
+    }
+
+    twin.contest.step()
+  }
+
+  boxes
+}
+
+test "Raise can be tapped, and hides neither the light, nor her and a bar of 85 m" {
+  set_time_limit(5m)
+  tab = open_with(
+    `{"practice":{"cleared":["tranquility"],"best":122500,"raised":[["tranquility",120000]]},`
+      + `"final":{"earlier_best":2}}`,
+    has_touch: true,
+  )
+  for (width, height) in [(1100, 620), (780, 390), (390, 780), (568, 320), (320, 480)] {
+    tab.resize(width, height)
+    for button in ["Tranquility", "Raise", "Raise"] { tab.tap(button) }
+    expect tab.is_visible("Tranquility · bar at 85.0 m")
+      and tab.bounding_box("Raise").height >= 24.0
+    expect_in_sight(tab, [tab.bounding_box(css(".raising"))], text: "hgroup, nav, .marker, footer")
+    for button in tab.bounding_boxes(css("nav button")) {
+      expect button.y == tab.bounding_box("Sound").y and button.width >= 24.0
+    }
+
+    expect_path_in_sight(tab, :tranquility)
+    var twin = twin_of(tab, :tranquility)
+    twin.contest = raised_to(:tranquility, 85_000)
+    boxes = boxes_until_verdict(edit twin)
+    expect boxes.size > 400
+    expect_in_sight(tab, boxes, text: "hgroup, .raising, button, footer")
   }
 }
 
