@@ -153,6 +153,45 @@ pub type Contest {
   claim every pub method {
     if old @winning_jump() is not none { @winning_jump() is not none or @stadium.is_at_rest() }
   }
+  // The bar never moves as she takes off, nor until that flight is over.
+  claim every pub method {
+    if @stadium.flight is not none {
+      @stadium.round == old @stadium.round and @stadium.bar == old @stadium.bar
+    }
+  }
+  // The final and the coach's tour have the usual bars.
+  claim if @is_in_final() or @conductor is :coach_touring(_, _) {
+    @stadium.bar == @stadium.round.bar
+  }
+  // The player's bar is one that they've earned, even while it waits for the tour to end.
+  claim is_earned(players_bar(self).0, players_bar(self).1, @scorecard)
+  // Only Raise raises a bar. It then stays up until a round button or Final, whatever else happens.
+  claim every pub method except [raise] {
+    if has_raised_bar(self) { players_bar(self) == players_bar(old self) }
+  }
+  claim every pub method except [raise, choose, go_to_final] {
+    if has_raised_bar(old self) { players_bar(self) == players_bar(old self) }
+  }
+
+// The crater and bar that the player has, or that wait for them while the coach tours.
+spec fn players_bar(contest: Contest) -> (Round, Int) {
+  match contest.conductor {
+    :coach_touring(round, bar) => (round, bar)
+    else => (contest.stadium.round, contest.stadium.bar)
+  }
+}
+
+spec fn has_raised_bar(contest: Contest) -> Bool {
+  (round, bar) = players_bar(contest)
+  bar != round.bar
+}
+
+// Whether a bar is on pegs, and is the usual one or at most 5 m above the highest that she has
+// cleared there.
+spec fn is_earned(round: Round, bar: Int, card: Scorecard) -> Bool {
+  round.has_pegs_at(bar)
+    and (bar == round.bar or (card.highest_bar(round) is some(highest) and bar <= highest + 5000))
+}
 
 // The player's jump in Practice, from take-off until its verdict is seen.
 spec fn undecided_jump(contest: Contest) -> Flight? {
@@ -183,9 +222,15 @@ pub fn Contest.is_watching(self) -> Bool { @conductor != :player }
 pub fn Contest.is_in_final(self) -> Bool { @game != :practice }
 
 // Goes to a round of Practice, at its usual bar.
-pub fn Contest.choose(edit self, round: Round) { @practice_at(round, round.bar) }
+pub fn Contest.choose(edit self, round: Round) {
+  claim @stadium.round == round and @stadium.bar == round.bar
+
+  @practice_at(round, round.bar)
+}
 
 fn Contest.practice_at(edit self, round: Round, bar: Int) {
+  proved require is_earned(round, bar, @scorecard)
+
   @idle_ticks = 0
   @move_to(round, bar, :player)
 }
@@ -211,6 +256,14 @@ fn Contest.round_to_repeat(self) -> (Round, Int) {
 }
 
 pub fn Contest.can_raise(self) -> Bool {
+  claim result
+    == (not @is_in_final()
+      and not @is_watching()
+      and undecided_jump(self) is none
+      and @scorecard.highest_bar(@stadium.round) is some(highest)
+      and highest >= @stadium.bar
+      and @stadium.bar + 5000 <= 122_500)
+
   (round, bar) = (@stadium.round, @stadium.bar)
   @is_practicing()
     and (@stadium.flight is none or @stadium.outcome() is not none)
@@ -219,6 +272,17 @@ pub fn Contest.can_raise(self) -> Bool {
 }
 
 pub fn Contest.raise(edit self) {
+  claim if old @can_raise() {
+    players_bar(self) == (old @stadium.round, old @stadium.bar + 5000)
+      and @is_practicing()
+      and @stadium.is_at_rest()
+  } else {
+    identical(self, old self)
+  }
+
+  // It costs the player nothing.
+  claim identical(@record(), (old self).record())
+
   if @can_raise() {
     @practice_at(@stadium.round, @stadium.bar + rounds.raise_step)
   }
@@ -248,7 +312,11 @@ pub fn Contest.go_to_practice(edit self) {
 }
 
 fn Contest.move_to(edit self, round: Round, bar: Int, conductor: Conductor) {
-  proved require conductor != :rival
+  proved require conductor != :rival and is_earned(round, bar, @scorecard)
+  proved require if conductor is :coach_touring(waiting, height) {
+    bar == round.bar and is_earned(waiting, height, @scorecard)
+  }
+
   claim not @is_in_final() and @stadium.is_at_rest() and @baton.attempt is :open(_)
   claim if old @stadium.flight is none { identical(@scorecard, old @scorecard) }
   claim if not old @is_trying() { identical(@final, old @final) }
@@ -471,7 +539,7 @@ pub fn Contest.step(edit self) {
     } else if @conductor == :coach_showing {
       @take_over()
     } else if @stadium.is_raised() {
-      @start_over()
+      @move_to(@stadium.round, @stadium.bar, :player)
     } else {
       next = @stadium.round.next()
       @move_to(next, next.bar, @conductor)

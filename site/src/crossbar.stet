@@ -1,5 +1,6 @@
 // Where the bar is: on its pegs, or on its way down after she's hit it. Heights are in millimeters.
 import ./gravity { Age }
+import ./rounds { Round }
 import ./stadium { Stadium }
 
 // The speed at which a bar that's been hit springs off its pegs.
@@ -28,8 +29,8 @@ pub fn height(bar: Int, knocked: Age) -> Int {
 }
 
 // It falls as the fans do, until the tick that would take it through the mat.
-pub proof fn the_bar_falls_freely(bar: Int, knocked: Age) {
-  require bar >= lying_height and knocked > 0 and height(bar, knocked) > lying_height
+pub proof fn the_bar_falls_freely(round: Round, bar: Int, knocked: Age) {
+  require round.has_pegs_at(bar) and knocked > 0 and height(bar, knocked) > lying_height
 
   spec now = height(bar, knocked)
   spec rise = now - height(bar, knocked - 1)

@@ -37,6 +37,13 @@ pub fn Scorecard.record(edit self, round: Round, bar: Int, jump: Flight) {
     @cleared.has(other) == ((old @cleared).has(other) or (other == round and is_cleared))
   }
 
+  // Only a higher clearance in the same crater moves its highest bar.
+  claim every other: Round {
+    before = (old self).highest_bar(other)
+    @highest_bar(other)
+      == if other == round and is_cleared { some(max(before else 0, bar)) } else { before }
+  }
+
   claim @misses == old @misses + (if is_cleared { 0 } else { 1 })
   claim @best == if is_cleared { max(old @best, jump.top_height()) } else { old @best }
 

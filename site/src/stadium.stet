@@ -19,6 +19,8 @@ pub type Stadium {
   pub readonly is_open: Bool,
 } where columns.size == crowd.column_count
   claim @round.has_pegs_at(@bar)
+  // However far it's raised, her legs alone can't clear the bar, and the whole crowd's ripples can.
+  claim flight.best_height(0) < @bar <= flight.best_height(100_000)
   claim every pub method { @round == old @round and @bar == old @bar }
   claim every pub method except [close] { @is_open == old @is_open }
   claim every pub method {
@@ -169,6 +171,8 @@ pub fn Stadium.is_at_rest(self) -> Bool {
 
 // Her jump's verdict, once everyone has seen it, and the ticks since they did.
 pub fn Stadium.outcome(self) -> (Verdict, Age)? {
+  claim if result is some((verdict, _)) { verdict == @flight?.verdict(@bar) }
+
   jump = try @flight
   (jump.verdict(@bar), try Age.of(jump.age - jump.judged_at(@bar)))
 }
