@@ -1,7 +1,8 @@
 // Tests of raising the bar, in the page.
 import test_tabs { BrowserTab, becomes_true, css, wait }
 import ./viewer {
-  conduct, follow_light, header, is_dark, look, open_stadium, open_with, reload, tab_to_and_press,
+  conduct, follow_light, header, is_dark, look, open_page, open_stadium, open_with, reload,
+  tab_to_and_press,
 }
 
 with test_tabs
@@ -121,6 +122,23 @@ test "Show me keeps a raised bar, and Final has no Raise and puts the bar back" 
   wait(1s)
   tab.tap("Practice")
   expect header(tab)[0] == "Tranquility · bar at 75.0 m" and highest(tab) == "Highest bar 80.0 m"
+}
+
+test "a tab that's taken over learns of the other's highest bar, and lets its own bar down" {
+  set_time_limit(5m)
+  first = open_with(over_80)
+  second = open_page()
+  for tab in [first, second] {
+    for button in ["Tranquility", "Raise", "Raise"] { tab.click(button) }
+  }
+
+  follow_light(second, 9)
+  arch_on_green(second)
+  expect first.is_visible("Another tab has taken over.")
+  first.press("r")
+  expect header(first)[0] == "Tranquility · bar at 75.0 m"
+    and highest(first) == "Highest bar 85.0 m"
+  expect header(second)[0] == "Tranquility · bar at 85.0 m"
 }
 
 // The game wrote this before bars could be raised. Her marks are O O O O XXX.
