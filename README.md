@@ -73,13 +73,18 @@ They're kept in whole numbers, on the CPU. The fans take their cues in 400 colum
 - *Only tested:* That the ring is around her and reaches the screen, that the chime comes with it, and that a click and Space reach these rules.
 
 **Every bar can be cleared.**
-- *Proved:* The ripples of nine fans in ten are enough for any bar. The timetable that the pace light follows cues every column within three ticks of when it's due.
-- *Only tested:* Clearing them from start to finish. A simulated player follows the light and the ring as they're drawn, by presses, drags and lifts, with two strokes where there are visitors. They win all six in a row, even with a thumb that strays two meters on a phone. They also win in generated windows, and after random play. Another wins all six by keys alone. In the page itself, a pointer wins the first and last rounds, and keys win the last.
+- *Proved:* The ripples of nine fans in ten are enough for any usual bar, and those of the whole crowd for any raised one. The timetable that the pace light follows cues every column within three ticks of when it's due.
+- *Only tested:* Clearing them from start to finish. A simulated player follows the light and the ring as they're drawn, by presses, drags and lifts, with two strokes where there are visitors. They win all six in a row, even with a thumb that strays two meters on a phone. They also win in generated windows, and after random play. Another wins all six by keys alone. A steady pointer clears every raised bar, and keys clear each crater's highest. In the page itself, a pointer wins the first and last rounds, and keys win the last.
 
 **Practice's score is the player's own.**
 - *Proved,* of all that can be done to a contest, including any method that's added later: Nothing is scored while the coach conducts. A player's jump in Practice is scored once, as its verdict is seen or as they abandon it, and the score changes at no other time, nor in the final. After the coach, and after a win's celebration, the player gets a stadium with everyone seated, a still floor and no jump under way.
 - *Also proved:* The coach neither conducts nor presses during a player's try, and never steps in unasked while their fans are in the air. Time alone never ends a jump before its verdict. A round is won only by clearing its bar, and "All six cleared" takes all six.
 - *Only tested:* When else the coach steps in, and which round comes next.
+
+**A raised bar is earned, and she's judged by the bar that she took off for.**
+- *Proved,* of all that can be done to a contest: The bar doesn't move as she takes off, or while that flight lasts, and both the verdict and Practice's score go by it. The player's bar is never more than 5 m above the highest that she has cleared in that crater, and is the usual one if she has cleared none. That highest bar moves only with a higher clearance there that's scored in Practice. Only Raise raises a bar, and it then stays up, or waits for the coach's tour, until a round button or Final. The final and the tour have the usual bars.
+- *Also proved:* Raise is available just when the rule above says. It then gives a stadium at rest with the bar 5 m higher, and changes no score.
+- *Only tested:* That the bar is drawn at that height, that the header, marker, gauge and commentary give it, and that the page's button reaches these rules.
 
 **Every try gets one mark, which never changes.**
 - *Proved,* of all that can be done to a contest: However a try ends, it adds one mark, at the bar where it was made. That's O just if she's high enough and has arched in time. Nothing else touches her marks but Pass, which adds its own, and New final, and neither works during a try. Every jump of hers in the final is a try, and a stadium has one at most. What's given to the browser to keep is just what leaving for Practice would give.
@@ -90,10 +95,10 @@ They're kept in whole numbers, on the CPU. The fans take their cues in 400 colum
 - *Proved:* One athlete beats another just as the rule above says, and the card is in order of place. Gold takes a clearance of 108 m. Her best place is the better of her earlier best and the place of a final that has ended, and New final doesn't change it.
 - *Only tested:* Shared and skipped places, and the rivals' marks. Every final that can be played is compared with a second way of judging. Page tests read back the card, the medals and the podium.
 
-**Remembering is only tested,** in the page: reloads during a try and a jump in Practice, nonsense and impossible marks in place of a save, full storage, and two tabs. A browser that's killed may lose its last minute of saves.
+**Remembering is only tested,** in the page: reloads during a try and a jump in Practice, nonsense and impossible marks in place of a save, a score from before bars could be raised, full storage, and two tabs. A browser that's killed may lose its last minute of saves.
 
 **Text doesn't hide the action.** The page measures the *clearing* between its header and its commentary, and the camera frames things in that.
-- *Only tested:* The pace light's ring is in the window and clear of all text and buttons, along its whole path, in every crater and six windows. On a jump that reaches the bar, she and the bar are in the clearing from when the ring is due to turn green until the verdict. While the bar is on its pegs above the clearing, a marker points to it, with its height and rival. The marker stands aside for a jump that's too low for the camera to follow. The buttons share one row in both games. The light is clear in the final too, and its whole card fits, in three windows. In a still smaller one, the card scrolls.
+- *Only tested:* The pace light's ring is in the window and clear of all text and buttons, along its whole path, in every crater and six windows. On a jump that reaches the bar, she and the bar are in the clearing from when the ring is due to turn green until the verdict. While the bar is on its pegs above the clearing, a marker points to it, with its height and rival. The marker stands aside for a jump that's too low for the camera to follow. The buttons share one row in both games, but for Raise, which goes below them where there's no room. Raise can be tapped, and hides neither the light nor a jump at 85 m, in five windows. The light is clear in the final too, and its whole card fits, in three windows. In a still smaller one, the card scrolls.
 - *Only looked at:* All text is on dark plates, so that it can be read over anything.
 
 **The page is only tested.** Its tests run the shaders, and look for the Earth, the fans, the visitors, the ripples, the lights, the baton, the athlete, the ring, the bar, the rival, sparks and dust. They also read what it says. Other tests check when confetti is fired, and compare the advice after a low jump with the ripples that missed her. Nothing checks how the sound sounds, and it has only been run on a software GPU. The proofs are about calls that return, and don't rule out a panic.
