@@ -42,17 +42,19 @@ Final begins one, or returns to the latest. The coach never steps in, and Practi
 ## The rules that it keeps
 They're kept in whole numbers, on the CPU. The fans take their cues in 400 columns of 250, and each fan is drawn at the height that the rules give their own seat.
 
+The proofs are about play in one open page, and they don't rule out a panic. Passing on your clicks and keys, showing the results, and saving them are only tested. So are a reload and another tab's taking over. Each of those replaces the game with what was saved, and lowers a raised bar.
+
 **Wherever you sweep, they leap.**
 - *Proved:* The baton leaves no column seated that it passes over. A press stirs the column under it, unless she's on an undecided jump and still has her press.
 - *Only tested:* That this is the column that's drawn there, that the baton follows a drag, and who else joins in.
 
 **Keys conduct under a pointer's rules.**
-- *Proved:* On a player's turn, Down begins a stroke on the light just when one shows and no stroke is under way, and otherwise changes nothing. Taking the baton with it leaves none of the coach's or a rival's ripples, nor their jump. Nobody stays seated whom the keys sweep it over. No arrow puts a ripple in the floor itself, disturbs a leap, or touches a player's jump. The keys' stroke never outlasts her take-off or the coach's arrival.
-- *Only tested:* The baton's speed, that it stops just beyond each rim and inside the window, the other things that lift it, and that the page's keys reach these rules.
+- *Proved:* On a player's turn, Down begins a stroke on the light just when one shows and no stroke is under way, and otherwise changes nothing. If Down takes the baton from the coach or a rival, none of their ripples are left, nor their jump. The keys leave nobody seated under the baton's path. No arrow puts a ripple in the floor itself, disturbs a leap, or touches a player's jump. The keys' stroke never outlasts her take-off or the coach's arrival.
+- *Only tested:* The baton's speed, that it stops just beyond each rim and inside the window, and the other things that lift it.
 
 **A weak wave is answered.**
-- *Proved:* Without a take-off, Practice's score doesn't change. A wave is called too weak only while the stadium is at rest, and that begins just when 10,000 fans have been counted with no take-off since, unless her final is over. In the final, such a wave is marked as a miss.
-- *Only tested:* Counting them, how long the answer stays, its advice, and that the page says it.
+- *Proved:* Without a take-off, Practice's score doesn't change. A wave is called too weak just when the stadium comes to rest with at least 10,000 fans counted and no take-off, unless her final is over. In the final, that's marked as a miss.
+- *Only tested:* Counting the fans, how long the answer stays, and its advice.
 
 **Her extra height comes from ripples that reach her.**
 - *Proved:* A ripple is made by just the fans who touch down. It starts under their column, and moves one cell inward at each tick. Every ripple is in the floor, has died away in the middle, or was caught by her, once. She takes off with just what's in the middle, and that fixes her height: neither a later ripple nor her arch adds to it. With no ripples she has only her legs, which clear no bar. A rival jumps by the same rules, in a stadium that begins at rest, and she gets one at rest after them.
@@ -60,48 +62,50 @@ They're kept in whole numbers, on the CPU. The fans take their cues in 400 colum
 - *Checked at run time:* That she never catches more ripples than there are fans.
 
 **Fans in flight can't jump again, and visitors jump late.**
-- *Proved:* No cue disturbs a column that has had one, and a column isn't free until all of its fans are down. Visitors always wait out their delay, and home fans never wait. This is about one stadium: a new round, a new try in the final, or a change of conductor, begins a fresh one with everyone seated.
+- *Proved:* Once a column has had its cue, it ignores any other until all of its fans are down. Visitors always wait out their delay, and home fans never wait. This is about one stadium: a new round, a new try in the final, or a change of conductor, begins a fresh one with everyone seated.
 - *Only tested:* How long the delay is.
 
 **One gravity, dust included.**
-- *Proved:* Each fan, the athlete and the falling bar slow by the same amount at each tick in the air. Dust, sparks and confetti age by one tick for each of the contest's.
+- *Proved:* Each fan, the athlete and the falling bar slow by the same amount at each tick in the air. Dust, sparks and confetti keep the same time as the game.
 - *Proved of the source, but not promised of a GPU's floats:* A grain of any kind is at the height that the same law gives for its speed and age.
 - *Only tested:* That they're drawn that way. Tests follow fans, the athlete, the bar and each kind of grain through the code that places them in the picture, on the CPU, and measure their fall at every tick. Fans are followed over a bending floor too.
 
 **One press, and the ring says when.**
-- *Proved:* Each jump begins with one press, which a player can make anywhere in the window, and only the first counts. A jump is judged a clearance just when she's as high as the bar, and arched at the top. The picture is given a green ring just while a press would turn a miss into a clearance. While the coach conducts or a rival jumps, that means their press, since yours takes the baton. The commentary says "Arch now!" just while the ring is green on a jump of your own.
-- *Only tested:* That the ring is around her and reaches the screen, that the chime comes with it, and that a click and Space reach these rules.
+- *Proved:* Your first press in each jump arches her, wherever on the stadium it lands, and no later one counts. A jump is judged a clearance just when she's as high as the bar, and arched at the top. The picture is given a green ring just while a press would turn a miss into a clearance. On the coach's or a rival's jump, the ring is for their press, since yours takes the baton. The commentary says "Arch now!" just while the ring is green on a jump of your own.
+- *Only tested:* That the ring is around her and reaches the screen, and that the chime comes with it.
+- *Not yet kept:* A press should count anywhere in the window, but one on an unavailable button is lost (see REVIEWS.md).
 
 **Every bar can be cleared.**
-- *Proved:* The ripples of nine fans in ten are enough for any usual bar, and those of the whole crowd for any raised one. The timetable that the pace light follows cues every column within three ticks of when it's due.
+- *Proved:* If they arrive together, the ripples of nine fans in ten are enough for any usual bar, and those of the whole crowd for any raised one. The timetable that the pace light follows cues every column within three ticks of when it's due.
 - *Only tested:* Clearing them from start to finish. A simulated player follows the light and the ring as they're drawn, by presses, drags and lifts, with two strokes where there are visitors. They win all six in a row, even with a thumb that strays two meters on a phone. They also win in generated windows, and after random play. Another wins all six by keys alone. A steady pointer clears every raised bar, and keys clear each crater's highest. In the page itself, a pointer wins the first and last rounds, and keys win the last.
 
 **Practice's score is the player's own.**
-- *Proved,* of all that can be done to a contest, including any method that's added later: Nothing is scored while the coach conducts. A player's jump in Practice is scored once, as its verdict is seen or as they abandon it, and the score changes at no other time, nor in the final. After the coach, and after a win's celebration, the player gets a stadium with everyone seated, a still floor and no jump under way.
+- *Proved:* Nothing is scored while the coach conducts. A player's jump in Practice is scored once, as its verdict is seen or as they abandon it, and the score changes at no other time, nor in the final. After the coach, and after a win's celebration, the player gets a stadium with everyone seated, a still floor and no jump under way.
 - *Also proved:* The coach neither conducts nor presses during a player's try, and never steps in unasked while their fans are in the air. Time alone never ends a jump before its verdict. A round is won only by clearing its bar, and "All six cleared" takes all six.
 - *Only tested:* When else the coach steps in, and which round comes next.
 
 **A raised bar is earned, and she's judged by the bar that she took off for.**
-- *Proved,* of all that can be done to a contest: The bar doesn't move as she takes off, or while that flight lasts, and both the verdict and Practice's score go by it. The player's bar is never more than 5 m above the highest that she has cleared in that crater, and is the usual one if she has cleared none. That highest bar moves only with a higher clearance there that's scored in Practice. Only Raise raises a bar, and it then stays up, or waits for the coach's tour, until a round button or Final. The final and the tour have the usual bars.
+- *Proved:* The bar doesn't move as she takes off, or while that flight lasts, and both the verdict and Practice's score go by it. The player's bar is never more than 5 m above the highest that she has cleared in that crater, and is the usual one if she has cleared none. That highest bar moves only with a higher clearance there that's scored in Practice. Only Raise raises a bar, and it then stays up, or waits for the coach's tour, until a round button or Final. The final and the tour have the usual bars.
 - *Also proved:* Raise is available just when the rule above says. It then gives a stadium at rest with the bar 5 m higher, and changes no score.
-- *Only tested:* That the bar is drawn at that height, that the header, marker, gauge and commentary give it, and that the page's button reaches these rules.
+- *Only tested:* That the bar is drawn at that height, and that the header, marker, gauge and commentary give it.
 
 **Every try gets one mark, which never changes.**
-- *Proved,* of all that can be done to a contest: However a try ends, it adds one mark, at the bar where it was made. That's O just if she's high enough and has arched in time. Nothing else touches her marks but Pass, which adds its own, and New final, and neither works during a try. Every jump of hers in the final is a try, and a stadium has one at most. What's given to the browser to keep is just what leaving for Practice would give.
+- *Proved:* However a try ends, it adds one mark, at the bar where it was made. That's O just if she's high enough and has arched in time. Nothing else touches her marks but Pass, which adds its own, and New final, and neither works during a try. Every jump of hers in the final is a try, and a stadium has one at most. The marks and score that are made ready for saving are just those that leaving for Practice would give.
 - *Also proved:* Three misses with no clearance among them end her final, and then nobody is in the air on an undecided jump. The last bar can't be passed. The coach never conducts in the final.
 - *Only tested:* That a try begins at 10,000 fans, which a simulated steward counts through generated play. That a final doesn't end sooner than it should, which bar comes next, and how many tries she has left.
 
 **Places follow from the marks alone.**
-- *Proved:* One athlete beats another just as the rule above says, and the card is in order of place. Gold takes a clearance of 108 m. Her best place is the better of her earlier best and the place of a final that has ended, and New final doesn't change it.
-- *Only tested:* Shared and skipped places, and the rivals' marks. Every final that can be played is compared with a second way of judging. Page tests read back the card, the medals and the podium.
+- *Proved:* Of any two athletes, which one beats the other is just as the rule above says. She can't come first without clearing 108 m. Once her final has ended, her best place is at least as good as her place in it. Only a try can change her best place, so New final doesn't.
+- *Only tested:* Turning who beats whom into places and medals, shared or not. The rivals' marks, and that a try never costs her a best place from an earlier final. Every final that can be played is compared with a second way of judging. Page tests read back the card, the medals and the podium.
 
 **Remembering is only tested,** in the page: reloads during a try and a jump in Practice, nonsense and impossible marks in place of a save, a score from before bars could be raised, full storage, and two tabs. A browser that's killed may lose its last minute of saves.
 
 **Text doesn't hide the action.** The page measures the *clearing* between its header and its commentary, and the camera frames things in that.
 - *Only tested:* The pace light's ring is in the window and clear of all text and buttons, along its whole path, in every crater and six windows. On a jump that reaches the bar, she and the bar are in the clearing from when the ring is due to turn green until the verdict. While the bar is on its pegs above the clearing, a marker points to it, with its height and rival. The marker stands aside for a jump that's too low for the camera to follow. The buttons share one row in both games, but for Raise, which goes below them where there's no room. Raise can be tapped, and hides neither the light nor a jump at 85 m, in five windows. The light is clear in the final too, and its whole card fits, in three windows. In a still smaller one, the card scrolls.
+- *Not yet kept:* In a very short window, the marker can cover her as she waits (see REVIEWS.md).
 - *Only looked at:* All text is on dark plates, so that it can be read over anything.
 
-**The page is only tested.** Its tests run the shaders, and look for the Earth, the fans, the visitors, the ripples, the lights, the baton, the athlete, the ring, the bar, the rival, sparks and dust. They also read what it says. Other tests check when confetti is fired, and compare the advice after a low jump with the ripples that missed her. Nothing checks how the sound sounds, and it has only been run on a software GPU. The proofs are about calls that return, and don't rule out a panic.
+**The page is only tested.** Its tests run the shaders, and look for the Earth, the fans, the visitors, the ripples, the lights, the baton, the athlete, the ring, the bar, the rival, sparks and dust. They also read what it says. Other tests check when confetti is fired, and compare the advice after a low jump with the ripples that missed her. Nothing checks how the sound sounds, and it has only been run on a software GPU.
 
 **Only for show.** Fans weave sideways as they fly, which curls the sheets. The floor's drawn bend is a smoothed copy of its ripples, and a seat that it lifts meets its fan a few ticks early. The athlete is drawn larger than life, and the gravity is chosen for its pace, and isn't the Moon's real figure.
 
