@@ -1,15 +1,13 @@
 // Tests of how the page's text and its picture share the window.
 import json
 import shading { Vec2, vec2 }
-import test_tabs { BoundingBox, BrowserTab, TestColor, css, wait }
-import ./camera { Clearing }
+import test_tabs { BoundingBox, BrowserTab, css, wait }
 import ./crater { meters }
-import ./lights
 import ./marks { Marks }
 import ./pace
 import ./player { raised_to }
 import ./rounds { Round }
-import ./sketch { Sketch }
+import ./twin { color_in, in_pixels, ring_box, twin_of }
 import ./viewer { look, open_page, open_stadium, open_with }
 import ./world { World }
 
@@ -31,38 +29,6 @@ test "on a phone held sideways, the pace light doesn't shine under the commentar
   })
 
   expect golds == [true, false]
-}
-
-// A world like the page's own, which can say where the page draws things.
-fn twin_of(tab: BrowserTab, round: Round) -> World {
-  (window, band) = (tab.bounding_box(css("canvas")), tab.bounding_box(css("#clearing")))
-  var world = World()
-  world.contest.choose(round)
-  world.resize(window.width.to_int_clamped(), window.height.to_int_clamped())
-  (top, bottom) = (band.y / window.height, (band.y + band.height) / window.height)
-  world.frame_in(Clearing { top: F32(top), bottom: F32(bottom) })
-  world
-}
-
-fn in_pixels(world: World, at: Vec2) -> (F64, F64) {
-  camera = world.camera()
-  offset = (at - camera.from_window(Vec2.zero())) / camera.pixel
-  (F64(offset.x), -F64(offset.y))
-}
-
-// The box around the pace light's ring, at this count.
-fn ring_box(world: World, count: Size) -> BoundingBox {
-  var sketch = Sketch()
-  lights.draw_pace(edit sketch, pace.due_cue(world.contest.stadium.round, count), world.crater(), 0)
-  (halo, arc) = (sketch.strokes[0], sketch.strokes[1])
-  radius = (arc.from - halo.from).length() + arc.radius
-  (x, y) = in_pixels(world, halo.from + vec2(-radius, radius))
-  side = F64(2 * radius / world.camera().pixel)
-  BoundingBox { x, y, width: side, height: side }
-}
-
-fn color_in(tab: BrowserTab, box: BoundingBox) -> TestColor {
-  tab.color_at(css("canvas"), box.x + box.width / 2.0, box.y + box.height / 2.0)
 }
 
 fn expect_in_sight(

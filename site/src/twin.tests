@@ -1,0 +1,41 @@
+// Helpers for the tests that need to know where the page draws things, in a window of any size.
+import shading { Vec2, vec2 }
+import test_tabs { BoundingBox, BrowserTab, TestColor, css }
+import ./camera { Clearing }
+import ./lights
+import ./pace
+import ./rounds { Round }
+import ./sketch { Sketch }
+import ./world { World }
+
+// A world like the page's own, which can say where the page draws things.
+pub fn twin_of(tab: BrowserTab, round: Round) -> World {
+  (window, band) = (tab.bounding_box(css("canvas")), tab.bounding_box(css("#clearing")))
+  var world = World()
+  world.contest.choose(round)
+  world.resize(window.width.to_int_clamped(), window.height.to_int_clamped())
+  (top, bottom) = (band.y / window.height, (band.y + band.height) / window.height)
+  world.frame_in(Clearing { top: F32(top), bottom: F32(bottom) })
+  world
+}
+
+pub fn in_pixels(world: World, at: Vec2) -> (F64, F64) {
+  camera = world.camera()
+  offset = (at - camera.from_window(Vec2.zero())) / camera.pixel
+  (F64(offset.x), -F64(offset.y))
+}
+
+// The box around the pace light's ring, at this count.
+pub fn ring_box(world: World, count: Size) -> BoundingBox {
+  var sketch = Sketch()
+  lights.draw_pace(edit sketch, pace.due_cue(world.contest.stadium.round, count), world.crater(), 0)
+  (halo, arc) = (sketch.strokes[0], sketch.strokes[1])
+  radius = (arc.from - halo.from).length() + arc.radius
+  (x, y) = in_pixels(world, halo.from + vec2(-radius, radius))
+  side = F64(2 * radius / world.camera().pixel)
+  BoundingBox { x, y, width: side, height: side }
+}
+
+pub fn color_in(tab: BrowserTab, box: BoundingBox) -> TestColor {
+  tab.color_at(css("canvas"), box.x + box.width / 2.0, box.y + box.height / 2.0)
+}
