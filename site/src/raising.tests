@@ -1,7 +1,7 @@
 // Tests of raising the bar, in the page.
 import test_tabs { BrowserTab, becomes_true, css, wait }
 import ./viewer {
-  conduct, follow_light, header, is_dark, look, open_page, open_stadium, open_with, reload,
+  arch_on_green, conduct, follow_light, header, is_dark, look, open_page, open_stadium, open_with, reload,
   tab_to_and_press,
 }
 
@@ -11,11 +11,6 @@ with test_tabs
 const over_80 = `{"practice":{"cleared":["tranquility"],"best":122500,"raised":[["tranquility",80000]]},"final":{}}`
 
 fn highest(tab: BrowserTab) -> Text { tab.texts(css(".raising p")).join("") }
-
-fn arch_on_green(tab: BrowserTab) {
-  expect becomes_true(12s, () => tab.is_visible("Arch now!"))
-  tab.press("space")
-}
 
 // Presses Raise for as long as it's available, and returns what the header says after each press.
 fn raise_fully(tab: BrowserTab) -> List<Text> {

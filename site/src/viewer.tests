@@ -1,6 +1,6 @@
 // Helpers for the tests that open the page and look at it. They take places in meters from the
 // athlete's mat. In their window a meter is 6 pixels, and an even crater's mat is at (330, 301).
-import test_tabs { BrowserTab, TestColor, css, open_blank_tab, wait }
+import test_tabs { BrowserTab, TestColor, becomes_true, css, open_blank_tab, wait }
 
 pub fn open_page(has_touch: Bool = false) -> BrowserTab {
   tab = open_blank_tab()
@@ -135,6 +135,11 @@ pub fn follow_light(tab: BrowserTab, beats: Int) {
   }
 
   tab.press("up")
+}
+
+pub fn arch_on_green(tab: BrowserTab) {
+  expect becomes_true(12s, () => tab.is_visible("Arch now!"))
+  tab.press("space")
 }
 
 pub fn tab_to_and_press(tab: BrowserTab, button: Str) {

@@ -1,0 +1,80 @@
+// Tests of cutting a rival short, in the page.
+import shading { vec2 }
+import test_tabs { BrowserTab, css, wait }
+import ./pace
+import ./twin { color_in, in_pixels, ring_box, twin_of }
+import ./viewer { arch_on_green, follow_light, header, look, open_page }
+
+with test_tabs
+
+fn open_on_pip(width: Int, height: Int, has_touch: Bool = false) -> BrowserTab {
+  tab = open_page(has_touch: has_touch)
+  tab.click("Final")
+  wait(1s)
+  tab.resize(width, height)
+  expect tab.is_visible("Pip Okafor of Ceres jumps first")
+  tab
+}
+
+// Drags from the first crater's rim to its middle at the light's pace, in a window of any size.
+fn drag_with_light(tab: BrowserTab) {
+  twin = twin_of(tab, :tranquility)
+  for step in 0..=34 {
+    (x, y) = in_pixels(twin, vec2(-46.4 + 1.2 * F32(step), 12))
+    if step > 0 { wait(100ms) }
+    tab.point_at(css("canvas"), x, y)
+    if step == 0 { tab.pointer_down() }
+  }
+
+  tab.pointer_up()
+}
+
+// A leap would have sent the light on its way, and then put it out.
+fn is_light_waiting(tab: BrowserTab) -> Bool {
+  wait(500ms)
+  look(tab)
+  seen = color_in(tab, ring_box(twin_of(tab, :tranquility), pace.first_count(:tranquility)))
+  seen.r > 150 and seen.r > seen.b + 30 and tab.is_visible("Drag from the rim to the middle")
+}
+
+test "a finger that slides as it cuts Pip short leaves her three tries" {
+  set_time_limit(5m)
+  tab = open_on_pip(390, 780, has_touch: true)
+  (x, y) = in_pixels(twin_of(tab, :tranquility), vec2(-30, 8))
+  tab.finger_down(css("canvas"), x, y)
+  tab.finger_move(css("canvas"), x + each(10.0, 20.0), y)
+  tab.finger_up()
+  expect is_light_waiting(tab)
+  wait(15s)
+  expect is_light_waiting(tab) and header(tab)[1] == "Final · 3 tries left"
+  drag_with_light(tab)
+  arch_on_green(tab)
+  wait(5s)
+  expect header(tab) == ["Tranquility · bar at 75.0 m", "Final · O · 3 tries left"]
+}
+
+test "a whole drag that cuts Pip short does nothing else" {
+  set_time_limit(5m)
+  tab = open_on_pip(1100, 620)
+  drag_with_light(tab)
+  expect not tab.is_disabled("Pass") and is_light_waiting(tab)
+}
+
+test "Down cuts Pip short, and begins the stroke that clears the bar" {
+  set_time_limit(5m)
+  tab = open_on_pip(660, 438)
+  follow_light(tab, 9)
+  arch_on_green(tab)
+  wait(5s)
+  expect header(tab)[1] == "Final · O · 3 tries left"
+}
+
+test "a drag that takes the baton from the coach launches her" {
+  set_time_limit(5m)
+  tab = open_page()
+  tab.resize(1100, 620)
+  drag_with_light(tab)
+  wait(5.5s)
+  expect tab.texts(css(".remark > *"))
+    == ["She caught 100,000 ripples", "You get one press. Wait for the ring to turn green."]
+}
