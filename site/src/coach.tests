@@ -72,6 +72,34 @@ test "a press, Down or R cuts a rival's jump short, and leaves her nothing of it
   expect world.contest.is_in_final() and card_of(world.contest) == ""
 }
 
+type Percent = Int where 0 <= it <= 100
+type Drags = List<(Percent, u8)> where it.size <= 4
+type Tenths = Int where 0 <= it <= 190
+
+test "the press that cuts any rival short stirs nobody, wherever it lands and goes on to" (
+  round: Round,
+  moment: Tenths,
+  from: Percent,
+  drags: Drags,
+) {
+  set_time_limit(5m)
+  var world = arriving_at(round)
+  run(edit world.contest, 6 * moment)
+  expect world.contest.is_rivals_turn()
+  card = card_of(world.contest)
+  world.press(F32(from) / 100)
+  for (to, ticks) in drags {
+    world.drag(F32(to) / 100)
+    run(edit world.contest, Int(ticks))
+    expect world.contest.stadium == Stadium(round)
+  }
+
+  world.contest.lift()
+  expect world.contest.stadium == Stadium(round) and world.contest.baton.held is none
+  expect world.contest.is_between_tries() and not world.contest.is_watching()
+  expect card_of(world.contest) == card
+}
+
 test "a rival jumps when she first reaches their bar, and never again in that final" {
   var contest = in_final()
   contest.go_to_practice()

@@ -105,6 +105,13 @@ pub type Contest {
   claim if @grip == :keys {
     @conductor == :player and @baton.held is not none and @stadium.flight is none
   }
+  // A lifted baton waits for a press or Down, and until then no key or pointer stirs anybody.
+  claim every pub method except [begin_stroke, begin_on_light] {
+    if old @grip == :lifted { @grip == :lifted }
+  }
+  claim every pub method except [begin_stroke, begin_on_light, step] {
+    if old @grip == :lifted and old @stadium.is_at_rest() { @stadium.is_at_rest() }
+  }
   // Short of beginning a fresh stadium, no key or pointer adds a ripple or disturbs a leap.
   claim every pub method except [
     step,

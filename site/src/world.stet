@@ -85,6 +85,14 @@ pub fn World.press(edit self, across: F32) {
     @contest.stadium.floor.is_still() and @contest.stadium.flight is none
   }
 
+  // Cutting a rival short costs her nothing. The fans stay seated, and the baton stays lifted.
+  claim if before.is_rivals_turn() {
+    @contest.stadium.is_at_rest()
+      and @contest.grip == :lifted
+      and not @contest.is_trying()
+      and @contest.final.marks == before.final.marks
+  }
+
   // Any other is her one press, wherever it lands.
   claim if not before.is_watching() {
     @contest.stadium.flight == before.stadium.flight?.pressed()
