@@ -31,7 +31,7 @@ Final begins one, or returns to the latest. The coach never steps in, and Practi
 - **The bars come in order.** A clearance (O) leads to the next. Three misses (X) in a row end the final, even at different bars, and so does clearing 108 m. Pass (–) gives up a bar, and carries her run of misses along. There's no passing the last bar. The header says how many tries she has left, and once her final has ended, her place.
 - **A try begins** once your wave has stirred 10,000 fans, and until then starting over is free. If that wave dies without launching her, it's a miss. Each try has a fresh stadium, and one jump at most. Pass and Card are unavailable from when a try begins until the next stadium appears.
 - **Leaving a try,** by R, Practice, or reloading or closing the page, scores it as it stands: a miss, unless she's already sure to clear.
-- **Each bar's rival clears it first,** by less than 3 m, on a real wave that stops once it has stirred enough fans. A press, Down or R cuts that short, and so do Pass and Practice. A rival who has begun doesn't jump again in that final. Their marks are the same in every final.
+- **Each bar's rival clears it first,** by less than 3 m, on a real wave that stops once it has stirred enough fans. A press, Down or R cuts that short, and so do Pass and Practice. A press of the mouse or a finger does only that, however far it's dragged, and the light waits for the next. Down begins a stroke too. A rival who has begun doesn't jump again in that final. Their marks are the same in every final.
 - **Places** go by the highest bar cleared, then by fewer misses at that bar, then by fewer misses up to and including it. Athletes who are still level share the place, and the next is skipped. With no clearance she's last, with "No height". Places one to three earn gold, silver and bronze.
 - **Card** shows everyone's marks up to the current bar, and the stadium waits while it's open. When her final ends it opens by itself, with all the marks, the places and the podium. It waits four seconds for the ovation that gold gets, or for the advice on a last wave that died away. After that the fans still leap, but she doesn't. "New final" begins again at once, and a final that's given up earns no place.
 
@@ -45,8 +45,12 @@ They're kept in whole numbers, on the CPU. The fans take their cues in 400 colum
 The proofs are about play in one open page, and they don't rule out a panic. Passing on your clicks and keys, showing the results, and saving them are only tested. So are a reload and another tab's taking over. Each of those replaces the game with what was saved, and lowers a raised bar.
 
 **Wherever you sweep, they leap.**
-- *Proved:* The baton leaves no column seated that it passes over. A press stirs the column under it, unless she's on an undecided jump and still has her press.
+- *Proved:* The baton leaves no column seated that it passes over. A press stirs the column under it, unless it cuts a rival short, or she's on an undecided jump and still has her press.
 - *Only tested:* That this is the column that's drawn there, that the baton follows a drag, and who else joins in.
+
+**Cutting a rival short with the mouse or a finger never begins a try.**
+- *Proved:* That press leaves the stadium at rest, her marks as they were, and the baton lifted. The baton then stays lifted until the next press or Down, and no drag stirs anybody.
+- *Only tested:* That the stadium then stays at rest as time passes, with the light waiting.
 
 **Keys conduct under a pointer's rules.**
 - *Proved:* On a player's turn, Down begins a stroke on the light just when one shows and no stroke is under way, and otherwise changes nothing. If Down takes the baton from the coach or a rival, none of their ripples are left, nor their jump. The keys leave nobody seated under the baton's path. No arrow puts a ripple in the floor itself, disturbs a leap, or touches a player's jump. The keys' stroke never outlasts her take-off or the coach's arrival.

@@ -10,8 +10,8 @@ with test_tabs
 fn open_on_pip(width: Int, height: Int, has_touch: Bool = false) -> BrowserTab {
   tab = open_page(has_touch: has_touch)
   tab.click("Final")
-  wait(1s)
   tab.resize(width, height)
+  wait(1s)
   expect tab.is_visible("Pip Okafor of Ceres jumps first")
   tab
 }
@@ -73,6 +73,7 @@ test "a drag that takes the baton from the coach launches her" {
   set_time_limit(5m)
   tab = open_page()
   tab.resize(1100, 620)
+  wait(1s)
   drag_with_light(tab)
   wait(5.5s)
   expect tab.texts(css(".remark > *"))

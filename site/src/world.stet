@@ -75,7 +75,7 @@ fn World.place_under(self, across: F32) -> Place {
   @crater().place_at(@camera().from_window(vec2(across, 0)).x)
 }
 
-// A press arches her back if she's on her way to the bar, and otherwise begins a stroke.
+// A press cuts a rival short, arches her back if she's on her way to the bar, or begins a stroke.
 pub fn World.press(edit self, across: F32) {
   spec before = old @contest
   claim not @contest.is_watching() and identical(@contest.scorecard, before.scorecard)
@@ -100,15 +100,17 @@ pub fn World.press(edit self, across: F32) {
       and @contest.stadium.floor == before.stadium.floor
   }
 
-  // Unless she still has her press to use on a jump that's undecided, the fans under it leap.
+  // The fans under it leap, unless it cuts a rival short, or she still has her press to use on a
+  // jump that's undecided.
   spec is_hers = not before.is_watching()
     and before.stadium.flight is some(jump)
     and jump.arched_at is none
     and before.stadium.outcome() is none
-  claim is_hers or every id, column in @contest.stadium.columns {
+  claim is_hers or before.is_rivals_turn() or every id, column in @contest.stadium.columns {
     if @contest.stadium.round.place_of(id) == @place_under(across) { column != :seated }
   }
 
+  if @contest.is_rivals_turn() { return @contest.take_over() }
   @contest.take_over()
   is_soaring = @contest.stadium.flight is some(jump)
     and jump.can_arch()
