@@ -1,6 +1,6 @@
 // Helpers for the tests that open the page and look at it. They take places in meters from the
 // athlete's mat. In their window a meter is 6 pixels, and an even crater's mat is at (330, 301).
-import test_tabs { BrowserTab, TestColor, becomes_true, css, open_blank_tab, wait }
+import test_tabs { BoundingBox, BrowserTab, TestColor, becomes_true, css, open_blank_tab, wait }
 
 pub fn open_page(has_touch: Bool = false) -> BrowserTab {
   tab = open_blank_tab()
@@ -72,6 +72,11 @@ pub fn patch(tab: BrowserTab, x: F64, y: F64) -> TestColor {
 pub fn is_dark(seen: TestColor) -> Bool { max(seen.r, max(seen.g, seen.b)) < 70 }
 
 pub fn point(tab: BrowserTab, x: F64) { tab.point_at(css("canvas"), 330.0 + x * 6.0, 230.0) }
+
+// Points at the middle of a box, whatever is there.
+pub fn point_into(tab: BrowserTab, box: BoundingBox) {
+  tab.point_at(css("main"), box.x + box.width / 2.0, box.y + box.height / 2.0)
+}
 
 // Drags from one place to another, in so many tenths of a second.
 pub fn sweep(tab: BrowserTab, from: F64, to: F64, tenths: Int) {

@@ -1,0 +1,95 @@
+// Tests of where her one press may land, in the page.
+import test_tabs { BoundingBox, BrowserTab, becomes_true, css, role, wait }
+import ./viewer {
+  arch_on_green, conduct, follow_light, header, make_room_for_keys, open_final, open_stadium,
+  open_with, point_into,
+}
+
+with test_tabs
+
+const unspent = "You get one press. Wait for the ring to turn green."
+
+fn await_take_off(tab: BrowserTab) { expect becomes_true(9s, () => tab.is_visible(unspent)) }
+fn await_green(tab: BrowserTab) { expect becomes_true(12s, () => tab.is_visible("Arch now!")) }
+
+// A test's own click refuses a button that's greyed out.
+fn click_in(tab: BrowserTab, box: BoundingBox) {
+  point_into(tab, box)
+  tab.pointer_down()
+  tab.pointer_up()
+}
+
+fn show_tooltip(tab: BrowserTab) -> BoundingBox {
+  tab.hover("Tycho")
+  wait(500ms)
+  tip = tab.bounding_box(role(:tooltip))
+  point_into(tab, tip)
+  tip
+}
+
+// Practice, with Tranquility's bar raised to 80 m for the first time.
+fn open_at_80() -> BrowserTab {
+  tab = open_with(`{"practice":{"cleared":["tranquility"],"best":122500},"final":{}}`)
+  tab.click("Tranquility")
+  tab.click("Raise")
+  tab
+}
+
+test "a click on the greyed-out Pass arches her" {
+  set_time_limit(5m)
+  tab = open_final()
+  conduct(tab)
+  await_green(tab)
+  click_in(tab, tab.bounding_box("Pass"))
+  wait(5s)
+  expect tab.is_visible("She's over!") and header(tab)[1] == "Final · O · 3 tries left"
+}
+
+test "a click on the greyed-out Raise arches her, and is no more even if it outlasts the verdict" {
+  set_time_limit(5m)
+  tab = open_at_80()
+  follow_light(tab, 9)
+  await_green(tab)
+  point_into(tab, tab.bounding_box("Raise"))
+  tab.pointer_down()
+  wait(each(0s, 5s))
+  tab.pointer_up()
+  expect becomes_true(5s, () => tab.is_visible("She's over!"))
+  expect header(tab) == ["Tranquility · bar at 80.0 m", "Best 122.5 m · 0 misses"]
+  expect tab.texts(css(".raising p")) == ["Highest bar 80.0 m"]
+  tab.press_in("Raise", "enter")
+  expect header(tab)[0] == "Tranquility · bar at 85.0 m"
+}
+
+test "a click on a round button's tooltip arches her" {
+  set_time_limit(5m)
+  tab = open_stadium()
+  conduct(tab)
+  _ = show_tooltip(tab)
+  await_green(tab)
+  expect tab.is_visible(role(:tooltip))
+  tab.pointer_down()
+  tab.pointer_up()
+  wait(5s)
+  expect header(tab) == ["Tranquility · bar at 75.0 m", "Best 122.5 m · 0 misses"]
+  expect tab.texts(css(".won")) == ["1"]
+}
+
+test "an early click on the greyed-out Card spends her press, and one on Sound doesn't" {
+  set_time_limit(5m)
+  tab = open_final()
+  for (button, marks) in [("Card", "X · 2 tries left"), ("Sound", "XO · 3 tries left")] {
+    conduct(tab)
+    await_take_off(tab)
+    wait(1s)
+    click_in(tab, tab.bounding_box(button))
+    wait(4.3s)
+    expect tab.is_visible("Arch now!") == (button == "Sound")
+    tab.press("space")
+    wait(4.5s)
+    expect header(tab)[1] == "Final · {marks}"
+    tab.press("r")
+  }
+
+  expect tab.attribute("Sound", "aria-pressed") == "true"
+}
