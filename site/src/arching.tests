@@ -2,7 +2,7 @@
 import test_tabs { BoundingBox, BrowserTab, becomes_true, css, role, wait }
 import ./viewer {
   arch_on_green, conduct, follow_light, header, make_room_for_keys, open_final, open_stadium,
-  open_with, point_into,
+  open_with, point_into, tab_to_and_press,
 }
 
 with test_tabs
@@ -92,4 +92,53 @@ test "an early click on the greyed-out Card spends her press, and one on Sound d
   }
 
   expect tab.attribute("Sound", "aria-pressed") == "true"
+}
+
+// All that the page lays over the stadium, but for its available buttons.
+const overlays = "button:disabled, hgroup, .raising p, .marker, .her-mark, .remark, dl"
+
+fn press_in(tab: BrowserTab, box: BoundingBox, by_touch: Bool) {
+  if not by_touch { return click_in(tab, box) }
+  tab.finger_down(css("main"), box.x + box.width / 2.0, box.y + box.height / 2.0)
+  tab.finger_up()
+}
+
+// Starts over, and waits until she's rising on a good wave.
+fn launch(tab: BrowserTab) {
+  tab.press("r")
+  follow_light(tab, 9)
+  wait(5s)
+  await_take_off(tab)
+}
+
+test "her press counts on whatever the page shows, other than on an available button" {
+  set_time_limit(10m)
+  (is_final, by_touch) = each((false, false), (true, true))
+  tab = open_at_80()
+  if is_final { tab.click("Final") }
+  launch(tab)
+
+  // These are let go elsewhere, so that they don't do their jobs.
+  for nth in 1..=tab.count(css("button:enabled")) {
+    tab.hover(css("nav :nth-child({nth} of button:enabled)"))
+    tab.pointer_down()
+    point_into(tab, tab.bounding_box(css("#clearing")))
+    tab.pointer_up()
+  }
+
+  tab.right_click(css("canvas"))
+  expect tab.is_visible(unspent)
+  count = tab.bounding_boxes(css(overlays)).size
+  expect count == 7
+  for index in 0..count {
+    if index > 0 { launch(tab) }
+    press_in(tab, tab.bounding_boxes(css(overlays))[index], by_touch)
+    expect tab.texts(css(".remark p")) == ["The bar is at {if is_final { 75 } else { 80 }}.0 m."]
+
+    // That's a miss, and three would end her final.
+    if is_final {
+      tab.press("r")
+      for button in ["Card", "New final"] { tab_to_and_press(tab, button) }
+    }
+  }
 }
