@@ -9,7 +9,7 @@ The lunar high jump final, drawn in the browser by WebGPU. You conduct a hundred
 ## Playing
 - **Drag from the rim to the middle,** keeping pace with the gold light. Fans leap wherever you sweep, and those as far out on the other side join in.
 - **Or conduct by keys.** Down puts the baton on the light, if one shows and no stroke is under way. Left and Right sweep at twice the light's speed, so keep time by easing off. Up lifts the baton, and so do her take-off, a fresh round, the coach, a press of the pointer, and leaving the window. A row under the commentary names the keys. On a phone or in a small window, it appears once a key is pressed.
-- She takes off by herself, at the top of the swell. **Click, tap or press Space** while the ring around her is green, to arch her back. You get one press.
+- She takes off by herself, at the top of the swell. **Click, tap or press Space** while the ring around her is green, to arch her back. You get one press. From her take-off until its verdict, a click or tap anywhere but on an available button is that press, early or not. An available button does only its own job, and only if it was available as the press began.
 - A wave that stirs at least 10,000 fans, and dies away with no take-off, gets "Not enough to lift her" and some advice. That stays until the next stroke, a fresh round or the coach. It's a miss in the final, but not in Practice.
   - A wave is all that's stirred until the stadium is at rest, and a fan who leaps twice counts once. A stroke that goes on after her take-off belongs to the wave that launched her. One that's held until the stadium is at rest, and then stirs more fans, counts as the next stroke.
   - A wave that was strong enough, but came while she was busy with her last jump, is told that.
@@ -76,8 +76,8 @@ The proofs are about play in one open page, and they don't rule out a panic. Pas
 
 **One press, and the ring says when.**
 - *Proved:* Your first press in each jump arches her, wherever on the stadium it lands, and no later one counts. A jump is judged a clearance just when she's as high as the bar, and arched at the top. The picture is given a green ring just while a press would turn a miss into a clearance. On the coach's or a rival's jump, the ring is for their press, since yours takes the baton. The commentary says "Arch now!" just while the ring is green on a jump of your own.
-- *Only tested:* That the ring is around her and reaches the screen, and that the chime comes with it.
-- *Not yet kept:* A press should count anywhere in the window, but one on an unavailable button is lost (see REVIEWS.md).
+- *Also proved:* A press that the page passes on from off the stadium is her one press from her take-off until its verdict, and at other times neither arches nor stirs anybody.
+- *Only tested:* That the page passes on a press from its text, a tooltip or a greyed-out button, and none from an available button. That the ring is around her and reaches the screen, and that the chime comes with it.
 
 **Every bar can be cleared.**
 - *Proved:* If they arrive together, the ripples of nine fans in ten are enough for any usual bar, and those of the whole crowd for any raised one. The timetable that the pace light follows cues every column within three ticks of when it's due.

@@ -49,7 +49,7 @@ view Page() {
       if @listener.press(event, commands) is some(id) { run(id, event.repeat) }
     }
     on.keyup={release(event)}
-    on.pointerdown={game.lift_keys()}
+    on.pointerdown={game.press_anywhere(event)}
   >
     <canvas
       id="stadium"
@@ -135,15 +135,39 @@ view Commentary() {
 
 // The focus goes back to the stadium after a click, or Space would press the same button again.
 view Controls() {
-  <div class="controls" on.click={Window.focus("stadium")}>
+  <div class="controls" role="presentation" on.click={Window.focus("stadium")}>
     if not game.is_in_final { <Raising/> }
     <nav aria-label="Controls">
       if game.is_in_final { <FinalButtons/> } else { <PracticeButtons/> }
-      <button aria-label="Sound" aria-pressed={sound.is_on} on.click={sound.toggle()}>
+      <Control aria-label="Sound" aria-pressed={sound.is_on} on.press={sound.toggle()}>
         <Icon name={if sound.is_on { icons.volume_2 } else { icons.volume_x }}/>
-      </button>
+      </Control>
     </nav>
   </div>
+}
+
+// While it's available, a button keeps a press to itself. Otherwise the press goes on to the page,
+// and doesn't work the button even if that's available by the time it's let go.
+view Control(is_available: Bool = true, on.press, children: view(), ...button) {
+  var is_refused = false
+
+  <button
+    disabled={not is_available}
+    on.pointerdown={
+      @is_refused = not is_available
+      if is_available {
+        event.stop_propagation()
+        game.lift_keys()
+      }
+    }
+    on.click={
+      is_by_key = event.click_count == 0
+      if is_by_key or not @is_refused { on.press() }
+    }
+    ...
+  >
+    children()
+  </button>
 }
 
 view Raising() {
@@ -157,33 +181,33 @@ view Raising() {
         </span>
       </p>
     }
-    <button class="wordy" disabled={not game.can_raise} on.click={game.raise()}>"Raise"</button>
+    <Control class="wordy" is_available={game.can_raise} on.press={game.raise()}>"Raise"</Control>
   </div>
 }
 
 view PracticeButtons() {
   for round in Round.all {
-    <button
+    <Control
       class="round"
       class.won={game.scorecard.cleared.has(round)}
       aria-label={round.title}
       aria-pressed={round == game.round}
       data-tip="{round.title}: {in_meters(round.bar)}, against {round.rival}"
-      on.click={game.choose(round)}
+      on.press={game.choose(round)}
     >
       "{Int(round) + 1}"
-    </button>
+    </Control>
   }
-  <button class="wordy" on.click={game.ask_coach()}>"Show me"</button>
-  <button class="wordy" on.click={game.go_to_final()}>"Final"</button>
+  <Control class="wordy" on.press={game.ask_coach()}>"Show me"</Control>
+  <Control class="wordy" on.press={game.go_to_final()}>"Final"</Control>
 }
 
 view FinalButtons() {
-  <button class="wordy" disabled={not game.can_pass} on.click={game.pass()}>"Pass"</button>
-  <button class="wordy" disabled={not game.is_between_tries} on.click={game.open_card()}>
+  <Control class="wordy" is_available={game.can_pass} on.press={game.pass()}>"Pass"</Control>
+  <Control class="wordy" is_available={game.is_between_tries} on.press={game.open_card()}>
     "Card"
-  </button>
-  <button class="wordy" on.click={game.go_to_practice()}>"Practice"</button>
+  </Control>
+  <Control class="wordy" on.press={game.go_to_practice()}>"Practice"</Control>
 }
 
 // The top of the gauge is this many millimeters up.

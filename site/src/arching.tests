@@ -1,5 +1,7 @@
 // Tests of where her one press may land, in the page.
+import json
 import test_tabs { BoundingBox, BrowserTab, becomes_true, css, role, wait }
+import ./marks { Marks }
 import ./viewer {
   arch_on_green, conduct, follow_light, header, make_room_for_keys, open_final, open_stadium,
   open_with, point_into, tab_to_and_press,
@@ -17,14 +19,6 @@ fn click_in(tab: BrowserTab, box: BoundingBox) {
   point_into(tab, box)
   tab.pointer_down()
   tab.pointer_up()
-}
-
-fn show_tooltip(tab: BrowserTab) -> BoundingBox {
-  tab.hover("Tycho")
-  wait(500ms)
-  tip = tab.bounding_box(role(:tooltip))
-  point_into(tab, tip)
-  tip
 }
 
 // Practice, with Tranquility's bar raised to 80 m for the first time.
@@ -65,7 +59,9 @@ test "a click on a round button's tooltip arches her" {
   set_time_limit(5m)
   tab = open_stadium()
   conduct(tab)
-  _ = show_tooltip(tab)
+  tab.hover("Tycho")
+  wait(500ms)
+  tab.hover(role(:tooltip))
   await_green(tab)
   expect tab.is_visible(role(:tooltip))
   tab.pointer_down()
@@ -92,6 +88,17 @@ test "an early click on the greyed-out Card spends her press, and one on Sound d
   }
 
   expect tab.attribute("Sound", "aria-pressed") == "true"
+}
+
+test "a greyed-out button neither cuts a rival short nor takes the baton from the coach" {
+  set_time_limit(5m)
+  tab = open_with(`{"practice":{},"final":{"marks":` + json.encode(Marks.read("– – – – –")) + "}}")
+  click_in(tab, tab.bounding_box("Raise"))
+  expect tab.is_visible("The coach is conducting. Press anywhere to take the baton.")
+  tab.click("Final")
+  wait(1s)
+  click_in(tab, tab.bounding_box("Pass"))
+  expect tab.is_visible("Vega Lindqvist of Pluto jumps first")
 }
 
 // All that the page lays over the stadium, but for its available buttons.

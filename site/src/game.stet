@@ -54,6 +54,12 @@ pub fn press(event: PointerEvent) {
   @world.press(across(event))
 }
 
+// This hears every press but one on an available button.
+pub fn press_anywhere(event: PointerEvent) {
+  lift_keys()
+  if event.button == 0 { @world.press_anywhere() }
+}
+
 pub fn drag(event: PointerEvent) {
   if event.id == @conducting_pointer { @world.drag(across(event)) }
 }

@@ -1,8 +1,8 @@
 // Tests of raising the bar, in the page.
 import test_tabs { BrowserTab, becomes_true, css, wait }
 import ./viewer {
-  arch_on_green, conduct, follow_light, header, is_dark, look, open_page, open_stadium, open_with, reload,
-  tab_to_and_press,
+  arch_on_green, conduct, follow_light, header, is_dark, look, open_page, open_stadium, open_with,
+  reload, tab_to_and_press,
 }
 
 with test_tabs

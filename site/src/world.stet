@@ -120,6 +120,21 @@ pub fn World.press(edit self, across: F32) {
   if not is_soaring { @contest.begin_stroke(@place_under(across)) }
 }
 
+// All that a press does if it isn't on the stadium, as when it's on a tooltip.
+pub fn World.press_anywhere(edit self) {
+  // From her take-off until its verdict it's her one press, and at other times it does nothing.
+  spec before = old @contest
+  claim if not before.is_watching()
+      and before.stadium.flight is some(jump)
+      and jump.age < jump.judged_at(before.stadium.bar) {
+    @contest.stadium.flight == jump.pressed() and @contest.stadium.columns == before.stadium.columns
+  } else {
+    identical(self, old self)
+  }
+
+  if @contest.stadium.outcome() is none { @contest.arch() }
+}
+
 // The Down key takes the baton from the coach or a rival, as a press does.
 pub fn World.press_on_light(edit self) {
   claim if (old @contest).is_watching() {
