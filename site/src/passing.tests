@@ -1,6 +1,8 @@
 // Tests of quick presses on Pass and Raise.
-import test_tabs { css, wait }
-import ./viewer { card_rows, header, open_page, open_with }
+import random
+import test_tabs { BrowserTab, wait }
+import ./rounds { Round }
+import ./viewer { card_rows, header, open_page, open_with, tab_to_and_press }
 
 with test_tabs
 
@@ -27,4 +29,48 @@ test "a double click on Raise raises the bar twice" {
   tab.click("Tranquility")
   tab.double_click("Raise")
   expect header(tab)[0] == "Tranquility · bar at 85.0 m"
+}
+
+type Means = mouse | finger | keyboard
+
+fn press_pass(tab: BrowserTab, means: Means, held_ms: Int) {
+  if means == :mouse {
+    tab.hover("Pass")
+    tab.pointer_down()
+  }
+
+  if means == :finger { tab.finger_down("Pass", 20.0, 15.0) }
+  if means != :keyboard { wait(Duration.from_ms(held_ms)) }
+  match means {
+    :mouse => tab.pointer_up()
+    :finger => tab.finger_up()
+    :keyboard => tab.press_in("Pass", "enter")
+  }
+}
+
+test "however Pass is pressed, a press counts just if it begins half a second after the last pass" {
+  set_time_limit(10m)
+  var draws = random.new(each(1, 2))
+  tab = open_page(has_touch: true)
+  tab.click("Final")
+  var passes = 0, since_pass = 500
+  for _ in 0..40 {
+    means = Means.all[draws.below(3)]
+    (pause, held) = ([0, 120, 240, 490, 510][draws.below(5)], [0, 210][draws.below(2)])
+    wait(Duration.from_ms(pause))
+    press_pass(tab, means, held)
+    if since_pass + pause >= 500 {
+      (passes, since_pass) = (passes + 1, 0)
+    } else {
+      since_pass += pause + if means == :keyboard { 0 } else { held }
+    }
+
+    expect header(tab)[0].starts_with(Round.all[passes].title)
+    expect tab.is_visible("{Round.all[passes].rival} jumps first")
+    if passes == 5 {
+      for button in ["Card", "New final"] { tab_to_and_press(tab, button) }
+      wait(1s)
+      (passes, since_pass) = (0, 1000)
+    }
+  }
 }
