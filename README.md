@@ -20,7 +20,7 @@ There are two games, and neither changes the other's score. Tab and Enter work e
 ### Practice
 - The page opens on Practice. Try each bar as often as you like, in any order, until it says "All six cleared". R starts a round over. A jump that's left in mid-air, even by a reload, is scored as it stands, so it's a miss unless she's already sure to clear.
 - A coach conducts when the page opens, after half a minute of quiet with the baton lifted, and when you press Show me. Her jumps aren't scored. Her ring turns green as yours does, to show when to press.
-- **Raise** puts this crater's bar up by 5 m, and starts the round over. It's unavailable until she has cleared the bar here at the height shown, or higher, on a jump of your own in Practice. It's also unavailable while the coach conducts, and from her take-off until its verdict. Beside it is the highest bar that she has cleared in the crater that's showing.
+- **Raise** puts this crater's bar up by 5 m at every press, however quick, and starts the round over. It's unavailable until she has cleared the bar here at the height shown, or higher, on a jump of your own in Practice. It's also unavailable while the coach conducts, and from her take-off until its verdict. Beside it is the highest bar that she has cleared in the crater that's showing.
   - **No bar goes above 122.5 m,** which is as high as all the fans together can send her, since every bar has to be clearable. So the last step is to 118, 119 or 120 m, and once she has cleared that, the page calls it the limit.
   - Jumps at a raised bar count toward Best and misses. After she clears one, you stay in that crater at that height. After a usual bar, you move on.
   - R and Show me keep a raised bar. The coach's tour uses the usual bars, and taking the baton brings yours back. So do R and Show me, wherever the tour has got to, though with no bar raised they stay in the crater that's showing.
@@ -28,7 +28,7 @@ There are two games, and neither changes the other's score. Tab and Enter work e
 
 ### The final
 Final begins one, or returns to the latest. The coach never steps in, and Practice goes back to the round that you left.
-- **The bars come in order.** A clearance (O) leads to the next. Three misses (X) in a row end the final, even at different bars, and so does clearing 108 m. Pass (–) gives up a bar, and carries her run of misses along. There's no passing the last bar. The header says how many tries she has left, and once her final has ended, her place.
+- **The bars come in order.** A clearance (O) leads to the next. Three misses (X) in a row end the final, even at different bars, and so does clearing 108 m. Pass (–) gives up a bar, and carries her run of misses along. For half a second after a pass, another press on Pass does nothing at all. There's no passing the last bar. The header says how many tries she has left, and once her final has ended, her place.
 - **A try begins** once your wave has stirred 10,000 fans, and until then starting over is free. If that wave dies without launching her, it's a miss. Each try has a fresh stadium, and one jump at most. Pass and Card are unavailable from when a try begins until the next stadium appears.
 - **Leaving a try,** by R, Practice, or reloading or closing the page, scores it as it stands: a miss, unless she's already sure to clear.
 - **Each bar's rival clears it first,** by less than 3 m, on a real wave that stops once it has stirred enough fans. A press, Down or R cuts that short, and so do Pass and Practice. A press of the mouse or a finger does only that, however far it's dragged, and the light waits for the next. Down begins a stroke too. A rival who has begun doesn't jump again in that final. Their marks are the same in every final.
@@ -96,7 +96,7 @@ The proofs are about play in one open page, and they don't rule out a panic. Pas
 **Every try gets one mark, which never changes.**
 - *Proved:* However a try ends, it adds one mark, at the bar where it was made. That's O just if she's high enough and has arched in time. Nothing else touches her marks but Pass, which adds its own, and New final, and neither works during a try. Every jump of hers in the final is a try, and a stadium has one at most. The marks and score that are made ready for saving are just those that leaving for Practice would give.
 - *Also proved:* Three misses with no clearance among them end her final, and then nobody is in the air on an undecided jump. The last bar can't be passed. The coach never conducts in the final.
-- *Only tested:* That a try begins at 10,000 fans, which a simulated steward counts through generated play. That a final doesn't end sooner than it should, which bar comes next, and how many tries she has left.
+- *Only tested:* That a try begins at 10,000 fans, which a simulated steward counts through generated play. That a final doesn't end sooner than it should, which bar comes next, and how many tries she has left. That a double click on Pass is one pass, through drawn runs of presses by mouse, finger and keys.
 
 **Places follow from the marks alone.**
 - *Proved:* Of any two athletes, which one beats the other is just as the rule above says. She can't come first without clearing 108 m. Once her final has ended, her best place is at least as good as her place in it. Only a try can change her best place, so New final doesn't.

@@ -147,18 +147,17 @@ view Controls() {
 }
 
 // While it's available, a button keeps a press to itself. Otherwise the press goes on to the page,
-// and doesn't work the button even if that's available by the time it's let go.
-view Control(is_available: Bool = true, on.press, children: view(), ...button) {
+// and doesn't work the button even if that's available by the time it's let go. One that begins
+// while the button is resting does nothing at all.
+view Control(is_available: Bool = true, is_resting: Bool = false, on.press, children: view(), ...button) {
   var is_refused = false
 
   <button
     disabled={not is_available}
     on.pointerdown={
-      @is_refused = not is_available
-      if is_available {
-        event.stop_propagation()
-        game.lift_keys()
-      }
+      @is_refused = is_resting or not is_available
+      if is_available { event.stop_propagation() }
+      if not @is_refused { game.lift_keys() }
     }
     on.click={
       is_by_key = event.click_count == 0
@@ -203,7 +202,7 @@ view PracticeButtons() {
 }
 
 view FinalButtons() {
-  <Control class="wordy" is_available={game.can_pass} on.press={game.pass()}>"Pass"</Control>
+  <Control class="wordy" is_available={game.can_pass} is_resting={game.pass.running} on.press={game.pass()}>"Pass"</Control>
   <Control class="wordy" is_available={game.is_between_tries} on.press={game.open_card()}>
     "Card"
   </Control>

@@ -64,7 +64,11 @@ test "keys alone begin a final, win it, and begin another" {
   set_time_limit(5m)
   tab = open_page()
   tab_to_and_press(tab, "Final")
-  for _ in 0..5 { tab_to_and_press(tab, "Pass") }
+  for _ in 0..5 {
+    tab_to_and_press(tab, "Pass")
+    wait(500ms)
+  }
+
   follow_light(tab, 3)
   wait(900ms)
   follow_light(tab, 11)

@@ -53,7 +53,11 @@ test "a weak wave and a sweep that's started over are two misses, and a clearanc
 test "five passes lead to the last bar, where there's no passing" {
   set_time_limit(5m)
   tab = open_final()
-  for _ in 0..5 { tab.click("Pass") }
+  for _ in 0..5 {
+    tab.click("Pass")
+    wait(500ms)
+  }
+
   expect tab.texts(css("hgroup p")) == ["Shackleton · bar at 108.0 m", "Final · 3 tries left"]
   expect tab.is_disabled("Pass")
 }

@@ -77,7 +77,15 @@ pub fn ask_coach() { @world.contest.ask_coach() }
 pub fn start_over() { @world.contest.start_over() }
 pub fn raise() { @world.contest.raise() }
 pub fn go_to_practice() { @world.contest.go_to_practice() }
-pub fn pass() { @world.contest.pass() }
+
+// A pass can't be taken back, so this waits out the rest of a double click. It goes by the clock,
+// since the game's own time stops for the card and drags on a slow GPU.
+pub action pass() {
+  skip if running
+
+  @world.contest.pass()
+  await sleep(500ms)
+}
 
 pub fn go_to_final() {
   saving.claim_final()

@@ -173,6 +173,7 @@ test "under a full header, the light is clear of all text in Practice and at eac
     expect_path_in_sight(tab, round)
     tab.press("r")
     expect_path_in_sight(tab, round)
+    wait(500ms)
     if round != :shackleton { tab.click("Pass") }
   }
 }

@@ -96,6 +96,7 @@ test "a browser that can't save says so, and the final goes on" {
   expect header(tab)
     == ["Copernicus · bar at 88.0 m", "Final · 1 try left", "Scores can't be saved here."]
   tab.set_storage_full(false)
+  wait(500ms)
   tab.click("Pass")
   expect header(tab) == ["Tycho · bar at 95.0 m", "Final · 1 try left"]
   reload(tab)
