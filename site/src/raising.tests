@@ -166,3 +166,23 @@ test "the page says when a crater's highest bar is the limit, and Raise stops th
   expect raise_fully(tab) == ["Shackleton · bar at 113.0 m", "Shackleton · bar at 118.0 m"]
   expect highest(tab) == "Highest bar 118.0 m, the limit"
 }
+
+test "six taps where Raise first was take the bar to 105 m, and move no button" {
+  set_time_limit(5m)
+  tab = open_with(
+    `{"practice":{"cleared":["tranquility"],"best":122500,"raised":[["tranquility",105000]]},`
+      + `"final":{"earlier_best":3}}`,
+    has_touch: true,
+  )
+  tab.resize(each(892, 738), 412)
+  tab.tap("Tranquility")
+  (buttons, spot) = (tab.bounding_boxes(css("button")), tab.bounding_box("Raise"))
+  for _ in 0..6 {
+    wait(1s)
+    tab.finger_down(css("main"), spot.x + spot.width / 2.0, spot.y + spot.height / 2.0)
+    tab.finger_up()
+  }
+
+  expect header(tab)[0] == "Tranquility · bar at 105.0 m"
+  expect tab.bounding_boxes(css("button")) == buttons
+}
