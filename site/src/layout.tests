@@ -5,10 +5,10 @@ import test_tabs { BoundingBox, BrowserTab, css, wait }
 import ./crater { meters }
 import ./marks { Marks }
 import ./pace
-import ./player { raised_to }
+import ./player { pegs_of, raised_to }
 import ./rounds { Round }
 import ./twin { color_in, in_pixels, ring_box, twin_of }
-import ./viewer { look, open_page, open_stadium, open_with }
+import ./viewer { header, look, open_page, open_stadium, open_with }
 import ./world { World }
 
 with test_tabs
@@ -223,6 +223,60 @@ test "Raise can be tapped, and hides neither the light, nor her and a bar of 85 
     expect boxes.size > 400
     expect_in_sight(tab, boxes, text: "hgroup, .raising, button, footer")
   }
+}
+
+// A page where every bar has been earned, under a header with a best place.
+fn open_champions_page(has_touch: Bool) -> BrowserTab {
+  highest = Round.all.map(round => (round.name, pegs_of(round).last() else panic("no pegs")))
+  practice =
+    json.fill(`{"cleared":?,"best":122500,"raised":?}`, Round.all.map(it => it.name), highest)
+  open_with(`{"practice":` + practice + `,"final":{"earlier_best":3}}`, has_touch: has_touch)
+}
+
+// The buttons make way for the scoreboard, so if that changes size, they move in some window.
+fn header_boxes(tab: BrowserTab) -> List<BoundingBox> {
+  tab.bounding_boxes(css("hgroup, .raising, button"))
+}
+
+test "no raise or pass, in any crater, moves a button or resizes the text that they make way for" {
+  set_time_limit(5m)
+  (width, height, has_touch) = each((892, 412, true), (640, 360, false), (320, 568, true))
+  tab = open_champions_page(has_touch)
+  tab.resize(width, height)
+  for round in Round.all {
+    tab.click(round.title)
+    boxes = header_boxes(tab)
+    for bar in pegs_of(round)[1..] {
+      tab.click("Raise")
+      expect header(tab)[0] == "{round.title} · bar at {bar / 1000}.0 m"
+      expect header_boxes(tab) == boxes
+    }
+  }
+
+  tab.click("Final")
+  boxes = header_boxes(tab)
+  for round in Round.all[1..] {
+    wait(500ms)
+    tab.click("Pass")
+    expect header(tab)[0].starts_with(round.title) and header_boxes(tab) == boxes
+  }
+}
+
+fn header_at_each_width(tab: BrowserTab) -> List<List<BoundingBox>> {
+  List.filled_by(157, step => {
+    tab.resize(320 + 5 * step, 412)
+    header_boxes(tab)
+  })
+}
+
+test "the buttons are in the same places at 75 m and at 105 m, from 320 pixels wide to 1100" {
+  set_time_limit(10m)
+  tab = open_champions_page(each(false, true))
+  tab.click("Tranquility")
+  before = header_at_each_width(tab)
+  for _ in 0..6 { tab.click("Raise") }
+  expect header(tab)[0] == "Tranquility · bar at 105.0 m"
+  for step, boxes in header_at_each_width(tab) { expect boxes == before[step] }
 }
 
 fn is_inside(box: BoundingBox, frame: BoundingBox) -> Bool {
