@@ -24,6 +24,9 @@ hgroup p { margin: 0; color: var(--haze); }
 hgroup .notice { color: #ff9c8a; }
 p.score { display: flex; gap: 0.3em; align-items: center; color: var(--gold); }
 
+/* A line keeps room for all that it may come to say, or the buttons would move as it changed. */
+[data-room-for]::after { content: attr(data-room-for); display: block; height: 0; overflow: hidden; visibility: hidden; white-space: pre; }
+
 /* In a short window, a fourth line would hide the leaping fans. */
 @media (height < 34rem) and (width >= 34rem) {
   hgroup { display: grid; grid-template-columns: auto auto; gap: 0; }

@@ -80,10 +80,14 @@ view Page() {
   </main>
 }
 
+fn billing(round: Round, bar: Int) -> Text { "{round.title} · bar at {in_meters(bar)}" }
+
+const every_billing = Round.all.flat_map(round => round.pegs().map(bar => billing(round, bar)))
+
 view Scoreboard() {
   <hgroup>
     <h1>"Everybody Jump"</h1>
-    <p>"{game.round.title} · bar at {in_meters(game.bar)}"</p>
+    <p data-room-for={every_billing.join("\n")}>{billing(game.round, game.bar)}</p>
     if game.is_in_final { <Tries/> } else { <PracticeScore/> }
     <BestPlace final={game.final}/>
     for notice in saving.notices { <p class="notice" role="alert">{notice}</p> }

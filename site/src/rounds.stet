@@ -35,6 +35,12 @@ pub fn Round.has_pegs_at(self, height: Int) -> Bool {
   @bar <= height <= flight.best_height(crowd.fan_count) and (height - @bar) % raise_step == 0
 }
 
+// Every height that this crater's bar can be put at, from the usual one up.
+pub fn Round.pegs(self) -> List<Int> {
+  raises = (flight.best_height(crowd.fan_count) - @bar) / raise_step
+  List.filled_by(raises + 1, count => @bar + count * raise_step)
+}
+
 pub fn Round.next(self) -> Round { Round.all[(Int(self) + 1) % Round.all.size] }
 
 // The columns are numbered from the left rim to the right one.
