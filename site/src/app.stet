@@ -153,7 +153,13 @@ view Controls() {
 // While it's available, a button keeps a press to itself. Otherwise the press goes on to the page,
 // and doesn't work the button even if that's available by the time it's let go. One that begins
 // while the button is resting does nothing at all.
-view Control(is_available: Bool = true, is_resting: Bool = false, on.press, children: view(), ...button) {
+view Control(
+  is_available: Bool = true,
+  is_resting: Bool = false,
+  on.press,
+  children: view(),
+  ...button,
+) {
   var is_refused = false
 
   <button
@@ -206,7 +212,14 @@ view PracticeButtons() {
 }
 
 view FinalButtons() {
-  <Control class="wordy" is_available={game.can_pass} is_resting={game.pass.running} on.press={game.pass()}>"Pass"</Control>
+  <Control
+    class="wordy"
+    is_available={game.can_pass}
+    is_resting={game.pass.running}
+    on.press={game.pass()}
+  >
+    "Pass"
+  </Control>
   <Control class="wordy" is_available={game.is_between_tries} on.press={game.open_card()}>
     "Card"
   </Control>
