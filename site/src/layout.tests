@@ -7,7 +7,7 @@ import ./marks { Marks }
 import ./pace
 import ./player { pegs_of, raised_to }
 import ./rounds { Round }
-import ./twin { color_in, in_pixels, ring_box, twin_of }
+import ./twin { color_in, expect_in_sight, expect_path_in_sight, in_pixels, ring_box, twin_of }
 import ./viewer { header, look, open_page, open_stadium, open_with }
 import ./world { World }
 
@@ -31,31 +31,12 @@ test "on a phone held sideways, the pace light doesn't shine under the commentar
   expect golds == [true, false]
 }
 
-fn expect_in_sight(
-  tab: BrowserTab,
-  boxes: [BoundingBox],
-  text: Str = "hgroup, .raising, button, .marker, .remark, dl",
-) {
-  window = tab.bounding_box(css("canvas"))
-  covers = tab.bounding_boxes(css(text))
-  for box in boxes {
-    expect 0.0 <= box.x <= window.width - box.width and 0.0 <= box.y <= window.height - box.height
-    expect covers.filter(cover => cover.overlaps(box)) == []
-  }
-}
-
 // Checks the light's whole path, under the player's briefing and under the coach's.
 fn expect_light_in_sight(tab: BrowserTab, round: Round) {
   for button in [round.title, "Show me"] {
     tab.click(button)
     expect_path_in_sight(tab, round)
   }
-}
-
-fn expect_path_in_sight(tab: BrowserTab, round: Round) {
-  twin = twin_of(tab, round)
-  counts = pace.first_count(round) - rounds.infield + 1
-  expect_in_sight(tab, List.filled_by(counts, k => ring_box(twin, rounds.infield + k)))
 }
 
 test "the pace light's ring is clear of all text and buttons, in every crater" {

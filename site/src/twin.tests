@@ -1,11 +1,12 @@
 // Helpers for the tests that need to know where the page draws things, in a window of any size.
 import shading { Vec2, vec2 }
 import test_tabs { BoundingBox, BrowserTab, TestColor, css }
+import ./athlete
 import ./camera { Clearing }
 import ./lights
 import ./pace
 import ./rounds { Round }
-import ./sketch { Sketch }
+import ./sketch { Sketch, Stroke }
 import ./world { World }
 
 // A world like the page's own, which can say where the page draws things.
@@ -38,4 +39,50 @@ pub fn ring_box(world: World, count: Size) -> BoundingBox {
 
 pub fn color_in(tab: BrowserTab, box: BoundingBox) -> TestColor {
   tab.color_at(css("canvas"), box.x + box.width / 2.0, box.y + box.height / 2.0)
+}
+
+pub fn box_around(world: World, strokes: [Stroke]) -> BoundingBox {
+  var low = strokes[0].from, high = strokes[0].from
+  for stroke in strokes {
+    for end in [stroke.from, stroke.to] {
+      (low, high) = (low.min(end - stroke.radius), high.max(end + stroke.radius))
+    }
+  }
+
+  ((x, y), (right, bottom)) =
+    (in_pixels(world, vec2(low.x, high.y)), in_pixels(world, vec2(high.x, low.y)))
+  BoundingBox { x, y, width: right - x, height: bottom - y }
+}
+
+// The box around her, as she's drawn just now.
+pub fn her_box(world: World) -> BoundingBox {
+  (stadium, ground) = (world.contest.stadium, world.deck.lift_at(0))
+  her = if stadium.flight is some(jump) {
+    athlete.jumping(jump, stadium.bar, ground)
+  } else {
+    athlete.waiting(ground, F32(world.ticks) / 60, :her)
+  }
+
+  var sketch = Sketch()
+  her.draw(edit sketch)
+  box_around(world, sketch.strokes)
+}
+
+pub fn expect_in_sight(
+  tab: BrowserTab,
+  boxes: [BoundingBox],
+  text: Str = "hgroup, .raising, button, .marker, .remark, dl",
+) {
+  window = tab.bounding_box(css("canvas"))
+  covers = tab.bounding_boxes(css(text))
+  for box in boxes {
+    expect 0.0 <= box.x <= window.width - box.width and 0.0 <= box.y <= window.height - box.height
+    expect covers.filter(cover => cover.overlaps(box)) == []
+  }
+}
+
+pub fn expect_path_in_sight(tab: BrowserTab, round: Round) {
+  twin = twin_of(tab, round)
+  counts = pace.first_count(round) - rounds.infield + 1
+  expect_in_sight(tab, List.filled_by(counts, k => ring_box(twin, rounds.infield + k)))
 }
