@@ -81,8 +81,12 @@ pub fn expect_in_sight(
   }
 }
 
+// The boxes around the pace light's ring, all along its path.
+pub fn path_boxes(world: World) -> List<BoundingBox> {
+  counts = pace.first_count(world.contest.stadium.round) - rounds.infield + 1
+  List.filled_by(counts, k => ring_box(world, rounds.infield + k))
+}
+
 pub fn expect_path_in_sight(tab: BrowserTab, round: Round) {
-  twin = twin_of(tab, round)
-  counts = pace.first_count(round) - rounds.infield + 1
-  expect_in_sight(tab, List.filled_by(counts, k => ring_box(twin, rounds.infield + k)))
+  expect_in_sight(tab, path_boxes(twin_of(tab, round)))
 }
