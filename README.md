@@ -104,9 +104,11 @@ The proofs are about play in one open page, and they don't rule out a panic. Pas
 
 **Remembering is only tested,** in the page: reloads during a try and a jump in Practice, nonsense and impossible marks in place of a save, a score from before bars could be raised, full storage, and two tabs. A browser that's killed may lose its last minute of saves.
 
+**The bar's marker never hides her or the pace light.** The page measures it at every frame, and leaves it out while it would cover her, or any of the light's path. The header still gives the height.
+- *Only tested:* In the page, with her on her mat in 80 drawn windows and craters, and at every frame of four jumps in short windows. Without the page, against what's drawn of her and the light, through generated waves and windows.
+
 **Text doesn't hide the action.** The page measures the *clearing* between its header and its commentary, and the camera frames things in that.
-- *Only tested:* The pace light's ring is in the window and clear of all text and buttons, along its whole path, in every crater and six windows. On a jump that reaches the bar, she and the bar are in the clearing from when the ring is due to turn green until the verdict. While the bar is on its pegs above the clearing, a marker points to it, with its height and rival. The marker stands aside for a jump that's too low for the camera to follow. The buttons share one row in both games, but for Raise, which goes below them where there's no room. Raise can be tapped, and hides neither the light nor a jump at 85 m, in five windows. No raise or pass moves a button, since the header keeps room for every crater and height. That's tested for each of them in three windows, and for one raised bar at every fifth width from 320 to 1100. The light is clear in the final too, and its whole card fits, in three windows. In a still smaller one, the card scrolls.
-- *Not yet kept:* In a very short window, the marker can cover her as she waits (see REVIEWS.md).
+- *Only tested:* The pace light's ring is in the window and clear of all text and buttons, along its whole path, in every crater and six windows. On a jump that reaches the bar, she and the bar are in the clearing from when the ring is due to turn green until the verdict. While the bar is on its pegs above the clearing, a marker points to it, with its height and rival, if there's room. The marker stands aside for a jump that's too low for the camera to follow. The buttons share one row in both games, but for Raise, which goes below them where there's no room. Raise can be tapped, and hides neither the light nor a jump at 85 m, in five windows. No raise or pass moves a button, since the header keeps room for every crater and height. That's tested for each of them in three windows, and for one raised bar at every fifth width from 320 to 1100. The light is clear in the final too, and its whole card fits, in three windows. In a still smaller one, the card scrolls.
 - *Only looked at:* All text is on dark plates, so that it can be read over anything.
 
 **The page is only tested.** Its tests run the shaders, and look for the Earth, the fans, the visitors, the ripples, the lights, the baton, the athlete, the ring, the bar, the rival, sparks and dust. They also read what it says. Other tests check when confetti is fired, and compare the advice after a low jump with the ripples that missed her. Nothing checks how the sound sounds, and it has only been run on a software GPU.

@@ -56,6 +56,9 @@ nav { display: flex; flex: 1 1 21rem; flex-wrap: nowrap; gap: min(0.3rem, 0.7vw)
 .marker::before { content: ""; position: absolute; inset: auto 0 100%; width: 1.1rem; height: 0.7rem; margin: auto; background: #ff4a5a; clip-path: polygon(50% 0, 100% 100%, 0 100%); }
 .marker.aside { translate: calc(-100% - 3vw); }
 
+/* It keeps its box, by which the page can tell when there's room again. */
+.marker.crowded { visibility: hidden; }
+
 footer { padding: 0 0.5rem 1.2vh; }
 
 /* This keeps room for the tallest remark, so that the picture holds still as they change. */

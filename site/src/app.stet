@@ -122,7 +122,12 @@ view Tries() {
 view BarMarker() {
   marker = game.marker else return
 
-  <p class="marker" class.aside={marker.is_aside} style.left="{100.0 * F64(marker.across)}%">
+  <p
+    class="marker"
+    class.aside={marker.is_aside}
+    class.crowded={not game.has_room_for_marker}
+    style.left="{100.0 * F64(marker.across)}%"
+  >
     <strong>"Bar {in_meters(game.bar)}"</strong>
     <span>{game.round.rival}</span>
   </p>

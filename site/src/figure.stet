@@ -5,6 +5,9 @@ import ./sketch { Sketch }
 // The height of a standing figure's hips.
 pub const leg_length: F32 = 1.75
 
+// No part of a figure is farther than this from its hips, in any pose.
+pub const reach: F32 = 2.5
+
 // These are angles. `arch` bends the back backward, `hip` and `shoulder` swing the limbs forward
 // from hanging straight, and `stride` moves the near and far limbs in opposite directions.
 pub data Pose {

@@ -26,6 +26,7 @@ var world = World(record: saving.on_arrival())
 var screen: HTMLCanvasElement? = none
 pub var has_gpu: Bool? = none
 pub var shows_card = false
+pub var has_room_for_marker = false
 
 // Of several fingers, only the latest conducts. Otherwise the baton would sweep between them.
 var conducting_pointer = 0
@@ -158,6 +159,12 @@ fn measure_clearing() -> Clearing? {
   Clearing { top: F32(band.y / window.height), bottom: F32((band.y + band.height) / window.height) }
 }
 
+fn does_marker_fit() -> Bool {
+  (some(window), some(box)) = (page.rect("#stadium"), page.rect(".marker")) else return false
+  (left, right) = (box.x / window.width, (box.x + box.width) / window.width)
+  @world.has_room_for_marker(F32(left), F32(right), F32((box.y + box.height) / window.height))
+}
+
 task play {
   run while @has_gpu == true and @screen is some(canvas)
 
@@ -176,5 +183,9 @@ task play {
     }
 
     scene.draw(@world, everyone, canvas)
+
+    // These ticks may have moved the marker, and it has to be judged before they're seen.
+    await next_draw()
+    @has_room_for_marker = does_marker_fit()
   }
 }

@@ -56,6 +56,9 @@ pub fn draw_pace(edit sketch: Sketch, cue: Cue, crater: Crater, seconds: F32) {
   }
 }
 
+// All of the light is below this height, anywhere from the middle out to x.
+pub fn pace_top(crater: Crater, x: F32) -> F32 { crater.floor_at(x) + crater.terraces_at(x) + 1 }
+
 // A lamp and a stiff lunar pennant stand at the top of each aisle, in the colors of those below.
 pub fn draw_lamps(edit sketch: Sketch, round: Round, deck: Deck) {
   crater = Crater(round)

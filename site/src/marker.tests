@@ -97,5 +97,6 @@ test "the marker doesn't cover her at any frame, from the swell until she's back
     if expect_uncovered(tab, [her_box(twin)]) { shown += 1 }
   }
 
-  expect has_jumped and shown > 0
+  // Under this header, the smallest window never has room for it.
+  expect has_jumped and (shown > 0) == (height > 320)
 }

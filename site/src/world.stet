@@ -8,8 +8,10 @@ import ./crossbar
 import ./deck { Deck }
 import ./dust { Dust }
 import ./effects
+import ./figure
 import ./flight
 import ./floor { Place }
+import ./lights
 import ./record { Record }
 
 // The picture takes this many ticks to fade between craters.
@@ -54,6 +56,19 @@ pub fn World.marker(self) -> Marker? {
     and jump.top_height() < camera.followed_height
     and not jump.has_landed()
   Marker { across: (seen.to_clip(Vec2.zero()).x + 1) / 2, is_aside }
+}
+
+// Whether a marker with these edges is clear of her, and of the pace light all along its path. They
+// run from 0 to 1 across the window and down it.
+pub fn World.has_room_for_marker(self, left: F32, right: F32, bottom: F32) -> Bool {
+  (from, to) = (@camera().from_window(vec2(left, bottom)), @camera().from_window(vec2(right, 0)))
+  feet = max(meters(@contest.stadium.flight?.height() else 0), @deck.lift_at(0))
+  is_above_her = from.y > feet + figure.leg_length + figure.reach
+
+  // One that's only on its way back from standing aside would soon be over her.
+  is_beside_her = @marker()?.is_aside == true and to.x < -figure.reach
+  light = max(lights.pace_top(@crater(), from.x), lights.pace_top(@crater(), to.x))
+  (is_above_her or is_beside_her) and from.y > light
 }
 
 pub fn World.brightness(self) -> F32 {
