@@ -39,6 +39,14 @@ Final begins one, or returns to the latest. The coach never steps in, and Practi
 - This browser keeps the latest final, your best place and Practice's score, with the highest bar that she has cleared in each crater. A crater that was won before bars could be raised counts as cleared at its usual height. If they can't be read or saved, the header says so, and you can play on.
 - **With two tabs open, the one that saved last has the game.** A tab saves when you press Final, and whenever a try begins or a score changes. Any other tab then takes up what it saved, says so, and goes back to the coach in Practice. A try that was under way there is scored as it stood.
 
+### Limits
+- On a narrow phone, the gauge's height can be drawn over the round buttons at the top of a jump.
+- A save that fails isn't tried again until the next change, so a reload before then loses it.
+- One bad part of a save costs all of it, and both games start afresh.
+- A browser that's killed may lose its last minute of saves, so a try that she cleared can come back as a miss.
+- Strokes still count while the GPU is lost, and can cost a try.
+- Keys are taken strictly. Space with Shift doesn't arch her, R does nothing on a layout such as Russian, and a Space that's held from before her take-off spends her press.
+
 ## The rules that it keeps
 They're kept in whole numbers, on the CPU. The fans take their cues in 400 columns of 250, and each fan is drawn at the height that the rules give their own seat.
 
@@ -74,7 +82,7 @@ The proofs are about play in one open page, and they don't rule out a panic. Pas
 - *Proved of the source, but not promised of a GPU's floats:* A grain of any kind is at the height that the same law gives for its speed and age.
 - *Only tested:* That they're drawn that way. Tests follow fans, the athlete, the bar and each kind of grain through the code that places them in the picture, on the CPU, and measure their fall at every tick. Fans are followed over a bending floor too.
 
-**One press, and the ring says when.**
+**One press, and the ring says when.** On a jump of your own, your first press counts wherever it lands, unless that's on an available button.
 - *Proved:* Your first press in each jump arches her, wherever on the stadium it lands, and no later one counts. A jump is judged a clearance just when she's as high as the bar, and arched at the top. The picture is given a green ring just while a press would turn a miss into a clearance. On the coach's or a rival's jump, the ring is for their press, since yours takes the baton. The commentary says "Arch now!" just while the ring is green on a jump of your own.
 - *Also proved:* A press that the page passes on from off the stadium is her one press from her take-off until its verdict, and at other times neither arches nor stirs anybody.
 - *Only tested:* That the page passes on a press from its text, a tooltip or a greyed-out button, and none from an available button. That the ring is around her and reaches the screen, and that the chime comes with it.
@@ -102,7 +110,7 @@ The proofs are about play in one open page, and they don't rule out a panic. Pas
 - *Proved:* Of any two athletes, which one beats the other is just as the rule above says. She can't come first without clearing 108 m. Once her final has ended, her best place is at least as good as her place in it. Only a try can change her best place, so New final doesn't.
 - *Only tested:* Turning who beats whom into places and medals, shared or not. The rivals' marks, and that a try never costs her a best place from an earlier final. Every final that can be played is compared with a second way of judging. Page tests read back the card, the medals and the podium.
 
-**Remembering is only tested,** in the page: reloads during a try and a jump in Practice, nonsense and impossible marks in place of a save, a score from before bars could be raised, full storage, and two tabs. A browser that's killed may lose its last minute of saves.
+**Remembering is only tested,** in the page: reloads during a try and a jump in Practice, nonsense and impossible marks in place of a save, a score from before bars could be raised, full storage, and two tabs.
 
 **The bar's marker never hides her or the pace light.** The page measures it at every frame, and leaves it out while it would cover her, or any of the light's path. The header still gives the height.
 - *Only tested:* In the page, with her on her mat in 80 drawn windows and craters, and at every frame of four jumps in short windows. Without the page, against what's drawn of her and the light, through generated waves and windows.
