@@ -299,6 +299,7 @@ pub fn Contest.raise(edit self) {
 pub fn Contest.take_over(edit self) {
   claim not @is_watching() and @is_in_final() == old @is_in_final()
   claim if old @is_watching() { @stadium.is_at_rest() } else { identical(self, old self) }
+  claim if old @is_watching() { @grip == :lifted and not @is_trying() }
 
   if @is_rivals_turn() { @go_to_final() } else if @is_coached() { @go_to_practice() }
 }
@@ -325,6 +326,7 @@ fn Contest.move_to(edit self, round: Round, bar: Int, conductor: Conductor) {
   }
 
   claim not @is_in_final() and @stadium.is_at_rest() and @baton.attempt is :open(_)
+  claim @grip == :lifted
   claim if old @stadium.flight is none { identical(@scorecard, old @scorecard) }
   claim if not old @is_trying() { identical(@final, old @final) }
 
@@ -540,6 +542,7 @@ pub fn Contest.step(edit self) {
   @keep_score()
   @celebrate()
   @watch_for_idling()
+  prove if old @grip == :lifted { @grip == :lifted }
   if was_closing and @stadium.flight is none {
     if @is_in_final() {
       @go_to_final()
