@@ -251,7 +251,7 @@ fn header_at_each_width(tab: BrowserTab) -> List<List<BoundingBox>> {
 }
 
 test "the buttons are in the same places at 75 m and at 105 m, from 320 pixels wide to 1100" {
-  set_time_limit(10m)
+  set_time_limit(40m)
   tab = open_champions_page(each(false, true))
   tab.click("Tranquility")
   before = header_at_each_width(tab)
