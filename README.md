@@ -40,6 +40,8 @@ Final begins one, or returns to the latest. The coach never steps in, and Practi
 - **With two tabs open, the one that saved last has the game.** A tab saves when you press Final, and whenever a try begins or a score changes. Any other tab then takes up what it saved, says so, and goes back to the coach in Practice. A try that was under way there is scored as it stood.
 
 ### Limits
+- A press on a greyed-out button lifts a stroke that's made by keys. That stays as it is.
+- In the smallest windows, a full header leaves the stadium very small. That stays as it is too.
 - On a narrow phone, the gauge's height can be drawn over the round buttons at the top of a jump.
 - A save that fails isn't tried again until the next change, so a reload before then loses it.
 - One bad part of a save costs all of it, and both games start afresh.
