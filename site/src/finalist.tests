@@ -1,6 +1,6 @@
 // Tests of the final, in the page.
 import test_tabs { BrowserTab, becomes_true, css, wait }
-import ./viewer { conduct, open_final, open_page, sweep }
+import ./viewer { arch_on_green, conduct, header, open_final, open_page, sweep }
 
 with test_tabs
 
@@ -60,4 +60,41 @@ test "five passes lead to the last bar, where there's no passing" {
 
   expect tab.texts(css("hgroup p")) == ["Shackleton · bar at 108.0 m", "Final · 3 tries left"]
   expect tab.is_disabled("Pass")
+}
+
+test "her own round waits through the coach's tour, a pass and a new final" {
+  set_time_limit(5m)
+  tab = open_page()
+  tab.click("Tycho")
+  wait(50s)
+  expect becomes_true(10s, () => header(tab) == ["Kepler · bar at 100.0 m"])
+  for button in ["Final", "Pass", "Card", "New final", "Practice"] { tab.click(button) }
+  expect header(tab) == ["Tycho · bar at 95.0 m"]
+  expect tab.texts(css(".remark p")) == ["Start on the long side. The short side will join in."]
+}
+
+test "a right click neither takes the baton from the coach nor cuts a rival short" {
+  set_time_limit(5m)
+  tab = open_page()
+  tab.right_click(css("canvas"))
+  expect tab.is_visible("The coach is conducting. Press anywhere to take the baton.")
+  tab.click("Final")
+  tab.right_click(css("canvas"))
+  expect tab.is_visible("Pip Okafor of Ceres jumps first")
+}
+
+test "her jump waits for a tab that's hidden for a minute" {
+  set_time_limit(5m)
+  tab = open_final()
+  conduct(tab)
+  expect becomes_true(9s, () => tab.is_visible("She caught 100,000 ripples"))
+  wait(1s)
+  tab.hide()
+  wait(1m)
+  tab.show()
+  wait(200ms)
+  expect tab.is_visible("You get one press. Wait for the ring to turn green.")
+  arch_on_green(tab)
+  wait(5s)
+  expect tries(tab) == "Final · O · 3 tries left"
 }

@@ -1,7 +1,8 @@
 // Tests of the page, played by keys.
 import test_tabs { BrowserTab, becomes_true, css, wait }
 import ./viewer {
-  color, follow_light, is_white, look, make_room_for_keys, open_page, open_stadium, patch,
+  color, follow_light, header, is_white, look, make_room_for_keys, open_final, open_page,
+  open_stadium, patch, point_into,
 }
 
 with test_tabs
@@ -98,4 +99,41 @@ test "the keys are named in a large window, and on a phone once one is pressed" 
 
   tab.press("tab")
   expect tab.is_visible("Sweep left")
+}
+
+test "a click on the greyed-out Pass lifts the keys' stroke there and then" {
+  set_time_limit(5m)
+  (is_clicked, verdict, advice) = each(
+    (true, "43.2 m isn't enough", "Too many fans never left their seats."),
+    (false, "70.2 m isn't enough", "The near ripples came too soon."),
+  )
+  tab = open_final()
+  tab.press("down")
+  tab.key_down("right")
+  wait(500ms)
+  expect tab.is_disabled("Pass")
+  if is_clicked {
+    point_into(tab, tab.bounding_box("Pass"))
+    tab.pointer_down()
+    tab.pointer_up()
+  }
+
+  expect becomes_true(15s, () => header(tab)[1] == "Final · X · 2 tries left")
+  expect tab.texts(css(".remark h2")) == [verdict]
+  expect tab.texts(css(".remark p"))[0].starts_with(advice)
+}
+
+test "a visit to the card lets go of an arrow that's held" {
+  set_time_limit(5m)
+  is_visited = each(true, false)
+  tab = open_final()
+  tab.key_down("right")
+  if is_visited {
+    for button in ["Card", "Close"] { tab.click(button) }
+  }
+
+  tab.press("down")
+  wait(2s)
+  look(tab)
+  expect is_baton_at(tab, -229) == is_visited and tab.is_disabled("Pass") == not is_visited
 }

@@ -117,3 +117,24 @@ test "a second tab takes the final over, and the try that the first was making i
   expect her_line(first) == "You XX" and not first.is_visible("Another tab has taken over.")
   expect second.is_visible("Another tab has taken over.") and second.is_visible("Show me")
 }
+
+// This has every name that a save can have, and none of them may change.
+const whole_record = `{"practice":{"cleared":["tranquility"],"misses":2,"best":122500,`
+  + `"raised":[["tranquility",85000]]},"final":{"marks":{"entries":[`
+  + `{"bar":"tranquility","mark":"missed"},{"bar":"tranquility","mark":"passed"}]},`
+  + `"last_shown":"copernicus","earlier_best":3}}`
+
+test "a save with every field is read whole, and is written back under the same names" {
+  set_time_limit(5m)
+  tab = open_page()
+  tab.store(:local, key, `{"claims":4,"record":` + whole_record + "}")
+  reload(tab)
+  expect header(tab)[1..] == ["Best 122.5 m · 2 misses", "Best place: 3rd"]
+  expect tab.texts(css(".raising p")) == ["Highest bar 85.0 m"]
+  tab.click("Final")
+  expect header(tab)[..2] == ["Copernicus · bar at 88.0 m", "Final · 2 tries left"]
+
+  // Ines has had her turn.
+  expect tab.is_visible("A deeper crater, a higher bar")
+  expect tab.stored(:local, key) == `{"record":` + whole_record + `,"claims":5}`
+}

@@ -242,3 +242,16 @@ fn lowest_room(world: World, left: F32, right: F32) -> F64? {
     .filled_by(100, k => F64(k + 1) / 100)
     .last_where(bottom => world.has_room_for_marker(left, right, F32(bottom)))
 }
+
+test "a click on a stand is her one press, and also stirs its fans if her jump is under 45 m" {
+  (nearest, fans, height, stirs) = each((-180, 26_500, 41_209, true), (-170, 31_500, 45_369, false))
+  var world = World { contest: playing(:tranquility) }
+  stroke(edit world.contest, -232, nearest, 10)
+  while world.contest.stadium.flight is none { world.step() }
+  for _ in 0..30 { world.step() }
+  expect world.contest.stadium.is_seated()
+  world.press(0.25)
+  jump = world.contest.stadium.flight else panic("she's in the air")
+  expect (jump.caught, jump.top_height()) == (fans, height) and jump.arched_at == 30
+  expect world.contest.stadium.is_seated() == not stirs
+}
