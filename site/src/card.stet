@@ -10,7 +10,7 @@ import ./places { Entrant }
 import ./podium { Podium }
 import ./rounds { Round }
 
-// `cells` has the marks at each bar that's shown.
+// `cells` has the marks in each round that's shown.
 data Line { place: Int?, name: Text, cells: List<Text>, height: Text }
 
 Line is fields.Fields
@@ -20,24 +20,29 @@ fn line_for(entrant: Entrant, place: Int?, up_to: Round) -> Line {
   Line {
     place,
     name: entrant.athlete.short_name(),
-    cells: Round.all[..=Int(up_to)].map(bar => entrant.marks.at(bar)),
+    cells: Round.all[..=Int(up_to)].map(round => entrant.marks.at(round)),
     height: if height > 0 { "{height / 1000} m" } else { "No height" },
   }
 }
 
 fn lines_of(final: Final) -> List<Line> {
   if not final.marks.is_over() {
-    return places.field(final.marks).map(entrant => line_for(entrant, none, final.marks.bar()))
+    return places.field(final.marks).map(entrant => line_for(entrant, none, final.marks.round()))
   }
 
   places.placings(final.marks).map(it => {
-    line_for(Entrant { athlete: it.athlete, marks: it.marks }, it.place, marks.last_bar)
+    line_for(Entrant { athlete: it.athlete, marks: it.marks }, it.place, marks.last_round)
   })
 }
 
 fn columns_for(is_over: Bool) -> List<data_table.Column> {
   middle = [data_table.column("name", "Athlete", sortable: false)] + Round.all.map(
-    bar => data_table.column(bar.name, "{bar.bar / 1000}", cell_class: "marks", has_data: false)
+    round => data_table.column(
+      round.name,
+      "{round.bar / 1000}",
+      cell_class: "marks",
+      has_data: false,
+    )
   )
   if not is_over { return middle }
   [data_table.column("place", "Place", sortable: false)]
@@ -63,15 +68,15 @@ pub view Card(final: Final, on.close, on.new_final) {
         <p>{ending.detail}</p>
       } else {
         <h2>"The card so far"</h2>
-        <p>"{in_meters(final.marks.bar().bar)} · {commentary.tries_left(final)}"</p>
+        <p>"{in_meters(final.marks.round().bar)} · {commentary.tries_left(final)}"</p>
       }
       <BestPlace final={final}/>
     </div>
     if final.marks.is_over() { <Podium placings={places.placings(final.marks)}/> }
     <data_table.Table table={@table} label="Marks" cards={false} class="lines">
       view cell(line, field) {
-        if Round.from_name(field) is some(bar) {
-          "{line.cells.get(Int(bar)) else ""}"
+        if Round.from_name(field) is some(round) {
+          "{line.cells.get(Int(round)) else ""}"
         } else {
           <span class.hers={line.name == places.her_name}>{@table.cell_text(line, field)}</span>
         }

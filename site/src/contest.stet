@@ -79,7 +79,7 @@ pub type Contest {
   }
   // In the final, an open stadium is at the bar that she has reached, and she has a try left.
   claim if @is_in_final() and @stadium.is_open {
-    @stadium.round == @final.marks.bar() and not @final.marks.is_over()
+    @stadium.round == @final.marks.round() and not @final.marks.is_over()
   }
   // So nobody takes off once it's over, and every jump of hers is a try until its verdict.
   claim if @is_in_final() and @stadium.flight is not none and @stadium.outcome() is none {
@@ -96,7 +96,9 @@ pub type Contest {
   }
   // The coach keeps to Practice, and the rivals to the final.
   claim if @is_in_final() { not @is_coached() } else { not @is_rivals_turn() and @stadium.is_open }
-  claim if @is_rivals_turn() { @stadium.is_open and @final.last_shown == @final.marks.bar() }
+  claim if @is_rivals_turn() {
+    @stadium.is_open and @final.last_shown == @final.marks.round()
+  }
   // Without a take-off, nothing is scored in Practice.
   claim every pub method {
     if old @stadium.flight is none { identical(@scorecard, old @scorecard) }
@@ -209,7 +211,7 @@ spec fn undecided_jump(contest: Contest) -> Flight? {
 // A try is a miss, unless she's high enough and has arched in time.
 spec fn entry_for(stadium: Stadium) -> Entry {
   is_sure = stadium.flight is some(jump) and jump.verdict(stadium.bar) == :cleared
-  Entry { bar: stadium.round, mark: if is_sure { :cleared } else { :missed } }
+  Entry { round: stadium.round, mark: if is_sure { :cleared } else { :missed } }
 }
 
 pub fn Contest.new(record: Record = Record()) -> Contest {
@@ -354,10 +356,10 @@ pub fn Contest.can_pass(self) -> Bool { @is_between_tries() and @final.marks.all
 pub fn Contest.pass(edit self) {
   spec is_allowed = old @is_between_tries()
     and not old @final.marks.is_over()
-    and old @final.marks.bar() != :shackleton
+    and old @final.marks.round() != :shackleton
   claim if is_allowed {
     @final.marks.entries
-      == old @final.marks.entries + [Entry { bar: old @final.marks.bar(), mark: :passed }]
+      == old @final.marks.entries + [Entry { round: old @final.marks.round(), mark: :passed }]
   } else {
     identical(self, old self)
   }
@@ -384,7 +386,7 @@ pub fn Contest.new_final(edit self) {
 // Leaves whatever is under way, for a fresh stadium at the bar that she has reached.
 pub fn Contest.go_to_final(edit self) {
   claim @is_in_final() and @stadium.is_at_rest() and @baton.attempt is :open(_) and not @is_trying()
-  claim @stadium.round == @final.marks.bar() and @stadium.is_open == not @final.marks.is_over()
+  claim @stadium.round == @final.marks.round() and @stadium.is_open == not @final.marks.is_over()
 
   @go_to_practice()
   (@game, @stadium) = (:final(@stadium.round), stadium_for(@final))
@@ -392,7 +394,7 @@ pub fn Contest.go_to_final(edit self) {
 }
 
 fn stadium_for(final: Final) -> Stadium {
-  Stadium(final.marks.bar(), is_open: not final.marks.is_over())
+  Stadium(final.marks.round(), is_open: not final.marks.is_over())
 }
 
 fn mark_as_it_stands(stadium: Stadium) -> Mark {
@@ -483,7 +485,7 @@ pub fn Contest.step(edit self) {
       and old @baton.attempt is not :too_weak(_)
       and @baton.attempt is :too_weak(_) {
     @final.marks.entries
-      == old @final.marks.entries + [Entry { bar: old @stadium.round, mark: :missed }]
+      == old @final.marks.entries + [Entry { round: old @stadium.round, mark: :missed }]
   }
 
   // During a player's try, nobody conducts or presses for them, and no fan jumps unasked.

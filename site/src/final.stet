@@ -4,7 +4,7 @@ import ./marks { Entry, Mark, Marks }
 import ./places { Standing }
 import ./rounds { Round }
 
-// `last_shown` is the latest bar whose rival has begun to jump for her.
+// `last_shown` is the latest round whose rival has begun to jump for her.
 pub type Final {
   pub readonly marks: Marks = Marks(),
   pub readonly last_shown: Round? = none,
@@ -19,7 +19,7 @@ pub fn Final.new() -> Final { Final {} }
 pub fn Final.place(self) -> Standing? {
   // Gold takes the last bar.
   claim if result == 1 {
-    @marks.entries.last() == Entry { bar: :shackleton, mark: :cleared }
+    @marks.entries.last() == Entry { round: :shackleton, mark: :cleared }
   }
 
   if @marks.is_over() { places.place_of(@marks, @marks) } else { none }
@@ -39,10 +39,10 @@ pub fn Final.best_place(self) -> Standing? {
   min(place, @earlier_best else place)
 }
 
-// Whether the rival at her bar is to jump now. Each is only called once.
+// Whether the rival of her round is to jump now. Each is only called once.
 pub fn Final.call_rival(edit self) -> Bool {
-  is_due = @last_shown != @marks.bar() and not @marks.is_over()
-  @last_shown = @marks.bar()
+  is_due = @last_shown != @marks.round() and not @marks.is_over()
+  @last_shown = @marks.round()
   is_due
 }
 

@@ -1,11 +1,11 @@
-// One athlete's marks in a final. Which bar is next, and whether there is one, follow from them.
+// One athlete's marks in a final. Which round is next, and whether there is one, follow from them.
 import json { Json }
 import ./rounds { Round }
 
 // This many misses in a row end an athlete's final.
 const most_misses = 3
 
-pub const last_bar = Round.shackleton
+pub const last_round = Round.shackleton
 
 pub table Mark | sign: Str {
   cleared      | "O"
@@ -13,7 +13,10 @@ pub table Mark | sign: Str {
   passed       | "–"
 }
 
-pub data Entry { bar: Round, mark: Mark }
+pub data Entry { round: Round, mark: Mark }
+
+// Saves that are already in browsers have the older name.
+pub Entry is Json { round as "bar" }
 
 // The entries are in the order that they were made.
 pub type Marks { pub readonly entries: List<Entry> = [] }
@@ -25,25 +28,25 @@ pub Marks is Json
 
 fn may_follow(earlier: [Entry], entry: Entry) -> Bool {
   tries_after(earlier) > 0
-    and entry.bar == bar_after(earlier)
-    and entry != Entry { bar: last_bar, mark: :passed }
+    and entry.round == round_after(earlier)
+    and entry != Entry { round: last_round, mark: :passed }
 }
 
-fn bar_after(entries: [Entry]) -> Round {
+fn round_after(entries: [Entry]) -> Round {
   last = entries.last() else return :tranquility
-  if last.mark == :missed or last.bar == last_bar { last.bar } else { last.bar.next() }
+  if last.mark == :missed or last.round == last_round { last.round } else { last.round.next() }
 }
 
 fn tries_after(entries: [Entry]) -> Int {
-  if entries.last() == Entry { bar: last_bar, mark: :cleared } { return 0 }
+  if entries.last() == Entry { round: last_round, mark: :cleared } { return 0 }
   since = entries.find_last_where(entry => entry.mark == :cleared) else 0
   most_misses - entries[since..].count(entry => entry.mark == :missed)
 }
 
 pub fn Marks.new() -> Marks { Marks {} }
 
-// The bar that the athlete has reached.
-pub fn Marks.bar(self) -> Round { bar_after(@entries) }
+// The round that the athlete has reached.
+pub fn Marks.round(self) -> Round { round_after(@entries) }
 
 pub fn Marks.tries_left(self) -> Int { tries_after(@entries) }
 pub fn Marks.is_over(self) -> Bool { @tries_left() <= 0 }
@@ -58,18 +61,20 @@ pub proof fn three_misses_end_it(marks: Marks, from: Int) {
   }
 }
 
-pub fn Marks.allows(self, mark: Mark) -> Bool { may_follow(@entries, Entry { bar: @bar(), mark }) }
+pub fn Marks.allows(self, mark: Mark) -> Bool {
+  may_follow(@entries, Entry { round: @round(), mark })
+}
 
 pub fn Marks.add(edit self, mark: Mark) {
   proved require @allows(mark)
-  claim @entries == old @entries + [Entry { bar: (old self).bar(), mark }]
+  claim @entries == old @entries + [Entry { round: (old self).round(), mark }]
 
-  @entries.push(Entry { bar: @bar(), mark })
+  @entries.push(Entry { round: @round(), mark })
 }
 
-// The marks at one bar, such as "XXO".
-pub fn Marks.at(self, bar: Round) -> Text {
-  @entries.filter(entry => entry.bar == bar).map(entry => entry.mark.sign).join("")
+// The marks in one round, such as "XXO".
+pub fn Marks.at(self, round: Round) -> Text {
+  @entries.filter(entry => entry.round == round).map(entry => entry.mark.sign).join("")
 }
 
 // Reads marks as a card has them, such as "O X– XO". The spaces are only for the eye.

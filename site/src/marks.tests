@@ -1,7 +1,7 @@
 // The bar that she has reached, her tries there, and whether she may pass it.
 fn state_after(signs: Str) -> (Int, Int, Bool) {
   marks = Marks.read(signs)
-  (marks.bar().bar / 1000, marks.tries_left(), marks.allows(:passed))
+  (marks.round().bar / 1000, marks.tries_left(), marks.allows(:passed))
 }
 
 test state_after {
@@ -20,7 +20,7 @@ test state_after {
 
 test "each mark is written under the bar that it was made at" {
   marks = Marks.read("X–X–O–XXX")
-  expect Round.all.map(bar => marks.at(bar)) == ["X–", "X–", "O", "–", "XXX", ""]
+  expect Round.all.map(round => marks.at(round)) == ["X–", "X–", "O", "–", "XXX", ""]
 }
 
 test "nothing can be marked once her final is over" (mark: Mark) {

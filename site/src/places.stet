@@ -36,11 +36,11 @@ pub fn field(hers: Marks) -> List<Entrant> { [Entrant { athlete: :her, marks: he
 
 // The highest bar that was cleared, in millimeters. It's 0 for no height.
 pub fn height(marks: Marks) -> Int {
-  claim every entry in marks.entries { entry.mark != :cleared or entry.bar.bar <= result }
+  claim every entry in marks.entries { entry.mark != :cleared or entry.round.bar <= result }
   claim result == 0
-    or any entry in marks.entries { entry.mark == :cleared and entry.bar.bar == result }
+    or any entry in marks.entries { entry.mark == :cleared and entry.round.bar == result }
 
-  marks.entries.filter(entry => entry.mark == :cleared).map(entry => entry.bar.bar).max() else 0
+  marks.entries.filter(entry => entry.mark == :cleared).map(entry => entry.round.bar).max() else 0
 }
 
 // The less that this is, the better the athlete ranks.
@@ -48,8 +48,8 @@ fn rank(marks: Marks) -> (Int, Int, Int) {
   best = height(marks)
   (
     -best,
-    marks.entries.count(entry => entry.mark == :missed and entry.bar.bar == best),
-    marks.entries.count(entry => entry.mark == :missed and entry.bar.bar <= best),
+    marks.entries.count(entry => entry.mark == :missed and entry.round.bar == best),
+    marks.entries.count(entry => entry.mark == :missed and entry.round.bar <= best),
   )
 }
 
@@ -68,7 +68,7 @@ fn beats(one: Marks, other: Marks) -> Bool {
 }
 
 spec fn misses_between(marks: Marks, low: Int, high: Int) -> Int {
-  marks.entries.count(entry => entry.mark == :missed and low <= entry.bar.bar <= high)
+  marks.entries.count(entry => entry.mark == :missed and low <= entry.round.bar <= high)
 }
 
 // The place that these marks take, in a final where hers are `hers`. So those who are level share

@@ -50,7 +50,8 @@ test "every final that can be played is placed as a judge would place it" {
   finals = endings(Marks())
   expect finals.size > 5000
   for hers in finals {
-    scores = [points(Round.all.map(bar => hers.at(bar)))] + rivals_cells.map(cells => points(cells))
+    scores =
+      [points(Round.all.map(round => hers.at(round)))] + rivals_cells.map(cells => points(cells))
     ladder = scores.sorted().reversed()
     rows = placings(hers)
     expect rows.size == 7
@@ -61,9 +62,9 @@ test "every final that can be played is placed as a judge would place it" {
   }
 }
 
-test "the rivals' marks are the ticket's" {
+test "each rival has a whole final's marks, which are those that the judge goes by" {
   for at, rival in rivals {
-    cells = Round.all.map(bar => rival.marks.at(bar)).filter(cell => not cell.is_empty())
+    cells = Round.all.map(round => rival.marks.at(round)).filter(cell => not cell.is_empty())
     expect rival.marks.is_over() and cells == rivals_cells[at]
   }
 }

@@ -53,7 +53,7 @@ pub fn earn(edit contest: Contest, signs: Str) {
 
 // Her marks, as the card has them.
 pub fn card_of(contest: Contest) -> Text {
-  Round.all.map(bar => contest.final.marks.at(bar)).join(" ").trim()
+  Round.all.map(round => contest.final.marks.at(round)).join(" ").trim()
 }
 
 pub fn run(edit contest: Contest, ticks: Int) {

@@ -1,4 +1,5 @@
-// The rounds of the final: who sits where in each crater, and how high its bar is.
+// The six rounds, which Practice and the final share. Each has a crater, a rival and a usual bar.
+// Throughout the code, a `round` is one of these, and a `bar` is a height in millimeters.
 import ./crowd { Team }
 import ./flight
 import ./floor { Place }
@@ -11,7 +12,7 @@ pub const earshot = 3
 
 pub type ColumnId = Int where 0 <= it < crowd.column_count
 
-// `bar` is the usual height, in millimeters, and a stadium has the one that she jumps at. The
+// `bar` is the usual height, and a stadium has the one that she jumps at. The
 // visitors sit from the first place in `visitors` up to the second.
 pub table Round | title: Str    | rival: Str                | bar: Int | left_columns: Int | visitors: (Int, Int) {
   tranquility   | "Tranquility" | "Pip Okafor of Ceres"     | 75_000   | 200               | (0, 0)
