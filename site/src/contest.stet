@@ -56,7 +56,7 @@ pub type Contest {
     if old @is_watching() { identical(@scorecard, old @scorecard) }
   }
   // A player's jump is scored as its verdict is first seen, or as it ends in any other way, and the
-  // card changes at no other time.
+  // score changes at no other time.
   claim every pub method {
     if undecided_jump(old self) is some(jump) and undecided_jump(self) is none {
       identical(@scorecard, (old @scorecard).after(old @stadium.round, old @stadium.bar, jump))
@@ -197,9 +197,10 @@ spec fn has_raised_bar(contest: Contest) -> Bool {
 
 // Whether a bar is on pegs, and is the usual one or at most 5 m above the highest that she has
 // cleared there.
-spec fn is_earned(round: Round, bar: Int, card: Scorecard) -> Bool {
+spec fn is_earned(round: Round, bar: Int, scorecard: Scorecard) -> Bool {
   round.has_pegs_at(bar)
-    and (bar == round.bar or (card.highest_bar(round) is some(highest) and bar <= highest + 5000))
+    and (bar == round.bar
+      or (scorecard.highest_bar(round) is some(highest) and bar <= highest + 5000))
 }
 
 // The player's jump in Practice, from take-off until its verdict is seen.
@@ -215,13 +216,13 @@ spec fn entry_for(stadium: Stadium) -> Entry {
 }
 
 pub fn Contest.new(record: Record = Record()) -> Contest {
-  claim identical(result.record(), record) and not result.is_trying()
+  claim identical(result.record_if_left(), record) and not result.is_trying()
 
   Contest { scorecard: record.practice, final: record.final }
 }
 
 // Both games, as they'd stand if she left now.
-pub fn Contest.record(self) -> Record {
+pub fn Contest.record_if_left(self) -> Record {
   Record { practice: @scorecard_if_left(), final: @final_if_left() }
 }
 
@@ -290,7 +291,7 @@ pub fn Contest.raise(edit self) {
   }
 
   // It costs the player nothing.
-  claim identical(@record(), (old self).record())
+  claim identical(@record_if_left(), (old self).record_if_left())
 
   if @can_raise() {
     @practice_at(@stadium.round, @stadium.bar + rounds.raise_step)
@@ -308,7 +309,7 @@ pub fn Contest.take_over(edit self) {
 
 pub fn Contest.go_to_practice(edit self) {
   // What's kept for a reload is just what leaving in this way gives.
-  spec kept = (old self).record()
+  spec kept = (old self).record_if_left()
   claim identical(@final, kept.final) and identical(@scorecard, kept.practice)
   claim not @is_in_final()
 
@@ -581,7 +582,7 @@ fn Contest.keep_score(edit self) {
   jump = @stadium.flight else return
   if jump.age == 0 { @fault = @baton.review.worst_fault() }
   if @is_practicing() and @stadium.outcome() is some((_, 0)) {
-    @scorecard.record(@stadium.round, @stadium.bar, jump)
+    @scorecard.score_jump(@stadium.round, @stadium.bar, jump)
   }
 }
 

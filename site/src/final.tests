@@ -190,7 +190,7 @@ fn Steward.watch(edit self, act: fn(edit Contest)) {
   if @wave.size >= 40 and not was_begun { @tries += 1 }
 
   // Whenever the page might close, each try so far has one mark in what's kept.
-  expect @contest.record().final.marks.entries.count(it => it.mark != :passed) == @tries
+  expect @contest.record_if_left().final.marks.entries.count(it => it.mark != :passed) == @tries
 }
 
 type Length = Int where 0 <= it <= 60
@@ -239,7 +239,7 @@ fn Steward.make(edit self, move: Move) {
     :pass => @watch((edit it) => it.pass())
     :visit_practice | :reload => {
       @watch((edit it) => if move == :reload {
-        it = Contest(record: it.record())
+        it = Contest(record: it.record_if_left())
       } else {
         it.go_to_practice()
       })

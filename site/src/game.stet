@@ -35,7 +35,7 @@ pub live round = @world.contest.stadium.round
 pub live bar = @world.contest.stadium.bar
 pub live scorecard = @world.contest.scorecard
 pub live final = @world.contest.final
-pub live record = @world.contest.record()
+pub live record = @world.contest.record_if_left()
 pub live is_in_final = @world.contest.is_in_final()
 pub live is_between_tries = @world.contest.is_between_tries()
 pub live can_pass = @world.contest.can_pass()
@@ -89,7 +89,7 @@ pub action pass() {
 }
 
 pub fn go_to_final() {
-  saving.claim_final()
+  saving.count_final_press()
   @world.contest.go_to_final()
 }
 

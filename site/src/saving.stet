@@ -4,21 +4,22 @@ import storage
 import ./game
 import ./record { Record }
 
-// `claims` counts the presses of Final, so that one is a save even if no score has changed.
-data Saved { record: Record, claims: u32 }
+// Counting the presses of Final makes each one a save, even if no score has changed.
+data Saved { record: Record, final_presses: u32 }
 
-Saved is Json
+// Saves that are already in browsers have the older name.
+Saved is Json { final_presses as "claims" }
 
 live slot = storage.slot(
   "everybody-jump",
-  Saved { record: Record(), claims: 0 },
+  Saved { record: Record(), final_presses: 0 },
   shows_notice: false,
   on.outside_change: give_way(),
 )
 
 // What this tab last saved, or took up.
 var known = @slot.value
-var claims = @known.claims
+var final_presses = @known.final_presses
 var was_unreadable = @slot.is_unreadable
 var has_given_way = false
 
@@ -32,18 +33,18 @@ pub live notices = [
 
 pub fn on_arrival() -> Record { @known.record }
 
-pub fn claim_final() { @claims = @claims +% 1 }
+pub fn count_final_press() { @final_presses = @final_presses +% 1 }
 
 fn give_way() {
   @known = @slot.value
-  (@claims, @has_given_way) = (@known.claims, true)
+  (@final_presses, @has_given_way) = (@known.final_presses, true)
   game.resume(@known.record)
 }
 
 task save {
-  restart on game.record, @claims
+  restart on game.record, @final_presses
 
-  (before, now) = (@known, Saved { record: game.record, claims: @claims })
+  (before, now) = (@known, Saved { record: game.record, final_presses: @final_presses })
   if now == before { return }
 
   // A tab that was asleep may not have heard that another has saved.

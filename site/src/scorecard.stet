@@ -28,7 +28,7 @@ pub fn Scorecard.has_cleared(self, round: Round, bar: Int) -> Bool {
   @highest_bar(round) is some(highest) and highest >= bar
 }
 
-pub fn Scorecard.record(edit self, round: Round, bar: Int, jump: Flight) {
+pub fn Scorecard.score_jump(edit self, round: Round, bar: Int, jump: Flight) {
   proved require round.has_pegs_at(bar)
 
   // A round is won only by clearing its bar, and stays won.
@@ -56,13 +56,13 @@ pub fn Scorecard.record(edit self, round: Round, bar: Int, jump: Flight) {
   }
 }
 
-// The card as `record` would leave it.
+// The scorecard as `score_jump` would leave it.
 pub fn Scorecard.after(self, round: Round, bar: Int, jump: Flight) -> Scorecard {
   proved require round.has_pegs_at(bar)
 
-  var card = copy self
-  card.record(round, bar, jump)
-  card
+  var later = copy self
+  later.score_jump(round, bar, jump)
+  later
 }
 
 pub fn Scorecard.has_all_six(self) -> Bool {

@@ -6,29 +6,30 @@ fn perfect_jump() -> Flight {
 }
 
 test "all six means six bars, and not one bar six times" {
-  var card = Scorecard()
+  var scorecard = Scorecard()
   for round in Round.all {
-    card.record(:tranquility, 75_000, perfect_jump())
-    expect not card.has_all_six()
-    card.record(round, round.bar, perfect_jump())
+    scorecard.score_jump(:tranquility, 75_000, perfect_jump())
+    expect not scorecard.has_all_six()
+    scorecard.score_jump(round, round.bar, perfect_jump())
   }
 
-  expect card.has_all_six()
+  expect scorecard.has_all_six()
 }
 
 test "a crater's highest bar outlasts a lower clearance and a miss, and is that crater's alone" {
-  var card = Scorecard()
-  card.record(:copernicus, 88_000, Flight(100_000))
-  expect card.highest_bar(:copernicus) is none
+  var scorecard = Scorecard()
+  scorecard.score_jump(:copernicus, 88_000, Flight(100_000))
+  expect scorecard.highest_bar(:copernicus) is none
   for (bar, highest) in [(88_000, 88_000), (93_000, 93_000), (88_000, 93_000)] {
-    card.record(:copernicus, bar, perfect_jump())
-    expect card.highest_bar(:copernicus) == highest
+    scorecard.score_jump(:copernicus, bar, perfect_jump())
+    expect scorecard.highest_bar(:copernicus) == highest
   }
 
-  card.record(:copernicus, 98_000, Flight(100_000))
-  expect card.highest_bar(:copernicus) == 93_000 and card.highest_bar(:tranquility) is none
-  expect (card.best, card.misses) == (122_500, 2)
-  expect json.try_decode<Scorecard>(json.encode(card)) == card
+  scorecard.score_jump(:copernicus, 98_000, Flight(100_000))
+  expect scorecard.highest_bar(:copernicus) == 93_000
+    and scorecard.highest_bar(:tranquility) is none
+  expect (scorecard.best, scorecard.misses) == (122_500, 2)
+  expect json.try_decode<Scorecard>(json.encode(scorecard)) == scorecard
 }
 
 // Kepler's highest bar in a saved score, or none if that can't be read.

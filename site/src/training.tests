@@ -133,7 +133,7 @@ test "a jump that's left in mid-air is judged by its own bar, and not by the nex
     0 => contest.choose(:tycho)
     1 => contest.choose(:tranquility)
     2 => contest.go_to_final()
-    else => contest = Contest(record: contest.record())
+    else => contest = Contest(record: contest.record_if_left())
   }
 
   expect contest.stadium.bar == contest.stadium.round.bar
