@@ -22,20 +22,22 @@ const ovation_gap = 330
 // The coach takes over once the stadium has been at rest for this many ticks.
 const patience = 30 * gravity.ticks_per_second
 
-// Practice's round waits while the final is played.
-pub type Game = practice | final(practice_round: Round)
+pub type Game = practice | final
 
-// The coach either shows one round and hands it back, or tours them all while the player's waits.
-// In the final, a rival has a stadium of their own.
-pub type Conductor =
-  | player
-  | coach_showing
-  | coach_touring(players_round: Round, players_bar: Int)
-  | rival
+// The coach either shows the player's round and hands it back, or tours them all. In the final, a
+// rival has a stadium of their own.
+pub type Conductor = player | coach_showing | coach_touring | rival
+
+// A round of Practice, with its bar at some height.
+data Setup { round: Round, bar: Int }
+
+fn usual(round: Round) -> Setup { Setup { round, bar: round.bar } }
 
 // What the player is making a stroke with. `aim` is where the pointer is being held.
 pub type Grip = lifted | pointer(aim: Place) | keys
 
+// `players_setup` is the player's own round in Practice. It waits while the coach tours, and while
+// the final is played.
 // `round_age` is the ticks since this crater appeared.
 // `fault` is the worst one of the wave that last launched her.
 pub type Contest {
@@ -46,7 +48,8 @@ pub type Contest {
   game: Game = :practice,
   pub readonly round_age: Int = 0,
   pub readonly fault: Fault = :left_seated,
-  conductor: Conductor = :coach_touring(:tranquility, Round.tranquility.bar),
+  conductor: Conductor = :coach_touring,
+  players_setup: Setup = usual(:tranquility),
   idle_ticks: Int = 0,
   pub readonly grip: Grip = :lifted,
   arrows: Arrows = Arrows {},
@@ -169,9 +172,13 @@ pub type Contest {
     }
   }
   // The final and the coach's tour have the usual bars.
-  claim if @is_in_final() or @conductor is :coach_touring(_, _) {
-    @stadium.bar == @stadium.round.bar
+  claim if @is_in_final() or @conductor == :coach_touring { @stadium.bar == @stadium.round.bar }
+  // At other times, the stadium has the player's own round and bar.
+  claim if not @is_in_final() and @conductor != :coach_touring {
+    @stadium.round == @players_setup.round and @stadium.bar == @players_setup.bar
   }
+  // No raised bar waits for the final to end.
+  claim if @is_in_final() { @players_setup.bar == @players_setup.round.bar }
   // The player's bar is one that they've earned, even while it waits for the tour to end.
   claim is_earned(players_bar(self).0, players_bar(self).1, @scorecard)
   // Only Raise raises a bar. It then stays up until a round button or Final, whatever else happens.
@@ -184,9 +191,10 @@ pub type Contest {
 
 // The crater and bar that the player has, or that wait for them while the coach tours.
 spec fn players_bar(contest: Contest) -> (Round, Int) {
-  match contest.conductor {
-    :coach_touring(round, bar) => (round, bar)
-    else => (contest.stadium.round, contest.stadium.bar)
+  if contest.conductor == :coach_touring {
+    (contest.players_setup.round, contest.players_setup.bar)
+  } else {
+    (contest.stadium.round, contest.stadium.bar)
   }
 }
 
@@ -226,43 +234,29 @@ pub fn Contest.record_if_left(self) -> Record {
   Record { practice: @scorecard_if_left(), final: @final_if_left() }
 }
 
-pub fn Contest.is_coached(self) -> Bool { @conductor is :coach_showing | :coach_touring(_, _) }
+pub fn Contest.is_coached(self) -> Bool { @conductor is :coach_showing | :coach_touring }
 pub fn Contest.is_rivals_turn(self) -> Bool { @conductor == :rival }
 pub fn Contest.is_watching(self) -> Bool { @conductor != :player }
-pub fn Contest.is_in_final(self) -> Bool { @game != :practice }
+pub fn Contest.is_in_final(self) -> Bool { @game == :final }
 
 // Goes to a round of Practice, at its usual bar.
 pub fn Contest.choose(edit self, round: Round) {
   claim @stadium.round == round and @stadium.bar == round.bar
 
-  @practice_at(round, round.bar)
-}
-
-fn Contest.practice_at(edit self, round: Round, bar: Int) {
-  proved require is_earned(round, bar, @scorecard)
-
-  @idle_ticks = 0
-  @move_to(round, bar, :player)
+  @enter_practice(usual(round), :player)
 }
 
 pub fn Contest.ask_coach(edit self) {
-  if @is_in_final() { return }
-  (round, bar) = @round_to_repeat()
-  @move_to(round, bar, :coach_showing)
+  if not @is_in_final() { @enter_practice(@setup_to_repeat(), :coach_showing) }
 }
 
 pub fn Contest.start_over(edit self) {
-  if @is_in_final() { return @go_to_final() }
-  (round, bar) = @round_to_repeat()
-  @practice_at(round, bar)
+  if @is_in_final() { @go_to_final() } else { @enter_practice(@setup_to_repeat(), :player) }
 }
 
-// The crater and bar that are showing, unless a raised bar is waiting for the coach's tour to end.
-fn Contest.round_to_repeat(self) -> (Round, Int) {
-  match @conductor {
-    :coach_touring(round, bar) if bar > round.bar => (round, bar)
-    else => (@stadium.round, @stadium.bar)
-  }
+// R and Show me stay in the crater that the tour has reached, unless that would lose a raised bar.
+fn Contest.setup_to_repeat(self) -> Setup {
+  if @players_setup.bar > @players_setup.round.bar { @players_setup } else { usual(@stadium.round) }
 }
 
 pub fn Contest.can_raise(self) -> Bool {
@@ -294,7 +288,10 @@ pub fn Contest.raise(edit self) {
   claim identical(@record_if_left(), (old self).record_if_left())
 
   if @can_raise() {
-    @practice_at(@stadium.round, @stadium.bar + rounds.raise_step)
+    @enter_practice(
+      Setup { ..@players_setup, bar: @players_setup.bar + rounds.raise_step },
+      :player,
+    )
   }
 }
 
@@ -311,32 +308,25 @@ pub fn Contest.go_to_practice(edit self) {
   // What's kept for a reload is just what leaving in this way gives.
   spec kept = (old self).record_if_left()
   claim identical(@final, kept.final) and identical(@scorecard, kept.practice)
-  claim not @is_in_final()
+  claim not @is_in_final() and @players_setup == old @players_setup and not @is_watching()
 
-  (round, bar) = match (@game, @conductor) {
-    (:final(waiting), _) => (waiting, waiting.bar)
-    (_, :coach_touring(waiting, height)) => (waiting, height)
-    else => (@stadium.round, @stadium.bar)
-  }
-
-  @practice_at(round, bar)
+  @enter_practice(@players_setup, :player)
 }
 
-fn Contest.move_to(edit self, round: Round, bar: Int, conductor: Conductor) {
-  proved require conductor != :rival and is_earned(round, bar, @scorecard)
-  proved require if conductor is :coach_touring(waiting, height) {
-    bar == round.bar and is_earned(waiting, height, @scorecard)
-  }
-
+// Leaves whatever is under way, for a fresh stadium in Practice. A jump or a try that the player
+// leaves is scored as it stands.
+fn Contest.enter_practice(edit self, take setup: Setup, conductor: Conductor) {
+  proved require conductor != :rival and is_earned(setup.round, setup.bar, @scorecard)
+  proved require if conductor == :coach_touring { setup.bar == setup.round.bar }
   claim not @is_in_final() and @stadium.is_at_rest() and @baton.attempt is :open(_)
   claim @grip == :lifted
   claim if old @stadium.flight is none { identical(@scorecard, old @scorecard) }
   claim if not old @is_trying() { identical(@final, old @final) }
 
-  // A jump that the player leaves in mid-air is scored as it stands.
   (@scorecard, @final) = (@scorecard_if_left(), @final_if_left())
-  (@game, @conductor) = (:practice, conductor)
-  (@stadium, @baton, @grip, @round_age) = (Stadium(round, bar: bar), Baton(), :lifted, 0)
+  (@game, @conductor, @stadium) = (:practice, conductor, Stadium(setup.round, bar: setup.bar))
+  (@baton, @grip, @round_age, @idle_ticks) = (Baton(), :lifted, 0, 0)
+  if conductor != :coach_touring { @players_setup = setup }
 }
 
 // ## The final
@@ -365,10 +355,7 @@ pub fn Contest.pass(edit self) {
     identical(self, old self)
   }
 
-  if not @can_pass() { return }
-  @go_to_practice()
-  @final = @final.after(:passed)
-  @go_to_final()
+  if @can_pass() { @enter_final(@final.after(:passed)) }
 }
 
 pub fn Contest.new_final(edit self) {
@@ -378,20 +365,25 @@ pub fn Contest.new_final(edit self) {
     identical(self, old self)
   }
 
-  if not @is_between_tries() { return }
-  @go_to_practice()
-  @final = @final.next()
-  @go_to_final()
+  if @is_between_tries() { @enter_final(@final.next()) }
 }
 
-// Leaves whatever is under way, for a fresh stadium at the bar that she has reached.
-pub fn Contest.go_to_final(edit self) {
+// A try that she leaves gets its mark as it stands.
+pub fn Contest.go_to_final(edit self) { @enter_final(@final_if_left()) }
+
+// Leaves whatever is under way, for a fresh stadium at the bar that she has reached in this final.
+fn Contest.enter_final(edit self, take final: Final) {
   claim @is_in_final() and @stadium.is_at_rest() and @baton.attempt is :open(_) and not @is_trying()
   claim @stadium.round == @final.marks.round() and @stadium.is_open == not @final.marks.is_over()
 
-  @go_to_practice()
-  (@game, @stadium) = (:final(@stadium.round), stadium_for(@final))
-  if @final.call_rival() { @conductor = :rival }
+  // Her round in Practice waits for her, but a raised bar comes down.
+  claim @players_setup == usual(old @players_setup.round)
+
+  conductor: Conductor = if final.call_rival() { :rival } else { :player }
+  (@scorecard, @final) = (@scorecard_if_left(), final)
+  (@game, @conductor, @stadium) = (:final, conductor, stadium_for(@final))
+  (@baton, @grip, @round_age, @idle_ticks) = (Baton(), :lifted, 0, 0)
+  @players_setup = usual(@players_setup.round)
 }
 
 fn stadium_for(final: Final) -> Stadium {
@@ -549,13 +541,10 @@ pub fn Contest.step(edit self) {
   if was_closing and @stadium.flight is none {
     if @is_in_final() {
       @go_to_final()
-    } else if @conductor == :coach_showing {
-      @take_over()
-    } else if @stadium.is_raised() {
-      @move_to(@stadium.round, @stadium.bar, :player)
+    } else if @conductor == :coach_showing or @stadium.is_raised() {
+      @go_to_practice()
     } else {
-      next = @stadium.round.next()
-      @move_to(next, next.bar, @conductor)
+      @enter_practice(usual(@stadium.round.next()), @conductor)
     }
   }
 }
@@ -599,10 +588,7 @@ fn Contest.scorecard_if_left(self) -> Scorecard {
 fn Contest.watch_for_idling(edit self) {
   is_idle = @is_practicing() and @grip == :lifted and @stadium.is_at_rest()
   @idle_ticks = if is_idle { @idle_ticks + 1 } else { 0 }
-  if @idle_ticks >= patience {
-    round = @stadium.round
-    @move_to(round, round.bar, :coach_touring(round, @stadium.bar))
-  }
+  if @idle_ticks >= patience { @enter_practice(usual(@stadium.round), :coach_touring) }
 }
 
 // Her jump, from when she's seen to clear the bar until the next round begins.
