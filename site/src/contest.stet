@@ -512,41 +512,14 @@ pub fn Contest.step(edit self) {
     }
   }
 
-  if @is_watching() {
-    coach.conduct(edit @baton, edit @stadium, @round_age, @is_rivals_turn())
-  } else {
-    @move_baton()
-  }
-
-  (was_trying, was_closing) = (@is_trying(), @closing_jump() is not none)
-  @round_age += 1
-  @stadium.step()
-  @baton.step(@stadium)
-  if @grip == :keys and @stadium.flight is not none {
-    @grip = :lifted
-    @baton.lift()
-  }
-
-  // No other try is made in that stadium. If her wave died away, the next is there at once, and the
-  // baton is kept so that its answer stays.
-  if was_trying and (@stadium.outcome() is not none or @stadium.is_at_rest()) {
-    @final = @final.after(mark_as_it_stands(@stadium))
-    if @stadium.flight is none { @stadium = stadium_for(@final) } else { @stadium.close() }
-  }
-
+  was_closing = @closing_jump() is not none
+  @conduct()
+  @run_stadium()
   @keep_score()
   @celebrate()
   @watch_for_idling()
   prove if old @grip == :lifted { @grip == :lifted }
-  if was_closing and @stadium.flight is none {
-    if @is_in_final() {
-      @go_to_final()
-    } else if @conductor == :coach_showing or @stadium.is_raised() {
-      @go_to_practice()
-    } else {
-      @enter_practice(usual(@stadium.round.next()), @conductor)
-    }
-  }
+  if was_closing and @stadium.flight is none { @move_on() }
 }
 
 // The contest as `step` would leave it. It's for claims, which can't call that themselves.
@@ -556,7 +529,11 @@ pub fn Contest.stepped(self) -> Contest {
   later
 }
 
-fn Contest.move_baton(edit self) {
+fn Contest.conduct(edit self) {
+  if @is_watching() {
+    return coach.conduct(edit @baton, edit @stadium, @round_age, @is_rivals_turn())
+  }
+
   held = @baton.held else return
   next = match @grip {
     :lifted => return
@@ -565,6 +542,45 @@ fn Contest.move_baton(edit self) {
   }
 
   @baton.sweep_to(next, edit @stadium)
+}
+
+// The stadium's tick may end the keys' stroke or a try. The contest's claims don't hold again until
+// those are dealt with, so these helpers are given fields, and not the whole contest.
+fn Contest.run_stadium(edit self) {
+  was_trying = @is_trying()
+  @round_age += 1
+  @stadium.step()
+  @baton.step(@stadium)
+  lift_keys_at_take_off(edit @grip, edit @baton, @stadium)
+  if was_trying { mark_if_decided(edit @final, edit @stadium) }
+}
+
+fn lift_keys_at_take_off(edit grip: Grip, edit baton: Baton, stadium: Stadium) {
+  if grip != :keys or stadium.flight is none { return }
+  grip = :lifted
+  baton.lift()
+}
+
+// A try ends with its verdict, or as its wave dies away, and no other is made in that stadium. If
+// the wave died away, the next stadium is there at once. The baton is kept, so that its answer
+// stays.
+fn mark_if_decided(edit final: Final, edit stadium: Stadium) {
+  proved require not final.marks.is_over()
+
+  if stadium.outcome() is none and not stadium.is_at_rest() { return }
+  final = final.after(mark_as_it_stands(stadium))
+  if stadium.flight is none { stadium = stadium_for(final) } else { stadium.close() }
+}
+
+// Picks the stadium that follows a closing jump.
+fn Contest.move_on(edit self) {
+  if @is_in_final() {
+    @go_to_final()
+  } else if @conductor == :coach_showing or @stadium.is_raised() {
+    @go_to_practice()
+  } else {
+    @enter_practice(usual(@stadium.round.next()), @conductor)
+  }
 }
 
 fn Contest.keep_score(edit self) {
