@@ -4,7 +4,9 @@ import ./crater { Crater, meters }
 import ./flight { Flight }
 
 // A jump that's lower than this, in millimeters, fits in the wide view.
-pub const followed_height = 45_000
+const followed_height = 45_000
+
+pub fn follows(jump: Flight) -> Bool { jump.top_height() >= followed_height }
 
 // A close-up shows this many meters along the window's shorter side, and at least this many
 // in the clearing.
@@ -40,7 +42,7 @@ pub fn Camera.wide(crater: Crater, window: Vec2, clearing: Clearing) -> Camera {
 
 // Climbs with her, and closes in at the top of her flight and again as she lands.
 pub fn Camera.following(self, jump: Flight, bar: Int, clearing: Clearing) -> Camera {
-  if jump.top_height() < followed_height { return self }
+  if not follows(jump) { return self }
 
   (age, top, landing) = (F32(jump.age), F32(jump.top_age()), F32(jump.speed()))
   attention = smoothstep(0, 90, age) * smoothstep(0, -70, age - landing - flight.rest_ticks)

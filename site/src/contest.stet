@@ -270,7 +270,7 @@ pub fn Contest.can_raise(self) -> Bool {
 
   (round, bar) = (@stadium.round, @stadium.bar)
   @is_practicing()
-    and (@stadium.flight is none or @stadium.outcome() is not none)
+    and @stadium.jump_awaiting_verdict() is none
     and @scorecard.has_cleared(round, bar)
     and round.has_pegs_at(bar + rounds.raise_step)
 }
@@ -594,7 +594,7 @@ fn Contest.keep_score(edit self) {
 fn Contest.is_practicing(self) -> Bool { not @is_in_final() and not @is_watching() }
 
 fn Contest.scorecard_if_left(self) -> Scorecard {
-  if @is_practicing() and @stadium.outcome() is none and @stadium.flight is some(jump) {
+  if @is_practicing() and @stadium.jump_awaiting_verdict() is some(jump) {
     return @scorecard.after(@stadium.round, @stadium.bar, jump)
   }
 

@@ -169,6 +169,11 @@ pub fn Stadium.is_at_rest(self) -> Bool {
   @is_seated() and @floor.is_still() and @flight is none
 }
 
+// The jump that's under way, from its take-off until its verdict is seen.
+pub fn Stadium.jump_awaiting_verdict(self) -> Flight? {
+  if @outcome() is none { @flight } else { none }
+}
+
 // Her jump's verdict, once everyone has seen it, and the ticks since they did.
 pub fn Stadium.outcome(self) -> (Verdict, Age)? {
   claim if result is some((verdict, _)) { verdict == @flight?.verdict(@bar) }

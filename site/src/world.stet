@@ -52,9 +52,7 @@ pub fn World.marker(self) -> Marker? {
   (stadium, seen) = (@contest.stadium, @camera())
   is_above = meters(stadium.bar) > seen.from_window(vec2(0, @clearing.top)).y
   if not is_above or crossbar.knocked_for(stadium) > 0 { return none }
-  is_aside = stadium.flight is some(jump)
-    and jump.top_height() < camera.followed_height
-    and not jump.has_landed()
+  is_aside = stadium.flight is some(jump) and not camera.follows(jump) and not jump.has_landed()
   Marker { across: (seen.to_clip(Vec2.zero()).x + 1) / 2, is_aside }
 }
 
@@ -125,14 +123,18 @@ pub fn World.press(edit self, across: F32) {
     if @contest.stadium.round.place_of(id) == @place_under(across) { column != :seated }
   }
 
-  if @contest.is_rivals_turn() { return @contest.take_over() }
+  is_stroke = not @contest.is_rivals_turn() and not @is_soaring()
   @contest.take_over()
-  is_soaring = @contest.stadium.flight is some(jump)
-    and jump.can_arch()
-    and jump.top_height() >= camera.followed_height
-    and @contest.stadium.outcome() is none
   @contest.arch()
-  if not is_soaring { @contest.begin_stroke(@place_under(across)) }
+  if is_stroke { @contest.begin_stroke(@place_under(across)) }
+}
+
+// Whether a press can only be meant for her arch. On a jump that's too low for the camera to
+// follow, the stands stay in view and no bar is in reach, so a press there begins the next wave
+// too.
+fn World.is_soaring(self) -> Bool {
+  jump = @contest.stadium.jump_awaiting_verdict() else return false
+  not @contest.is_watching() and jump.can_arch() and camera.follows(jump)
 }
 
 // All that a press does if it isn't on the stadium, as when it's on a tooltip.
@@ -147,7 +149,7 @@ pub fn World.press_anywhere(edit self) {
     identical(self, old self)
   }
 
-  if @contest.stadium.outcome() is none { @contest.arch() }
+  if @contest.stadium.jump_awaiting_verdict() is not none { @contest.arch() }
 }
 
 // The Down key takes the baton from the coach or a rival, as a press does.
