@@ -10,6 +10,7 @@ canvas { position: fixed; inset: 0; width: 100%; height: 100%; touch-action: non
 
 /* The clearing is what the header and the footer leave free. The camera keeps the action in it. */
 main { height: 100%; display: flex; flex-direction: column; }
+#overlay { display: contents; }
 #clearing { flex: 1 0 2rem; }
 
 /* Everything but the buttons lets the pointer through to the stadium. */

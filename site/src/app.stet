@@ -49,7 +49,6 @@ view Page() {
       if @listener.press(event, commands) is some(id) { run(id, event.repeat) }
     }
     on.keyup={release(event)}
-    on.pointerdown={game.press_anywhere(event)}
   >
     <canvas
       id="stadium"
@@ -57,18 +56,26 @@ view Page() {
       tabindex="0"
       aria-label="A stadium in a lunar crater. Drag from the rim toward the middle to make the fans leap, and press Space to arch the athlete's back. Or press Down to begin on the light, hold Left or Right to sweep, and press Up to lift."
       on.mount={game.show_on(element)}
-      on.pointerdown={game.press(event)}
+      on.pointerdown={game.press(event, :stadium(game.across(event)))}
       on.pointermove={game.drag(event)}
       on.pointerup={game.lift(event)}
       on.pointercancel={game.lift(event)}
     ></canvas>
+    <Overlay has_keyboard={@has_keyboard}/>
+  </main>
+}
+
+// All that's laid over the stadium. It's beside the canvas and not around it, so no press is heard
+// by both.
+view Overlay(has_keyboard: Bool) {
+  <div id="overlay" role="presentation" on.pointerdown={game.press(event, :overlay)}>
     if game.has_gpu == false {
       <p class="alert no-gpu">"This page needs WebGPU."</p>
     } else {
       <header><Scoreboard/><Controls/></header>
       <Altimeter/>
       <div id="clearing"><BarMarker/></div>
-      <footer class.has-keyboard={@has_keyboard}>
+      <footer class.has-keyboard={has_keyboard}>
         <Commentary/>
         <shortcuts.Sheet commands={commands} aria-label="Keys"/>
       </footer>
@@ -77,7 +84,7 @@ view Page() {
       <Card final={game.final} on.close={game.close_card()} on.new_final={game.new_final()}/>
     }
     <tooltips.Tooltips/>
-  </main>
+  </div>
 }
 
 fn billing(round: Round, bar: Int) -> Text { "{round.title} · bar at {in_meters(bar)}" }
@@ -155,9 +162,9 @@ view Controls() {
   </div>
 }
 
-// While it's available, a button keeps a press to itself. Otherwise the press goes on to the page,
-// and doesn't work the button even if that's available by the time it's let go. One that begins
-// while the button is resting does nothing at all.
+// While it's available, a button keeps a press to itself. Otherwise the press goes on to the
+// overlay, and doesn't work the button even if that's available by the time it's let go. One that
+// begins while the button is resting does nothing at all.
 view Control(
   is_available: Bool = true,
   is_resting: Bool = false,
@@ -172,7 +179,7 @@ view Control(
     on.pointerdown={
       @is_refused = is_resting or not is_available
       if is_available { event.stop_propagation() }
-      if not @is_refused { game.lift_keys() }
+      if not @is_refused { game.press(event, :available_button) }
     }
     on.click={
       is_by_key = event.click_count == 0

@@ -2,6 +2,7 @@ import ./commentary { remark_on }
 import ./contest { Contest }
 import ./flight { Flight }
 import ./player { land, launch, pegs_of, playing, raised_to, run }
+import ./world { Target, World }
 
 fn place(contest: Contest) -> Place { contest.baton.held?.place else panic("the baton is lifted") }
 
@@ -126,11 +127,14 @@ test "a pointer leaves the keys' stroke alone until it's pressed" {
   contest.lift()
   run(edit contest, 5)
   expect place(contest) == -229
-  contest.hold(:right, true)
-  contest.begin_stroke(-100)
-  run(edit contest, 5)
-  expect place(contest) == -100
-  expect contest.stadium.columns.count(column => column != :seated) == 2 * (4 + 7)
+  var world = World()
+  world.contest = contest
+  world.contest.hold(:right, true)
+  foot = world.deck.point(-100, world.crater())
+  world.press(:stadium((world.camera().to_clip(foot).x + 1) / 2))
+  run(edit world.contest, 5)
+  expect place(world.contest) == -100
+  expect world.contest.stadium.columns.count(column => column != :seated) == 2 * (4 + 7)
 }
 
 test "her take-off, a fresh round, the coach and losing the focus each lift the keys' stroke" {
@@ -155,4 +159,14 @@ test "during the player's jump, no arrow stirs a fan or spends her press" {
   run(edit contest, 20)
   contest.lift_keys()
   expect contest.stadium.is_seated() and contest.stadium.flight?.can_arch() == true
+}
+
+test "any press of the pointer lifts the keys' stroke, even one that does nothing else" {
+  (target, is_main) =
+    each((Target.overlay, true), (Target.available_button, true), (Target.stadium(0.2), false))
+  var world = World()
+  world.press_on_light()
+  before = copy world.contest.stadium
+  world.press(target, is_main: is_main)
+  expect world.contest.baton.held is none and world.contest.stadium == before
 }

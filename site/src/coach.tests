@@ -59,7 +59,7 @@ test "a press, Down or R cuts a rival's jump short, and leaves her nothing of it
   run(edit world.contest, each(300, 540, 830, 1150))
   expect world.contest.is_rivals_turn() and not world.contest.stadium.is_at_rest()
   match each(0..3) {
-    0 => world.press(0.5)
+    0 => world.press(:stadium(0.5))
     1 => world.contest.start_over()
     else => {
       world.press_on_light()
@@ -87,7 +87,7 @@ test "the press that cuts any rival short stirs nobody, wherever it lands and go
   run(edit world.contest, 6 * moment)
   expect world.contest.is_rivals_turn()
   card = card_of(world.contest)
-  world.press(F32(from) / 100)
+  world.press(:stadium(F32(from) / 100))
   for (to, ticks) in drags {
     world.drag(F32(to) / 100)
     run(edit world.contest, Int(ticks))

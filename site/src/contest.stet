@@ -401,8 +401,9 @@ fn Contest.final_if_left(self) -> Final {
 // ## The pointer
 
 pub fn Contest.begin_stroke(edit self, place: Place) {
+  proved require @grip != :keys
+
   @lift()
-  @lift_keys()
   @grip = :pointer(place)
   @baton.sweep_to(place, edit @stadium)
 }

@@ -15,7 +15,7 @@ import ./saving
 import ./scene
 import ./seating
 import ./sound
-import ./world { World }
+import ./world { Target, World }
 
 const tick_ms = 1000.0 / F64(gravity.ticks_per_second)
 
@@ -47,18 +47,13 @@ pub live remark = commentary.remark_on(@world.contest)
 
 pub fn show_on(canvas: HTMLCanvasElement) { @screen = canvas }
 
-fn across(event: PointerEvent) -> F32 { F32(event.x / max(event.width, 1.0)) }
+// From 0 at the left of the element that hears the event, to 1 at its right.
+pub fn across(event: PointerEvent) -> F32 { F32(event.x / max(event.width, 1.0)) }
 
-pub fn press(event: PointerEvent) {
-  if event.button != 0 { return }
-  @conducting_pointer = event.id
-  @world.press(across(event))
-}
-
-// This hears every press but one on an available button.
-pub fn press_anywhere(event: PointerEvent) {
-  lift_keys()
-  if event.button == 0 { @world.press_anywhere() }
+pub fn press(event: PointerEvent, target: Target) {
+  is_main = event.button == 0
+  if is_main and target is :stadium(_) { @conducting_pointer = event.id }
+  @world.press(target, is_main: is_main)
 }
 
 pub fn drag(event: PointerEvent) {

@@ -40,7 +40,7 @@ fn Hand.aim_at(self, light: F32, tick: Int, world: World) -> F32 {
 // Presses on the light, and follows it until it changes color or goes out.
 fn Hand.stroke(self, edit world: World) {
   (start, color) = find_light(world) else panic("there's no light to follow")
-  world.press(@aim_at(start, 0, world))
+  world.press(:stadium(@aim_at(start, 0, world)))
   var tick = 0, at = start
   while find_light(world) is some((light, now)) and now == color {
     at = @aim_at(light, tick, world)
@@ -71,7 +71,7 @@ pub fn Hand.conduct(self, edit world: World) -> Int {
 pub fn Hand.finish(self, edit world: World) {
   while not (shows_green(world) or world.contest.stadium.is_at_rest()) { world.step() }
   for _ in 0..@reaction { world.step() }
-  world.press(0.5)
+  world.press(:stadium(0.5))
   world.contest.lift()
   while not world.contest.stadium.is_at_rest() { world.step() }
 }

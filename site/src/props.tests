@@ -39,7 +39,7 @@ test "the bar stays on its pegs if she goes over it, or never reaches it" {
 
 fn would_clear_if_pressed(world: World) -> Bool {
   var pressed = copy world
-  pressed.press(0.5)
+  pressed.press(:stadium(0.5))
   pressed.contest.stadium.flight?.verdict(75_000) == :cleared
 }
 
@@ -48,7 +48,7 @@ fn green_ticks(speed: F64, presses_early: Bool) -> Int {
   var world = World(), ticks = 0
   world.contest = playing(:tranquility)
   launch(edit world.contest, speed)
-  if presses_early { world.press(0.5) }
+  if presses_early { world.press(:stadium(0.5)) }
   while world.contest.stadium.flight is not none {
     is_green = shows_green(world)
     expect is_green == would_clear_if_pressed(world)

@@ -41,7 +41,7 @@ test "77.8 m gets no green ring at a bar of 80 m, and is a miss that takes nothi
     expect not shows_green(world) and remark_on(world.contest).headline != "Arch now!"
     if world.contest.stadium.flight is some(jump) and jump.age == jump.top_age() {
       expect jump.caught == 64_500 and remark_on(world.contest).detail == "The bar is at 80.0 m."
-      world.press(0.5)
+      world.press(:stadium(0.5))
     }
 
     world.step()

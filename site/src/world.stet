@@ -88,8 +88,28 @@ fn World.place_under(self, across: F32) -> Place {
   @crater().place_at(@camera().from_window(vec2(across, 0)).x)
 }
 
-// A press cuts a rival short, arches her back if she's on her way to the bar, or begins a stroke.
-pub fn World.press(edit self, across: F32) {
+// What a press of the pointer lands on. The overlay is all that the page lays over the stadium, but
+// for its available buttons. So it includes the text, the tooltips and any greyed-out button.
+pub type Target = stadium(across: F32) | overlay | available_button
+
+// Each press of the pointer comes here once. `is_main` is false for a mouse's other buttons.
+pub fn World.press(edit self, target: Target, is_main: Bool = true) {
+  claim @contest.grip != :keys
+
+  @contest.lift_keys()
+  if not is_main { return }
+  match target {
+    :stadium(across) => @press_stadium(across)
+    :overlay => @press_overlay()
+    :available_button => {}
+  }
+}
+
+// It takes the baton from the coach or a rival, arches her if she's in the air, and begins a stroke
+// unless it's only meant for her arch, or for cutting a rival short.
+fn World.press_stadium(edit self, across: F32) {
+  proved require @contest.grip != :keys
+
   spec before = old @contest
   claim not @contest.is_watching() and identical(@contest.scorecard, before.scorecard)
 
@@ -137,8 +157,7 @@ fn World.is_soaring(self) -> Bool {
   not @contest.is_watching() and jump.can_arch() and camera.follows(jump)
 }
 
-// All that a press does if it isn't on the stadium, as when it's on a tooltip.
-pub fn World.press_anywhere(edit self) {
+fn World.press_overlay(edit self) {
   // From her take-off until its verdict it's her one press, and at other times it does nothing.
   spec before = old @contest
   claim if not before.is_watching()

@@ -28,7 +28,7 @@ fn settled_after(moves: Moves) -> World {
   var world = World()
   for move in moves {
     match move {
-      :press(percent) => world.press(F32(percent) / 100)
+      :press(percent) => world.press(:stadium(F32(percent) / 100))
       :drag(percent) => world.drag(F32(percent) / 100)
       :lift => world.contest.lift()
       :wait(ticks) => for _ in 0..ticks { world.step() }
@@ -67,7 +67,7 @@ test "a press at any stage of the coach's jump leaves the player nothing of it" 
   var world = World()
   for _ in 0..each(0, 300, 660, 700, 1100) { world.step() }
   expect not world.contest.stadium.is_at_rest()
-  world.press(0.5)
+  world.press(:stadium(0.5))
   world.contest.lift()
   for _ in 0..700 { world.step() }
   expect world.contest.stadium == Stadium(:tranquility)
@@ -102,7 +102,7 @@ test "a player who follows the light and answers the ring wins all six rounds in
   set_time_limit(5m)
   hand = each(steady_mouse, shaky_thumb)
   var world = World()
-  world.press(0.5)
+  world.press(:stadium(0.5))
   world.contest.lift()
   for round in Round.all {
     expect world.contest.stadium.round == round and not world.contest.scorecard.has_all_six()
@@ -142,7 +142,7 @@ test "a press stirs the fans who are drawn under it" (
   world.contest.choose(round)
   world.resize(width, height)
   foot = world.deck.point(round.place_of(id), world.crater())
-  world.press((world.camera().to_clip(foot).x + 1) / 2)
+  world.press(:stadium((world.camera().to_clip(foot).x + 1) / 2))
   expect world.contest.baton.held?.place == round.place_of(id)
   expect world.contest.stadium.columns[id] != :seated
 }
@@ -151,7 +151,7 @@ test "a sweep that begins as she falls from a miss sends the fans up" {
   var world = World { contest: playing(:tranquility) }
   launch(edit world.contest, 3.0)
   while world.contest.stadium.flight is some(jump) and jump.age < jump.speed() - 30 { world.step() }
-  world.press((world.camera().to_clip(world.crater().left_rim).x + 1) / 2)
+  world.press(:stadium((world.camera().to_clip(world.crater().left_rim).x + 1) / 2))
   world.drag(0.5)
   world.contest.lift()
   expect not world.contest.stadium.columns.has(:seated)
@@ -250,7 +250,7 @@ test "a click on a stand is her one press, and also stirs its fans if her jump i
   while world.contest.stadium.flight is none { world.step() }
   for _ in 0..30 { world.step() }
   expect world.contest.stadium.is_seated()
-  world.press(0.25)
+  world.press(:stadium(0.25))
   jump = world.contest.stadium.flight else panic("she's in the air")
   expect (jump.caught, jump.top_height()) == (fans, height) and jump.arched_at == 30
   expect world.contest.stadium.is_seated() == not stirs
