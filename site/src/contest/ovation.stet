@@ -18,6 +18,7 @@ pub fn Contest.is_honored(self) -> Bool { @is_between_tries() and @final.place()
 fn Contest.celebrate(edit self) {
   claim @stadium.flight == old @stadium.flight and @stadium.outcome() == (old @stadium).outcome()
   claim if old @winning_jump() is none and not old @is_honored() { identical(self, old self) }
+  claim if old @baton.attempt is :too_weak(_) { identical(self, old self) }
   claim every id, before in old @stadium.columns {
     before == :seated or @stadium.columns[id] == before
   }

@@ -80,6 +80,8 @@ fn Contest.enter_practice(edit self, take setup: Setup, conductor: Conductor) {
 }
 
 fn Contest.keep_score(edit self) {
+  claim identical(self, Contest { ..old self, scorecard: @scorecard, fault: @fault })
+
   jump = @stadium.flight else return
   if jump.age == 0 { @fault = @baton.review.worst_fault() }
   if @is_practicing() and @stadium.outcome() is some((_, 0)) {

@@ -52,6 +52,7 @@ pub fn Contest.step(edit self) {
   was_closing = @closing_jump() is not none
   @conduct()
   @run_stadium()
+  prove if @baton.attempt is :too_weak(_) { @stadium.is_at_rest() }
   @keep_score()
   @celebrate()
   @watch_for_idling()
@@ -84,6 +85,8 @@ fn Contest.conduct(edit self) {
 // The stadium's tick may end the keys' stroke or a try. The contest's claims don't hold again until
 // those are dealt with, so these helpers are given fields, and not the whole contest.
 fn Contest.run_stadium(edit self) {
+  claim Stadium.step.calls.size == 1
+
   was_trying = @is_trying()
   @round_age += 1
   @stadium.step()
@@ -99,6 +102,8 @@ pub fn Contest.closing_jump(self) -> Flight? {
 
 // Picks the stadium that follows a closing jump.
 fn Contest.move_on(edit self) {
+  claim Stadium.step never called
+
   if @is_in_final() {
     @go_to_final()
   } else if @conductor == :coach_showing or @stadium.is_raised() {

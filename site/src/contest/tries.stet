@@ -15,7 +15,12 @@ pub fn Contest.is_between_tries(self) -> Bool {
 pub fn Contest.can_pass(self) -> Bool { @is_between_tries() and @final.marks.allows(:passed) }
 
 // A try that she leaves gets its mark as it stands.
-pub fn Contest.go_to_final(edit self) { @enter_final(@final_if_left()) }
+pub fn Contest.go_to_final(edit self) {
+  claim @is_in_final() and @stadium.is_at_rest() and @baton.attempt is :open(_) and not @is_trying()
+  claim @stadium.round == @final.marks.round() and @stadium.is_open == not @final.marks.is_over()
+
+  @enter_final(@final_if_left())
+}
 
 pub fn Contest.pass(edit self) {
   spec is_allowed = old @is_between_tries()
@@ -43,9 +48,6 @@ pub fn Contest.new_final(edit self) {
 
 // Leaves whatever is under way, for a fresh stadium at the bar that she has reached in this final.
 fn Contest.enter_final(edit self, take final: Final) {
-  claim @is_in_final() and @stadium.is_at_rest() and @baton.attempt is :open(_) and not @is_trying()
-  claim @stadium.round == @final.marks.round() and @stadium.is_open == not @final.marks.is_over()
-
   // Her round in Practice waits for her, but a raised bar comes down.
   claim @players_setup == usual(old @players_setup.round)
 
