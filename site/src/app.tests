@@ -1,8 +1,7 @@
 import test_tabs { becomes_true, css, open_tab, wait }
-import ./viewer {
-  color, conduct, is_bare, is_dark, is_white, look, make_room_for_keys, open_page, open_stadium,
-  patch, point, slide, specks, sweep, sweep_shackleton, touch,
-}
+import ./test_helpers/gestures { conduct, point, slide, sweep, sweep_shackleton, touch }
+import ./test_helpers/pixels { color, is_bare, is_dark, is_white, look, patch, specks }
+import ./test_helpers/tabs { make_room_for_keys, open_page, open_stadium }
 
 with test_tabs
 

@@ -2,10 +2,8 @@
 import json
 import test_tabs { BoundingBox, BrowserTab, becomes_true, css, role, wait }
 import ./marks { Marks }
-import ./viewer {
-  arch_on_green, conduct, follow_light, header, make_room_for_keys, open_final, open_stadium,
-  open_with, point_into, tab_to_and_press,
-}
+import ./test_helpers/gestures { conduct, follow_light, point_into, tab_to_and_press }
+import ./test_helpers/tabs { header, open_final, open_stadium, open_with }
 
 with test_tabs
 

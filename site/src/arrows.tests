@@ -1,8 +1,8 @@
 import ./commentary { remark_on }
 import ./contest { Contest }
 import ./flight { Flight }
-import ./player { land, launch, pegs_of, playing, raised_to, run }
 import ./world { Target, World }
+import ./test_helpers/player { land, launch, pegs_of, playing, raised_to, run }
 
 fn place(contest: Contest) -> Place { contest.baton.held?.place else panic("the baton is lifted") }
 

@@ -1,6 +1,6 @@
-import ./falling { expect_free_fall }
 import ./flight { Caught }
 import ./marks
+import ./test_helpers/falling { expect_free_fall }
 
 type PressAge = Int where 0 <= it <= 800
 

@@ -1,8 +1,8 @@
 import ./commentary { remark_on }
 import ./contest { Contest }
 import ./floor { Place }
-import ./player { playing, settle, stroke }
 import ./rounds { Round }
+import ./test_helpers/player { playing, settle, stroke }
 
 const not_enough = "Not enough to lift her"
 

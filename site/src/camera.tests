@@ -1,9 +1,9 @@
 import ./athlete
 import ./flight { Caught }
-import ./player { pegs_of }
 import ./rounds { Round }
 import ./sketch { Sketch, Stroke }
 import ./uprights
+import ./test_helpers/player { pegs_of }
 
 test "she never leaves the picture" (caught: Caught, round: Round, pick: u8, is_tall: Bool) {
   (window, clearing) =

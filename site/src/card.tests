@@ -1,5 +1,6 @@
 import test_tabs { becomes_true, css, wait }
-import ./viewer { card_rows, follow_light, miss, open_final, open_page, sweep, tab_to_and_press }
+import ./test_helpers/gestures { follow_light, miss, sweep, tab_to_and_press }
+import ./test_helpers/tabs { card_rows, open_final, open_page }
 
 with test_tabs
 

@@ -4,10 +4,10 @@ import ./athlete
 import ./commentary { remark_on }
 import ./figure { Pose }
 import ./places { Athlete }
-import ./player { card_of, earn, in_final, run }
 import ./props
 import ./scorecard { Scorecard }
 import ./world { World }
+import ./test_helpers/player { card_of, earn, in_final, run }
 
 // A final that has just been passed up to this round.
 fn arriving_at(round: Round) -> World {

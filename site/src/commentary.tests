@@ -1,5 +1,5 @@
 import ./marks { Marks }
-import ./player { arch_at_top, conduct, land, launch, playing, run, settle, stroke }
+import ./test_helpers/player { arch_at_top, conduct, land, launch, playing, run, settle, stroke }
 
 expect (in_meters(74_999), in_meters(108_000)) == ("74.9 m", "108.0 m")
 

@@ -1,4 +1,4 @@
-import ./player { arch_at_top, land, launch, playing, run }
+import ./test_helpers/player { arch_at_top, land, launch, playing, run }
 
 test "a clearance is scored, and leads to the next crater" {
   var contest = playing(:tranquility)

@@ -1,6 +1,6 @@
 import ./effects
-import ./falling { expect_free_fall }
-import ./player { launch, playing }
+import ./test_helpers/falling { expect_free_fall }
+import ./test_helpers/player { launch, playing }
 
 test "a grain that's thrown as hard as a fan leaps goes as high, and lands at the same time" {
   puff = Puff { kind: :moon_dust, at: vec2(3, 0), speed: 240, scatter: 0, life: 300 }

@@ -1,5 +1,5 @@
-import ./falling { expect_free_fall }
 import ./rounds { Cue, Round }
+import ./test_helpers/falling { expect_free_fall }
 
 // A fan of no size, whose corners are all at their boots.
 fn speck(id: ColumnId, seat: Seat, quirk: u8) -> Fan {

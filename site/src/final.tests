@@ -1,14 +1,14 @@
 // Tests of the final, played without a page.
 import ./commentary { remark_on }
 import ./contest { Contest }
+import ./dust { Dust }
 import ./floor { Place }
-import ./player {
-  arch_at_top, card_of, conduct, earn, in_final, land, playing, run, settle, stroke,
-}
 import ./scorecard { Scorecard }
 import ./stadium { Stadium }
 import ./world { World }
-import ./dust { Dust }
+import ./test_helpers/player {
+  card_of, conduct, earn, in_final, land, playing, run, settle, stroke,
+}
 
 fn place_after(signs: Str) -> Int? {
   var contest = in_final()

@@ -1,6 +1,7 @@
 // Tests of the final, in the page.
 import test_tabs { BrowserTab, becomes_true, css, wait }
-import ./viewer { arch_on_green, conduct, header, open_final, open_page, sweep }
+import ./test_helpers/gestures { arch_on_green, conduct, sweep }
+import ./test_helpers/tabs { header, open_final, open_page }
 
 with test_tabs
 

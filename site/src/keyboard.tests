@@ -1,9 +1,8 @@
 // Tests of the page, played by keys.
 import test_tabs { BrowserTab, becomes_true, css, wait }
-import ./viewer {
-  color, follow_light, header, is_white, look, make_room_for_keys, open_final, open_page,
-  open_stadium, patch, point_into,
-}
+import ./test_helpers/gestures { follow_light, point_into }
+import ./test_helpers/pixels { color, is_white, look, patch }
+import ./test_helpers/tabs { header, make_room_for_keys, open_final, open_page, open_stadium }
 
 with test_tabs
 

@@ -5,11 +5,14 @@ import test_tabs { BoundingBox, BrowserTab, css, wait }
 import ./crater { meters }
 import ./marks { Marks }
 import ./pace
-import ./player { pegs_of, raised_to }
 import ./rounds { Round }
-import ./twin { color_in, expect_in_sight, expect_path_in_sight, in_pixels, ring_box, twin_of }
-import ./viewer { header, look, open_page, open_stadium, open_with }
 import ./world { World }
+import ./test_helpers/pixels { look }
+import ./test_helpers/player { pegs_of, raised_to }
+import ./test_helpers/tabs { header, open_page, open_stadium, open_with }
+import ./test_helpers/twin {
+  color_in, expect_in_sight, expect_path_in_sight, in_pixels, ring_box, twin_of,
+}
 
 with test_tabs
 

@@ -3,8 +3,9 @@ import random
 import test_tabs { BoundingBox, BrowserTab, css, wait }
 import ./commentary { in_meters }
 import ./rounds { Round }
-import ./twin { expect_in_sight, expect_path_in_sight, her_box, path_boxes, twin_of }
-import ./viewer { arch_on_green, follow_light, open_page, open_with }
+import ./test_helpers/gestures { arch_on_green, follow_light }
+import ./test_helpers/tabs { open_page, open_with }
+import ./test_helpers/twin { expect_in_sight, expect_path_in_sight, her_box, path_boxes, twin_of }
 
 with test_tabs
 

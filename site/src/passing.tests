@@ -2,7 +2,8 @@
 import random
 import test_tabs { BrowserTab, wait }
 import ./rounds { Round }
-import ./viewer { card_rows, header, open_page, open_with, tab_to_and_press }
+import ./test_helpers/gestures { tab_to_and_press }
+import ./test_helpers/tabs { card_rows, header, open_page, open_with }
 
 with test_tabs
 

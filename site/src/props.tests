@@ -1,9 +1,9 @@
 import ./commentary
 import ./contest { Contest }
-import ./falling { expect_free_fall }
-import ./hand { shows_green }
 import ./music
-import ./player { arch_at_top, launch, playing }
+import ./test_helpers/falling { expect_free_fall }
+import ./test_helpers/hand { shows_green }
+import ./test_helpers/player { arch_at_top, launch, playing }
 
 // Where the middle of the bar is drawn at each tick, from the verdict until the flight is over.
 fn bar_heights(edit contest: Contest) -> List<F32> {

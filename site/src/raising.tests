@@ -1,9 +1,8 @@
 // Tests of raising the bar, in the page.
 import test_tabs { BrowserTab, becomes_true, css, wait }
-import ./viewer {
-  arch_on_green, conduct, follow_light, header, is_dark, look, open_page, open_stadium, open_with,
-  reload, tab_to_and_press,
-}
+import ./test_helpers/gestures { arch_on_green, conduct, follow_light, tab_to_and_press }
+import ./test_helpers/pixels { is_dark, look }
+import ./test_helpers/tabs { header, open_page, open_stadium, open_with, reload }
 
 with test_tabs
 

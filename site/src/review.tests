@@ -1,7 +1,7 @@
 import ./contest { Contest }
 import ./floor { Place }
-import ./player { playing, run, stroke }
 import ./rounds { Round }
+import ./test_helpers/player { playing, run, stroke }
 
 type Tenths = Int where 6 <= it <= 60
 data Stroke { from: Place, to: Place, speed: Tenths, pause: u8 }

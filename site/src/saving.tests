@@ -1,7 +1,6 @@
 import test_tabs { BrowserTab, becomes_true, css, wait }
-import ./viewer {
-  card_rows, conduct, follow_light, header, miss, open_final, open_page, open_stadium, reload,
-}
+import ./test_helpers/gestures { conduct, follow_light, miss }
+import ./test_helpers/tabs { card_rows, header, open_final, open_page, open_stadium, reload }
 
 with test_tabs
 

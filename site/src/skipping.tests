@@ -2,8 +2,10 @@
 import shading { vec2 }
 import test_tabs { BrowserTab, css, wait }
 import ./pace
-import ./twin { color_in, in_pixels, ring_box, twin_of }
-import ./viewer { arch_on_green, follow_light, header, look, open_page }
+import ./test_helpers/gestures { arch_on_green, follow_light }
+import ./test_helpers/pixels { look }
+import ./test_helpers/tabs { header, open_page }
+import ./test_helpers/twin { color_in, in_pixels, ring_box, twin_of }
 
 with test_tabs
 

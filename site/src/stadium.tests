@@ -1,5 +1,5 @@
 import ./floor { Place }
-import ./player { pegs_of }
+import ./test_helpers/player { pegs_of }
 
 fn run(edit stadium: Stadium, ticks: Int) {
   for _ in 0..ticks { stadium.step() }

@@ -1,13 +1,13 @@
 // Tests of raising the bar in Practice, played without a page.
 import ./commentary { remark_on }
 import ./contest { Contest }
-import ./hand { Hand, shows_green }
-import ./player {
-  arch_at_top, conduct, earn, in_final, land, pegs_of, playing, raised_to, run, stroke,
-}
 import ./rounds { Round }
 import ./stadium { Stadium }
 import ./world { World }
+import ./test_helpers/hand { Hand, shows_green }
+import ./test_helpers/player {
+  arch_at_top, conduct, earn, land, pegs_of, playing, raised_to, run, stroke,
+}
 
 fn is_fresh_at(contest: Contest, round: Round, bar: Int) -> Bool {
   not contest.is_watching() and contest.stadium == Stadium(round, bar: bar)

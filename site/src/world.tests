@@ -1,12 +1,12 @@
 import test_tabs { BoundingBox }
 import ./arrows { Arrow }
-import ./hand { Hand }
-import ./player { land, launch, playing, run, stroke }
 import ./rounds { ColumnId, Round }
 import ./scorecard { Scorecard }
 import ./sketch { Sketch }
 import ./stadium { Stadium }
-import ./twin { box_around, her_box }
+import ./test_helpers/hand { Hand }
+import ./test_helpers/player { land, launch, playing, run, stroke }
+import ./test_helpers/twin { box_around, her_box }
 
 type Across = Int where -10 <= it <= 110
 

@@ -1,13 +1,13 @@
 // Helpers for the tests that need to know where the page draws things, in a window of any size.
 import shading { Vec2, vec2 }
 import test_tabs { BoundingBox, BrowserTab, TestColor, css }
-import ./athlete
-import ./camera { Clearing }
-import ./lights
-import ./pace
-import ./rounds { Round }
-import ./sketch { Sketch, Stroke }
-import ./world { World }
+import ../athlete
+import ../camera { Clearing }
+import ../lights
+import ../pace
+import ../rounds { Round }
+import ../sketch { Sketch, Stroke }
+import ../world { World }
 
 // A world like the page's own, which can say where the page draws things.
 pub fn twin_of(tab: BrowserTab, round: Round) -> World {

@@ -1,7 +1,7 @@
 // A simulated player, who goes by what's drawn, and can only press, drag and lift.
 import shading { vec2 }
-import ./props
-import ./world { World }
+import ../props
+import ../world { World }
 
 // The window's size is in pixels. The pointer lands on whole ones, and is heard from once in every
 // `gap` ticks. It strays up to `wobble` meters from the light. The player needs `pause` ticks to

@@ -1,7 +1,7 @@
 // Helpers for the tests that play a contest without a page.
-import ./contest { Contest }
-import ./floor { Place }
-import ./rounds { Round }
+import ../contest { Contest }
+import ../floor { Place }
+import ../rounds { Round }
 
 pub fn playing(round: Round) -> Contest {
   var contest = Contest()

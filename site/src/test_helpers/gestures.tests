@@ -1,0 +1,85 @@
+// Helpers that play the page by mouse, finger and keys. They take places as pixels.tests does.
+import test_tabs { BoundingBox, BrowserTab, becomes_true, css, wait }
+
+pub fn point(tab: BrowserTab, x: F64) { tab.point_at(css("canvas"), 330.0 + x * 6.0, 230.0) }
+
+// Points at the middle of a box, whatever is there.
+pub fn point_into(tab: BrowserTab, box: BoundingBox) {
+  tab.point_at(css("main"), box.x + box.width / 2.0, box.y + box.height / 2.0)
+}
+
+// Drags from one place to another, in so many tenths of a second.
+pub fn sweep(tab: BrowserTab, from: F64, to: F64, tenths: Int) {
+  point(tab, from)
+  tab.pointer_down()
+  for step in 1..=tenths {
+    wait(100ms)
+    point(tab, from + (to - from) * F64(step) / F64(tenths))
+  }
+
+  tab.pointer_up()
+}
+
+// Sweeps the first crater from its rim to its middle, at the speed of a ripple.
+pub fn conduct(tab: BrowserTab) { sweep(tab, -46.4, -5.6, 34) }
+
+// Where a cell of Shackleton's left stand is in the window. Its floor is uneven, and its mat is 9.4
+// meters right of the middle.
+fn in_shackleton(cells_out: Int) -> F64 {
+  9.4 - (F64(cells_out) + 8.4 * (F64(max(cells_out - 30, 0)) / 24.0).sin()) / 5.0
+}
+
+// Sweeps down that stand at a ripple's speed, which is six cells in a tenth of a second.
+pub fn sweep_shackleton(tab: BrowserTab, cells_out: Int, tenths: Int) {
+  point(tab, in_shackleton(cells_out))
+  tab.pointer_down()
+  for step in 1..=tenths {
+    wait(100ms)
+    point(tab, in_shackleton(cells_out - 6 * step))
+  }
+
+  tab.pointer_up()
+}
+
+pub fn touch(tab: BrowserTab, finger: Int, x: F64) {
+  tab.finger_down(css("canvas"), 330.0 + x * 6.0, 230.0, finger: finger)
+}
+
+pub fn slide(tab: BrowserTab, finger: Int, x: F64) {
+  tab.finger_move(css("canvas"), 330.0 + x * 6.0, 230.0, finger: finger)
+}
+
+// Keeps time by keys, for so many beats of two fifths of a second.
+pub fn follow_light(tab: BrowserTab, beats: Int) {
+  tab.press("down")
+  for _ in 0..beats {
+    tab.key_down("right")
+    wait(200ms)
+    tab.key_up("right")
+    wait(200ms)
+  }
+
+  tab.press("up")
+}
+
+pub fn arch_on_green(tab: BrowserTab) {
+  expect becomes_true(12s, () => tab.is_visible("Arch now!"))
+  tab.press("space")
+}
+
+pub fn tab_to_and_press(tab: BrowserTab, button: Str) {
+  for _ in 0..12 {
+    if tab.is_focused(button) { break }
+    tab.press("tab")
+  }
+
+  expect tab.is_focused(button)
+  tab.press("enter")
+}
+
+// Begins a try by keys, and leaves it at once.
+pub fn miss(tab: BrowserTab) {
+  tab.press("r")
+  follow_light(tab, 2)
+  tab.press("r")
+}
