@@ -1,9 +1,8 @@
 // Tests of where her one press may land, in the page.
-import json
 import test_tabs { BoundingBox, BrowserTab, becomes_true, css, role, wait }
-import ./marks { Marks }
 import ./test_helpers/gestures { conduct, follow_light, point_into, tab_to_and_press }
-import ./test_helpers/tabs { header, open_final, open_stadium, open_with }
+import ./test_helpers/saves { Save, open_with }
+import ./test_helpers/tabs { header, open_final, open_stadium }
 
 with test_tabs
 
@@ -21,7 +20,7 @@ fn click_in(tab: BrowserTab, box: BoundingBox) {
 
 // Practice, with Tranquility's bar raised to 80 m for the first time.
 fn open_at_80() -> BrowserTab {
-  tab = open_with(`{"practice":{"cleared":["tranquility"],"best":122500},"final":{}}`)
+  tab = open_with(Save { cleared: [(:tranquility, 75_000)] })
   tab.click("Tranquility")
   tab.click("Raise")
   tab
@@ -90,7 +89,7 @@ test "an early click on the greyed-out Card spends her press, and one on Sound d
 
 test "a greyed-out button neither cuts a rival short nor takes the baton from the coach" {
   set_time_limit(5m)
-  tab = open_with(`{"practice":{},"final":{"marks":` + json.encode(Marks.read("– – – – –")) + "}}")
+  tab = open_with(Save { marks: "– – – – –" })
   click_in(tab, tab.bounding_box("Raise"))
   expect tab.is_visible("The coach is conducting. Press anywhere to take the baton.")
   tab.click("Final")

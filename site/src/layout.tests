@@ -1,15 +1,14 @@
 // Tests of how the page's text and its picture share the window.
-import json
 import shading { Vec2, vec2 }
 import test_tabs { BoundingBox, BrowserTab, css, wait }
 import ./crater { meters }
-import ./marks { Marks }
 import ./pace
 import ./rounds { Round }
 import ./world { World }
 import ./test_helpers/pixels { look }
 import ./test_helpers/player { pegs_of, raised_to }
-import ./test_helpers/tabs { header, open_page, open_stadium, open_with }
+import ./test_helpers/saves { Save, open_with }
+import ./test_helpers/tabs { header, open_page, open_stadium }
 import ./test_helpers/twin {
   color_in, expect_in_sight, expect_path_in_sight, in_pixels, ring_box, twin_of,
 }
@@ -130,22 +129,13 @@ test "the buttons share one row, inside the window, and are big enough to tap" {
   }
 }
 
-// A page whose header has all that it can have to say, and whose final has these marks.
-fn open_veterans_page(signs: Str, has_touch: Bool = false) -> BrowserTab {
-  tab = open_page(has_touch: has_touch)
-  practice = json.fill(`{"cleared":?,"misses":120,"best":122500}`, Round.all.map(it => it.name))
-  final = json.fill(`{"marks":?,"earlier_best":2}`, Marks.read(signs))
-  saved = `{"claims":1,"record":{"practice":` + practice + `,"final":` + final + "}}"
-  tab.store(:local, "everybody-jump", saved)
-  tab.reload()
-  tab.set_gpu_drawing(false)
-  tab
-}
+// A save that gives the header all that it can have to say.
+const veteran = Save { cleared: Round.all.map(it => (it, it.bar)), misses: 120, best_place: 2 }
 
 test "under a full header, the light is clear of all text in Practice and at each bar of a final" {
   set_time_limit(5m)
   (width, height) = each((1100, 620), (780, 390), (390, 780))
-  tab = open_veterans_page("X")
+  tab = open_with(Save { ..veteran, marks: "X" })
   tab.resize(width, height)
   tab.press("up")
   expect tab.is_visible("All six cleared · Best 122.5 m · 120 misses")
@@ -185,11 +175,7 @@ fn boxes_until_verdict(edit twin: World) -> List<BoundingBox> {
 
 test "Raise can be tapped, and hides neither the light, nor her and a bar of 85 m" {
   set_time_limit(5m)
-  tab = open_with(
-    `{"practice":{"cleared":["tranquility"],"best":122500,"raised":[["tranquility",120000]]},`
-      + `"final":{"earlier_best":2}}`,
-    has_touch: true,
-  )
+  tab = open_with(Save { cleared: [(:tranquility, 120_000)], best_place: 2 }, has_touch: true)
   for (width, height) in [(1100, 620), (780, 390), (390, 780), (568, 320), (320, 480)] {
     tab.resize(width, height)
     for button in ["Tranquility", "Raise", "Raise"] { tab.tap(button) }
@@ -209,12 +195,10 @@ test "Raise can be tapped, and hides neither the light, nor her and a bar of 85 
   }
 }
 
-// A page where every bar has been earned, under a header with a best place.
-fn open_champions_page(has_touch: Bool) -> BrowserTab {
-  highest = Round.all.map(round => (round.name, pegs_of(round).last() else panic("no pegs")))
-  practice =
-    json.fill(`{"cleared":?,"best":122500,"raised":?}`, Round.all.map(it => it.name), highest)
-  open_with(`{"practice":` + practice + `,"final":{"earlier_best":3}}`, has_touch: has_touch)
+// A save in which every bar has been earned, with a best place for the header.
+const champion = Save {
+  cleared: Round.all.map(round => (round, pegs_of(round).last() else panic("no pegs"))),
+  best_place: 3,
 }
 
 // The buttons make way for the scoreboard, so if that changes size, they move in some window.
@@ -225,7 +209,7 @@ fn header_boxes(tab: BrowserTab) -> List<BoundingBox> {
 test "no raise or pass, in any crater, moves a button or resizes the text that they make way for" {
   set_time_limit(5m)
   (width, height, has_touch) = each((892, 412, true), (640, 360, false), (320, 568, true))
-  tab = open_champions_page(has_touch)
+  tab = open_with(champion, has_touch: has_touch)
   tab.resize(width, height)
   for round in Round.all {
     tab.click(round.title)
@@ -255,7 +239,7 @@ fn header_at_each_width(tab: BrowserTab) -> List<List<BoundingBox>> {
 
 test "the buttons are in the same places at 75 m and at 105 m, from 320 pixels wide to 1100" {
   set_time_limit(40m)
-  tab = open_champions_page(each(false, true))
+  tab = open_with(champion, has_touch: each(false, true))
   tab.click("Tranquility")
   before = header_at_each_width(tab)
   for _ in 0..6 { tab.click("Raise") }
@@ -275,7 +259,7 @@ test "the whole final card is in the window, with everyone who's on its podium" 
     ("O O O XO O XO", "You Gold, Vega Gold, Wren Bronze"),
     ("XX– – – – – X", "Vega Gold, Wren Silver, Mara Bronze"),
   )
-  tab = open_veterans_page(signs, has_touch: each(false, true))
+  tab = open_with(Save { ..veteran, marks: signs }, has_touch: each(false, true))
   tab.click("Final")
   wait(4.1s)
   expect tab.texts(css(".podium p")).join(", ") == medallists

@@ -4,13 +4,13 @@ import test_tabs { BoundingBox, BrowserTab, css, wait }
 import ./commentary { in_meters }
 import ./rounds { Round }
 import ./test_helpers/gestures { arch_on_green, follow_light }
-import ./test_helpers/tabs { open_page, open_with }
+import ./test_helpers/saves { Save, open_with }
+import ./test_helpers/tabs { open_page }
 import ./test_helpers/twin { expect_in_sight, expect_path_in_sight, her_box, path_boxes, twin_of }
 
 with test_tabs
 
-const over_120 = `{"practice":{"cleared":["tranquility"],"best":122500,`
-  + `"raised":[["tranquility",120000]]},"final":{"earlier_best":3}}`
+const over_120 = Save { cleared: [(:tranquility, 120_000)], best_place: 3 }
 
 fn expect_both_in_sight(tab: BrowserTab) {
   wait(500ms)

@@ -3,7 +3,8 @@ import random
 import test_tabs { BrowserTab, wait }
 import ./rounds { Round }
 import ./test_helpers/gestures { tab_to_and_press }
-import ./test_helpers/tabs { card_rows, header, open_page, open_with }
+import ./test_helpers/saves { Save, open_with }
+import ./test_helpers/tabs { card_rows, header, open_page }
 
 with test_tabs
 
@@ -24,9 +25,7 @@ test "a double click on Pass gives up one bar, and its rival goes on jumping" {
 
 test "a double click on Raise raises the bar twice" {
   set_time_limit(5m)
-  tab = open_with(
-    `{"practice":{"cleared":["tranquility"],"best":122500,"raised":[["tranquility",105000]]},"final":{}}`
-  )
+  tab = open_with(Save { cleared: [(:tranquility, 105_000)] })
   tab.click("Tranquility")
   tab.double_click("Raise")
   expect header(tab)[0] == "Tranquility · bar at 85.0 m"

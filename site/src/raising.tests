@@ -2,12 +2,12 @@
 import test_tabs { BrowserTab, becomes_true, css, wait }
 import ./test_helpers/gestures { arch_on_green, conduct, follow_light, tab_to_and_press }
 import ./test_helpers/pixels { is_dark, look }
-import ./test_helpers/tabs { header, open_page, open_stadium, open_with, reload }
+import ./test_helpers/saves { Save, open_with, reload_with, save_of }
+import ./test_helpers/tabs { header, open_page, open_stadium, reload }
 
 with test_tabs
 
-// She has cleared 80 m in Tranquility.
-const over_80 = `{"practice":{"cleared":["tranquility"],"best":122500,"raised":[["tranquility",80000]]},"final":{}}`
+const over_80 = Save { cleared: [(:tranquility, 80_000)] }
 
 fn highest(tab: BrowserTab) -> Text { tab.texts(css(".raising p")).join("") }
 
@@ -145,7 +145,8 @@ const older_record = `{"practice":{"cleared":["tranquility","kepler"],"misses":2
 
 test "an older score loads whole, and its craters count as cleared at their usual heights" {
   set_time_limit(5m)
-  tab = open_with(older_record)
+  tab = open_page()
+  reload_with(tab, save_of(older_record))
   expect header(tab)
     == ["Tranquility · bar at 75.0 m", "Best 122.5 m · 2 misses", "Best place: 3rd"]
   tab.click("Kepler")
@@ -158,9 +159,7 @@ test "an older score loads whole, and its craters count as cleared at their usua
 
 test "the page says when a crater's highest bar is the limit, and Raise stops there" {
   set_time_limit(5m)
-  tab = open_with(
-    `{"practice":{"cleared":["shackleton"],"best":122500,"raised":[["shackleton",118000]]},"final":{}}`
-  )
+  tab = open_with(Save { cleared: [(:shackleton, 118_000)] })
   tab.click("Shackleton")
   expect raise_fully(tab) == ["Shackleton · bar at 113.0 m", "Shackleton · bar at 118.0 m"]
   expect highest(tab) == "Highest bar 118.0 m, the limit"
@@ -168,11 +167,7 @@ test "the page says when a crater's highest bar is the limit, and Raise stops th
 
 test "six taps where Raise first was take the bar to 105 m, and move no button" {
   set_time_limit(5m)
-  tab = open_with(
-    `{"practice":{"cleared":["tranquility"],"best":122500,"raised":[["tranquility",105000]]},`
-      + `"final":{"earlier_best":3}}`,
-    has_touch: true,
-  )
+  tab = open_with(Save { cleared: [(:tranquility, 105_000)], best_place: 3 }, has_touch: true)
   tab.resize(each(892, 738), 412)
   tab.tap("Tranquility")
   (buttons, spot) = (tab.bounding_boxes(css("button")), tab.bounding_box("Raise"))

@@ -1,10 +1,9 @@
 import test_tabs { BrowserTab, becomes_true, css, wait }
 import ./test_helpers/gestures { conduct, follow_light, miss }
+import ./test_helpers/saves { Save, open_with, reload_with, save_key, save_of }
 import ./test_helpers/tabs { card_rows, header, open_final, open_page, open_stadium, reload }
 
 with test_tabs
-
-const key = "everybody-jump"
 
 // Goes to the final, and reads her line of the card.
 fn her_line(tab: BrowserTab) -> Text {
@@ -58,25 +57,17 @@ test "Practice's score is kept, with any jump that was left in mid-air" {
   expect tab.texts(css(".won")) == ["1"] and her_line(tab) == "You"
 }
 
-// A save whose final has these members.
-fn with_final(members: Str) -> Text {
-  `{"claims":1,"record":{"practice":{},"final":{` + members + "}}}"
-}
-
 test "nonsense is said to be unreadable, and a final can still be played to its end" {
   set_time_limit(5m)
   nonsense = each(
     "nonsense",
     "\{}",
-    with_final(`"earlier_best":0`),
-    with_final(`"marks":{"entries":[{"bar":"shackleton","mark":"cleared"}]}`),
+    Save { best_place: 0 }.text(),
+    Save { marks: "O" }.text().replace("tranquility", "shackleton"),
   )
-  tab = open_page()
-  tab.store(:local, key, with_final(`"earlier_best":2`))
-  reload(tab)
+  tab = open_with(Save { best_place: 2 })
   expect header(tab) == ["Tranquility · bar at 75.0 m", "Best place: 2nd"]
-  tab.store(:local, key, nonsense)
-  reload(tab)
+  reload_with(tab, nonsense)
   expect header(tab) == ["Tranquility · bar at 75.0 m", "Saved scores couldn't be read."]
   tab.click("Final")
   for _ in 0..3 { miss(tab) }
@@ -126,8 +117,7 @@ const whole_record = `{"practice":{"cleared":["tranquility"],"misses":2,"best":1
 test "a save with every field is read whole, and is written back under the same names" {
   set_time_limit(5m)
   tab = open_page()
-  tab.store(:local, key, `{"claims":4,"record":` + whole_record + "}")
-  reload(tab)
+  reload_with(tab, save_of(whole_record, final_presses: 4))
   expect header(tab)[1..] == ["Best 122.5 m · 2 misses", "Best place: 3rd"]
   expect tab.texts(css(".raising p")) == ["Highest bar 85.0 m"]
   tab.click("Final")
@@ -135,5 +125,5 @@ test "a save with every field is read whole, and is written back under the same 
 
   // Ines has had her turn.
   expect tab.is_visible("A deeper crater, a higher bar")
-  expect tab.stored(:local, key) == `{"record":` + whole_record + `,"claims":5}`
+  expect tab.stored(:local, save_key) == save_of(whole_record, final_presses: 5)
 }

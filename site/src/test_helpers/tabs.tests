@@ -17,14 +17,6 @@ pub fn reload(tab: BrowserTab) {
   tab.set_gpu_drawing(false)
 }
 
-// A page in a browser that has this record saved.
-pub fn open_with(record: Str, has_touch: Bool = false) -> BrowserTab {
-  tab = open_page(has_touch: has_touch)
-  tab.store(:local, "everybody-jump", `{"claims":1,"record":` + record + "}")
-  reload(tab)
-  tab
-}
-
 // Takes over from the coach in the first round, and waits for the picture to fade in.
 pub fn open_stadium() -> BrowserTab {
   tab = open_page()
