@@ -1,5 +1,7 @@
 import test_tabs { becomes_true, css, open_tab, wait }
-import ./test_helpers/gestures { conduct, point, slide, sweep, sweep_shackleton, touch }
+import ./test_helpers/gestures {
+  arch_on_green, await_green, conduct, point, slide, sweep, sweep_shackleton, touch,
+}
 import ./test_helpers/pixels { color, is_bare, is_dark, is_white, look, patch, specks }
 import ./test_helpers/tabs { make_room_for_keys, open_page, open_stadium }
 
@@ -74,7 +76,7 @@ test "she leaves her mat, and at the top a green ring calls for the press that a
   // This sweep is hasty, so that she only just reaches the bar, and is seen from close by.
   sweep(tab, -46.4, -5.6, 20)
   wait(9s)
-  expect becomes_true(3s, () => tab.is_visible("Arch now!"))
+  await_green(tab, within: 3s)
   wait(200ms)
   look(tab)
 
@@ -112,8 +114,7 @@ test "the page calls a winning jump, scores it, and moves on to the next round" 
   conduct(tab)
   wait(5.5s)
   expect tab.is_visible("She caught 100,000 ripples")
-  expect becomes_true(6s, () => tab.is_visible("Arch now!"))
-  tab.press("space")
+  arch_on_green(tab, within: 6s)
   expect becomes_true(1s, () => tab.texts(css(".her-mark")) == ["122.4 m"])
   wait(5s)
   expect tab.is_visible("She's over!")
@@ -193,7 +194,7 @@ test "two strokes and a click clear the last bar, in an uneven crater with visit
   wait(900ms)
   sweep_shackleton(tab, 283, 43)
   wait(8s)
-  expect becomes_true(4s, () => tab.is_visible("Arch now!"))
+  await_green(tab, within: 4s)
   tab.pointer_down()
   tab.pointer_up()
   wait(3.5s)

@@ -1,22 +1,13 @@
 // Tests of where her one press may land, in the page.
 import test_tabs { BoundingBox, BrowserTab, becomes_true, css, role, wait }
-import ./test_helpers/gestures { conduct, follow_light, point_into, tab_to_and_press }
+import ./test_helpers/gestures {
+  await_green, await_take_off, click_in, conduct, follow_light, point_into, tab_to_and_press,
+  unspent,
+}
 import ./test_helpers/saves { Save, open_with }
 import ./test_helpers/tabs { header, open_final, open_stadium }
 
 with test_tabs
-
-const unspent = "You get one press. Wait for the ring to turn green."
-
-fn await_take_off(tab: BrowserTab) { expect becomes_true(9s, () => tab.is_visible(unspent)) }
-fn await_green(tab: BrowserTab) { expect becomes_true(12s, () => tab.is_visible("Arch now!")) }
-
-// A test's own click refuses a button that's greyed out.
-fn click_in(tab: BrowserTab, box: BoundingBox) {
-  point_into(tab, box)
-  tab.pointer_down()
-  tab.pointer_up()
-}
 
 // Practice, with Tranquility's bar raised to 80 m for the first time.
 fn open_at_80() -> BrowserTab {

@@ -2,7 +2,7 @@ import ./commentary { remark_on }
 import ./contest { Contest }
 import ./flight { Flight }
 import ./world { Target, World }
-import ./test_helpers/player { land, launch, pegs_of, playing, raised_to, run }
+import ./test_helpers/player { await_take_off, land, launch, pegs_of, playing, raised_to, run }
 
 fn place(contest: Contest) -> Place { contest.baton.held?.place else panic("the baton is lifted") }
 
@@ -142,7 +142,7 @@ test "her take-off, a fresh round, the coach and losing the focus each lift the 
   contest.begin_on_light()
   contest.hold(:right, true)
   match each(0..4) {
-    0 => while contest.stadium.flight is none { contest.step() }
+    0 => await_take_off(edit contest)
     1 => contest.choose(:tranquility)
     2 => contest.ask_coach()
     else => contest.lose_focus()

@@ -1,5 +1,5 @@
 import test_tabs { becomes_true, css, wait }
-import ./test_helpers/gestures { follow_light, miss, sweep, tab_to_and_press }
+import ./test_helpers/gestures { arch_on_green, follow_light, miss, sweep, tab_to_and_press }
 import ./test_helpers/tabs { card_rows, open_final, open_page }
 
 with test_tabs
@@ -74,8 +74,7 @@ test "keys alone begin a final, win it, and begin another" {
   wait(900ms)
   follow_light(tab, 11)
   wait(7s)
-  expect becomes_true(5s, () => tab.is_visible("Arch now!"))
-  tab.press("space")
+  arch_on_green(tab, within: 5s)
   wait(10.5s)
   expect tab.texts(css(".remark h2")) == ["Gold! Champion of the Moon!"]
   expect tab.is_visible("Final · O · 1st place") and not tab.is_visible(css(".podium"))

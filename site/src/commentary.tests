@@ -1,10 +1,12 @@
 import ./marks { Marks }
-import ./test_helpers/player { arch_at_top, conduct, land, launch, playing, run, settle, stroke }
+import ./test_helpers/player {
+  arch_at_top, await_verdict, conduct, land, launch, playing, run, settle, stroke,
+}
 
 expect (in_meters(74_999), in_meters(108_000)) == ("74.9 m", "108.0 m")
 
 fn remark_at_verdict(edit contest: Contest) -> Remark {
-  while contest.stadium.outcome() is none { contest.step() }
+  await_verdict(edit contest)
   remark_on(contest)
 }
 

@@ -1,4 +1,4 @@
-import ./test_helpers/player { arch_at_top, land, launch, playing, run }
+import ./test_helpers/player { arch_at_top, await_verdict, land, launch, playing, run }
 
 test "a clearance is scored, and leads to the next crater" {
   var contest = playing(:tranquility)
@@ -33,7 +33,7 @@ test "a pointer that isn't pressed stirs nobody, and a flick that's let go reach
 test "left alone, the coach clears every bar in turn, and none of it is scored" {
   var contest = Contest()
   for round in Round.all {
-    while contest.stadium.outcome() is none { contest.step() }
+    await_verdict(edit contest)
     expect contest.stadium.round == round and contest.winning_jump()?.caught == 100_000
     land(edit contest)
   }
@@ -88,7 +88,7 @@ test "starting over neither dodges a miss nor counts one twice" {
   contest.choose(:tranquility)
   expect contest.scorecard.misses == 1
   launch(edit contest, 1.0)
-  while contest.stadium.outcome() is none { contest.step() }
+  await_verdict(edit contest)
   contest.choose(:tranquility)
   expect contest.scorecard.misses == 2
 }

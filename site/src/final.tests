@@ -7,7 +7,7 @@ import ./scorecard { Scorecard }
 import ./stadium { Stadium }
 import ./world { World }
 import ./test_helpers/player {
-  card_of, conduct, earn, in_final, land, playing, run, settle, stroke,
+  await_verdict, card_of, conduct, earn, in_final, land, playing, run, settle, stroke,
 }
 
 fn place_after(signs: Str) -> Int? {
@@ -77,7 +77,7 @@ test "a stroke that stirs 40 is a try, and so is a full sweep that's started ove
 test "a sweep as she falls from a miss is no try, and no coach or Practice disturbs the final" {
   var contest = in_final()
   conduct(edit contest)
-  while contest.stadium.outcome() is none { contest.step() }
+  await_verdict(edit contest)
   run(edit contest, each(0, 90))
   stroke(edit contest, -232, 0, 10)
   expect not contest.stadium.columns.has(:seated) and not contest.can_pass()

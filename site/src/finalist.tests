@@ -1,6 +1,6 @@
 // Tests of the final, in the page.
 import test_tabs { BrowserTab, becomes_true, css, wait }
-import ./test_helpers/gestures { arch_on_green, conduct, sweep }
+import ./test_helpers/gestures { arch_on_green, await_take_off, conduct, sweep, unspent }
 import ./test_helpers/tabs { header, open_final, open_page }
 
 with test_tabs
@@ -42,8 +42,7 @@ test "a weak wave and a sweep that's started over are two misses, and a clearanc
   tab.click("Final")
   wait(500ms)
   conduct(tab)
-  expect becomes_true(12s, () => tab.is_visible("Arch now!"))
-  tab.press("space")
+  arch_on_green(tab)
   wait(5s)
   expect tab.is_visible("122.5 m clears the bar at 75.0 m.")
   expect tries(tab) == "Final · XXO · 3 tries left"
@@ -88,13 +87,13 @@ test "her jump waits for a tab that's hidden for a minute" {
   set_time_limit(5m)
   tab = open_final()
   conduct(tab)
-  expect becomes_true(9s, () => tab.is_visible("She caught 100,000 ripples"))
+  await_take_off(tab)
   wait(1s)
   tab.hide()
   wait(1m)
   tab.show()
   wait(200ms)
-  expect tab.is_visible("You get one press. Wait for the ring to turn green.")
+  expect tab.is_visible(unspent)
   arch_on_green(tab)
   wait(5s)
   expect tries(tab) == "Final · O · 3 tries left"

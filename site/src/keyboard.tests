@@ -1,6 +1,6 @@
 // Tests of the page, played by keys.
 import test_tabs { BrowserTab, becomes_true, css, wait }
-import ./test_helpers/gestures { follow_light, point_into }
+import ./test_helpers/gestures { arch_on_green, click_in, follow_light, unspent }
 import ./test_helpers/pixels { color, is_white, look, patch }
 import ./test_helpers/tabs { header, make_room_for_keys, open_final, open_page, open_stadium }
 
@@ -30,9 +30,8 @@ test "keys alone clear the last bar, and no arrow spends her press" {
   follow_light(tab, 11)
   wait(7s)
   for key in ["down", "left", "right", "up"] { tab.press(key) }
-  expect tab.is_visible("You get one press. Wait for the ring to turn green.")
-  expect becomes_true(5s, () => tab.is_visible("Arch now!"))
-  tab.press("space")
+  expect tab.is_visible(unspent)
+  arch_on_green(tab, within: 5s)
   wait(3.5s)
   expect tab.is_visible("She's over!") and tab.texts(css(".won")) == ["6"]
 }
@@ -111,12 +110,7 @@ test "a click on the greyed-out Pass lifts the keys' stroke there and then" {
   tab.key_down("right")
   wait(500ms)
   expect tab.is_disabled("Pass")
-  if is_clicked {
-    point_into(tab, tab.bounding_box("Pass"))
-    tab.pointer_down()
-    tab.pointer_up()
-  }
-
+  if is_clicked { click_in(tab, tab.bounding_box("Pass")) }
   expect becomes_true(15s, () => header(tab)[1] == "Final · X · 2 tries left")
   expect tab.texts(css(".remark h2")) == [verdict]
   expect tab.texts(css(".remark p"))[0].starts_with(advice)

@@ -3,12 +3,12 @@ import ./contest { Contest }
 import ./music
 import ./test_helpers/falling { expect_free_fall }
 import ./test_helpers/hand { shows_green }
-import ./test_helpers/player { arch_at_top, launch, playing }
+import ./test_helpers/player { arch_at_top, await_verdict, launch, playing }
 
 // Where the middle of the bar is drawn at each tick, from the verdict until the flight is over.
 fn bar_heights(edit contest: Contest) -> List<F32> {
   var heights = List<F32>()
-  while contest.stadium.outcome() is none { contest.step() }
+  await_verdict(edit contest)
   while contest.stadium.flight is not none {
     var sketch = Sketch()
     draw_jump(edit sketch, contest.stadium, 0, 0, :her)

@@ -1,7 +1,7 @@
 import ./contest { Contest }
 import ./floor { Place }
 import ./rounds { Round }
-import ./test_helpers/player { playing, run, stroke }
+import ./test_helpers/player { await_take_off, playing, run, stroke }
 
 type Tenths = Int where 6 <= it <= 60
 data Stroke { from: Place, to: Place, speed: Tenths, pause: u8 }
@@ -94,10 +94,10 @@ test "a whole sweep is blamed for its speed, whatever is done too late to reach 
   var contest = playing(:tycho)
   stroke(edit contest, -302, -27, speed)
   var rehearsal = copy contest
-  while rehearsal.stadium.flight is none { rehearsal.step() }
+  await_take_off(edit rehearsal)
 
   run(edit contest, rehearsal.round_age - contest.round_age - ticks_to_go)
   stroke(edit contest, from, to, 6400)
-  while contest.stadium.flight is none { contest.step() }
+  await_take_off(edit contest)
   expect contest.fault == if speed > 10 { Fault.too_fast } else { Fault.too_slow }
 }

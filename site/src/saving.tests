@@ -1,5 +1,7 @@
-import test_tabs { BrowserTab, becomes_true, css, wait }
-import ./test_helpers/gestures { conduct, follow_light, miss }
+import test_tabs { BrowserTab, css, wait }
+import ./test_helpers/gestures {
+  arch_on_green, await_green, await_take_off, conduct, follow_light, miss,
+}
 import ./test_helpers/saves { Save, open_with, reload_with, save_key, save_of }
 import ./test_helpers/tabs { card_rows, header, open_final, open_page, open_stadium, reload }
 
@@ -23,16 +25,12 @@ test "a reload scores a try as it stands, and a second one changes nothing" {
   expect header(tab) == ["Tranquility · bar at 75.0 m"]
   expect her_line(tab) == "You X" and tab.is_visible("Drag from the rim to the middle")
   conduct(tab)
-  expect becomes_true(12s, () => tab.is_visible("Arch now!"))
-  tab.press("space")
+  arch_on_green(tab)
   reload(tab)
   expect her_line(tab) == "You XO" and tab.is_visible("Ines Valk of Europa jumps first")
   for _ in 0..2 { miss(tab) }
   follow_light(tab, 9)
-  expect becomes_true(
-    9s,
-    () => tab.is_visible("You get one press. Wait for the ring to turn green."),
-  )
+  await_take_off(tab)
   for _ in 0..2 {
     reload(tab)
     expect header(tab) == ["Tranquility · bar at 75.0 m", "Best place: 6th"]
@@ -48,7 +46,7 @@ test "Practice's score is kept, with any jump that was left in mid-air" {
   for is_arched in [true, false] {
     tab.click("Tranquility")
     conduct(tab)
-    expect becomes_true(12s, () => tab.is_visible("Arch now!"))
+    await_green(tab)
     if is_arched { tab.press("space") }
     reload(tab)
   }
@@ -97,7 +95,7 @@ test "a second tab takes the final over, and the try that the first was making i
   set_time_limit(5m)
   first = open_final()
   conduct(first)
-  expect becomes_true(12s, () => first.is_visible("Arch now!"))
+  await_green(first)
   second = open_page()
   second.click("Final")
   first.press("space")

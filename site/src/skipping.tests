@@ -2,7 +2,7 @@
 import shading { vec2 }
 import test_tabs { BrowserTab, css, wait }
 import ./pace
-import ./test_helpers/gestures { arch_on_green, follow_light }
+import ./test_helpers/gestures { arch_on_green, follow_light, unspent }
 import ./test_helpers/pixels { look }
 import ./test_helpers/tabs { header, open_page }
 import ./test_helpers/twin { color_in, in_pixels, ring_box, twin_of }
@@ -78,6 +78,5 @@ test "a drag that takes the baton from the coach launches her" {
   wait(1s)
   drag_with_light(tab)
   wait(5.5s)
-  expect tab.texts(css(".remark > *"))
-    == ["She caught 100,000 ripples", "You get one press. Wait for the ring to turn green."]
+  expect tab.texts(css(".remark > *")) == ["She caught 100,000 ripples", unspent]
 }

@@ -6,15 +6,12 @@ import ./stadium { Stadium }
 import ./world { World }
 import ./test_helpers/hand { Hand, shows_green }
 import ./test_helpers/player {
-  arch_at_top, conduct, earn, land, pegs_of, playing, raised_to, run, stroke,
+  arch_at_top, await_take_off, await_verdict, conduct, earn, land, pegs_of, playing, raised_to, run,
+  stroke,
 }
 
 fn is_fresh_at(contest: Contest, round: Round, bar: Int) -> Bool {
   not contest.is_watching() and contest.stadium == Stadium(round, bar: bar)
-}
-
-fn await_verdict(edit contest: Contest) {
-  while contest.stadium.outcome() is none { contest.step() }
 }
 
 test "a clearance earns one raise in its own crater, which starts the round over" {
@@ -127,7 +124,7 @@ test "a jump that's left in mid-air is judged by its own bar, and not by the nex
   // These go to 77.8 m, and to less than Tycho's 95 m.
   (nearest, misses, highest) = each((-104, 1, 75_000), (-90, 0, 80_000))
   stroke(edit contest, -232, nearest, 10)
-  while contest.stadium.flight is none { contest.step() }
+  await_take_off(edit contest)
   arch_at_top(edit contest)
   match each(0..4) {
     0 => contest.choose(:tycho)

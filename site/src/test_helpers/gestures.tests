@@ -8,6 +8,13 @@ pub fn point_into(tab: BrowserTab, box: BoundingBox) {
   tab.point_at(css("main"), box.x + box.width / 2.0, box.y + box.height / 2.0)
 }
 
+// Clicks in the middle of a box. A test's own click refuses a button that's greyed out.
+pub fn click_in(tab: BrowserTab, box: BoundingBox) {
+  point_into(tab, box)
+  tab.pointer_down()
+  tab.pointer_up()
+}
+
 // Drags from one place to another, in so many tenths of a second.
 pub fn sweep(tab: BrowserTab, from: F64, to: F64, tenths: Int) {
   point(tab, from)
@@ -62,8 +69,17 @@ pub fn follow_light(tab: BrowserTab, beats: Int) {
   tab.press("up")
 }
 
-pub fn arch_on_green(tab: BrowserTab) {
-  expect becomes_true(12s, () => tab.is_visible("Arch now!"))
+// What the page says while she's rising toward a bar that she can reach, with her press unspent.
+pub const unspent = "You get one press. Wait for the ring to turn green."
+
+pub fn await_take_off(tab: BrowserTab) { expect becomes_true(9s, () => tab.is_visible(unspent)) }
+
+pub fn await_green(tab: BrowserTab, within: Duration = 12s) {
+  expect becomes_true(within, () => tab.is_visible("Arch now!"))
+}
+
+pub fn arch_on_green(tab: BrowserTab, within: Duration = 12s) {
+  await_green(tab, within: within)
   tab.press("space")
 }
 

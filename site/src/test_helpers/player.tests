@@ -20,7 +20,7 @@ pub fn raised_to(round: Round, bar: Int) -> Contest {
   while contest.stadium.bar < bar {
     conduct(edit contest)
     arch_at_top(edit contest)
-    while contest.stadium.outcome() is none { contest.step() }
+    await_verdict(edit contest)
     expect contest.can_raise()
     contest.raise()
   }
@@ -83,7 +83,7 @@ pub fn conduct(edit contest: Contest) {
 
   rim = if round.right_rim() > -round.left_rim() { round.right_rim() } else { round.left_rim() }
   stroke(edit contest, rim, 0, 10)
-  while contest.stadium.flight is none { contest.step() }
+  await_take_off(edit contest)
 }
 
 // Makes one whole stroke, at so many tenths of a cell a tick.
@@ -96,6 +96,14 @@ pub fn stroke(edit contest: Contest, from: Place, to: Place, tenths: Int) {
   }
 
   contest.lift()
+}
+
+pub fn await_take_off(edit contest: Contest) {
+  while contest.stadium.flight is none { contest.step() }
+}
+
+pub fn await_verdict(edit contest: Contest) {
+  while contest.stadium.outcome() is none { contest.step() }
 }
 
 pub fn arch_at_top(edit contest: Contest) {
