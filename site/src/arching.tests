@@ -1,8 +1,8 @@
 // Tests of where her one press may land, in the page.
-import test_tabs { BoundingBox, BrowserTab, becomes_true, css, role, wait }
+import test_tabs { BrowserTab, becomes_true, css, role, wait }
 import ./test_helpers/gestures {
   await_green, await_take_off, click_in, conduct, follow_light, point_into, tab_to_and_press,
-  unspent,
+  tap_in, unspent,
 }
 import ./test_helpers/saves { Save, open_with }
 import ./test_helpers/tabs { header, open_final, open_stadium }
@@ -92,12 +92,6 @@ test "a greyed-out button neither cuts a rival short nor takes the baton from th
 // All that the page lays over the stadium, but for its available buttons.
 const overlays = "button:disabled, hgroup, .raising p, .marker, .her-mark, .remark, dl"
 
-fn press_in(tab: BrowserTab, box: BoundingBox, by_touch: Bool) {
-  if not by_touch { return click_in(tab, box) }
-  tab.finger_down(css("main"), box.x + box.width / 2.0, box.y + box.height / 2.0)
-  tab.finger_up()
-}
-
 // Starts over, and waits until she's rising on a good wave.
 fn launch(tab: BrowserTab) {
   tab.press("r")
@@ -127,7 +121,8 @@ test "her press counts on whatever the page shows, other than on an available bu
   expect count == 7
   for index in 0..count {
     if index > 0 { launch(tab) }
-    press_in(tab, tab.bounding_boxes(css(overlays))[index], by_touch)
+    box = tab.bounding_boxes(css(overlays))[index]
+    if by_touch { tap_in(tab, box) } else { click_in(tab, box) }
     expect tab.texts(css(".remark p")) == ["The bar is at {if is_final { 75 } else { 80 }}.0 m."]
 
     // That's a miss, and three would end her final.

@@ -2,7 +2,9 @@ import ./commentary { remark_on }
 import ./contest { Contest }
 import ./flight { Flight }
 import ./world { Target, World }
-import ./test_helpers/player { await_take_off, land, launch, pegs_of, playing, raised_to, run }
+import ./test_helpers/player {
+  await_take_off, land, launch, pegs_of, playing, raised_to, run, world_with,
+}
 
 fn place(contest: Contest) -> Place { contest.baton.held?.place else panic("the baton is lifted") }
 
@@ -127,8 +129,7 @@ test "a pointer leaves the keys' stroke alone until it's pressed" {
   contest.lift()
   run(edit contest, 5)
   expect place(contest) == -229
-  var world = World()
-  world.contest = contest
+  var world = world_with(contest)
   world.contest.hold(:right, true)
   foot = world.deck.point(-100, world.crater())
   world.press(:stadium((world.camera().to_clip(foot).x + 1) / 2))

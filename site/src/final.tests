@@ -5,9 +5,8 @@ import ./dust { Dust }
 import ./floor { Place }
 import ./scorecard { Scorecard }
 import ./stadium { Stadium }
-import ./world { World }
 import ./test_helpers/player {
-  await_verdict, card_of, conduct, earn, in_final, land, playing, run, settle, stroke,
+  await_verdict, card_of, conduct, earn, in_final, land, playing, run, settle, stroke, world_with,
 }
 
 fn place_after(signs: Str) -> Int? {
@@ -157,8 +156,7 @@ test "after her third miss the fans still leap, but she doesn't" {
 
 test "gold, even if it's shared, brings wave after wave and confetti, and silver doesn't" {
   (signs, is_gold) = each(("– – – – – O", true), ("O O O XO O XO", true), ("– – – – – XXO", false))
-  var world = World()
-  world.contest = in_final()
+  var world = world_with(in_final())
   earn(edit world.contest, signs)
   for _ in 0..100 { world.step() }
   expect (world.dust != Dust()) == is_gold

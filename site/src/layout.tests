@@ -1,7 +1,6 @@
 // Tests of how the page's text and its picture share the window.
-import shading { Vec2, vec2 }
+import shading { Vec2 }
 import test_tabs { BoundingBox, BrowserTab, css, wait }
-import ./crater { meters }
 import ./pace
 import ./rounds { Round }
 import ./world { World }
@@ -10,7 +9,7 @@ import ./test_helpers/player { pegs_of, raised_to }
 import ./test_helpers/saves { Save, open_with }
 import ./test_helpers/tabs { header, open_page, open_stadium }
 import ./test_helpers/twin {
-  color_in, expect_in_sight, expect_path_in_sight, in_pixels, ring_box, twin_of,
+  color_in, expect_in_sight, expect_path_in_sight, in_pixels, jump_boxes, ring_box, twin_of,
 }
 
 with test_tabs
@@ -65,14 +64,7 @@ fn boxes_at_top(tab: BrowserTab, round: Round) -> List<BoundingBox> {
   var twin = twin_of(tab, round)
   twin.contest.ask_coach()
   while twin.contest.stadium.flight?.height() != 122_500 { twin.contest.step() }
-  expect twin.marker() is none
-  meter = 1.0 / F64(twin.camera().pixel)
-  (her, bar) =
-    (in_pixels(twin, vec2(-2.5, 125.5)), in_pixels(twin, vec2(-5, meters(round.bar) + 1)))
-  [
-    BoundingBox { x: her.0, y: her.1, width: 5.0 * meter, height: 5.0 * meter },
-    BoundingBox { x: bar.0, y: bar.1, width: 10.0 * meter, height: 2.0 * meter },
-  ]
+  jump_boxes(twin)
 }
 
 test "at the top of the coach's jump, she and the bar are both in sight, in every crater" {
@@ -157,16 +149,8 @@ test "under a full header, the light is clear of all text in Practice and at eac
 fn boxes_until_verdict(edit twin: World) -> List<BoundingBox> {
   var boxes = List<BoundingBox>()
   player.conduct(edit twin.contest)
-  while twin.contest.stadium.flight is some(jump) and twin.contest.stadium.outcome() is none {
-    if jump.ticks_until_arch() <= 0 {
-      meter = 1.0 / F64(twin.camera().pixel)
-      her = in_pixels(twin, vec2(-2.5, meters(jump.height()) + 3))
-      bar = in_pixels(twin, vec2(-5, meters(twin.contest.stadium.bar) + 1))
-      boxes.push(BoundingBox { x: her.0, y: her.1, width: 5.0 * meter, height: 5.0 * meter })
-      boxes.push(BoundingBox { x: bar.0, y: bar.1, width: 10.0 * meter, height: 2.0 * meter })
-      expect twin.marker() is none
-    }
-
+  while twin.contest.stadium.jump_awaiting_verdict() is some(jump) {
+    if jump.ticks_until_arch() <= 0 { boxes += jump_boxes(twin) }
     twin.contest.step()
   }
 

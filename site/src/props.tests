@@ -3,7 +3,7 @@ import ./contest { Contest }
 import ./music
 import ./test_helpers/falling { expect_free_fall }
 import ./test_helpers/hand { shows_green }
-import ./test_helpers/player { arch_at_top, await_verdict, launch, playing }
+import ./test_helpers/player { arch_at_top, await_verdict, launch, playing, world_with }
 
 // Where the middle of the bar is drawn at each tick, from the verdict until the flight is over.
 fn bar_heights(edit contest: Contest) -> List<F32> {
@@ -45,8 +45,7 @@ fn would_clear_if_pressed(world: World) -> Bool {
 
 // Watches a whole flight, after a sweep at this speed, and counts the ticks when the ring is green.
 fn green_ticks(speed: F64, presses_early: Bool) -> Int {
-  var world = World(), ticks = 0
-  world.contest = playing(:tranquility)
+  var world = world_with(playing(:tranquility)), ticks = 0
   launch(edit world.contest, speed)
   if presses_early { world.press(:stadium(0.5)) }
   while world.contest.stadium.flight is not none {

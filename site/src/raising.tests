@@ -1,6 +1,6 @@
 // Tests of raising the bar, in the page.
 import test_tabs { BrowserTab, becomes_true, css, wait }
-import ./test_helpers/gestures { arch_on_green, conduct, follow_light, tab_to_and_press }
+import ./test_helpers/gestures { arch_on_green, conduct, follow_light, tab_to_and_press, tap_in }
 import ./test_helpers/pixels { is_dark, look }
 import ./test_helpers/saves { Save, open_with, reload_with, save_of }
 import ./test_helpers/tabs { header, open_page, open_stadium, reload }
@@ -173,8 +173,7 @@ test "six taps where Raise first was take the bar to 105 m, and move no button" 
   (buttons, spot) = (tab.bounding_boxes(css("button")), tab.bounding_box("Raise"))
   for _ in 0..6 {
     wait(1s)
-    tab.finger_down(css("main"), spot.x + spot.width / 2.0, spot.y + spot.height / 2.0)
-    tab.finger_up()
+    tap_in(tab, spot)
   }
 
   expect header(tab)[0] == "Tranquility · bar at 105.0 m"

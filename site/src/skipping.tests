@@ -2,7 +2,7 @@
 import shading { vec2 }
 import test_tabs { BrowserTab, css, wait }
 import ./pace
-import ./test_helpers/gestures { arch_on_green, follow_light, unspent }
+import ./test_helpers/gestures { arch_on_green, conduct_in_any_window, follow_light, unspent }
 import ./test_helpers/pixels { look }
 import ./test_helpers/tabs { header, open_page }
 import ./test_helpers/twin { color_in, in_pixels, ring_box, twin_of }
@@ -16,19 +16,6 @@ fn open_on_pip(width: Int, height: Int, has_touch: Bool = false) -> BrowserTab {
   wait(1s)
   expect tab.is_visible("Pip Okafor of Ceres jumps first")
   tab
-}
-
-// Drags from the first crater's rim to its middle at the light's pace, in a window of any size.
-fn drag_with_light(tab: BrowserTab) {
-  twin = twin_of(tab, :tranquility)
-  for step in 0..=34 {
-    (x, y) = in_pixels(twin, vec2(-46.4 + 1.2 * F32(step), 12))
-    if step > 0 { wait(100ms) }
-    tab.point_at(css("canvas"), x, y)
-    if step == 0 { tab.pointer_down() }
-  }
-
-  tab.pointer_up()
 }
 
 // A leap would have sent the light on its way, and then put it out.
@@ -49,7 +36,7 @@ test "a finger that slides as it cuts Pip short leaves her three tries" {
   expect is_light_waiting(tab)
   wait(15s)
   expect is_light_waiting(tab) and header(tab)[1] == "Final · 3 tries left"
-  drag_with_light(tab)
+  conduct_in_any_window(tab)
   arch_on_green(tab)
   wait(5s)
   expect header(tab) == ["Tranquility · bar at 75.0 m", "Final · O · 3 tries left"]
@@ -58,7 +45,7 @@ test "a finger that slides as it cuts Pip short leaves her three tries" {
 test "a whole drag that cuts Pip short does nothing else" {
   set_time_limit(5m)
   tab = open_on_pip(1100, 620)
-  drag_with_light(tab)
+  conduct_in_any_window(tab)
   expect not tab.is_disabled("Pass") and is_light_waiting(tab)
 }
 
@@ -76,7 +63,7 @@ test "a drag that takes the baton from the coach launches her" {
   tab = open_page()
   tab.resize(1100, 620)
   wait(1s)
-  drag_with_light(tab)
+  conduct_in_any_window(tab)
   wait(5.5s)
   expect tab.texts(css(".remark > *")) == ["She caught 100,000 ripples", unspent]
 }

@@ -3,11 +3,10 @@ import ./commentary { remark_on }
 import ./contest { Contest }
 import ./rounds { Round }
 import ./stadium { Stadium }
-import ./world { World }
 import ./test_helpers/hand { Hand, shows_green }
 import ./test_helpers/player {
   arch_at_top, await_take_off, await_verdict, conduct, earn, land, pegs_of, playing, raised_to, run,
-  stroke,
+  stroke, world_with,
 }
 
 fn is_fresh_at(contest: Contest, round: Round, bar: Int) -> Bool {
@@ -31,8 +30,7 @@ test "a clearance earns one raise in its own crater, which starts the round over
 }
 
 test "77.8 m gets no green ring at a bar of 80 m, and is a miss that takes nothing away" {
-  var world = World()
-  world.contest = raised_to(:tranquility, 80_000)
+  var world = world_with(raised_to(:tranquility, 80_000))
   stroke(edit world.contest, -232, -104, 10)
   while world.contest.stadium.outcome() is none {
     expect not shows_green(world) and remark_on(world.contest).headline != "Arch now!"
@@ -158,8 +156,7 @@ test "the final keeps its own bars, and earns no raise" {
 test "a player who follows the light clears every raised bar, and Raise stops at the last" {
   set_time_limit(5m)
   round = Round.all[each(0..6)]
-  var world = World()
-  world.contest = raised_to(round, round.bar + 5000)
+  var world = world_with(raised_to(round, round.bar + 5000))
   for bar in pegs_of(round)[1..] {
     expect is_fresh_at(world.contest, round, bar) and not world.contest.can_raise()
     _ = Hand {}.conduct(edit world)

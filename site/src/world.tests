@@ -5,7 +5,7 @@ import ./scorecard { Scorecard }
 import ./sketch { Sketch }
 import ./stadium { Stadium }
 import ./test_helpers/hand { Hand }
-import ./test_helpers/player { land, launch, playing, run, stroke }
+import ./test_helpers/player { land, launch, playing, run, stroke, world_with }
 import ./test_helpers/twin { box_around, her_box }
 
 type Across = Int where -10 <= it <= 110
@@ -148,7 +148,7 @@ test "a press stirs the fans who are drawn under it" (
 }
 
 test "a sweep that begins as she falls from a miss sends the fans up" {
-  var world = World { contest: playing(:tranquility) }
+  var world = world_with(playing(:tranquility))
   launch(edit world.contest, 3.0)
   while world.contest.stadium.flight is some(jump) and jump.age < jump.speed() - 30 { world.step() }
   world.press(:stadium((world.camera().to_clip(world.crater().left_rim).x + 1) / 2))
@@ -163,7 +163,7 @@ test "keys take the baton past every seat, and no farther than a pointer in the 
   height: Pixels,
 ) {
   set_time_limit(5m)
-  var world = World { contest: playing(round) }
+  var world = world_with(playing(round))
   world.resize(width, height)
   for arrow in Arrow.all {
     world.contest = playing(round)
@@ -179,7 +179,7 @@ test "keys take the baton past every seat, and no farther than a pointer in the 
 }
 
 test "the marker shows until the camera finds the bar, and comes back unless she knocks it off" {
-  var world = World { contest: playing(:tranquility) }
+  var world = world_with(playing(:tranquility))
   launch(edit world.contest, 1.0)
   expect world.marker() == Marker { across: 0.5, is_aside: false }
   is_arched = each(true, false)
@@ -191,7 +191,7 @@ test "the marker shows until the camera finds the bar, and comes back unless she
 }
 
 test "the marker stands aside for a jump that's too low for the camera to follow" {
-  var world = World { contest: playing(:tranquility) }
+  var world = world_with(playing(:tranquility))
   launch(edit world.contest, 0.4)
   expect world.marker()?.is_aside == true
   land(edit world.contest)
@@ -210,7 +210,7 @@ test "there's room for the marker only clear of all that's drawn of her and of t
   slid: Percent,
 ) {
   set_time_limit(5m)
-  var world = World { contest: playing(round) }
+  var world = world_with(playing(round))
   world.resize(width, height)
   rim = round.left_rim()
   stroke(edit world.contest, rim, min(rim + columns, 0), 10)
@@ -245,7 +245,7 @@ fn lowest_room(world: World, left: F32, right: F32) -> F64? {
 
 test "a click on a stand is her one press, and also stirs its fans if her jump is under 45 m" {
   (nearest, fans, height, stirs) = each((-180, 26_500, 41_209, true), (-170, 31_500, 45_369, false))
-  var world = World { contest: playing(:tranquility) }
+  var world = world_with(playing(:tranquility))
   stroke(edit world.contest, -232, nearest, 10)
   while world.contest.stadium.flight is none { world.step() }
   for _ in 0..30 { world.step() }

@@ -1,7 +1,14 @@
 // Helpers that play the page by mouse, finger and keys. They take places as pixels.tests does.
+import shading { vec2 }
 import test_tabs { BoundingBox, BrowserTab, becomes_true, css, wait }
+import ./twin { in_pixels, twin_of }
 
-pub fn point(tab: BrowserTab, x: F64) { tab.point_at(css("canvas"), 330.0 + x * 6.0, 230.0) }
+fn pixel_for(x: F64) -> (F64, F64) { (330.0 + x * 6.0, 230.0) }
+
+pub fn point(tab: BrowserTab, x: F64) {
+  (across, down) = pixel_for(x)
+  tab.point_at(css("canvas"), across, down)
+}
 
 // Points at the middle of a box, whatever is there.
 pub fn point_into(tab: BrowserTab, box: BoundingBox) {
@@ -15,20 +22,37 @@ pub fn click_in(tab: BrowserTab, box: BoundingBox) {
   tab.pointer_up()
 }
 
-// Drags from one place to another, in so many tenths of a second.
-pub fn sweep(tab: BrowserTab, from: F64, to: F64, tenths: Int) {
-  point(tab, from)
-  tab.pointer_down()
-  for step in 1..=tenths {
-    wait(100ms)
-    point(tab, from + (to - from) * F64(step) / F64(tenths))
+// Taps the middle of a box, whatever is there.
+pub fn tap_in(tab: BrowserTab, box: BoundingBox) {
+  tab.finger_down(css("main"), box.x + box.width / 2.0, box.y + box.height / 2.0)
+  tab.finger_up()
+}
+
+// Drags for so many tenths of a second. `pixel_at` says where the pointer is after each, from 0.
+fn drag(tab: BrowserTab, tenths: Int, pixel_at: fn(Int) -> (F64, F64)) {
+  for step in 0..=tenths {
+    if step > 0 { wait(100ms) }
+    (across, down) = pixel_at(step)
+    tab.point_at(css("canvas"), across, down)
+    if step == 0 { tab.pointer_down() }
   }
 
   tab.pointer_up()
 }
 
+// Drags from one place to another, in so many tenths of a second.
+pub fn sweep(tab: BrowserTab, from: F64, to: F64, tenths: Int) {
+  drag(tab, tenths, step => pixel_for(from + (to - from) * F64(step) / F64(tenths)))
+}
+
 // Sweeps the first crater from its rim to its middle, at the speed of a ripple.
 pub fn conduct(tab: BrowserTab) { sweep(tab, -46.4, -5.6, 34) }
+
+// The same sweep, in a window of any size.
+pub fn conduct_in_any_window(tab: BrowserTab) {
+  twin = twin_of(tab, :tranquility)
+  drag(tab, 34, step => in_pixels(twin, vec2(-46.4 + 1.2 * F32(step), 12)))
+}
 
 // Where a cell of Shackleton's left stand is in the window. Its floor is uneven, and its mat is 9.4
 // meters right of the middle.
@@ -38,22 +62,17 @@ fn in_shackleton(cells_out: Int) -> F64 {
 
 // Sweeps down that stand at a ripple's speed, which is six cells in a tenth of a second.
 pub fn sweep_shackleton(tab: BrowserTab, cells_out: Int, tenths: Int) {
-  point(tab, in_shackleton(cells_out))
-  tab.pointer_down()
-  for step in 1..=tenths {
-    wait(100ms)
-    point(tab, in_shackleton(cells_out - 6 * step))
-  }
-
-  tab.pointer_up()
+  drag(tab, tenths, step => pixel_for(in_shackleton(cells_out - 6 * step)))
 }
 
 pub fn touch(tab: BrowserTab, finger: Int, x: F64) {
-  tab.finger_down(css("canvas"), 330.0 + x * 6.0, 230.0, finger: finger)
+  (across, down) = pixel_for(x)
+  tab.finger_down(css("canvas"), across, down, finger: finger)
 }
 
 pub fn slide(tab: BrowserTab, finger: Int, x: F64) {
-  tab.finger_move(css("canvas"), 330.0 + x * 6.0, 230.0, finger: finger)
+  (across, down) = pixel_for(x)
+  tab.finger_move(css("canvas"), across, down, finger: finger)
 }
 
 // Keeps time by keys, for so many beats of two fifths of a second.

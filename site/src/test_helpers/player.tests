@@ -2,11 +2,18 @@
 import ../contest { Contest }
 import ../floor { Place }
 import ../rounds { Round }
+import ../world { World }
 
 pub fn playing(round: Round) -> Contest {
   var contest = Contest()
   contest.choose(round)
   contest
+}
+
+pub fn world_with(take contest: Contest) -> World {
+  var world = World()
+  world.contest = contest
+  world
 }
 
 // Every height that a crater's bar can be put at, from the usual one up.

@@ -3,6 +3,7 @@ import shading { Vec2, vec2 }
 import test_tabs { BoundingBox, BrowserTab, TestColor, css }
 import ../athlete
 import ../camera { Clearing }
+import ../crater { meters }
 import ../lights
 import ../pace
 import ../rounds { Round }
@@ -66,6 +67,19 @@ pub fn her_box(world: World) -> BoundingBox {
   var sketch = Sketch()
   her.draw(edit sketch)
   box_around(world, sketch.strokes)
+}
+
+// Roomy boxes around her and the bar, during a jump that's too high to need the marker.
+pub fn jump_boxes(world: World) -> List<BoundingBox> {
+  expect world.marker() is none
+  jump = world.contest.stadium.flight else panic("she isn't in the air")
+  meter = 1.0 / F64(world.camera().pixel)
+  her = in_pixels(world, vec2(-2.5, meters(jump.height()) + 3))
+  bar = in_pixels(world, vec2(-5, meters(world.contest.stadium.bar) + 1))
+  [
+    BoundingBox { x: her.0, y: her.1, width: 5.0 * meter, height: 5.0 * meter },
+    BoundingBox { x: bar.0, y: bar.1, width: 10.0 * meter, height: 2.0 * meter },
+  ]
 }
 
 pub fn expect_in_sight(
