@@ -41,13 +41,6 @@ test "a best place outlasts a worse final, and a final that's given up earns non
   }
 }
 
-test "the last bar can't be passed" {
-  var contest = in_final()
-  earn(edit contest, "– – – – – –")
-  expect card_of(contest) == "– – – – –" and not contest.can_pass()
-  expect contest.stadium == Stadium(:shackleton)
-}
-
 test "a stroke that stirs 38 columns leaves no mark" {
   var contest = in_final()
   stroke(edit contest, -150, -138, 10)

@@ -50,18 +50,6 @@ test "a weak wave and a sweep that's started over are two misses, and a clearanc
   expect tab.is_visible("Ines Valk of Europa jumps first")
 }
 
-test "five passes lead to the last bar, where there's no passing" {
-  set_time_limit(5m)
-  tab = open_final()
-  for _ in 0..5 {
-    tab.click("Pass")
-    wait(500ms)
-  }
-
-  expect tab.texts(css("hgroup p")) == ["Shackleton · bar at 108.0 m", "Final · 3 tries left"]
-  expect tab.is_disabled("Pass")
-}
-
 test "her own round waits through the coach's tour, a pass and a new final" {
   set_time_limit(5m)
   tab = open_page()

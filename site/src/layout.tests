@@ -1,15 +1,12 @@
 // Tests of how the page's text and its picture share the window.
-import shading { Vec2 }
 import test_tabs { BoundingBox, BrowserTab, css, wait }
 import ./pace
 import ./rounds { Round }
-import ./world { World }
 import ./test_helpers/pixels { look }
-import ./test_helpers/player { pegs_of, raised_to }
 import ./test_helpers/saves { Save, open_with }
-import ./test_helpers/tabs { header, open_page, open_stadium }
+import ./test_helpers/tabs { open_page, open_stadium }
 import ./test_helpers/twin {
-  color_in, expect_in_sight, expect_path_in_sight, in_pixels, jump_boxes, ring_box, twin_of,
+  color_in, expect_in_sight, expect_path_in_sight, jump_boxes, ring_box, twin_of,
 }
 
 with test_tabs
@@ -88,25 +85,6 @@ test "at the top of the coach's jump, she and the bar are both in sight, in ever
   for box in boxes { expect color_in(tab, box).r > 150 }
 }
 
-test "a marker tops the uprights while the bar is above the picture, with its height and rival" {
-  set_time_limit(5m)
-  tab = open_stadium()
-  tab.resize(1100, 620)
-  for round in Round.all {
-    tab.click(round.title)
-    wait(400ms)
-    marker = tab.bounding_box(css(".marker"))
-    (uprights, _) = in_pixels(twin_of(tab, round), Vec2.zero())
-    expect (marker.x + marker.width / 2.0 - uprights).abs() < 1.0 and marker.y < 80.0
-    expect not marker.overlaps(tab.bounding_box(css("header")))
-  }
-
-  expect tab.texts(css(".marker > *")) == ["Bar 108.0 m", "Vega Lindqvist of Pluto"]
-  tab.resize(390, 780)
-  wait(400ms)
-  expect not tab.is_visible(css(".marker"))
-}
-
 test "the buttons share one row, inside the window, and are big enough to tap" {
   set_time_limit(5m)
   tab = open_page(has_touch: each(false, true))
@@ -142,93 +120,6 @@ test "under a full header, the light is clear of all text in Practice and at eac
     wait(500ms)
     if round != :shackleton { tab.click("Pass") }
   }
-}
-
-// The boxes around her and the bar, at each tick of a perfect jump from the green ring to the
-// verdict.
-fn boxes_until_verdict(edit twin: World) -> List<BoundingBox> {
-  var boxes = List<BoundingBox>()
-  player.conduct(edit twin.contest)
-  while twin.contest.stadium.jump_awaiting_verdict() is some(jump) {
-    if jump.ticks_until_arch() <= 0 { boxes += jump_boxes(twin) }
-    twin.contest.step()
-  }
-
-  boxes
-}
-
-test "Raise can be tapped, and hides neither the light, nor her and a bar of 85 m" {
-  set_time_limit(5m)
-  tab = open_with(Save { cleared: [(:tranquility, 120_000)], best_place: 2 }, has_touch: true)
-  for (width, height) in [(1100, 620), (780, 390), (390, 780), (568, 320), (320, 480)] {
-    tab.resize(width, height)
-    for button in ["Tranquility", "Raise", "Raise"] { tab.tap(button) }
-    expect tab.is_visible("Tranquility · bar at 85.0 m")
-      and tab.bounding_box("Raise").height >= 24.0
-    expect_in_sight(tab, [tab.bounding_box(css(".raising"))], text: "hgroup, nav, .marker, footer")
-    for button in tab.bounding_boxes(css("nav button")) {
-      expect button.y == tab.bounding_box("Sound").y and button.width >= 24.0
-    }
-
-    expect_path_in_sight(tab, :tranquility)
-    var twin = twin_of(tab, :tranquility)
-    twin.contest = raised_to(:tranquility, 85_000)
-    boxes = boxes_until_verdict(edit twin)
-    expect boxes.size > 400
-    expect_in_sight(tab, boxes, text: "hgroup, .raising, button, footer")
-  }
-}
-
-// A save in which every bar has been earned, with a best place for the header.
-const champion = Save {
-  cleared: Round.all.map(round => (round, pegs_of(round).last() else panic("no pegs"))),
-  best_place: 3,
-}
-
-// The buttons make way for the scoreboard, so if that changes size, they move in some window.
-fn header_boxes(tab: BrowserTab) -> List<BoundingBox> {
-  tab.bounding_boxes(css("hgroup, .raising, button"))
-}
-
-test "no raise or pass, in any crater, moves a button or resizes the text that they make way for" {
-  set_time_limit(5m)
-  (width, height, has_touch) = each((892, 412, true), (640, 360, false), (320, 568, true))
-  tab = open_with(champion, has_touch: has_touch)
-  tab.resize(width, height)
-  for round in Round.all {
-    tab.click(round.title)
-    boxes = header_boxes(tab)
-    for bar in pegs_of(round)[1..] {
-      tab.click("Raise")
-      expect header(tab)[0] == "{round.title} · bar at {bar / 1000}.0 m"
-      expect header_boxes(tab) == boxes
-    }
-  }
-
-  tab.click("Final")
-  boxes = header_boxes(tab)
-  for round in Round.all[1..] {
-    wait(500ms)
-    tab.click("Pass")
-    expect header(tab)[0].starts_with(round.title) and header_boxes(tab) == boxes
-  }
-}
-
-fn header_at_each_width(tab: BrowserTab) -> List<List<BoundingBox>> {
-  List.filled_by(157, step => {
-    tab.resize(320 + 5 * step, 412)
-    header_boxes(tab)
-  })
-}
-
-test "the buttons are in the same places at 75 m and at 105 m, from 320 pixels wide to 1100" {
-  set_time_limit(40m)
-  tab = open_with(champion, has_touch: each(false, true))
-  tab.click("Tranquility")
-  before = header_at_each_width(tab)
-  for _ in 0..6 { tab.click("Raise") }
-  expect header(tab)[0] == "Tranquility · bar at 105.0 m"
-  for step, boxes in header_at_each_width(tab) { expect boxes == before[step] }
 }
 
 fn is_inside(box: BoundingBox, frame: BoundingBox) -> Bool {

@@ -1,5 +1,4 @@
 import ./floor { Place }
-import ./test_helpers/player { pegs_of }
 
 fn run(edit stadium: Stadium, ticks: Int) {
   for _ in 0..ticks { stadium.step() }
@@ -108,9 +107,4 @@ test verdict_at {
   75_000, 104 => :cleared
   80_000, 104 => :too_low
   120_000, 30 => :cleared
-}
-
-test "a bar's pegs go up by 5 m, as far as the whole crowd can send her" {
-  expect pegs_of(:kepler) == [100_000, 105_000, 110_000, 115_000, 120_000]
-  expect pegs_of(:shackleton) == [108_000, 113_000, 118_000]
 }

@@ -1,6 +1,7 @@
 // Helpers that play the page by mouse, finger and keys. They take places as pixels.tests does.
 import shading { vec2 }
 import test_tabs { BoundingBox, BrowserTab, becomes_true, css, wait }
+import ./tabs { header }
 import ./twin { in_pixels, twin_of }
 
 fn pixel_for(x: F64) -> (F64, F64) { (330.0 + x * 6.0, 230.0) }
@@ -117,4 +118,15 @@ pub fn miss(tab: BrowserTab) {
   tab.press("r")
   follow_light(tab, 2)
   tab.press("r")
+}
+
+// Presses Raise for as long as it's available, and returns what the header says after each press.
+pub fn raise_fully(tab: BrowserTab) -> List<Text> {
+  var said = List<Text>()
+  while not tab.is_disabled("Raise") {
+    tab.click("Raise")
+    said.push(header(tab)[0])
+  }
+
+  said
 }

@@ -3,6 +3,9 @@ import shading { vec2 }
 import ../props
 import ../world { World }
 
+// A window's width or height, for a test to generate.
+pub type Pixels = Int where 320 <= it <= 3840
+
 // The window's size is in pixels. The pointer lands on whole ones, and is heard from once in every
 // `gap` ticks. It strays up to `wobble` meters from the light. The player needs `pause` ticks to
 // get from the end of one stroke to the start of the next, and `reaction` ticks to answer the ring.

@@ -44,3 +44,6 @@ pub fn header(tab: BrowserTab) -> List<Text> { tab.texts(css("hgroup p")) }
 pub fn card_rows(tab: BrowserTab) -> List<Text> {
   tab.texts(css(".lines tbody tr")).map(row => row.words().list().join(" "))
 }
+
+// What the page says beside Raise.
+pub fn highest(tab: BrowserTab) -> Text { tab.texts(css(".raising p")).join("") }

@@ -1,10 +1,10 @@
-// Tests of raising the bar in Practice, played without a page.
-import ./commentary { remark_on }
-import ./contest { Contest }
-import ./rounds { Round }
-import ./stadium { Stadium }
-import ./test_helpers/hand { Hand, shows_green }
-import ./test_helpers/player {
+// Raising the bar in Practice.
+import ../commentary { remark_on }
+import ../contest { Contest }
+import ../rounds { Round }
+import ../stadium { Stadium }
+import ../test_helpers/hand { Hand, shows_green }
+import ../test_helpers/player {
   arch_at_top, await_take_off, await_verdict, conduct, earn, land, pegs_of, playing, raised_to, run,
   stroke, world_with,
 }
@@ -170,4 +170,9 @@ test "a player who follows the light clears every raised bar, and Raise stops at
   world.contest.ask_coach()
   await_verdict(edit world.contest)
   expect world.contest.winning_jump() is not none and world.contest.stadium.bar == limit
+}
+
+test "a bar's pegs go up by 5 m, as far as the whole crowd can send her" {
+  expect pegs_of(:kepler) == [100_000, 105_000, 110_000, 115_000, 120_000]
+  expect pegs_of(:shackleton) == [108_000, 113_000, 118_000]
 }

@@ -1,26 +1,19 @@
-// Tests of raising the bar, in the page.
-import test_tabs { BrowserTab, becomes_true, css, wait }
-import ./test_helpers/gestures { arch_on_green, conduct, follow_light, tab_to_and_press, tap_in }
-import ./test_helpers/pixels { is_dark, look }
-import ./test_helpers/saves { Save, open_with, reload_with, save_of }
-import ./test_helpers/tabs { header, open_page, open_stadium, reload }
+// Raising the bar in Practice, in the page.
+import test_tabs { BoundingBox, BrowserTab, becomes_true, css, wait }
+import ../rounds { Round }
+import ../world { World }
+import ../test_helpers/gestures {
+  arch_on_green, conduct, follow_light, raise_fully, tab_to_and_press, tap_in,
+}
+import ../test_helpers/pixels { is_dark, look }
+import ../test_helpers/player { pegs_of, raised_to }
+import ../test_helpers/saves { Save, open_with }
+import ../test_helpers/tabs { header, highest, open_page, open_stadium, reload }
+import ../test_helpers/twin { expect_in_sight, expect_path_in_sight, jump_boxes, twin_of }
 
 with test_tabs
 
 const over_80 = Save { cleared: [(:tranquility, 80_000)] }
-
-fn highest(tab: BrowserTab) -> Text { tab.texts(css(".raising p")).join("") }
-
-// Presses Raise for as long as it's available, and returns what the header says after each press.
-fn raise_fully(tab: BrowserTab) -> List<Text> {
-  var said = List<Text>()
-  while not tab.is_disabled("Raise") {
-    tab.click("Raise")
-    said.push(header(tab)[0])
-  }
-
-  said
-}
 
 test "a first clearance earns a raise, which the header, the marker and the gauge all show" {
   set_time_limit(5m)
@@ -135,28 +128,6 @@ test "a tab that's taken over learns of the other's highest bar, and lets its ow
   expect header(second)[0] == "Tranquility · bar at 85.0 m"
 }
 
-// The game wrote this before bars could be raised. Her marks are O O O O XXX.
-const older_record = `{"practice":{"cleared":["tranquility","kepler"],"misses":2,"best":122500},`
-  + `"final":{"marks":{"entries":[{"bar":"tranquility","mark":"cleared"},`
-  + `{"bar":"copernicus","mark":"cleared"},{"bar":"tycho","mark":"cleared"},`
-  + `{"bar":"kepler","mark":"cleared"},{"bar":"aristarchus","mark":"missed"},`
-  + `{"bar":"aristarchus","mark":"missed"},{"bar":"aristarchus","mark":"missed"}]},`
-  + `"last_shown":"aristarchus"}}`
-
-test "an older score loads whole, and its craters count as cleared at their usual heights" {
-  set_time_limit(5m)
-  tab = open_page()
-  reload_with(tab, save_of(older_record))
-  expect header(tab)
-    == ["Tranquility · bar at 75.0 m", "Best 122.5 m · 2 misses", "Best place: 3rd"]
-  tab.click("Kepler")
-  expect tab.texts(css(".won")) == ["1", "4"] and highest(tab) == "Highest bar 100.0 m"
-  expect raise_fully(tab) == ["Kepler · bar at 105.0 m"]
-  tab.click("Final")
-  tab.click("Close")
-  expect header(tab)[1] == "Final · XXX · 3rd place"
-}
-
 test "the page says when a crater's highest bar is the limit, and Raise stops there" {
   set_time_limit(5m)
   tab = open_with(Save { cleared: [(:shackleton, 118_000)] })
@@ -178,4 +149,99 @@ test "six taps where Raise first was take the bar to 105 m, and move no button" 
 
   expect header(tab)[0] == "Tranquility · bar at 105.0 m"
   expect tab.bounding_boxes(css("button")) == buttons
+}
+
+test "a double click on Raise raises the bar twice" {
+  set_time_limit(5m)
+  tab = open_with(Save { cleared: [(:tranquility, 105_000)] })
+  tab.click("Tranquility")
+  tab.double_click("Raise")
+  expect header(tab)[0] == "Tranquility · bar at 85.0 m"
+}
+
+// The boxes around her and the bar, at each tick of a perfect jump from the green ring to the
+// verdict.
+fn boxes_until_verdict(edit twin: World) -> List<BoundingBox> {
+  var boxes = List<BoundingBox>()
+  player.conduct(edit twin.contest)
+  while twin.contest.stadium.jump_awaiting_verdict() is some(jump) {
+    if jump.ticks_until_arch() <= 0 { boxes += jump_boxes(twin) }
+    twin.contest.step()
+  }
+
+  boxes
+}
+
+test "Raise can be tapped, and hides neither the light, nor her and a bar of 85 m" {
+  set_time_limit(5m)
+  tab = open_with(Save { cleared: [(:tranquility, 120_000)], best_place: 2 }, has_touch: true)
+  for (width, height) in [(1100, 620), (780, 390), (390, 780), (568, 320), (320, 480)] {
+    tab.resize(width, height)
+    for button in ["Tranquility", "Raise", "Raise"] { tab.tap(button) }
+    expect tab.is_visible("Tranquility · bar at 85.0 m")
+      and tab.bounding_box("Raise").height >= 24.0
+    expect_in_sight(tab, [tab.bounding_box(css(".raising"))], text: "hgroup, nav, .marker, footer")
+    for button in tab.bounding_boxes(css("nav button")) {
+      expect button.y == tab.bounding_box("Sound").y and button.width >= 24.0
+    }
+
+    expect_path_in_sight(tab, :tranquility)
+    var twin = twin_of(tab, :tranquility)
+    twin.contest = raised_to(:tranquility, 85_000)
+    boxes = boxes_until_verdict(edit twin)
+    expect boxes.size > 400
+    expect_in_sight(tab, boxes, text: "hgroup, .raising, button, footer")
+  }
+}
+
+// A save in which every bar has been earned, with a best place for the header.
+const champion = Save {
+  cleared: Round.all.map(round => (round, pegs_of(round).last() else panic("no pegs"))),
+  best_place: 3,
+}
+
+// The buttons make way for the scoreboard, so if that changes size, they move in some window.
+fn header_boxes(tab: BrowserTab) -> List<BoundingBox> {
+  tab.bounding_boxes(css("hgroup, .raising, button"))
+}
+
+test "no raise or pass, in any crater, moves a button or resizes the text that they make way for" {
+  set_time_limit(5m)
+  (width, height, has_touch) = each((892, 412, true), (640, 360, false), (320, 568, true))
+  tab = open_with(champion, has_touch: has_touch)
+  tab.resize(width, height)
+  for round in Round.all {
+    tab.click(round.title)
+    boxes = header_boxes(tab)
+    for bar in pegs_of(round)[1..] {
+      tab.click("Raise")
+      expect header(tab)[0] == "{round.title} · bar at {bar / 1000}.0 m"
+      expect header_boxes(tab) == boxes
+    }
+  }
+
+  tab.click("Final")
+  boxes = header_boxes(tab)
+  for round in Round.all[1..] {
+    wait(500ms)
+    tab.click("Pass")
+    expect header(tab)[0].starts_with(round.title) and header_boxes(tab) == boxes
+  }
+}
+
+fn header_at_each_width(tab: BrowserTab) -> List<List<BoundingBox>> {
+  List.filled_by(157, step => {
+    tab.resize(320 + 5 * step, 412)
+    header_boxes(tab)
+  })
+}
+
+test "the buttons are in the same places at 75 m and at 105 m, from 320 pixels wide to 1100" {
+  set_time_limit(40m)
+  tab = open_with(champion, has_touch: each(false, true))
+  tab.click("Tranquility")
+  before = header_at_each_width(tab)
+  for _ in 0..6 { tab.click("Raise") }
+  expect header(tab)[0] == "Tranquility · bar at 105.0 m"
+  for step, boxes in header_at_each_width(tab) { expect boxes == before[step] }
 }

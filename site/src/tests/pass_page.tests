@@ -1,10 +1,9 @@
-// Tests of quick presses on Pass and Raise.
+// Passing a bar in the final, in the page.
 import random
-import test_tabs { BrowserTab, wait }
-import ./rounds { Round }
-import ./test_helpers/gestures { tab_to_and_press }
-import ./test_helpers/saves { Save, open_with }
-import ./test_helpers/tabs { card_rows, header, open_page }
+import test_tabs { BrowserTab, css, wait }
+import ../rounds { Round }
+import ../test_helpers/gestures { tab_to_and_press }
+import ../test_helpers/tabs { card_rows, header, open_final, open_page }
 
 with test_tabs
 
@@ -21,14 +20,6 @@ test "a double click on Pass gives up one bar, and its rival goes on jumping" {
   tab.click("Close")
   tab.click("Pass")
   expect header(tab)[0] == "Tycho · bar at 95.0 m"
-}
-
-test "a double click on Raise raises the bar twice" {
-  set_time_limit(5m)
-  tab = open_with(Save { cleared: [(:tranquility, 105_000)] })
-  tab.click("Tranquility")
-  tab.double_click("Raise")
-  expect header(tab)[0] == "Tranquility · bar at 85.0 m"
 }
 
 type Means = mouse | finger | keyboard
@@ -73,4 +64,16 @@ test "however Pass is pressed, a press counts just if it begins half a second af
       (passes, since_pass) = (0, 1000)
     }
   }
+}
+
+test "five passes lead to the last bar, where there's no passing" {
+  set_time_limit(5m)
+  tab = open_final()
+  for _ in 0..5 {
+    tab.click("Pass")
+    wait(500ms)
+  }
+
+  expect tab.texts(css("hgroup p")) == ["Shackleton · bar at 108.0 m", "Final · 3 tries left"]
+  expect tab.is_disabled("Pass")
 }

@@ -1,9 +1,12 @@
+// What's remembered, through reloads, bad saves and a second tab.
 import test_tabs { BrowserTab, css, wait }
-import ./test_helpers/gestures {
-  arch_on_green, await_green, await_take_off, conduct, follow_light, miss,
+import ../test_helpers/gestures {
+  arch_on_green, await_green, await_take_off, conduct, follow_light, miss, raise_fully,
 }
-import ./test_helpers/saves { Save, open_with, reload_with, save_key, save_of }
-import ./test_helpers/tabs { card_rows, header, open_final, open_page, open_stadium, reload }
+import ../test_helpers/saves { Save, open_with, reload_with, save_key, save_of }
+import ../test_helpers/tabs {
+  card_rows, header, highest, open_final, open_page, open_stadium, reload,
+}
 
 with test_tabs
 
@@ -117,11 +120,33 @@ test "a save with every field is read whole, and is written back under the same 
   tab = open_page()
   reload_with(tab, save_of(whole_record, final_presses: 4))
   expect header(tab)[1..] == ["Best 122.5 m · 2 misses", "Best place: 3rd"]
-  expect tab.texts(css(".raising p")) == ["Highest bar 85.0 m"]
+  expect highest(tab) == "Highest bar 85.0 m"
   tab.click("Final")
   expect header(tab)[..2] == ["Copernicus · bar at 88.0 m", "Final · 2 tries left"]
 
   // Ines has had her turn.
   expect tab.is_visible("A deeper crater, a higher bar")
   expect tab.stored(:local, save_key) == save_of(whole_record, final_presses: 5)
+}
+
+// The game wrote this before bars could be raised. Her marks are O O O O XXX.
+const older_record = `{"practice":{"cleared":["tranquility","kepler"],"misses":2,"best":122500},`
+  + `"final":{"marks":{"entries":[{"bar":"tranquility","mark":"cleared"},`
+  + `{"bar":"copernicus","mark":"cleared"},{"bar":"tycho","mark":"cleared"},`
+  + `{"bar":"kepler","mark":"cleared"},{"bar":"aristarchus","mark":"missed"},`
+  + `{"bar":"aristarchus","mark":"missed"},{"bar":"aristarchus","mark":"missed"}]},`
+  + `"last_shown":"aristarchus"}}`
+
+test "an older score loads whole, and its craters count as cleared at their usual heights" {
+  set_time_limit(5m)
+  tab = open_page()
+  reload_with(tab, save_of(older_record))
+  expect header(tab)
+    == ["Tranquility · bar at 75.0 m", "Best 122.5 m · 2 misses", "Best place: 3rd"]
+  tab.click("Kepler")
+  expect tab.texts(css(".won")) == ["1", "4"] and highest(tab) == "Highest bar 100.0 m"
+  expect raise_fully(tab) == ["Kepler · bar at 105.0 m"]
+  tab.click("Final")
+  tab.click("Close")
+  expect header(tab)[1] == "Final · XXX · 3rd place"
 }

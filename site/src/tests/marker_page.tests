@@ -1,14 +1,36 @@
-// Tests that the bar's marker keeps out of the way, in the page.
+// The marker that points up to the bar, in the page.
 import random
+import shading { Vec2 }
 import test_tabs { BoundingBox, BrowserTab, css, wait }
-import ./commentary { in_meters }
-import ./rounds { Round }
-import ./test_helpers/gestures { arch_on_green, follow_light }
-import ./test_helpers/saves { Save, open_with }
-import ./test_helpers/tabs { open_page }
-import ./test_helpers/twin { expect_in_sight, expect_path_in_sight, her_box, path_boxes, twin_of }
+import ../commentary { in_meters }
+import ../rounds { Round }
+import ../test_helpers/gestures { arch_on_green, follow_light }
+import ../test_helpers/saves { Save, open_with }
+import ../test_helpers/tabs { open_page, open_stadium }
+import ../test_helpers/twin {
+  expect_in_sight, expect_path_in_sight, her_box, in_pixels, path_boxes, twin_of,
+}
 
 with test_tabs
+
+test "a marker tops the uprights while the bar is above the picture, with its height and rival" {
+  set_time_limit(5m)
+  tab = open_stadium()
+  tab.resize(1100, 620)
+  for round in Round.all {
+    tab.click(round.title)
+    wait(400ms)
+    marker = tab.bounding_box(css(".marker"))
+    (uprights, _) = in_pixels(twin_of(tab, round), Vec2.zero())
+    expect (marker.x + marker.width / 2.0 - uprights).abs() < 1.0 and marker.y < 80.0
+    expect not marker.overlaps(tab.bounding_box(css("header")))
+  }
+
+  expect tab.texts(css(".marker > *")) == ["Bar 108.0 m", "Vega Lindqvist of Pluto"]
+  tab.resize(390, 780)
+  wait(400ms)
+  expect not tab.is_visible(css(".marker"))
+}
 
 const over_120 = Save { cleared: [(:tranquility, 120_000)], best_place: 3 }
 
@@ -30,7 +52,7 @@ test "at 568 by 320, she's in sight on her mat after a first clearance by keys" 
   expect_both_in_sight(tab)
 }
 
-test "so she is on a touch screen under a full header, and a large window still has its marker" {
+test "she's in sight on a touch screen under a full header, and a large window still has its marker" {
   set_time_limit(5m)
   tab = open_with(over_120, has_touch: true)
   tab.resize(568, 320)
