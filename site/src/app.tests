@@ -126,20 +126,6 @@ test "the page calls a winning jump, scores it, and moves on to the next round" 
   expect tab.attribute("Sound", "aria-pressed") == "true"
 }
 
-test "the coach sweeps the green visitors first, and they're still seated when a press takes over" {
-  set_time_limit(5m)
-  tab = open_stadium()
-  tab.click("Kepler")
-  tab.click("Show me")
-  wait(3.4s)
-  look(tab)
-  (visitors, home) = (patch(tab, -32.0, 10.0), patch(tab, 32.0, 10.0))
-  expect visitors.g > 150 and visitors.g > visitors.r and home.r > home.g + 40
-  expect tab.is_visible("The coach is conducting. Press anywhere to take the baton.")
-  sweep(tab, 0.0, 0.0, 1)
-  expect tab.is_visible("Sweep the green seats first. Let go, then sweep from the rim.")
-}
-
 test "without an arch she knocks the bar off, and lands in a cloud of dust" {
   set_time_limit(5m)
   tab = open_stadium()

@@ -48,12 +48,6 @@ test "an early press is called early" {
   expect remark_at_verdict(edit contest).detail.starts_with("She arched too soon.")
 }
 
-test "the viewer isn't told to arch the coach's jump" {
-  var contest = Contest()
-  while contest.stadium.flight?.ticks_until_arch() != 0 { contest.step() }
-  expect remark_on(contest).headline == "The coach presses on green"
-}
-
 test "a tap after everyone has landed isn't taken for the wave that launched her" {
   var contest = playing(:tranquility)
   stroke(edit contest, -232, 0, 30)

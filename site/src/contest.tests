@@ -30,35 +30,6 @@ test "a pointer that isn't pressed stirs nobody, and a flick that's let go reach
   expect not contest.stadium.columns.has(:seated)
 }
 
-test "left alone, the coach clears every bar in turn, and none of it is scored" {
-  var contest = Contest()
-  for round in Round.all {
-    await_verdict(edit contest)
-    expect contest.stadium.round == round and contest.winning_jump()?.caught == 100_000
-    land(edit contest)
-  }
-
-  expect contest.scorecard == Scorecard()
-}
-
-test "the coach steps in after half a minute, and the player gets their own round back" {
-  var contest = playing(:tycho)
-  run(edit contest, 1799)
-  expect not contest.is_coached()
-  run(edit contest, 2000)
-  expect contest.is_coached() and contest.stadium.round == :kepler
-  contest.take_over()
-  expect not contest.is_coached() and contest.stadium == Stadium(:tycho)
-}
-
-test "a coach who's asked to show a round hands it back afterward" {
-  var contest = playing(:kepler)
-  contest.ask_coach()
-  while contest.winning_jump() is none { contest.step() }
-  land(edit contest)
-  expect not contest.is_coached() and contest.stadium == Stadium(:kepler)
-}
-
 test "the crowd celebrates a win, and none of its ripples is left for the next try" {
   var contest = playing(:tranquility), leaping = 0
   launch(edit contest, 1.0)

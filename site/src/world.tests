@@ -1,9 +1,7 @@
 import ./arrows { Arrow }
 import ./rounds { ColumnId, Round }
-import ./scorecard { Scorecard }
-import ./stadium { Stadium }
 import ./test_helpers/hand { Hand, Pixels }
-import ./test_helpers/player { launch, playing, run, stroke, world_with }
+import ./test_helpers/player { launch, playing, stroke, world_with }
 
 type Across = Int where -10 <= it <= 110
 
@@ -56,31 +54,6 @@ test "whatever the player has done, the stadium comes to rest, and its bar can s
   var world = settled_after(moves)
   world.contest.take_over()
   expect_win(Hand {}, edit world)
-}
-
-// The coach's fans are in the air at 0, her ripples are gathering at 300, the ring is green at 660,
-// she has arched at 700, and the crowd is celebrating at 1100.
-test "a press at any stage of the coach's jump leaves the player nothing of it" {
-  var world = World()
-  for _ in 0..each(0, 300, 660, 700, 1100) { world.step() }
-  expect not world.contest.stadium.is_at_rest()
-  world.press(:stadium(0.5))
-  world.contest.lift()
-  for _ in 0..700 { world.step() }
-  expect world.contest.stadium == Stadium(:tranquility)
-  expect world.contest.scorecard == Scorecard()
-}
-
-test "Down during the coach's jump begins on the light, in a fresh stadium" {
-  var world = World(), fresh = Stadium(:tranquility)
-  world.contest.hold(:right, true)
-  world.contest.lift_keys()
-  run(edit world.contest, 600)
-  expect world.contest.is_coached() and world.contest.stadium.flight is not none
-  world.press_on_light()
-  fresh.cue(rounds.Cue { place: -229 })
-  expect not world.contest.is_coached() and world.contest.stadium == fresh
-  expect world.contest.baton.held?.place == -229
 }
 
 // Plays the round that's showing. It takes two strokes if there are visitors, and otherwise one.

@@ -16,6 +16,9 @@ pub data Save {
   best_place: Int? = none,
 }
 
+// A save that gives the header all that it can have to say.
+pub const veteran = Save { cleared: Round.all.map(it => (it, it.bar)), misses: 120, best_place: 2 }
+
 // Her best height is that of a perfect jump, if she has cleared anything.
 pub fn Save.text(self) -> Text {
   raised = @cleared.filter(((round, bar)) => bar > round.bar)

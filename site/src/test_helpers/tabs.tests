@@ -47,3 +47,6 @@ pub fn card_rows(tab: BrowserTab) -> List<Text> {
 
 // What the page says beside Raise.
 pub fn highest(tab: BrowserTab) -> Text { tab.texts(css(".raising p")).join("") }
+
+// The header's line about her tries in the final.
+pub fn tries(tab: BrowserTab) -> Text { tab.texts(css(".tries")).join("") }

@@ -1,6 +1,8 @@
-import test_tabs { becomes_true, css, wait }
-import ./test_helpers/gestures { arch_on_green, follow_light, miss, sweep, tab_to_and_press }
-import ./test_helpers/tabs { card_rows, open_final, open_page }
+// The final's card and its podium, in the page.
+import test_tabs { BoundingBox, becomes_true, css, wait }
+import ../test_helpers/gestures { arch_on_green, follow_light, miss, sweep, tab_to_and_press }
+import ../test_helpers/saves { Save, open_with, veteran }
+import ../test_helpers/tabs { card_rows, open_final, open_page }
 
 with test_tabs
 
@@ -91,4 +93,31 @@ test "keys alone begin a final, win it, and begin another" {
     == ["Tranquility · bar at 75.0 m", "Final · 3 tries left", "Best place: 1st"]
   tab.press("down")
   expect tab.is_visible("Drag from the rim to the middle")
+}
+
+fn is_inside(box: BoundingBox, frame: BoundingBox) -> Bool {
+  frame.x <= box.x <= frame.x + frame.width - box.width
+    and frame.y <= box.y <= frame.y + frame.height - box.height
+}
+
+test "the whole final card is in the window, with everyone who's on its podium" {
+  set_time_limit(5m)
+  (signs, medallists) = each(
+    ("XO O O O XXX", "Vega Gold, Wren Silver, You Bronze, Mara Bronze"),
+    ("O O O XO O XO", "You Gold, Vega Gold, Wren Bronze"),
+    ("XX– – – – – X", "Vega Gold, Wren Silver, Mara Bronze"),
+  )
+  tab = open_with(Save { ..veteran, marks: signs }, has_touch: each(false, true))
+  tab.click("Final")
+  wait(4.1s)
+  expect tab.texts(css(".podium p")).join(", ") == medallists
+  for (width, height) in [(1100, 620), (780, 390), (390, 780), (667, 375)] {
+    tab.resize(width, height)
+    card = tab.bounding_box(css("dialog"))
+    expect is_inside(card, tab.bounding_box(css("canvas")))
+    expect not tab.overflows_horizontally(css(".lines"))
+    parts = tab.bounding_boxes(css(".heading, .podium, .lines table, .choices"))
+    expect parts.size == 4 and parts.all(part => is_inside(part, card))
+    expect parts.all(part => parts.count(other => other.overlaps(part)) == 1)
+  }
 }

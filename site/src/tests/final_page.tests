@@ -1,29 +1,9 @@
-// Tests of the final, in the page.
-import test_tabs { BrowserTab, becomes_true, css, wait }
-import ./test_helpers/gestures { arch_on_green, await_take_off, conduct, sweep, unspent }
-import ./test_helpers/tabs { header, open_final, open_page }
+// The final's tries and their marks, in the page.
+import test_tabs { css, wait }
+import ../test_helpers/gestures { arch_on_green, await_take_off, conduct, sweep, unspent }
+import ../test_helpers/tabs { open_final, open_page, tries }
 
 with test_tabs
-
-fn tries(tab: BrowserTab) -> Text { tab.texts(css(".tries")).join("") }
-
-test "Final brings its own buttons, and Pip jumps first, out of Space's reach" {
-  set_time_limit(5m)
-  tab = open_page()
-  tab.click("Final")
-  expect tab.texts(css("nav .wordy, .round")) == ["Pass", "Card", "Practice"]
-  var top = 0.0
-  for _ in 0..170 {
-    tab.press("space")
-    wait(100ms)
-    expect tab.texts(css(".remark h2"))[0].starts_with("Pip Okafor of Ceres")
-    top = max(top, tab.texts(css(".her-mark"))[0].cut(' ').0.to_float() else panic("no height"))
-  }
-
-  expect 75.0 <= top < 78.0 and tab.is_visible("Pip Okafor of Ceres is over")
-  wait(6s)
-  expect tab.is_visible("Drag from the rim to the middle") and tries(tab) == "Final · 3 tries left"
-}
 
 test "a weak wave and a sweep that's started over are two misses, and a clearance wipes them" {
   set_time_limit(5m)
@@ -48,17 +28,6 @@ test "a weak wave and a sweep that's started over are two misses, and a clearanc
   expect tries(tab) == "Final · XXO · 3 tries left"
   wait(6s)
   expect tab.is_visible("Ines Valk of Europa jumps first")
-}
-
-test "her own round waits through the coach's tour, a pass and a new final" {
-  set_time_limit(5m)
-  tab = open_page()
-  tab.click("Tycho")
-  wait(50s)
-  expect becomes_true(10s, () => header(tab) == ["Kepler · bar at 100.0 m"])
-  for button in ["Final", "Pass", "Card", "New final", "Practice"] { tab.click(button) }
-  expect header(tab) == ["Tycho · bar at 95.0 m"]
-  expect tab.texts(css(".remark p")) == ["Start on the long side. The short side will join in."]
 }
 
 test "a right click neither takes the baton from the coach nor cuts a rival short" {

@@ -1,13 +1,15 @@
-// Tests of the rivals' jumps.
+// The rivals' jumps, and cutting one short.
 import shading { Vec2 }
-import ./athlete
-import ./commentary { remark_on }
-import ./figure { Pose }
-import ./places { Athlete }
-import ./props
-import ./scorecard { Scorecard }
-import ./world { World }
-import ./test_helpers/player { card_of, earn, in_final, run }
+import ../athlete
+import ../commentary { remark_on }
+import ../figure { Pose }
+import ../places { Athlete }
+import ../props
+import ../rounds { Round }
+import ../scorecard { Scorecard }
+import ../stadium { Stadium }
+import ../world { World }
+import ../test_helpers/player { card_of, earn, in_final, run }
 
 // A final that has just been passed up to this round.
 fn arriving_at(round: Round) -> World {

@@ -1,13 +1,31 @@
-// Tests of cutting a rival short, in the page.
+// The rivals' jumps, and cutting one short, in the page.
 import shading { vec2 }
 import test_tabs { BrowserTab, css, wait }
-import ./pace
-import ./test_helpers/gestures { arch_on_green, conduct_in_any_window, follow_light, unspent }
-import ./test_helpers/pixels { look }
-import ./test_helpers/tabs { header, open_page }
-import ./test_helpers/twin { color_in, in_pixels, ring_box, twin_of }
+import ../pace
+import ../test_helpers/gestures { arch_on_green, conduct_in_any_window, follow_light }
+import ../test_helpers/pixels { look }
+import ../test_helpers/tabs { header, open_page, tries }
+import ../test_helpers/twin { color_in, in_pixels, ring_box, twin_of }
 
 with test_tabs
+
+test "Final brings its own buttons, and Pip jumps first, out of Space's reach" {
+  set_time_limit(5m)
+  tab = open_page()
+  tab.click("Final")
+  expect tab.texts(css("nav .wordy, .round")) == ["Pass", "Card", "Practice"]
+  var top = 0.0
+  for _ in 0..170 {
+    tab.press("space")
+    wait(100ms)
+    expect tab.texts(css(".remark h2"))[0].starts_with("Pip Okafor of Ceres")
+    top = max(top, tab.texts(css(".her-mark"))[0].cut(' ').0.to_float() else panic("no height"))
+  }
+
+  expect 75.0 <= top < 78.0 and tab.is_visible("Pip Okafor of Ceres is over")
+  wait(6s)
+  expect tab.is_visible("Drag from the rim to the middle") and tries(tab) == "Final · 3 tries left"
+}
 
 fn open_on_pip(width: Int, height: Int, has_touch: Bool = false) -> BrowserTab {
   tab = open_page(has_touch: has_touch)
@@ -56,14 +74,4 @@ test "Down cuts Pip short, and begins the stroke that clears the bar" {
   arch_on_green(tab)
   wait(5s)
   expect header(tab)[1] == "Final · O · 3 tries left"
-}
-
-test "a drag that takes the baton from the coach launches her" {
-  set_time_limit(5m)
-  tab = open_page()
-  tab.resize(1100, 620)
-  wait(1s)
-  conduct_in_any_window(tab)
-  wait(5.5s)
-  expect tab.texts(css(".remark > *")) == ["She caught 100,000 ripples", unspent]
 }

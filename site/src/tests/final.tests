@@ -1,11 +1,11 @@
-// Tests of the final, played without a page.
-import ./commentary { remark_on }
-import ./contest { Contest }
-import ./dust { Dust }
-import ./floor { Place }
-import ./scorecard { Scorecard }
-import ./stadium { Stadium }
-import ./test_helpers/player {
+// The final: its tries, their marks, and how it ends.
+import ../commentary { remark_on }
+import ../contest { Contest }
+import ../dust { Dust }
+import ../floor { Place }
+import ../scorecard { Scorecard }
+import ../stadium { Stadium }
+import ../test_helpers/player {
   await_verdict, card_of, conduct, earn, in_final, land, playing, run, settle, stroke, world_with,
 }
 

@@ -1,11 +1,11 @@
-// Tests of how the page's text and its picture share the window.
+// How the page's text and its picture share the window.
 import test_tabs { BoundingBox, BrowserTab, css, wait }
-import ./pace
-import ./rounds { Round }
-import ./test_helpers/pixels { look }
-import ./test_helpers/saves { Save, open_with }
-import ./test_helpers/tabs { open_page, open_stadium }
-import ./test_helpers/twin {
+import ../pace
+import ../rounds { Round }
+import ../test_helpers/pixels { look }
+import ../test_helpers/saves { Save, open_with, veteran }
+import ../test_helpers/tabs { open_page, open_stadium }
+import ../test_helpers/twin {
   color_in, expect_in_sight, expect_path_in_sight, jump_boxes, ring_box, twin_of,
 }
 
@@ -99,9 +99,6 @@ test "the buttons share one row, inside the window, and are big enough to tap" {
   }
 }
 
-// A save that gives the header all that it can have to say.
-const veteran = Save { cleared: Round.all.map(it => (it, it.bar)), misses: 120, best_place: 2 }
-
 test "under a full header, the light is clear of all text in Practice and at each bar of a final" {
   set_time_limit(5m)
   (width, height) = each((1100, 620), (780, 390), (390, 780))
@@ -119,32 +116,5 @@ test "under a full header, the light is clear of all text in Practice and at eac
     expect_path_in_sight(tab, round)
     wait(500ms)
     if round != :shackleton { tab.click("Pass") }
-  }
-}
-
-fn is_inside(box: BoundingBox, frame: BoundingBox) -> Bool {
-  frame.x <= box.x <= frame.x + frame.width - box.width
-    and frame.y <= box.y <= frame.y + frame.height - box.height
-}
-
-test "the whole final card is in the window, with everyone who's on its podium" {
-  set_time_limit(5m)
-  (signs, medallists) = each(
-    ("XO O O O XXX", "Vega Gold, Wren Silver, You Bronze, Mara Bronze"),
-    ("O O O XO O XO", "You Gold, Vega Gold, Wren Bronze"),
-    ("XX– – – – – X", "Vega Gold, Wren Silver, Mara Bronze"),
-  )
-  tab = open_with(Save { ..veteran, marks: signs }, has_touch: each(false, true))
-  tab.click("Final")
-  wait(4.1s)
-  expect tab.texts(css(".podium p")).join(", ") == medallists
-  for (width, height) in [(1100, 620), (780, 390), (390, 780), (667, 375)] {
-    tab.resize(width, height)
-    card = tab.bounding_box(css("dialog"))
-    expect is_inside(card, tab.bounding_box(css("canvas")))
-    expect not tab.overflows_horizontally(css(".lines"))
-    parts = tab.bounding_boxes(css(".heading, .podium, .lines table, .choices"))
-    expect parts.size == 4 and parts.all(part => is_inside(part, card))
-    expect parts.all(part => parts.count(other => other.overlaps(part)) == 1)
   }
 }
