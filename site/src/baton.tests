@@ -1,42 +1,3 @@
-import ./flight { Flight }
-
-// Conducts a wave with one hand, which drifts up to `drift` ticks ahead of the light and behind it.
-fn follow_light(round: Round, drift: F64, from: Int) -> Flight {
-  var stadium = Stadium(round), baton = Baton()
-  for tick in 0..1200 {
-    error = (drift * (F64(tick) / 20.0).sin()).to_int_clamped()
-    cue = pace.due_cue(round, max(from - tick + error, 0))
-    if baton.held?.is_aside != cue.is_aside { baton.lift() }
-    baton.sweep_to(cue.place, edit stadium)
-    stadium.step()
-    if stadium.flight is some(jump) and jump.age == jump.top_age() {
-      stadium.arch()
-      break
-    }
-  }
-
-  stadium.flight else panic("she never took off")
-}
-
-test "every bar can be cleared: following the light brings her every fan's ripple" {
-  for round in Round.all {
-    jump = follow_light(round, 0.0, pace.first_count(round))
-    expect jump.caught == 100_000
-    expect jump.verdict(round.bar) == :cleared
-  }
-}
-
-test "every bar can be cleared by a hand that drifts a sixth of a second either way" {
-  for round in Round.all {
-    expect follow_light(round, 10.0, pace.first_count(round)).verdict(round.bar) == :cleared
-  }
-}
-
-test "she falls short if the visitors get no head start" {
-  expect follow_light(:kepler, 0.0, 233).verdict(Round.kepler.bar) == :too_low
-  expect follow_light(:shackleton, 0.0, 283).verdict(Round.shackleton.bar) == :too_low
-}
-
 test "a quick stroke misses nobody on its way, but a lifted hand passes over them" {
   var stadium = Stadium(:tranquility), baton = Baton()
   baton.sweep_to(200, edit stadium)

@@ -84,7 +84,7 @@ pub fn World.frame_in(edit self, clearing: Clearing) {
 }
 
 // `across` runs from 0 at the left of the window to 1 at the right.
-fn World.place_under(self, across: F32) -> Place {
+internal fn World.place_under(self, across: F32) -> Place {
   @crater().place_at(@camera().from_window(vec2(across, 0)).x)
 }
 

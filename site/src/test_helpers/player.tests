@@ -1,4 +1,5 @@
 // Helpers for the tests that play a contest without a page.
+import ../commentary { Remark, remark_on }
 import ../contest { Contest }
 import ../floor { Place }
 import ../rounds { Round }
@@ -124,4 +125,9 @@ pub fn land(edit contest: Contest) {
 
 pub fn settle(edit contest: Contest) {
   while not contest.stadium.is_at_rest() { contest.step() }
+}
+
+pub fn remark_at_verdict(edit contest: Contest) -> Remark {
+  await_verdict(edit contest)
+  remark_on(contest)
 }

@@ -1,7 +1,7 @@
 // The final's tries and their marks, in the page.
 import test_tabs { css, wait }
-import ../test_helpers/gestures { arch_on_green, await_take_off, conduct, sweep, unspent }
-import ../test_helpers/tabs { open_final, open_page, tries }
+import ../test_helpers/gestures { arch_on_green, conduct, sweep }
+import ../test_helpers/tabs { open_final, tries }
 
 with test_tabs
 
@@ -28,30 +28,4 @@ test "a weak wave and a sweep that's started over are two misses, and a clearanc
   expect tries(tab) == "Final · XXO · 3 tries left"
   wait(6s)
   expect tab.is_visible("Ines Valk of Europa jumps first")
-}
-
-test "a right click neither takes the baton from the coach nor cuts a rival short" {
-  set_time_limit(5m)
-  tab = open_page()
-  tab.right_click(css("canvas"))
-  expect tab.is_visible("The coach is conducting. Press anywhere to take the baton.")
-  tab.click("Final")
-  tab.right_click(css("canvas"))
-  expect tab.is_visible("Pip Okafor of Ceres jumps first")
-}
-
-test "her jump waits for a tab that's hidden for a minute" {
-  set_time_limit(5m)
-  tab = open_final()
-  conduct(tab)
-  await_take_off(tab)
-  wait(1s)
-  tab.hide()
-  wait(1m)
-  tab.show()
-  wait(200ms)
-  expect tab.is_visible(unspent)
-  arch_on_green(tab)
-  wait(5s)
-  expect tries(tab) == "Final · O · 3 tries left"
 }

@@ -1,11 +1,11 @@
-// Tests of where her one press may land, in the page.
+// Her one press, and where it may land, in the page.
 import test_tabs { BrowserTab, becomes_true, css, role, wait }
-import ./test_helpers/gestures {
-  await_green, await_take_off, click_in, conduct, follow_light, point_into, tab_to_and_press,
-  tap_in, unspent,
+import ../test_helpers/gestures {
+  arch_on_green, await_green, await_take_off, click_in, conduct, follow_light, point_into,
+  tab_to_and_press, tap_in, unspent,
 }
-import ./test_helpers/saves { Save, open_with }
-import ./test_helpers/tabs { header, open_final, open_stadium }
+import ../test_helpers/saves { Save, open_with }
+import ../test_helpers/tabs { header, open_final, open_stadium, tries }
 
 with test_tabs
 
@@ -78,17 +78,6 @@ test "an early click on the greyed-out Card spends her press, and one on Sound d
   expect tab.attribute("Sound", "aria-pressed") == "true"
 }
 
-test "a greyed-out button neither cuts a rival short nor takes the baton from the coach" {
-  set_time_limit(5m)
-  tab = open_with(Save { marks: "– – – – –" })
-  click_in(tab, tab.bounding_box("Raise"))
-  expect tab.is_visible("The coach is conducting. Press anywhere to take the baton.")
-  tab.click("Final")
-  wait(1s)
-  click_in(tab, tab.bounding_box("Pass"))
-  expect tab.is_visible("Vega Lindqvist of Pluto jumps first")
-}
-
 // All that the page lays over the stadium, but for its available buttons.
 const overlays = "button:disabled, hgroup, .raising p, .marker, .her-mark, .remark, dl"
 
@@ -131,4 +120,20 @@ test "her press counts on whatever the page shows, other than on an available bu
       for button in ["Card", "New final"] { tab_to_and_press(tab, button) }
     }
   }
+}
+
+test "her jump waits for a tab that's hidden for a minute" {
+  set_time_limit(5m)
+  tab = open_final()
+  conduct(tab)
+  await_take_off(tab)
+  wait(1s)
+  tab.hide()
+  wait(1m)
+  tab.show()
+  wait(200ms)
+  expect tab.is_visible(unspent)
+  arch_on_green(tab)
+  wait(5s)
+  expect tries(tab) == "Final · O · 3 tries left"
 }

@@ -1,8 +1,8 @@
-// Tests of the page, played by keys.
+// Conducting by keys, in the page.
 import test_tabs { BrowserTab, becomes_true, css, wait }
-import ./test_helpers/gestures { arch_on_green, click_in, follow_light, unspent }
-import ./test_helpers/pixels { color, is_white, look, patch }
-import ./test_helpers/tabs { header, make_room_for_keys, open_final, open_page, open_stadium }
+import ../test_helpers/gestures { arch_on_green, click_in, follow_light, unspent }
+import ../test_helpers/pixels { color, is_white, look, patch }
+import ../test_helpers/tabs { header, make_room_for_keys, open_final, open_page, open_stadium }
 
 with test_tabs
 

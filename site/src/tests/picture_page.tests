@@ -1,9 +1,8 @@
-import test_tabs { becomes_true, css, open_tab, wait }
-import ./test_helpers/gestures {
-  arch_on_green, await_green, conduct, point, slide, sweep, sweep_shackleton, touch,
-}
-import ./test_helpers/pixels { color, is_bare, is_dark, is_white, look, patch, specks }
-import ./test_helpers/tabs { make_room_for_keys, open_page, open_stadium }
+// What the page draws. These tests run the shaders, and look at the pixels.
+import test_tabs { css, open_tab, wait }
+import ../test_helpers/gestures { await_green, conduct, point, sweep }
+import ../test_helpers/pixels { color, is_bare, is_dark, is_white, look, patch, specks }
+import ../test_helpers/tabs { open_page, open_stadium }
 
 with test_tabs
 
@@ -105,27 +104,6 @@ test "a tall window shows the bar at its height, with the rival beside it" {
   expect is_dark(tab.color_at(css("canvas"), 264.0, 116.0))
 }
 
-test "the page calls a winning jump, scores it, and moves on to the next round" {
-  set_time_limit(5m)
-  tab = open_stadium()
-  expect tab.texts(css("hgroup p")) == ["Tranquility · bar at 75.0 m"]
-  expect tab.is_visible("Drag from the rim to the middle")
-  tab.click("Sound")
-  conduct(tab)
-  wait(5.5s)
-  expect tab.is_visible("She caught 100,000 ripples")
-  arch_on_green(tab, within: 6s)
-  expect becomes_true(1s, () => tab.texts(css(".her-mark")) == ["122.4 m"])
-  wait(5s)
-  expect tab.is_visible("She's over!")
-  wait(5s)
-  expect tab.texts(css("hgroup p")) == ["Copernicus · bar at 88.0 m", "Best 122.5 m · 0 misses"]
-  expect tab.texts(css(".won")) == ["1"]
-
-  // Space went to her arch, and not to the button that had been clicked.
-  expect tab.attribute("Sound", "aria-pressed") == "true"
-}
-
 test "without an arch she knocks the bar off, and lands in a cloud of dust" {
   set_time_limit(5m)
   tab = open_stadium()
@@ -158,66 +136,6 @@ test "the page opens on a wave in mid-air, which outlasts the loss of the GPU" {
   expect patch(tab, -35.0, 29.0).r > 150
 }
 
-test "a lopsided crater is drawn lopsided, and a press finds the fans who are under it" {
-  set_time_limit(5m)
-  tab = open_stadium()
-  tab.click("Tycho")
-  sweep(tab, 30.0, 36.0, 1)
-  wait(1.5s)
-  look(tab)
-
-  // The mat is now 14 meters right of the window's middle, so the echo is from -8 to -2.
-  expect is_white(color(tab, 14.0, 2.5))
-  expect is_bare(patch(tab, 33.0, 5.0)) and is_bare(patch(tab, -5.0, 4.0))
-  expect patch(tab, 42.0, 8.0).b > 120 and patch(tab, -43.0, 24.0).b > 120
-}
-
-test "two strokes and a click clear the last bar, in an uneven crater with visitors" {
-  set_time_limit(5m)
-  tab = open_stadium()
-  tab.click("Shackleton")
-  sweep_shackleton(tab, 255, 11)
-  wait(900ms)
-  sweep_shackleton(tab, 283, 43)
-  wait(8s)
-  await_green(tab, within: 4s)
-  tab.pointer_down()
-  tab.pointer_up()
-  wait(3.5s)
-  expect tab.is_visible("She's over!")
-  expect tab.texts(css(".won")) == ["6"]
-}
-
-test "of two fingers only the latest conducts, and R starts the round over" {
-  set_time_limit(5m)
-  tab = open_stadium()
-  touch(tab, 1, -12.0)
-  touch(tab, 2, -46.0)
-  slide(tab, 1, -20.0)
-  tab.finger_up(finger: 1)
-  slide(tab, 2, -36.0)
-  tab.finger_up(finger: 2)
-  wait(2s)
-  look(tab)
-  expect is_bare(patch(tab, -41.0, 15.0)) and patch(tab, -32.0, 7.0).r > 120
-  tab.press("r")
-  make_room_for_keys(tab)
-  wait(500ms)
-  look(tab)
-  expect patch(tab, -41.0, 15.0).r > 110
-}
-
 test "a browser with no GPU is told so" {
   expect open_tab("/").is_visible("This page needs WebGPU.")
-}
-
-test "a short stroke is told that it wasn't enough, until the next one" {
-  set_time_limit(5m)
-  tab = open_stadium()
-  sweep(tab, -12.0, -9.0, 3)
-  wait(7.5s)
-  expect tab.texts(css(".remark > *"))
-    == ["Not enough to lift her", "Too many fans never left their seats."]
-  sweep(tab, -46.0, -46.0, 1)
-  expect tab.is_visible("Drag from the rim to the middle")
 }

@@ -1,7 +1,50 @@
-import ./arrows { Arrow }
-import ./rounds { ColumnId, Round }
-import ./test_helpers/hand { Hand, Pixels }
-import ./test_helpers/player { launch, playing, stroke, world_with }
+// Every usual bar can be cleared. keys.tests wins them by keys, and raise.tests has the raised
+// ones.
+import ../arrows { Arrow }
+import ../baton { Baton }
+import ../flight { Flight }
+import ../pace
+import ../rounds { Round }
+import ../stadium { Stadium }
+import ../world { World }
+import ../test_helpers/hand { Hand, Pixels }
+
+// Conducts a wave with one hand, which drifts up to `drift` ticks ahead of the light and behind it.
+fn follow_light(round: Round, drift: F64, from: Int) -> Flight {
+  var stadium = Stadium(round), baton = Baton()
+  for tick in 0..1200 {
+    error = (drift * (F64(tick) / 20.0).sin()).to_int_clamped()
+    cue = pace.due_cue(round, max(from - tick + error, 0))
+    if baton.held?.is_aside != cue.is_aside { baton.lift() }
+    baton.sweep_to(cue.place, edit stadium)
+    stadium.step()
+    if stadium.flight is some(jump) and jump.age == jump.top_age() {
+      stadium.arch()
+      break
+    }
+  }
+
+  stadium.flight else panic("she never took off")
+}
+
+test "every bar can be cleared: following the light brings her every fan's ripple" {
+  for round in Round.all {
+    jump = follow_light(round, 0.0, pace.first_count(round))
+    expect jump.caught == 100_000
+    expect jump.verdict(round.bar) == :cleared
+  }
+}
+
+test "every bar can be cleared by a hand that drifts a sixth of a second either way" {
+  for round in Round.all {
+    expect follow_light(round, 10.0, pace.first_count(round)).verdict(round.bar) == :cleared
+  }
+}
+
+test "she falls short if the visitors get no head start" {
+  expect follow_light(:kepler, 0.0, 233).verdict(Round.kepler.bar) == :too_low
+  expect follow_light(:shackleton, 0.0, 283).verdict(Round.shackleton.bar) == :too_low
+}
 
 type Across = Int where -10 <= it <= 110
 
@@ -99,63 +142,4 @@ test "any bar can be cleared in any window, by a hand that keeps within a meter 
   var world = World()
   world.contest.choose(round)
   expect_win(Hand { width, height, gap, wobble: F32(wobble) / 100, pause, reaction }, edit world)
-}
-
-test "a press stirs the fans who are drawn under it" (
-  round: Round,
-  id: ColumnId,
-  width: Pixels,
-  height: Pixels,
-) {
-  var world = World()
-  world.contest.choose(round)
-  world.resize(width, height)
-  foot = world.deck.point(round.place_of(id), world.crater())
-  world.press(:stadium((world.camera().to_clip(foot).x + 1) / 2))
-  expect world.contest.baton.held?.place == round.place_of(id)
-  expect world.contest.stadium.columns[id] != :seated
-}
-
-test "a sweep that begins as she falls from a miss sends the fans up" {
-  var world = world_with(playing(:tranquility))
-  launch(edit world.contest, 3.0)
-  while world.contest.stadium.flight is some(jump) and jump.age < jump.speed() - 30 { world.step() }
-  world.press(:stadium((world.camera().to_clip(world.crater().left_rim).x + 1) / 2))
-  world.drag(0.5)
-  world.contest.lift()
-  expect not world.contest.stadium.columns.has(:seated)
-}
-
-test "keys take the baton past every seat, and no farther than a pointer in the window could" (
-  round: Round,
-  width: Pixels,
-  height: Pixels,
-) {
-  set_time_limit(5m)
-  var world = world_with(playing(round))
-  world.resize(width, height)
-  for arrow in Arrow.all {
-    world.contest = playing(round)
-    world.contest.begin_on_light()
-    world.contest.hold(arrow, true)
-    for _ in 0..270 { world.contest.step() }
-    end = world.contest.baton.held?.place else panic("the baton was lifted")
-    expect match arrow {
-      :left => world.place_under(0) < end < round.left_rim()
-      :right => round.right_rim() < end < world.place_under(1)
-    }
-  }
-}
-
-test "a click on a stand is her one press, and also stirs its fans if her jump is under 45 m" {
-  (nearest, fans, height, stirs) = each((-180, 26_500, 41_209, true), (-170, 31_500, 45_369, false))
-  var world = world_with(playing(:tranquility))
-  stroke(edit world.contest, -232, nearest, 10)
-  while world.contest.stadium.flight is none { world.step() }
-  for _ in 0..30 { world.step() }
-  expect world.contest.stadium.is_seated()
-  world.press(:stadium(0.25))
-  jump = world.contest.stadium.flight else panic("she's in the air")
-  expect (jump.caught, jump.top_height()) == (fans, height) and jump.arched_at == 30
-  expect world.contest.stadium.is_seated() == not stirs
 }

@@ -1,8 +1,13 @@
-import ./commentary { remark_on }
-import ./contest { Contest }
-import ./flight { Flight }
-import ./world { Target, World }
-import ./test_helpers/player {
+// Conducting by keys.
+import ../arrows { Arrow }
+import ../commentary { remark_on }
+import ../contest { Contest }
+import ../flight { Flight }
+import ../floor { Place }
+import ../rounds { Round }
+import ../world { Target, World }
+import ../test_helpers/hand { Pixels }
+import ../test_helpers/player {
   await_take_off, land, launch, pegs_of, playing, raised_to, run, world_with,
 }
 
@@ -170,4 +175,25 @@ test "any press of the pointer lifts the keys' stroke, even one that does nothin
   before = copy world.contest.stadium
   world.press(target, is_main: is_main)
   expect world.contest.baton.held is none and world.contest.stadium == before
+}
+
+test "keys take the baton past every seat, and no farther than a pointer in the window could" (
+  round: Round,
+  width: Pixels,
+  height: Pixels,
+) {
+  set_time_limit(5m)
+  var world = world_with(playing(round))
+  world.resize(width, height)
+  for arrow in Arrow.all {
+    world.contest = playing(round)
+    world.contest.begin_on_light()
+    world.contest.hold(arrow, true)
+    for _ in 0..270 { world.contest.step() }
+    end = world.contest.baton.held?.place else panic("the baton was lifted")
+    expect match arrow {
+      :left => world.place_under(0) < end < round.left_rim()
+      :right => round.right_rim() < end < world.place_under(1)
+    }
+  }
 }

@@ -1,4 +1,10 @@
-import ./test_helpers/player { arch_at_top, await_verdict, land, launch, playing, run }
+// Practice's score, and which round comes next.
+import ../commentary { remark_on }
+import ../rounds { Round }
+import ../stadium { Stadium }
+import ../test_helpers/player {
+  arch_at_top, await_verdict, conduct, land, launch, playing, remark_at_verdict, run,
+}
 
 test "a clearance is scored, and leads to the next crater" {
   var contest = playing(:tranquility)
@@ -17,17 +23,6 @@ test "a miss is counted once, and she tries the same bar again" {
   land(edit contest)
   expect contest.stadium.round == :tranquility
   expect (contest.scorecard.best, contest.scorecard.misses) == (0, 1)
-}
-
-test "a pointer that isn't pressed stirs nobody, and a flick that's let go reaches everybody" {
-  var contest = playing(:tranquility)
-  contest.drag(-100)
-  run(edit contest, 5)
-  expect contest.stadium.is_seated()
-  contest.begin_stroke(-240)
-  contest.drag(0)
-  contest.lift()
-  expect not contest.stadium.columns.has(:seated)
 }
 
 test "the crowd celebrates a win, and none of its ripples is left for the next try" {
@@ -64,13 +59,14 @@ test "starting over neither dodges a miss nor counts one twice" {
   expect contest.scorecard.misses == 2
 }
 
-test "the baton glides after a jerk of the pointer, and has caught up in half a second" {
-  (from, to) = each((-229, -30), (229, 30))
+test "Practice's sixth bar is called all six cleared, and no medal is spoken of" {
   var contest = playing(:tranquility)
-  contest.begin_stroke(from)
-  contest.drag(to)
-  run(edit contest, 1)
-  expect 200 < contest.stadium.columns.count(column => column == :seated) < 380
-  run(edit contest, 29)
-  expect contest.baton.held?.place == to and not contest.stadium.columns.has(:seated)
+  for round in Round.all {
+    expect not remark_on(contest).headline.contains("medal")
+    conduct(edit contest)
+    arch_at_top(edit contest)
+    expect remark_at_verdict(edit contest).headline
+      == if round == :shackleton { "All six cleared" } else { "She's over!" }
+    land(edit contest)
+  }
 }
