@@ -13,6 +13,7 @@ pub fn Contest.choose(edit self, round: Round) {
   @enter_practice(usual(round), :player)
 }
 
+// R starts over in either game.
 pub fn Contest.start_over(edit self) {
   if @is_in_final() { @go_to_final() } else { @enter_practice(@setup_to_repeat(), :player) }
 }
@@ -55,16 +56,12 @@ pub fn Contest.raise(edit self) {
   // It costs the player nothing.
   claim identical(@record_if_left(), (old self).record_if_left())
 
-  if @can_raise() {
-    @enter_practice(
-      Setup { ..@players_setup, bar: @players_setup.bar + rounds.raise_step },
-      :player,
-    )
-  }
+  if not @can_raise() { return }
+  @enter_practice(Setup { round: @stadium.round, bar: @stadium.bar + rounds.raise_step }, :player)
 }
 
 // Leaves whatever is under way, for a fresh stadium in Practice. A jump or a try that the player
-// leaves is scored as it stands.
+// leaves is scored as it stands. The round becomes the player's own, unless it's one of the tour's.
 fn Contest.enter_practice(edit self, take setup: Setup, conductor: Conductor) {
   proved require conductor != :rival and is_earned(setup.round, setup.bar, @scorecard)
   proved require if conductor == :coach_touring { setup.bar == setup.round.bar }
