@@ -1,7 +1,7 @@
 // Practice's score, and which round comes next, in the page.
 import test_tabs { becomes_true, css, wait }
-import ../test_helpers/gestures { arch_on_green, conduct }
-import ../test_helpers/tabs { open_stadium }
+import ../test_helpers/gestures { arch_on_green, await_take_off, conduct }
+import ../test_helpers/tabs { header, open_page, open_stadium }
 
 with test_tabs
 
@@ -24,4 +24,28 @@ test "the page calls a winning jump, scores it, and moves on to the next round" 
 
   // Space went to her arch, and not to the button that had been clicked.
   expect tab.attribute("Sound", "aria-pressed") == "true"
+}
+
+test "README.md's first bar goes as it says" {
+  set_time_limit(5m)
+  tab = open_page()
+  wait(1s)
+  tab.press("r")
+  expect tab.is_visible("Drag from the rim to the middle")
+  tab.press("down")
+  tab.key_down("right")
+  wait(1s)
+  tab.key_up("right")
+  wait(1s)
+  tab.key_down("right")
+  wait(1s)
+  tab.key_up("right")
+  tab.press("up")
+  await_take_off(tab)
+  expect tab.texts(css(".remark h2")) == ["She caught 79,860 ripples"]
+  arch_on_green(tab)
+  expect becomes_true(5s, () => tab.is_visible("She's over!"))
+  expect tab.texts(css(".remark p")) == ["95.7 m beats Pip Okafor of Ceres."]
+  wait(7s)
+  expect header(tab) == ["Copernicus · bar at 88.0 m", "Best 95.7 m · 0 misses"]
 }
